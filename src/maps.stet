@@ -1,0 +1,80 @@
+// A process's memory map, and the text that Linux gives for it in /proc/PID/maps.
+import system
+import ./spans { Span }
+
+pub data Mapping {
+  span: Span,
+  access: Text = "rw-p",
+  file: FileId? = none,  // This is none for anonymous memory.
+  name: Text = "",       // This is a file's path, a label such as [heap], or empty.
+}
+
+// Identifies a file even after it has been renamed or deleted.
+pub data FileId { device: Text, inode: u64 }
+
+pub type MemoryMap { pub readonly mappings: List<Mapping> = [] }
+  // The mappings are in order of address, and none overlaps another.
+  claim every j in 0..@mappings.size {
+    every i in 0..j { @mappings[i].span.end <= @mappings[j].span.start }
+  }
+
+// Adds a mapping above all the others, or returns false if it isn't above them.
+pub fn MemoryMap.push(edit self, take mapping: Mapping) -> Bool {
+  claim result == (old @mappings).all(earlier => earlier.span.end <= (old mapping).span.start)
+  claim @mappings == if result { old @mappings + [old mapping] } else { old @mappings }
+
+  if @mappings.last() is some(last) and last.span.end > mapping.span.start { return false }
+  @mappings.push(mapping)
+  true
+}
+
+pub data ParseError { line_number: Int, problem: Problem }
+
+pub table Problem | message: Str {
+  malformed       | "expected a line of /proc/PID/maps"
+  out_of_order    | "this mapping isn't above the last, so the map was changing as it was read"
+}
+
+pub ParseError is Shown {
+  fn text(self) -> Text { "line {@line_number}: {@problem.message}" }
+}
+
+pub fn parse(bytes: [u8]) -> MemoryMap {
+  var map = MemoryMap {}, line_number = 0
+  for raw_line in bytes.split('\n') {
+    line_number += 1
+    line = system.decode_file_name(raw_line.trim())  // A file's name needn't be UTF-8.
+    if line.is_empty() or is_in_kernel_space(line) { continue }
+
+    mapping = parse_line(line) else fail ParseError { line_number, problem: :malformed }
+    if not map.push(mapping) { fail ParseError { line_number, problem: :out_of_order } }
+  }
+
+  map
+}
+
+// x86-64 lists one page of the kernel's own, far above all that a process can map.
+fn is_in_kernel_space(line: Str) -> Bool {
+  line.starts_with("ffffffffff600000-") and line.ends_with("[vsyscall]")
+}
+
+// Reads a line such as "08048000-0804a000 r-xp 00000000 fe:00 1234    /opt/convert".
+fn parse_line(line: Str) -> Mapping? {
+  var rest = line
+  span = try spans.parse_span(next_field(edit rest))
+  access = next_field(edit rest)
+  _offset = next_field(edit rest)
+  device = next_field(edit rest)
+  inode = try next_field(edit rest).to_u64()
+  if access.size != 4 or not device.has(':') { return none }
+
+  // A System V segment's inode is its id, which may be 0, so only the device tells if it's a file.
+  file = if device == "00:00" { none } else { some(FileId { device, inode }) }
+  Mapping { span, access, file, name: rest }
+}
+
+fn next_field(edit rest: Str) -> Text {
+  (field, after) = rest.cut(' ')
+  rest = (after else "").trim_start()
+  field
+}

@@ -1,0 +1,35 @@
+// Addresses, and unbroken stretches of them.
+
+// No Linux gives a process more than 57 bits of addresses.
+pub const address_limit = 1 << 57
+
+pub type Address = Int where 0 <= it <= address_limit
+
+// The addresses from `start` up to `end`, which is left out.
+pub data Span { start: Address, end: Address } where start < end
+
+pub fn Span.size(self) -> Int { @end - @start }
+
+pub fn Span.has(self, address: Int) -> Bool { @start <= address < @end }
+
+pub fn Span.is_inside(self, outer: Span) -> Bool { outer.start <= @start and @end <= outer.end }
+
+pub fn Span.overlaps(self, other: Span) -> Bool { @start < other.end and other.start < @end }
+
+// A span is written as in /proc/PID/maps, so that the user can search for it there.
+pub Span is Shown {
+  fn text(self) -> Text { "{@start.hex(8)}-{@end.hex(8)}" }
+}
+
+// Reads a hexadecimal address, with or without 0x.
+pub fn parse_address(text: Str) -> Address? {
+  Address.of(try text.trim_prefix("0x").parse_digits(16))
+}
+
+// Reads START-END.
+pub fn parse_span(text: Str) -> Span? {
+  (first, second) = text.cut('-')
+  start = try parse_address(first)
+  end = try parse_address(try second)
+  if start < end { Span { start, end } } else { none }
+}
