@@ -9,6 +9,8 @@ pub data Mapping {
   name: Text = "",       // This is a file's path, a label such as [heap], or empty.
 }
 
+pub fn Mapping.is_stack(self) -> Bool { @name == "[stack]" }
+
 // Identifies a file even after it has been renamed or deleted.
 pub data FileId { device: Text, inode: u64 }
 
@@ -17,6 +19,8 @@ pub type MemoryMap { pub readonly mappings: List<Mapping> = [] }
   claim every j in 0..@mappings.size {
     every i in 0..j { @mappings[i].span.end <= @mappings[j].span.start }
   }
+
+pub fn MemoryMap.new() -> MemoryMap { MemoryMap {} }
 
 // Adds a mapping above all the others, or returns false if it isn't above them.
 pub fn MemoryMap.push(edit self, take mapping: Mapping) -> Bool {
@@ -40,7 +44,7 @@ pub ParseError is Shown {
 }
 
 pub fn parse(bytes: [u8]) -> MemoryMap {
-  var map = MemoryMap {}, line_number = 0
+  var map = MemoryMap(), line_number = 0
   for raw_line in bytes.split('\n') {
     line_number += 1
     line = system.decode_file_name(raw_line.trim())  // A file's name needn't be UTF-8.

@@ -33,3 +33,8 @@ pub fn parse_span(text: Str) -> Span? {
   end = try parse_address(try second)
   if start < end { Span { start, end } } else { none }
 }
+
+pub Span is FromText {
+  misfit = "must be START-END in hexadecimal, with START below END"
+  fn read(text: Str) -> Span? { parse_span(text) }
+}

@@ -1,0 +1,98 @@
+// Divides a range of addresses into its mappings and the gaps between them.
+import ./maps { Mapping, MemoryMap }
+import ./spans { Span }
+
+// Linux places nothing this close below the stack, so that the stack can't grow into it.
+pub const stack_guard_size = 1 << 20
+
+// Most systems refuse to map anything below this address (vm.mmap_min_addr).
+const lowest_usable_address = 0x10000
+
+pub type Use =
+  | gap
+  | stack_guard    // This isn't mapped, but an allocation can't have it.
+  | mapping(Size)  // This is the mapping at that index in the map, as far as it's in the range.
+
+pub data Region { span: Span, use: Use }
+
+pub type Layout { pub readonly range: Span, pub readonly regions: List<Region> }
+  // The regions cover the range exactly, and none overlaps another.
+  claim is_chain(@regions, @range.start, @range.end)
+
+// Says that the regions lead from `start` to `end`, each beginning where the one before it ends.
+pub spec fn is_chain(regions: [Region], start: Int, end: Int) -> Bool {
+  if regions.size == 0 { return start == end }
+  regions[0].span.start == start
+    and regions[regions.size - 1].span.end == end
+    and (every i in 1..regions.size { regions[i - 1].span.end == regions[i].span.start })
+    and (every j in 0..regions.size {
+      every i in 0..j { regions[i].span.end <= regions[j].span.start }
+    })
+    and every region in regions { start <= region.span.start and region.span.end <= end }
+}
+
+// Says that a region is what it's said to be.
+pub spec fn is_true_to(region: Region, mappings: [Mapping]) -> Bool {
+  match region.use {
+    :gap => every mapping in mappings { not mapping.span.overlaps(region.span) }
+    :stack_guard => (every mapping in mappings { not mapping.span.overlaps(region.span) })
+      and any mapping in mappings {
+        mapping.is_stack()
+          and region.span.end <= mapping.span.start <= region.span.start + stack_guard_size
+      }
+    :mapping(index) => index < mappings.size and region.span.is_inside(mappings[index].span)
+  }
+}
+
+pub fn Layout.of(map: MemoryMap, range: Span) -> Layout {
+  claim result.range == range
+  claim every region in result.regions { is_true_to(region, map.mappings) }
+
+  // A gap is never shown in pieces.
+  claim every i in 1..result.regions.size {
+    not (result.regions[i - 1].use is :gap and result.regions[i].use is :gap)
+  }
+
+  var regions = List<Region>()
+  for index, mapping in map.mappings {
+    if mapping.is_stack() {
+      cover_to(edit regions, range, mapping.span.start - stack_guard_size, :gap)
+      cover_to(edit regions, range, mapping.span.start, :stack_guard)
+    } else {
+      cover_to(edit regions, range, mapping.span.start, :gap)
+    }
+
+    cover_to(edit regions, range, mapping.span.end, :mapping(index))
+  }
+
+  cover_to(edit regions, range, range.end, :gap)
+  Layout { range, regions }
+}
+
+// Adds a region for the addresses below `limit` that are in the range and aren't covered yet.
+fn cover_to(edit regions: List<Region>, range: Span, limit: Int, use: Use) {
+  start = covered_end(regions, range)
+  end = min(limit, range.end)
+  if start < end { regions.push(Region { span: Span { start, end }, use }) }
+}
+
+fn covered_end(regions: [Region], range: Span) -> Int {
+  if regions.last() is some(last) { last.span.end } else { range.start }
+}
+
+// Returns the range to use when none is stated. Linux doesn't say where a process's space ends, but
+// it puts the stack near the top, so stopping at the highest mapping never promises too much.
+pub fn default_range(map: MemoryMap) -> Span? {
+  // On 32-bit ARM, the kernel's [vectors] page is far above the process's own space.
+  highest = try map.mappings.last_where(mapping => mapping.name != "[vectors]")
+  if highest.span.end <= lowest_usable_address { return none }
+  Span { start: lowest_usable_address, end: highest.span.end }
+}
+
+pub fn Layout.gaps(self) -> List<Span> {
+  @regions.filter(region => region.use is :gap).map(region => region.span)
+}
+
+pub fn Layout.free_size(self) -> Int { @gaps().sum(gap => gap.size()) }
+
+pub fn Layout.largest_gap(self) -> Span? { @gaps().max_by(gap => gap.size()) }

@@ -1,0 +1,51 @@
+import ./samples { Few, Piece, generated_map, map_of, page, pages }
+
+test "every page of the range is in one region, which says what's there" (
+  pieces: List<Piece>,
+  first_page: Few,
+  extra_pages: u8,
+) {
+  map = generated_map(pieces)
+  range = pages(first_page, first_page + 1 + Int(extra_pages))
+  layout = Layout.of(map, range)
+  expect layout.regions.sum(region => region.span.size()) == range.size()
+
+  for address in range.start..range.end by page {
+    index = map.mappings.find_where(mapping => mapping.span.has(address))
+    expected: Use = if index is some(found) { :mapping(found) } else { :gap }
+    here = layout.regions.filter(region => region.span.has(address))
+    expect here.map(region => region.use) == [expected]
+  }
+}
+
+test "an empty map is one gap, and a full one has none" {
+  expect Layout.of(map_of([]), pages(1, 9)).gaps() == [pages(1, 9)]
+
+  full = Layout.of(map_of([Mapping { span: pages(0, 20) }]), pages(1, 9))
+  expect full.regions == [Region { span: pages(1, 9), use: :mapping(0) }]
+  expect full.free_size() == 0 and full.largest_gap() is none
+}
+
+test "the megabyte below the stack isn't a gap" {
+  stack = Mapping { span: pages(1000, 1010), name: "[stack]" }
+  expect Layout.of(map_of([stack]), pages(0, 1010)).regions == [
+    Region { span: pages(0, 744), use: :gap },
+    Region { span: pages(744, 1000), use: :stack_guard },
+    Region { span: pages(1000, 1010), use: :mapping(0) },
+  ]
+
+  // That holds even if the stack itself is outside the range.
+  expect Layout.of(map_of([stack]), pages(0, 800)).gaps() == [pages(0, 744)]
+
+  // The guard only reaches down to the next mapping.
+  crowded = map_of([Mapping { span: pages(900, 901) }, stack])
+  expect Layout.of(crowded, pages(0, 1010)).gaps() == [pages(0, 900)]
+}
+
+test "the default range ends with the highest mapping of the process's own" {
+  stack = Mapping { span: pages(1000, 1010), name: "[stack]" }
+  vectors = Mapping { span: pages(5000, 5001), name: "[vectors]" }
+  expect default_range(map_of([stack, vectors])) == pages(16, 1010)
+  expect default_range(map_of([])) is none
+  expect default_range(map_of([Mapping { span: pages(1, 16) }])) is none
+}

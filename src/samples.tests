@@ -1,0 +1,41 @@
+// Small maps for the tests of other modules.
+import ./maps { FileId, Mapping, MemoryMap }
+import ./spans { Span }
+
+pub const page = 4096
+
+pub type Few = Int where 0 <= it <= 6
+
+// A generated mapping, and the gap before it, both in pages.
+pub data Piece { gap: Few, extra_pages: Few, kind: Kind }
+
+pub type Kind = anonymous | library | plugin | heap
+
+pub fn pages(start: Int, end: Int) -> Span { Span { start: start * page, end: end * page } }
+
+pub fn map_of(mappings: [Mapping]) -> MemoryMap {
+  var map = MemoryMap()
+  for mapping in mappings { expect map.push(mapping) }
+  map
+}
+
+pub fn mapping_of(span: Span, kind: Kind) -> Mapping {
+  match kind {
+    :anonymous => Mapping { span }
+    :library => Mapping { span, file: FileId { device: "08:01", inode: 1 }, name: "/lib/libc.so" }
+    :plugin => Mapping { span, file: FileId { device: "08:01", inode: 2 }, name: "/opt/lens.so" }
+    :heap => Mapping { span, name: "[heap]" }
+  }
+}
+
+// Lays the pieces out from address 0 upward.
+pub fn generated_map(pieces: [Piece]) -> MemoryMap {
+  var map = MemoryMap(), end = 0
+  for piece in pieces {
+    start = end + piece.gap
+    end = start + 1 + piece.extra_pages
+    expect map.push(mapping_of(pages(start, end), piece.kind))
+  }
+
+  map
+}
