@@ -1,4 +1,4 @@
-import ./samples { Few, Piece, generated_map, map_of, page, pages }
+import ./fixtures { Few, Piece, generated_map, map_of, page, pages }
 
 test "every page of the range is in one region, which says what's there" (
   pieces: List<Piece>,

@@ -3,13 +3,13 @@ import cli
 import io
 import system
 import ./layout { Layout }
-import ./maps
 import ./report
+import ./sources
 import ./spans { Span }
 
 // Explains why a large allocation may fail in a process that has plenty of memory free.
 //
-// A SOURCE is a copy of /proc/PID/maps.
+// A SOURCE is a process's id, or a file that holds a copy of /proc/PID/maps.
 data Room {
   range: Span?,  // the addresses to look at, in hexadecimal
   command: Command,
@@ -31,7 +31,7 @@ NoRange is Shown {
 fn run(room: Room) -> u8 {
   match room.command {
     :map(source) => {
-      map = maps.parse(io.read(source.path()))
+      map = sources.load(source).map
       range = room.range else layout.default_range(map) else fail NoRange {}
       io.write_stdout(report.regions(map, Layout.of(map, range)))
       0

@@ -1,5 +1,6 @@
 // These tests run the real main on a simulated machine.
 import server/scenarios { CommandResult, run_command, write_file }
+import ./fixtures { stat_text }
 
 // A 32-bit converter with nearly 4 GiB free, which a tile and a plugin cut into three.
 const converter = """
@@ -15,7 +16,16 @@ const converter = """
   """
 
 fn with_tool(scene: fn()) {
-  scenarios.run(main, autostart: false, files: [("saved", converter)], scene)
+  scenarios.run(
+    main,
+    autostart: false,
+    files: [
+      ("saved", converter),
+      ("/proc/42/maps", converter),
+      ("/proc/42/stat", stat_text(start_time: 500)),
+    ],
+    scene,
+  )
 }
 
 fn refusal(message: Str) -> CommandResult {
@@ -63,6 +73,13 @@ test "map keeps to the stated range" with scenarios {
 
         """,
     }
+  })
+}
+
+test "a number is a running process" with scenarios {
+  with_tool(() => {
+    expect run_command("map 42") == run_command("map saved")
+    expect run_command("map 43") == refusal("process 43 isn't running, or has no memory of its own")
   })
 }
 

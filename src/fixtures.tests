@@ -1,4 +1,4 @@
-// Small maps for the tests of other modules.
+// Small maps and other inputs for the tests of other modules.
 import ./maps { FileId, Mapping, MemoryMap }
 import ./spans { Span }
 
@@ -38,4 +38,10 @@ pub fn generated_map(pieces: [Piece]) -> MemoryMap {
   }
 
   map
+}
+
+// Returns the text of /proc/PID/stat for a process whose code is at 08048000.
+pub fn stat_text(start_time: Int) -> Text {
+  "42 (a) b (c) S 1 42 42 0 -1 4194304 57 0 0 0 0 0 0 0 20 0 1 0 {start_time} 180224 0 "
+    + "18446744073709551615 134512640 134516743 4286581600 0 0 0 0 6 0 1 0 0 17 1 0 0 0 0 0\n"
 }

@@ -1,0 +1,114 @@
+// Takes samples of a running process's memory map, through /proc.
+import io
+import tasks
+import ./maps { MemoryMap }
+import ./spans { Address }
+
+// A map gets this many chances to hold still, with a pause after each.
+const max_attempts = 100
+const retry_pause = 2ms
+
+pub type Pid = Int where it > 0
+
+pub data Sample {
+  at: Moment,
+  map: MemoryMap,
+  code_address: Address,  // This is in the program's own code, so it tells which file that is.
+}
+
+// An id can be reused, so it takes the start time too to name one process.
+pub type Process { pub readonly pid: Pid, start_time: u64 }
+
+pub data Error { pid: Pid, reason: Reason }
+
+pub table Reason | message: Str {
+  gone           | "isn't running, or has no memory of its own"
+  kept_changing  | "changed its map every time that it was read"
+  odd_status     | "has a stat file that can't be understood"
+}
+
+pub Error is Shown {
+  fn text(self) -> Text { "process {@pid} {@reason.message}" }
+}
+
+pub fn Process.find(pid: Pid) -> Process {
+  Process { pid, start_time: read_status(pid).start_time }
+}
+
+pub fn Process.sample(self) -> Sample {
+  (at, map) = read_steady_map(@pid)
+
+  // This comes after the map, to show that the process lasted until the map was read.
+  status = read_status(@pid)
+  if status.start_time != @start_time or map.mappings.is_empty() {
+    fail Error { pid: @pid, reason: :gone }
+  }
+
+  Sample { at, map, code_address: status.code_address }
+}
+
+fn read_steady_map(pid: Pid) -> (Moment, MemoryMap) {
+  claim if succeeds {
+    last read_twice(_) returned agreed
+      and agreed is some((_, text))
+      and last maps.parse(parsed) returned map
+      and parsed == text
+      and map == result.1
+  }
+
+  for _ in 0..max_attempts {
+    if read_twice(pid) is some((at, text)) {
+      // Two reads could be torn in the same way, and then mappings may overlap.
+      map = some(maps.parse(text)) catch maps.ParseError { problem: :out_of_order, .. } { none }
+      if map is some(steady) { return (at, steady) }
+    }
+
+    if tasks.sleep(retry_pause) is not :woke { fail NoAnswer {} }
+  }
+
+  fail Error { pid, reason: :kept_changing }
+}
+
+// Linux hands a map over a few kilobytes at a time, and lets the process change it in between. So
+// one read may mix several states, and nothing in the text has to show it. Returns the text that
+// two reads in a row agree on, and a time between those reads.
+fn read_twice(pid: Pid) -> (Moment, List<u8>)? {
+  claim if succeeds { read_map.calls.size == 2 }
+  claim if succeeds and result is some((_, text)) {
+    every read_map(_) returned reading { reading == text }
+  }
+
+  first = read_map(pid)
+  at = Clock.now()
+  if read_map(pid) == first { (at, first) } else { none }
+}
+
+fn read_map(pid: Pid) -> List<u8> {
+  io.read("/proc/{pid}/maps") catch e { fail_read(pid, e) }
+}
+
+data Status { start_time: u64, code_address: Address }
+
+fn read_status(pid: Pid) -> Status {
+  text = io.read("/proc/{pid}/stat") catch e { fail_read(pid, e) }
+  parse_status(text) else fail Error { pid, reason: :odd_status }
+}
+
+// A process that ends between the open and the read gives an error other than "missing".
+fn fail_read(pid: Pid, error: io.Error) -> never {
+  if error.reason is :missing or not io.exists("/proc/{pid}/stat") {
+    fail Error { pid, reason: :gone }
+  }
+
+  fail error
+}
+
+// Reads fields 22 and 26 of /proc/PID/stat. Field 2 is a name in parentheses, which may hold spaces
+// and parentheses itself.
+fn parse_status(text: [u8]) -> Status? {
+  (_, after_name) = text.cut_last(')')
+  from_third = (try after_name).words().list()
+  start_time = try (try from_third.get(22 - 3)).to_u64()
+  code_address = try Address.of(try (try from_third.get(26 - 3)).to_int())
+  Status { start_time, code_address }
+}
