@@ -1,0 +1,100 @@
+// Searches for a way to pack buffers into gaps. That's bin packing, which can take exponential
+// time, so the search has a budget, and says so if it runs out.
+import ./spans { Span }
+
+pub type Outcome =
+  | packed(List<Int>)  // This has each buffer's address.
+  | impossible
+  | out_of_steps
+
+// What's left of a gap. Its start is always aligned.
+data Bin { start: Int, end: Int }
+
+fn Bin.room(self) -> Int { @end - @start }
+
+// Takes room for a buffer, and returns its address. The buffer goes at the top if it can use the
+// piece after the last aligned address, since only one buffer can, and otherwise at the bottom.
+fn Bin.carve(edit self, size: Int, alignment: Int) -> Int {
+  require size <= @room()
+
+  padded = size.round_up(alignment)
+  top = (@end - size) / alignment * alignment
+  if top + padded > @end {
+    @end = top
+    return top
+  }
+
+  @start += padded
+  @start - padded
+}
+
+// Where one buffer has been put, and what's needed to take it out again.
+data Move { bin: Int, before: Bin, address: Int }
+
+// Only undoing a move uses up steps, so a packing that needs no second thoughts is always found.
+pub fn pack(gaps: [Span], sizes: [Int], alignment: Int, max_steps: Int) -> Outcome {
+  require alignment > 0
+
+  order = List.filled_by(sizes.size, i => i).sorted_by(i => -sizes[i])
+  largest_first = order.map(i => sizes[i])
+  var bins = largest_bins(gaps, sizes.size, alignment)
+  for i in 0..sizes.size {
+    if not could_hold(bins, largest_first[..i + 1], alignment) { return :impossible }
+  }
+
+  var moves = List<Move>(), first_untried = 0, steps_left = max_steps
+  while moves.size < sizes.size {
+    rest = largest_first[moves.size..]
+    if next_bin(bins, first_untried, rest[0]) is some(bin) and could_hold(bins, rest, alignment) {
+      before = bins[bin]
+      moves.push(Move { bin, before, address: bins[bin].carve(rest[0], alignment) })
+
+      // Equal buffers can trade places, so they only need to go into the bins in one order.
+      first_untried = if rest.get(1) == rest[0] { bin } else { 0 }
+    } else {
+      undone = moves.pop() else return :impossible
+      if steps_left < sizes.size { return :out_of_steps }
+      steps_left -= sizes.size  // A move's work is in proportion to the number of buffers.
+      bins[undone.bin] = undone.before
+      first_untried = undone.bin + 1
+    }
+  }
+
+  var addresses = List.filled(sizes.size, 0)
+  for i, move in moves { addresses[order[i]] = move.address }
+  :packed(addresses)
+}
+
+// Returns the largest bins, in rising order. More bins than buffers would never help.
+fn largest_bins(gaps: [Span], count: Size, alignment: Int) -> List<Bin> {
+  var bins = gaps.map(gap => Bin { start: gap.start.round_up(alignment), end: gap.end })
+  bins.retain(bin => bin.room() > 0)
+  bins.sort_by_int(bin => bin.room())
+  copy bins.last_items(count)
+}
+
+// Returns the next bin with room for a buffer, passing over any that's just like an earlier one.
+fn next_bin(bins: [Bin], first: Int, size: Int) -> Int? {
+  for i in first..bins.size {
+    room = bins[i].room()
+    if room >= size and bins[..i].find_last_where(earlier => earlier.room() == room) is none {
+      return i
+    }
+  }
+
+  none
+}
+
+// Returns false if the bins plainly lack the bytes or the places for these buffers.
+fn could_hold(bins: [Bin], largest_first: [Int], alignment: Int) -> Bool {
+  smallest = largest_first.last() else return true
+  padded = smallest.round_up(alignment)
+  var bytes = 0, places = 0
+  for bin in bins {
+    if bin.room() < smallest { continue }
+    bytes += bin.room()
+    places += 1 + (bin.room() - smallest) / padded
+  }
+
+  bytes >= largest_first.sum() and places >= largest_first.size
+}
