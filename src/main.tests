@@ -101,3 +101,66 @@ test "a name can't send escapes to the terminal" with scenarios {
     expect run_command("map odd").stdout.contains("/tmp/\u{fffd}[2J")
   })
 }
+
+const converter_totals = """
+  Range:        3.99 GiB at 00010000-ff803000
+  Free:         3.86 GiB in 5 gaps
+  Largest gap:  1.37 GiB at a0010000-f7ffa000
+
+
+  """
+
+test "fit gives an address for each buffer" with scenarios {
+  with_tool(() => {
+    expect run_command("fit saved 1000M 1.25G 1.25G --align 1M") == CommandResult {
+      stdout: converter_totals + """
+        The buffers fit.
+          buffer 1  60100000-9e900000  1000 MiB
+          buffer 2  10000000-60000000  1.25 GiB
+          buffer 3  a0100000-f0100000  1.25 GiB
+
+        """,
+    }
+  })
+}
+
+// Returns the line in which `fit` says why it refuses.
+fn reason(arguments: Str) -> Text {
+  run = run_command("fit saved {arguments}")
+  expect run.exit_code == 1 and run.stdout.lines()[4] == "The buffers don't fit."
+  copy run.stdout.lines()[5]
+}
+
+test "fit says why buffers don't fit" with scenarios {
+  with_tool(() => {
+    expect reason("2G 2G") == "They need more than the 3.86 GiB that's free."
+    expect reason("1.5G")
+      == "3.86 GiB is free, but one needs 1.50 GiB in one piece, "
+        + "and the largest gap is 128.08 MiB short."
+    expect reason("1G --align 1G")
+      == "3.86 GiB is free, but one needs 1 GiB in one piece, "
+        + "and no gap has that much from a multiple of 1 GiB."
+    expect reason("1G 1G 1G")
+      == "3.86 GiB is free, and each would fit alone, but the gaps can't hold them all."
+  })
+}
+
+test "fit doesn't take a search that ran out of steps for a no" with scenarios {
+  with_tool(() => {
+    write_file("halves", "1a000-1b000 rw-p 0 00:00 0\n25000-26000 rw-p 0 00:00 0\n")
+    command = "fit halves 20K 16K 16K 12K 8K 8K"
+    expect run_command(command).exit_code == 0
+
+    run = run_command("{command} --steps 0")
+    expect run.exit_code == 3 and run.stdout.contains("Undecided")
+  })
+}
+
+test "fit refuses sizes and alignments that make no sense" with scenarios {
+  with_tool(() => {
+    for arguments in ["", "0", "-1", "big", "129P", "1M --align 12K", "1M --align 2K"] {
+      run = run_command("fit saved {arguments}")
+      expect run.exit_code == 2 and run.stdout == ""
+    }
+  })
+}

@@ -1,8 +1,10 @@
 // Words the results for the user.
 import unicode
+import ./fit { Request, Shortage, Verdict }
 import ./layout { Layout }
 import ./maps { Mapping, MemoryMap }
 import ./sizes
+import ./spans { Span }
 
 // Returns a line for each mapping and gap, and then the totals.
 pub fn regions(map: MemoryMap, layout: Layout) -> Text {
@@ -33,4 +35,41 @@ pub fn totals(layout: Layout) -> Text {
   }
 
   text
+}
+
+pub fn verdict(found: Verdict, request: Request, layout: Layout) -> Text {
+  answer = match found {
+    :fits(places) => "The buffers fit.\n" + placements(places)
+    :no_room(shortage) => "The buffers don't fit.\n{explanation(shortage, request, layout)}\n"
+    :undecided => "Undecided: the search ran out of steps. Try again with more --steps.\n"
+  }
+
+  totals(layout) + "\n" + answer
+}
+
+fn placements(places: [Span]) -> Text {
+  var rows = List<List<Text>>()
+  for index, place in places {
+    rows.push(["  buffer {index + 1}", "{place}", sizes.describe(place.size())])
+  }
+
+  unicode.format_table(rows, [:left, :left, :right])
+}
+
+fn explanation(shortage: Shortage, request: Request, layout: Layout) -> Text {
+  free = sizes.describe(layout.free_size())
+  match shortage {
+    :too_little_free => "They need more than the {free} that's free."
+    :no_gap_for(size) => {
+      largest = (layout.largest_gap() else panic("something is free")).size()
+      cause = if size > largest {
+        "the largest gap is {sizes.describe(size - largest)} short"
+      } else {
+        "no gap has that much from a multiple of {sizes.describe(request.alignment)}"
+      }
+
+      "{free} is free, but one needs {sizes.describe(size)} in one piece, and {cause}."
+    }
+    :no_arrangement => "{free} is free, and each would fit alone, but the gaps can't hold them all."
+  }
 }

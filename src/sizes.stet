@@ -1,4 +1,23 @@
 // Numbers of bytes, as people write them.
+import settings
+import ./spans { address_limit }
+
+pub const page_size = 4096
+
+pub type ByteCount = Int where 1 <= it <= address_limit
+
+// A size on the command line, such as 4096, 300M or 1.5GiB. Every unit is a power of 1,024.
+pub data SizeArgument { bytes: ByteCount }
+
+pub SizeArgument is Shown, FromText {
+  misfit = "must be a size from 1 byte to 128P, such as 300M or 1.5G"
+
+  fn text(self) -> Text { "{@bytes}" }
+
+  fn read(text: Str) -> SizeArgument? {
+    SizeArgument { bytes: try ByteCount.of(try settings.SizeBase.binary.parse_size(text)) }
+  }
+}
 
 const units: List<Text> = ["KiB", "MiB", "GiB", "TiB", "PiB"]
 

@@ -1,0 +1,93 @@
+// Decides whether a list of buffers would fit in a map's gaps, and if not, why not.
+import ./layout { Layout }
+import ./maps { Mapping, MemoryMap }
+import ./packing
+import ./sizes { ByteCount, page_size }
+import ./spans { Span }
+
+// This many steps of the search take about a second.
+pub const usual_steps = 100_000_000
+
+pub type Alignment = ByteCount where it >= page_size and (it & (it - 1)) == 0
+
+pub data Request {
+  sizes: List<ByteCount>,
+  alignment: Alignment = page_size,
+  max_steps: Int = usual_steps,
+}
+
+pub type Verdict =
+  | fits(List<Span>)  // This has each buffer's addresses.
+  | no_room(Shortage)
+  | undecided  // The search ran out of steps.
+
+pub type Shortage =
+  | too_little_free
+  | no_gap_for(Int)  // Enough is free, but no gap can hold a buffer of this size.
+  | no_arrangement   // Each buffer would fit alone, but they don't together.
+
+// Says that each buffer has a place of its own that's large enough, aligned and unmapped.
+spec fn is_safe(places: [Span], request: Request, mappings: [Mapping], range: Span) -> Bool {
+  places.size == request.sizes.size and every i in 0..places.size {
+    places[i].size() >= request.sizes[i]
+      and places[i].start % request.alignment == 0
+      and places[i].is_inside(range)
+      and (every mapping in mappings { not mapping.span.overlaps(places[i]) })
+      and every j in 0..i { not places[j].overlaps(places[i]) }
+  }
+}
+
+pub fn decide(map: MemoryMap, range: Span, request: Request) -> Verdict {
+  claim if result is :fits(places) { is_safe(places, request, map.mappings, range) }
+
+  space = Layout.of(map, range)
+  gaps = space.gaps()
+  needs = request.sizes.map(size => size.round_up(page_size))  // Linux maps whole pages.
+  if needs.sum(size => i128(size)) > space.free_size() { return :no_room(:too_little_free) }
+  if needs.max() is some(largest) and not gaps.any(gap => holds(gap, largest, request.alignment)) {
+    return :no_room(:no_gap_for(largest))
+  }
+
+  match packing.pack(gaps, needs, request.alignment, request.max_steps) {
+    :impossible => :no_room(:no_arrangement)
+    :out_of_steps => :undecided
+    :packed(starts) => {
+      places = List.filled_by(needs.size, i => Span { start: starts[i], end: starts[i] + needs[i] })
+      if not is_valid(places, request, space) { panic("the search gave a wrong placement") }
+      :fits(places)
+    }
+  }
+}
+
+fn holds(gap: Span, size: Int, alignment: Alignment) -> Bool {
+  gap.start.round_up(alignment) + size <= gap.end
+}
+
+// The search isn't proved, so nothing that it finds is reported until it has passed this.
+fn is_valid(places: [Span], request: Request, space: Layout) -> Bool {
+  claim if result {
+    places.size == request.sizes.size
+      and every i in 0..places.size { is_placed(places, i, request, space) }
+  }
+
+  if places.size != request.sizes.size { return false }
+  for i, place in places {
+    invariant every done in 0..i { is_placed(places, done, request, space) }
+
+    if place.size() < request.sizes[i] or place.start % request.alignment != 0 { return false }
+    if not space.regions.any(region => region.use is :gap and place.is_inside(region.span)) {
+      return false
+    }
+
+    if places[..i].any(earlier => earlier.overlaps(place)) { return false }
+  }
+
+  true
+}
+
+spec fn is_placed(places: [Span], i: Int, request: Request, space: Layout) -> Bool {
+  places[i].size() >= request.sizes[i]
+    and places[i].start % request.alignment == 0
+    and (any region in space.regions { region.use is :gap and places[i].is_inside(region.span) })
+    and every j in 0..i { not places[j].overlaps(places[i]) }
+}

@@ -1,0 +1,38 @@
+import ./fixtures { map_of, page, pages }
+
+// The gaps are pages 1 to 7 and 9 to 13.
+fn verdict(sizes: List<ByteCount>, alignment: Alignment = page) -> Verdict {
+  decide(map_of([Mapping { span: pages(7, 9) }]), pages(1, 13), Request { sizes, alignment })
+}
+
+test "each buffer gets whole pages, in the order that they were given" {
+  expect verdict([1, 6 * page, 2 * page + 1]) == :fits([pages(12, 13), pages(1, 7), pages(9, 12)])
+  expect verdict([]) == :fits([])
+}
+
+test "a buffer starts at an aligned address, but needn't end at one" {
+  expect verdict([3 * page, page], alignment: 4 * page) == :fits([pages(4, 7), pages(12, 13)])
+  expect verdict([4 * page], alignment: 4 * page) == :no_room(:no_gap_for(4 * page))
+}
+
+test "says why buffers don't fit" {
+  expect verdict([6 * page, 4 * page + 1]) == :no_room(:too_little_free)
+  expect verdict([page, 6 * page + 1]) == :no_room(:no_gap_for(7 * page))
+  expect verdict([5 * page, 5 * page]) == :no_room(:no_arrangement)
+}
+
+test "the largest sizes don't overflow" {
+  expect verdict(List.filled(100, 1 << 57), alignment: 1 << 57) == :no_room(:too_little_free)
+  expect verdict([1], alignment: 1 << 57) == :no_room(:no_gap_for(page))
+}
+
+test "the check refuses each kind of wrong placement" {
+  request = Request { sizes: [2 * page, page], alignment: 2 * page }
+  space = Layout.of(map_of([Mapping { span: pages(5, 6) }]), pages(0, 9))
+  expect is_valid([pages(0, 2), pages(4, 5)], request, space)
+  expect not is_valid([pages(0, 2)], request, space)
+  expect not is_valid([pages(0, 1), pages(4, 5)], request, space)
+  expect not is_valid([pages(0, 2), pages(3, 4)], request, space)
+  expect not is_valid([pages(4, 6), pages(0, 1)], request, space)
+  expect not is_valid([pages(0, 2), pages(0, 1)], request, space)
+}
