@@ -1,0 +1,71 @@
+// Says which mappings are fixed, and so may never be suggested for removal.
+import ./layout { stack_guard_size }
+import ./maps { Mapping, MemoryMap }
+import ./sizes { ByteCount }
+import ./spans { Address, Span }
+
+pub type Mark =
+  | name(Text)       // This marks each mapping whose name has this text in it.
+  | addresses(Span)  // This marks each mapping that has any of these addresses.
+  | larger_than(ByteCount)
+
+pub fn Mark.covers(self, mapping: Mapping) -> Bool {
+  match self {
+    :name(text) => mapping.name.contains(text)
+    :addresses(span) => mapping.span.overlaps(span)
+    :larger_than(size) => mapping.span.size() > size
+  }
+}
+
+pub fn is_fixed(mapping: Mapping, marks: [Mark]) -> Bool {
+  is_kernels(mapping.name) or marks.any(mark => mark.covers(mapping))
+}
+
+// The kernel labels what it sets up, as in [stack] and [vdso]. A program can label its own memory
+// too, which then shows as [anon:LABEL] or [anon_shmem:LABEL].
+fn is_kernels(name: Str) -> Bool { name.starts_with("[") and not name.starts_with("[anon") }
+
+// Returns the marks that the user needn't give. One kind is for the program's own file. The other
+// is for whatever is within the stack's guard, whose addresses no allocation could get.
+pub fn built_in(map: MemoryMap, code_address: Address?) -> List<Mark> {
+  program = file_at(map, code_address)
+  var marks = List<Mark>()
+  for mapping in map.mappings {
+    if program is not none and mapping.file == program { marks.push(:addresses(mapping.span)) }
+    if mapping.is_stack() {
+      guard_start = max(mapping.span.start - stack_guard_size, 0)
+      marks.push(:addresses(Span { start: guard_start, end: mapping.span.end }))
+    }
+  }
+
+  marks
+}
+
+fn file_at(map: MemoryMap, address: Address?) -> maps.FileId? {
+  known = try address
+  (try map.mappings.first_where(mapping => mapping.span.has(known))).file
+}
+
+// A mark on the command line, and the words that it was given in.
+pub data MarkArgument { words: Text, mark: Mark }
+
+pub MarkArgument is Shown, FromText {
+  misfit = "must be part of a name, an address, or START-END with START below END"
+
+  fn text(self) -> Text { @words }
+  fn read(words: Str) -> MarkArgument? { MarkArgument { words, mark: try parse(words) } }
+}
+
+fn parse(words: Str) -> Mark? {
+  if words.is_empty() { return none }
+  if not words.split('-').all(looks_like_address) { return :name(words) }
+  if words.has('-') { return :addresses(try spans.parse_span(words)) }
+
+  start = try spans.parse_address(words)
+  :addresses(Span { start, end: try Address.of(start + 1) })
+}
+
+// A short word such as "face" is hexadecimal too, so an address needs 0x, or eight digits.
+fn looks_like_address(word: Str) -> Bool {
+  word.starts_with("0x") or (word.size >= 8 and word.bytes.all(c => c.to_digit(16) is not none))
+}
