@@ -96,3 +96,16 @@ pub fn Layout.gaps(self) -> List<Span> {
 pub fn Layout.free_size(self) -> Int { @gaps().sum(gap => gap.size()) }
 
 pub fn Layout.largest_gap(self) -> Span? { @gaps().max_by(gap => gap.size()) }
+
+// Finds the region that has an address, as proof that there is one.
+pub spec fn index_at(regions: [Region], address: Int) -> Int {
+  claim if regions.size > 0
+      and regions[0].span.start <= address < regions[regions.size - 1].span.end
+      and (every i in 1..regions.size { regions[i - 1].span.end == regions[i].span.start }) {
+    0 <= result < regions.size and regions[result].span.start <= address < regions[result].span.end
+  }
+
+  last = regions.size - 1
+  if last <= 0 or regions[last].span.start <= address { return last }
+  index_at(regions[..last], address)
+}

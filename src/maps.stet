@@ -32,6 +32,29 @@ pub fn MemoryMap.push(edit self, take mapping: Mapping) -> Bool {
   true
 }
 
+// Returns the map with each file's neighboring mappings as one. A library is mapped in four or five
+// parts, but it's loaded and unloaded whole.
+pub fn MemoryMap.with_files_joined(self) -> MemoryMap {
+  claim every part in @mappings {
+    any whole in result.mappings { part.span.is_inside(whole.span) and part.name == whole.name }
+  }
+
+  var joined = List<Mapping>()
+  for mapping in @mappings {
+    if edit joined.last() is some(last) and last.continues_in(mapping) {
+      last.span = Span { start: last.span.start, end: mapping.span.end }
+    } else {
+      joined.push(mapping)
+    }
+  }
+
+  MemoryMap { mappings: joined }
+}
+
+fn Mapping.continues_in(self, next: Mapping) -> Bool {
+  @file is not none and @file == next.file and @name == next.name and @span.end == next.span.start
+}
+
 pub data ParseError { line_number: Int, problem: Problem }
 
 pub table Problem | message: Str {
