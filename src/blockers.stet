@@ -12,7 +12,7 @@ pub data Advice {
   blockers: List<Mapping>,  // These are in the way of the last opening.
 }
 
-pub fn advise(map: MemoryMap, range: Span, marks: [Mark], max_removals: Size) -> Advice {
+pub fn advise(map: MemoryMap, range: Span, marks: [Mark], max_removals: Int) -> Advice {
   // Nothing that's fixed is suggested, whether alone or as part of a file.
   claim every blocker in result.blockers { not is_fixed(blocker, marks) }
   claim every mapping in map.mappings {

@@ -1,83 +1,66 @@
-// The command line, and the exit codes.
+// Runs the commands, and chooses the exit code.
 import cli
 import io
 import system
-import ./fit { Alignment, Request }
+import ./blockers
+import ./fit { Request }
 import ./layout { Layout }
-import ./maps { MemoryMap }
+import ./marks
+import ./options { Options }
 import ./report
-import ./sizes { SizeArgument, page_size }
-import ./sources
-import ./spans { Span }
+import ./sources { Snapshot }
 
-// Explains why a large allocation may fail in a process that has plenty of memory free.
-//
-// A SOURCE is a process's id, or a file that holds a copy of /proc/PID/maps.
-data Room {
-  range: Span?,                   // the addresses to look at, in hexadecimal
-  align: SizeArgument?,           // start each buffer at a multiple of this (default: 4K)
-  steps: Size = fit.usual_steps,  // how long to search for a way to fit the buffers
-  command: Command,
-}
-  where Alignment.of(align?.bytes else page_size) is not none,
-    "--align must be a power of two, and at least 4K"
-
-type Command =
-  | map(source: cli.File)                  // list the mappings and the gaps
-  | fit(source: cli.File, sizes: Buffers)  // test whether buffers of these sizes would all fit
-
-type Buffers = List<SizeArgument> where it.size > 0
-
-Room is cli.Cli {
-  range as "--range START-END"
-  align as "--align SIZE"
-  command as "COMMAND"
-}
-
-fn Room.request(self, buffers: [SizeArgument]) -> Request {
-  Request {
-    sizes: buffers.map(buffer => buffer.bytes),
-    alignment: @align?.bytes else page_size,
-    max_steps: @steps,
-  }
-}
-
-data NoRange {}
-
-NoRange is Shown {
-  fn text(self) -> Text {
-    "the map has no mappings to take a range from, so give --range"
-  }
-}
-
-fn Room.range_for(self, map: MemoryMap) -> Span {
-  @range else layout.default_range(map) else fail NoRange {}
-}
-
-fn show_map(room: Room, map: MemoryMap) -> u8 {
-  io.write_stdout(report.regions(map, Layout.of(map, room.range_for(map))))
+fn show_map(given: Options, snapshot: Snapshot) -> u8 {
+  space = Layout.of(snapshot.map, given.range_for(snapshot.map))
+  io.write_stdout(report.regions(snapshot.map, space))
   0
 }
 
-fn show_fit(room: Room, map: MemoryMap, request: Request) -> u8 {
-  range = room.range_for(map)
-  verdict = fit.decide(map, range, request)
-  io.write_stdout(report.verdict(verdict, request, Layout.of(map, range)))
+fn show_fit(given: Options, snapshot: Snapshot, request: Request) -> u8 {
+  range = given.range_for(snapshot.map)
+  verdict = fit.decide(snapshot.map, range, request)
+  io.write_stdout(report.verdict(verdict, request, Layout.of(snapshot.map, range)))
   match verdict {
     :fits(_) => 0
-    :no_room(_) => 1
+    :no_room(:too_little_free) => 1
+    :no_room(:no_gap_for(_) | :no_arrangement) => {
+      show_advice(given, snapshot)
+      1
+    }
     :undecided => 3
   }
 }
 
-fn run(room: Room) -> u8 {
-  match room.command {
-    :map(source) => show_map(room, sources.load(source).map)
-    :fit(source, buffers) => show_fit(room, sources.load(source).map, room.request(buffers))
+fn show_blockers(given: Options, snapshot: Snapshot) -> u8 {
+  io.write_stdout(report.totals(Layout.of(snapshot.map, given.range_for(snapshot.map))))
+  show_advice(given, snapshot)
+  0
+}
+
+fn show_advice(given: Options, snapshot: Snapshot) {
+  map = snapshot.map
+
+  // A mistyped mark would silently leave its mapping open to suggestion.
+  for fixed in given.fixed {
+    if not map.mappings.any(mapping => fixed.mark.covers(mapping)) {
+      io.print_error("room: --fixed {fixed} matches no mapping")
+    }
+  }
+
+  all_marks = given.marks() + marks.built_in(map, snapshot.code_address)
+  advice = blockers.advise(map, given.range_for(map), all_marks, given.removals)
+  io.write_stdout("\n" + report.advice(advice, given.removals))
+}
+
+fn run(given: Options) -> u8 {
+  match given.command {
+    :map(source) => show_map(given, sources.load(source))
+    :fit(source, buffers) => show_fit(given, sources.load(source), given.request(buffers))
+    :blockers(source) => show_blockers(given, sources.load(source))
   }
 }
 
 fn main() -> u8 {
-  room = cli.read<Room>("room") catch e { return cli.report(e) }
-  run(room) catch e { io.report(2, "room: {system.unquoted_line("{e}")}") }
+  given = cli.read<Options>("room") catch e { return cli.report(e) }
+  run(given) catch e { io.report(2, "room: {system.unquoted_line("{e}")}") }
 }

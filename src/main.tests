@@ -164,3 +164,64 @@ test "fit refuses sizes and alignments that make no sense" with scenarios {
     }
   })
 }
+
+test "blockers names the mappings that cut the space up" with scenarios {
+  with_tool(() => {
+    expect run_command("blockers 42") == CommandResult {
+      stdout: converter_totals + """
+        Removing 1 mapping would open 2.37 GiB at 60010000-f7ffa000.
+        Removing 2 mappings would open 3.62 GiB at 10000000-f7ffa000.
+
+        In the way of 3.62 GiB:
+          60000000-60010000  64 KiB  (anonymous)
+          a0000000-a0010000  64 KiB  /opt/lens.so
+
+        """,
+    }
+
+    expect run_command("fit 42 1.5G -n 1").stdout.ends_with("""
+      short.
+
+      Removing 1 mapping would open 2.37 GiB at 60010000-f7ffa000.
+
+      In the way of 2.37 GiB:
+        a0000000-a0010000  64 KiB  /opt/lens.so
+
+      """)
+  })
+}
+
+test "blockers leaves out a mapping that's marked as fixed" with scenarios {
+  with_tool(() => {
+    for mark in ["lens", "0xa0009000", "a0000000-a0010000"] {
+      expect run_command("blockers 42 --fixed {mark}") == CommandResult {
+        stdout: converter_totals + """
+          Removing 1 mapping would open 2.25 GiB at 10000000-a0000000.
+
+          In the way of 2.25 GiB:
+            60000000-60010000  64 KiB  (anonymous)
+
+          """,
+      }
+    }
+
+    expect run_command("blockers 42 --fixed-over 60K").stdout
+      == converter_totals
+        + "Removing up to 3 mappings would open no larger stretch, unless fixed ones went too.\n"
+  })
+}
+
+test "a running program's own file is fixed, but a copy of a map can't say which that is"
+    with scenarios {
+  with_tool(() => {
+    expect not run_command("blockers 42 --range 10000-10000000").stdout.contains("/opt/convert")
+    expect run_command("blockers saved --range 10000-10000000").stdout.contains("/opt/convert")
+  })
+}
+
+test "a mark that matches nothing gets a warning" with scenarios {
+  with_tool(() => {
+    run = run_command("blockers 42 --fixed lense")
+    expect run.exit_code == 0 and run.stderr == "room: --fixed lense matches no mapping\n"
+  })
+}

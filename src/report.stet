@@ -1,5 +1,6 @@
 // Words the results for the user.
 import unicode
+import ./blockers { Advice }
 import ./fit { Request, Shortage, Verdict }
 import ./layout { Layout }
 import ./maps { Mapping, MemoryMap }
@@ -72,4 +73,26 @@ fn explanation(shortage: Shortage, request: Request, layout: Layout) -> Text {
     }
     :no_arrangement => "{free} is free, and each would fit alone, but the gaps can't hold them all."
   }
+}
+
+pub fn advice(found: Advice, max_removals: Int) -> Text {
+  best = found.openings.last() else {
+    few = max_removals.with_noun("mapping", "mappings")
+    return "Removing up to {few} would open no larger stretch, unless fixed ones went too.\n"
+  }
+
+  var text = ""
+  for opening in found.openings {
+    few = opening.removals.with_noun("mapping", "mappings")
+    size = sizes.describe(opening.stretch.size())
+    text.add("Removing {few} would open {size} at {opening.stretch}.\n")
+  }
+
+  rows = found.blockers.map(mapping => {
+    row: List<Text> = ["  {mapping.span}", sizes.describe(mapping.span.size()), label(mapping)]
+    row
+  })
+
+  text.add("\nIn the way of {sizes.describe(best.stretch.size())}:\n")
+  text + unicode.format_table(rows, [:left, :right])
 }

@@ -1,0 +1,69 @@
+// The command line.
+import cli
+import ./fit { Alignment, Request }
+import ./layout
+import ./maps { MemoryMap }
+import ./marks { Mark, MarkArgument }
+import ./sizes { SizeArgument, page_size }
+import ./spans { Span }
+
+// Explains why a large allocation may fail in a process that has plenty of memory free.
+//
+// A SOURCE is a process's id, or a file that holds a copy of /proc/PID/maps.
+pub data Options {
+  range: Span?,  // the addresses to look at, in hexadecimal
+  align: SizeArgument?,  // start each buffer at a multiple of this (default: 4K)
+  steps: Size = fit.usual_steps,  // how long to search for a way to fit the buffers
+  fixed: List<MarkArgument>,  // never suggest a mapping with this in its name, or at this address
+  fixed_over: SizeArgument?,  // never suggest a mapping that's larger than this
+  removals: Count = 3,  // suggest removing at most this many mappings
+  command: Command,
+}
+  where Alignment.of(align?.bytes else page_size) is not none,
+    "--align must be a power of two, and at least 4K"
+
+pub type Command =
+  | map(source: cli.File)                  // list the mappings and the gaps
+  | fit(source: cli.File, sizes: Buffers)  // test whether buffers of these sizes would all fit
+  | blockers(source: cli.File)             // name the mappings whose removal would open the most
+
+pub type Buffers = List<SizeArgument> where it.size > 0
+pub type Count = Int where it >= 1
+
+pub Options is cli.Cli {
+  range as "--range START-END"
+  align as "--align SIZE"
+  fixed as "--fixed MARK"
+  fixed_over as "--fixed-over SIZE"
+  removals as "-n --removals"
+  command as "COMMAND"
+}
+
+pub fn Options.request(self, buffers: [SizeArgument]) -> Request {
+  Request {
+    sizes: buffers.map(buffer => buffer.bytes),
+    alignment: @align?.bytes else page_size,
+    max_steps: @steps,
+  }
+}
+
+pub fn Options.marks(self) -> List<Mark> {
+  claim every given in @fixed { result.has(given.mark) }
+  claim if @fixed_over is some(limit) { result.has(:larger_than(limit.bytes)) }
+
+  var chosen = @fixed.map(given => given.mark)
+  if @fixed_over is some(limit) { chosen.push(:larger_than(limit.bytes)) }
+  chosen
+}
+
+pub data NoRange {}
+
+pub NoRange is Shown {
+  fn text(self) -> Text {
+    "the map has no mappings to take a range from, so give --range"
+  }
+}
+
+pub fn Options.range_for(self, map: MemoryMap) -> Span {
+  @range else layout.default_range(map) else fail NoRange {}
+}
