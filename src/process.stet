@@ -36,37 +36,34 @@ pub fn Process.find(pid: Pid) -> Process {
 }
 
 pub fn Process.sample(self) -> Sample {
-  (at, map) = read_steady_map(@pid)
-
-  // This comes after the map, to show that the process lasted until the map was read.
-  status = read_status(@pid)
-  if status.start_time != @start_time or map.mappings.is_empty() {
-    fail Error { pid: @pid, reason: :gone }
-  }
-
-  Sample { at, map, code_address: status.code_address }
-}
-
-fn read_steady_map(pid: Pid) -> (Moment, MemoryMap) {
+  // The sample's map is parsed from a text that two reads in a row agreed on.
   claim if succeeds {
     last read_twice(_) returned agreed
       and agreed is some((_, text))
       and last maps.parse(parsed) returned map
       and parsed == text
-      and map == result.1
+      and map == result.map
   }
 
   for _ in 0..max_attempts {
-    if read_twice(pid) is some((at, text)) {
+    if read_twice(@pid) is some((at, text)) {
+      // This comes after the map, to show that the process lasted until the map was read.
+      Status { start_time, code_address } = read_status(@pid)
+      if start_time != @start_time or text.is_empty() { fail Error { pid: @pid, reason: :gone } }
+
       // Two reads could be torn in the same way, and then mappings may overlap.
       map = some(maps.parse(text)) catch maps.ParseError { problem: :out_of_order, .. } { none }
-      if map is some(steady) { return (at, steady) }
+
+      // A process has no code address while it's ending, or starting another program.
+      if map is some(steady) and code_address != 0 {
+        return Sample { at, map: steady, code_address }
+      }
     }
 
     if tasks.sleep(retry_pause) is not :woke { fail NoAnswer {} }
   }
 
-  fail Error { pid, reason: :kept_changing }
+  fail Error { pid: @pid, reason: :kept_changing }
 }
 
 // Linux hands a map over a few kilobytes at a time, and lets the process change it in between. So

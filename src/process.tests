@@ -32,7 +32,13 @@ test "a map that's caught changing is read again" {
 
 test "a map that's torn in the same way twice is read again" {
   process = Process.find(42)
-  queue_reads([other + other, other + other])
+  queue_reads([other + other, other + other, stat_text(start_time: 500)])
+  expect process.sample().map == maps.parse(one)
+}
+
+test "a process that's between two programs is read again" {
+  process = Process.find(42)
+  queue_reads([other, other, stat_text(start_time: 500).replace("134512640", "0")])
   expect process.sample().map == maps.parse(one)
 }
 
