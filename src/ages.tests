@@ -1,0 +1,72 @@
+import ./fixtures { Piece, generated_map, map_of, mapping_of, page, pages }
+import ./maps { Mapping }
+
+fn second(number: Int) -> Moment { Moment.from_seconds(number) }
+
+fn tick_of(number: Int) -> Tick {
+  Tick {
+    number,
+    at: second(number),
+    previous_at: if number > 1 { second(number - 1) } else { none },
+  }
+}
+
+fn ages_after(samples: [MemoryMap]) -> Ages {
+  var ages = Ages()
+  for index, map in samples { ages.observe(second(index + 1), map) }
+  ages
+}
+
+// The model goes back through the samples, for as long as the address has had the same thing.
+fn first_sample_with(samples: [MemoryMap], address: Int, file: FileId?) -> Int {
+  var number = samples.size
+  while number > 1
+      and samples[number - 2].mappings.any(m => m.span.has(address) and m.file == file) {
+    number -= 1
+  }
+
+  number
+}
+
+test "agrees with looking back at each page" (pieces: List<List<Piece>>) {
+  samples = pieces.map(sample => generated_map(sample.first_items(8)))
+  ages = ages_after(samples)
+  last = samples.last() else return
+  for mapping in last.mappings {
+    var numbers = List<Int>()
+    for address in mapping.span.start..mapping.span.end by page {
+      numbers.push(first_sample_with(samples, address, mapping.file))
+    }
+
+    numbers.sort()
+    expect ages.of(mapping.span)
+      == Age { oldest: tick_of(numbers[0]), newest: tick_of(numbers[numbers.size - 1]) }
+  }
+}
+
+test "a small mapping keeps its own date after it has been merged with an image" {
+  ages = ages_after([
+    map_of([Mapping { span: pages(10, 900) }]),
+    map_of([Mapping { span: pages(9, 900) }]),
+    map_of([Mapping { span: pages(9, 10) }]),
+  ])
+
+  expect ages.of(pages(9, 10)) == Age { oldest: tick_of(2), newest: tick_of(2) }
+  expect ages.of(pages(10, 900)) is none
+}
+
+test "a file keeps its date when it's deleted or its access changes, but not if it's mapped again" {
+  plugin = mapping_of(pages(1, 2), :plugin)
+  changed = Mapping { ..plugin, access: "r--p", name: "/opt/lens.so (deleted)" }
+  expect ages_after([map_of([plugin]), map_of([changed])]).of(plugin.span)?.oldest == tick_of(1)
+  expect ages_after([map_of([plugin]), map_of([]), map_of([plugin])]).of(plugin.span)?.oldest
+    == tick_of(3)
+}
+
+test "a sample with no change narrows a date, and the clock may go back" {
+  var ages = ages_after([map_of([Mapping { span: pages(1, 2) }])])
+  ages.tick(second(9))
+  ages.observe(second(0), map_of([Mapping { span: pages(1, 3) }]))
+  expect ages.of(pages(1, 3))
+    == Age { oldest: tick_of(1), newest: Tick { number: 3, at: second(0), previous_at: second(9) } }
+}
