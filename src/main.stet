@@ -6,9 +6,12 @@ import ./blockers
 import ./fit { Request }
 import ./layout { Layout }
 import ./marks
-import ./options { Options }
+import ./options { Options, Watch }
+import ./process { Process }
 import ./report
 import ./sources { Snapshot }
+import ./timeline { Timeline }
+import ./watch
 
 fn show_map(given: Options, snapshot: Snapshot) -> u8 {
   space = Layout.of(snapshot.map, given.range_for(snapshot.map))
@@ -49,7 +52,22 @@ fn show_advice(given: Options, snapshot: Snapshot) {
 
   all_marks = given.marks() + marks.built_in(map, snapshot.code_address)
   advice = blockers.advise(map, given.range_for(map), all_marks, given.removals)
-  io.write_stdout("\n" + report.advice(advice, given.removals))
+  io.write_stdout("\n" + report.advice(advice, given.removals, snapshot.ages))
+}
+
+fn run_watch(given: Options, target: Process, request: Request, how: Watch) -> u8 {
+  var snapshot = Snapshot {}, lines = Timeline(request)
+  watch.each_sample(target, how.every, how.samples, sample => {
+    if snapshot.advance(sample) { lines.show(snapshot, given.range_for(snapshot.map)) }
+  })
+
+  show_last_sample(given, snapshot)
+}
+
+fn show_last_sample(given: Options, snapshot: Snapshot) -> u8 {
+  tick = snapshot.ages.latest else return io.report(2, "room: stopped before the first sample")
+  io.write_stdout("\n" + report.sample(tick))
+  show_blockers(given, snapshot)
 }
 
 fn run(given: Options) -> u8 {
@@ -57,6 +75,7 @@ fn run(given: Options) -> u8 {
     :map(source) => show_map(given, sources.load(source))
     :fit(source, buffers) => show_fit(given, sources.load(source), given.request(buffers))
     :blockers(source) => show_blockers(given, sources.load(source))
+    :watch(pid, buffers, how) => run_watch(given, Process.find(pid), given.request(buffers), how)
   }
 }
 

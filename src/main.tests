@@ -1,5 +1,7 @@
 // These tests run the real main on a simulated machine.
-import server/scenarios { CommandResult, run_command, write_file }
+import server/scenarios {
+  CommandResult, HostProcess, remove_file, run_command, start_command, wait, write_file,
+}
 import ./fixtures { stat_text }
 
 // A 32-bit converter with nearly 4 GiB free, which a tile and a plugin cut into three.
@@ -175,6 +177,7 @@ test "blockers names the mappings that cut the space up" with scenarios {
         In the way of 3.62 GiB:
           60000000-60010000  64 KiB  (anonymous)
           a0000000-a0010000  64 KiB  /opt/lens.so
+        One map can't say when they appeared, but `room watch` can.
 
         """,
     }
@@ -186,6 +189,7 @@ test "blockers names the mappings that cut the space up" with scenarios {
 
       In the way of 2.37 GiB:
         a0000000-a0010000  64 KiB  /opt/lens.so
+      One map can't say when they appeared, but `room watch` can.
 
       """)
   })
@@ -200,6 +204,7 @@ test "blockers leaves out a mapping that's marked as fixed" with scenarios {
 
           In the way of 2.25 GiB:
             60000000-60010000  64 KiB  (anonymous)
+          One map can't say when they appeared, but `room watch` can.
 
           """,
       }
@@ -223,5 +228,90 @@ test "a mark that matches nothing gets a warning" with scenarios {
   with_tool(() => {
     run = run_command("blockers 42 --fixed lense")
     expect run.exit_code == 0 and run.stderr == "room: --fixed lense matches no mapping\n"
+  })
+}
+
+const tile_line = "60000000-60010000 rw-p 00000000 00:00 0\n"
+
+// Starts a watch that samples each minute, and adds the tile between the second and third samples.
+fn start_watch(arguments: Str) -> HostProcess {
+  write_file("/proc/42/maps", converter.replace(tile_line, ""))
+  watcher = start_command("watch 42 --every 1m {arguments}")
+  wait(90s)
+  write_file("/proc/42/maps", converter)
+  wait(2m)
+  watcher
+}
+
+// Blanks out fractions of a second, which depend on how long the simulated machine takes.
+fn to_seconds(text: Str) -> Text {
+  var bytes = copy text.bytes
+  for at in 4..bytes.size {
+    if bytes[at] == 'Z' and bytes[at - 4] == '.' {
+      for digit in at - 3..at { bytes[digit] = '_' }
+    }
+  }
+
+  bytes.into_text() else panic("only digits were changed")
+}
+
+const watch_report = """
+  sample  time                      mappings         free  largest gap  buffers
+       1  2027-03-01T09:00:00.___Z         7     3.86 GiB     2.25 GiB  fit
+       3  2027-03-01T09:02:00.___Z         8     3.86 GiB     1.37 GiB  don't fit
+
+  Sample:       4, at 2027-03-01T09:03:00.___Z
+
+  """
+  + converter_totals
+  + """
+    Removing 1 mapping would open 2.37 GiB at 60010000-f7ffa000.
+    Removing 2 mappings would open 3.62 GiB at 10000000-f7ffa000.
+
+    In the way of 3.62 GiB:
+
+    """
+  + "  60000000-60010000  64 KiB  (anonymous)   appeared between 2027-03-01T09:01:00.___Z and "
+  + "2027-03-01T09:02:00.___Z (sample 3)\n"
+  + "  a0000000-a0010000  64 KiB  /opt/lens.so  already there at 2027-03-01T09:00:00.___Z "
+  + "(sample 1)\n"
+
+type Ending = enough_samples | interrupted | process_ends | id_is_reused
+
+test "watch shows each change, and at its end says when the blockers appeared" with scenarios {
+  ending = each(Ending.all)
+  with_tool(() => {
+    watcher = start_watch(if ending is :enough_samples { "1.5G --samples 4" } else { "1.5G" })
+    match ending {
+      :enough_samples => {}
+      :interrupted => watcher.signal(:int)
+      :process_ends => remove_file("/proc/42/maps")
+      :id_is_reused => write_file("/proc/42/stat", stat_text(start_time: 900))
+    }
+
+    expect watcher.wait_for_exit(1m) == 0
+    expect to_seconds(watcher.stdout()) == watch_report and watcher.stderr() == ""
+  })
+}
+
+test "watch skips a sample whose map stays torn, and dates a growing mapping" with scenarios {
+  with_tool(() => {
+    watcher = start_watch("--samples 5")
+    write_file("/proc/42/maps", converter + tile_line)
+    wait(1m)
+    write_file("/proc/42/maps", converter.replace("-60010000", "-60020000"))
+
+    expect watcher.wait_for_exit(1m) == 0
+    expect watcher.stdout().contains("(sample 3), last grew in sample 5\n")
+    expect watcher.stderr()
+      == "room: skipped a sample, since process 42 changed its map every time that it was read\n"
+  })
+}
+
+test "watch refuses a process that's not there" with scenarios {
+  with_tool(() => {
+    write_file("/proc/42/maps", "")
+    expect run_command("watch 42")
+      == refusal("process 42 isn't running, or has no memory of its own")
   })
 }

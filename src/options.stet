@@ -4,6 +4,7 @@ import ./fit { Alignment, Request }
 import ./layout
 import ./maps { MemoryMap }
 import ./marks { Mark, MarkArgument }
+import ./process { Pid }
 import ./sizes { SizeArgument, page_size }
 import ./spans { Span }
 
@@ -26,7 +27,17 @@ pub type Command =
   | map(source: cli.File)                  // list the mappings and the gaps
   | fit(source: cli.File, sizes: Buffers)  // test whether buffers of these sizes would all fit
   | blockers(source: cli.File)             // name the mappings whose removal would open the most
+  // track a process's gaps until it ends, or until Ctrl-C
+  | watch(pid: Pid, sizes: List<SizeArgument>, Watch)
 
+pub data Watch {
+  every: Pause = 1s,  // how long to wait between samples
+  samples: Count?,    // stop after this many
+}
+
+pub Watch is cli.Cli { every as "--every DURATION" }
+
+pub type Pause = Duration where it > 0s
 pub type Buffers = List<SizeArgument> where it.size > 0
 pub type Count = Int where it >= 1
 

@@ -1,5 +1,7 @@
 // Words the results for the user.
+import time
 import unicode
+import ./ages { Age, Ages, Tick }
 import ./blockers { Advice }
 import ./fit { Request, Shortage, Verdict }
 import ./layout { Layout }
@@ -25,6 +27,10 @@ pub fn regions(map: MemoryMap, layout: Layout) -> Text {
 
 fn label(mapping: Mapping) -> Text {
   if mapping.name == "" { "(anonymous)" } else { mapping.name }
+}
+
+pub fn sample(tick: Tick) -> Text {
+  "Sample:       {tick.number}, at {time.format_ms(tick.at)}\n"
 }
 
 pub fn totals(layout: Layout) -> Text {
@@ -75,7 +81,7 @@ fn explanation(shortage: Shortage, request: Request, layout: Layout) -> Text {
   }
 }
 
-pub fn advice(found: Advice, max_removals: Int) -> Text {
+pub fn advice(found: Advice, max_removals: Int, ages: Ages) -> Text {
   best = found.openings.last() else {
     few = max_removals.with_noun("mapping", "mappings")
     return "Removing up to {few} would open no larger stretch, unless fixed ones went too.\n"
@@ -88,11 +94,28 @@ pub fn advice(found: Advice, max_removals: Int) -> Text {
     text.add("Removing {few} would open {size} at {opening.stretch}.\n")
   }
 
+  text.add("\nIn the way of {sizes.describe(best.stretch.size())}:\n")
   rows = found.blockers.map(mapping => {
-    row: List<Text> = ["  {mapping.span}", sizes.describe(mapping.span.size()), label(mapping)]
+    var row: List<Text> = ["  {mapping.span}", sizes.describe(mapping.span.size()), label(mapping)]
+    if ages.of(mapping.span) is some(age) { row.push(arrival(age)) }
     row
   })
 
-  text.add("\nIn the way of {sizes.describe(best.stretch.size())}:\n")
-  text + unicode.format_table(rows, [:left, :right])
+  text.add(unicode.format_table(rows, [:left, :right]))
+  if ages.latest is none {
+    text.add("One map can't say when they appeared, but `room watch` can.\n")
+  }
+
+  text
+}
+
+fn arrival(age: Age) -> Text {
+  Age { oldest, newest } = age
+  first = if oldest.previous_at is some(before) {
+    "appeared between {time.format_ms(before)} and {time.format_ms(oldest.at)} (sample {oldest.number})"
+  } else {
+    "already there at {time.format_ms(oldest.at)} (sample 1)"
+  }
+
+  if newest == oldest { first } else { "{first}, last grew in sample {newest.number}" }
 }

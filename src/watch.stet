@@ -1,0 +1,32 @@
+// Samples a process again and again.
+import io
+import sockets
+import ./process { Process, Sample }
+
+// Passes on each sample, until the process ends, the user interrupts or there have been enough.
+pub fn each_sample<E>(
+  target: Process,
+  pause: Duration,
+  max_samples: Int?,
+  handle: fn(take Sample) fails E,
+) {
+  // Signals wait in a queue, so that one never cuts a sample short.
+  sockets.receive_signals([:int, :term, :hup], signals => {
+    var count = 0
+    loop {
+      sample = some(target.sample()) catch process.Error(e) {
+        if e.reason is :gone and count > 0 { return }
+        if e.reason is not :kept_changing { fail e }
+        io.print_error("room: skipped a sample, since {e}")
+        none
+      }
+
+      if take sample is some(taken) {
+        handle(taken)
+        count += 1
+      }
+
+      if count == max_samples or signals.next(wait: pause) is not none { return }
+    }
+  })
+}
