@@ -8,6 +8,7 @@ import ./layout { Layout }
 import ./marks
 import ./options { Options, Watch }
 import ./process { Process }
+import ./recording { Entry, Recorder }
 import ./report
 import ./sources { Snapshot }
 import ./timeline { Timeline }
@@ -57,7 +58,9 @@ fn show_advice(given: Options, snapshot: Snapshot) {
 
 fn run_watch(given: Options, target: Process, request: Request, how: Watch) -> u8 {
   var snapshot = Snapshot {}, lines = Timeline(request)
+  var recorder = how.out.map(file => Recorder(file.path()))
   watch.each_sample(target, how.every, how.samples, sample => {
+    if edit recorder is some(open) { open.add(Entry.between(snapshot.map, sample)) }
     if snapshot.advance(sample) { lines.show(snapshot, given.range_for(snapshot.map)) }
   })
 

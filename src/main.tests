@@ -1,6 +1,6 @@
 // These tests run the real main on a simulated machine.
 import server/scenarios {
-  CommandResult, HostProcess, remove_file, run_command, start_command, wait, write_file,
+  CommandResult, HostProcess, read_file, remove_file, run_command, start_command, wait, write_file,
 }
 import ./fixtures { stat_text }
 
@@ -313,5 +313,15 @@ test "watch refuses a process that's not there" with scenarios {
     write_file("/proc/42/maps", "")
     expect run_command("watch 42")
       == refusal("process 42 isn't running, or has no memory of its own")
+  })
+}
+
+test "watch records each sample, but never over another file" with scenarios {
+  with_tool(() => {
+    expect start_watch("--samples 4 -o session").wait_for_exit(1m) == 0
+    expect read_file("session")?.lines().size == 4
+
+    expect run_command("watch 42 -o saved") == refusal(`"saved": it already exists`)
+    expect read_file("saved") == converter
   })
 }

@@ -1,4 +1,5 @@
 // A process's memory map, and the text that Linux gives for it in /proc/PID/maps.
+import json { Json }
 import system
 import ./spans { Span }
 
@@ -8,6 +9,8 @@ pub data Mapping {
   file: FileId? = none,  // This is none for anonymous memory.
   name: Text = "",       // This is a file's path, a label such as [heap], or empty.
 }
+
+pub Mapping is Json
 
 pub fn Mapping.is_stack(self) -> Bool { @name == "[stack]" }
 

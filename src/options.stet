@@ -31,11 +31,12 @@ pub type Command =
   | watch(pid: Pid, sizes: List<SizeArgument>, Watch)
 
 pub data Watch {
+  out: cli.File?,     // record the samples in this new file
   every: Pause = 1s,  // how long to wait between samples
   samples: Count?,    // stop after this many
 }
 
-pub Watch is cli.Cli { every as "--every DURATION" }
+pub Watch is cli.Cli { out as "-o --out FILE", every as "--every DURATION" }
 
 pub type Pause = Duration where it > 0s
 pub type Buffers = List<SizeArgument> where it.size > 0

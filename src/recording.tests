@@ -1,0 +1,51 @@
+import ./fixtures { Piece, generated_map, map_of, pages }
+
+fn sample_of(map: MemoryMap) -> Sample {
+  Sample { at: Moment.from_seconds(5), map, code_address: 0x08048000 }
+}
+
+fn line_for(entry: Entry) -> Text { json.encode(entry) + "\n" }
+
+test "a sample reads back as it was taken" (
+  shared: List<Piece>,
+  old_end: List<Piece>,
+  new_end: List<Piece>,
+  last: List<Piece>,
+) {
+  before = generated_map(shared + old_end + last)
+  sample = sample_of(generated_map(shared + new_end + last))
+  entry = Entry.between(before, sample)
+  expect decode(line_for(entry)) == ([entry], false)
+  expect entry.apply(before) == sample
+  expect entry.changes_nothing() == (before == sample.map)
+}
+
+test "an entry has only what changed, under any name" {
+  kept = Mapping { span: pages(1, 2) }
+  odd = maps.parse(concat([
+    "5000-6000 r--p 0 08:01 18446744073709551615 /\"",
+    [u8(0xff)],
+  ])).mappings[0]
+  entry =
+    Entry.between(map_of([kept, Mapping { span: pages(3, 4) }]), sample_of(map_of([kept, odd])))
+  expect entry.removed == [pages(3, 4)] and entry.added == [odd]
+  expect decode(line_for(entry)).0 == [entry]
+}
+
+test "an entry that doesn't follow from the map before it is refused" {
+  before = map_of([Mapping { span: pages(2, 4) }])
+  same = Entry.between(before, sample_of(before))
+  expect Entry { ..same, removed: [pages(2, 3)] }.apply(before) is none
+  expect Entry { ..same, added: [Mapping { span: each(pages(1, 3), pages(3, 5)) }] }.apply(before)
+    is none
+}
+
+test "a line that's cut short is left out if it's the last, and refused if it isn't" {
+  entry = Entry.between(map_of([]), sample_of(map_of([Mapping { span: pages(2, 4) }])))
+  line = line_for(entry)
+  for size in 1..line.size - 1 {
+    expect decode(line + line[..size]) == ([entry], true)
+    expect decode(line + line[..size] + "\n" + line) fails Damaged { line_number: 2 }
+    expect decode(line[..size]) fails Damaged { line_number: 1 }
+  }
+}
