@@ -16,14 +16,17 @@ import ./watch
 
 fn show_map(given: Options, snapshot: Snapshot) -> u8 {
   space = Layout.of(snapshot.map, given.range_for(snapshot.map))
-  io.write_stdout(report.regions(snapshot.map, space))
+  io.write_stdout(report.regions(snapshot.map, space) + "\n" + report.totals(space, snapshot.ages))
   0
 }
 
 fn show_fit(given: Options, snapshot: Snapshot, request: Request) -> u8 {
   range = given.range_for(snapshot.map)
   verdict = fit.decide(snapshot.map, range, request)
-  io.write_stdout(report.verdict(verdict, request, Layout.of(snapshot.map, range)))
+  space = Layout.of(snapshot.map, range)
+  io.write_stdout(
+    report.totals(space, snapshot.ages) + "\n" + report.verdict(verdict, request, space)
+  )
   match verdict {
     :fits(_) => 0
     :no_room(:too_little_free) => 1
@@ -36,7 +39,8 @@ fn show_fit(given: Options, snapshot: Snapshot, request: Request) -> u8 {
 }
 
 fn show_blockers(given: Options, snapshot: Snapshot) -> u8 {
-  io.write_stdout(report.totals(Layout.of(snapshot.map, given.range_for(snapshot.map))))
+  space = Layout.of(snapshot.map, given.range_for(snapshot.map))
+  io.write_stdout(report.totals(space, snapshot.ages))
   show_advice(given, snapshot)
   0
 }
@@ -64,25 +68,38 @@ fn run_watch(given: Options, target: Process, request: Request, how: Watch) -> u
     if snapshot.advance(sample) { lines.show(snapshot, given.range_for(snapshot.map)) }
   })
 
-  show_last_sample(given, snapshot)
+  if snapshot.ages.latest is none { return io.report(2, "room: stopped before the first sample") }
+  io.write_stdout("\n")
+  show_blockers(given, snapshot)
 }
 
-fn show_last_sample(given: Options, snapshot: Snapshot) -> u8 {
-  tick = snapshot.ages.latest else return io.report(2, "room: stopped before the first sample")
-  io.write_stdout("\n" + report.sample(tick))
-  show_blockers(given, snapshot)
+fn show_history(given: Options, file: cli.File, request: Request) -> u8 {
+  var lines = Timeline(request)
+  last = sources.load_history(
+    file,
+    given.sample,
+    snapshot => lines.show(snapshot, given.range_for(snapshot.map)),
+  )
+  io.write_stdout("\n")
+  show_blockers(given, last)
 }
 
 fn run(given: Options) -> u8 {
   match given.command {
-    :map(source) => show_map(given, sources.load(source))
-    :fit(source, buffers) => show_fit(given, sources.load(source), given.request(buffers))
-    :blockers(source) => show_blockers(given, sources.load(source))
+    :map(source) => show_map(given, sources.load(source, given.sample))
+    :fit(source, buffers) =>
+      show_fit(given, sources.load(source, given.sample), given.request(buffers))
+    :blockers(source) => show_blockers(given, sources.load(source, given.sample))
     :watch(pid, buffers, how) => run_watch(given, Process.find(pid), given.request(buffers), how)
+    :history(file, buffers) => show_history(given, file, given.request(buffers))
   }
 }
 
 fn main() -> u8 {
   given = cli.read<Options>("room") catch e { return cli.report(e) }
-  run(given) catch e { io.report(2, "room: {system.unquoted_line("{e}")}") }
+  run(given) catch e {
+    // The reader has gone, as after `| head`.
+    if e is io.Error(failure) and failure.reason is :closed { return 141 }
+    io.report(2, "room: {system.unquoted_line("{e}")}")
+  }
 }

@@ -90,9 +90,10 @@ test "a source or a range that can't be used is refused" with scenarios {
     write_file("empty", "")
     write_file("letter", "Dear Ann,\n")
     expect run_command("map lost") == refusal(`"lost": no such file or folder`)
-    expect run_command("map letter") == refusal("line 1: expected a line of /proc/PID/maps")
-    expect run_command("map empty")
-      == refusal("the map has no mappings to take a range from, so give --range")
+    expect run_command("map letter") == refusal("letter: line 1: expected a line of /proc/PID/maps")
+    write_file("low", "1000-2000 rw-p 0 00:00 0\n")
+    expect run_command("fit empty 1G --range 0-ffffffff") == refusal("empty: it has no mappings")
+    expect run_command("map low") == refusal("nothing is mapped above 00010000, so give --range")
     expect run_command("map saved --range 9-1").exit_code == 2
   })
 }
@@ -323,5 +324,67 @@ test "watch records each sample, but never over another file" with scenarios {
 
     expect run_command("watch 42 -o saved") == refusal(`"saved": it already exists`)
     expect read_file("saved") == converter
+  })
+}
+
+test "history shows what the watch did, and any sample can be a source" with scenarios {
+  with_tool(() => {
+    watcher = start_watch("1.5G --samples 4 -o session")
+    expect watcher.wait_for_exit(1m) == 0
+    expect run_command("history session 1.5G") == CommandResult { stdout: watcher.stdout() }
+    expect watcher.stdout().ends_with(run_command("blockers session").stdout)
+
+    expect run_command("fit session 1.5G").exit_code == 1
+    expect run_command("fit session 1.5G --sample 2").exit_code == 0
+    expect run_command("map session --sample 5") == refusal("session: its last sample is number 4")
+
+    why = "it isn't a recording, which `room watch --out` makes"
+    expect run_command("history saved") == refusal("saved: {why}")
+    expect run_command("map saved --sample 1") == refusal("saved: {why}")
+    expect run_command("map 42 --sample 1") == refusal("42: {why}")
+  })
+}
+
+test "a recording can be read while it's made, and after a kill or a power cut" with scenarios {
+  has_power = each(true, false)
+  with_tool(() => {
+    watcher = start_watch("1.5G -o session")
+    meanwhile = run_command("history session 1.5G")
+    expect to_seconds(meanwhile.stdout) == watch_report
+
+    if has_power { watcher.signal(:kill) } else { scenarios.power_loss() }
+    expect run_command("history session 1.5G") == meanwhile
+  })
+}
+
+test "a damaged recording is reported" with scenarios {
+  with_tool(() => {
+    expect start_watch("--samples 4 -o session").wait_for_exit(1m) == 0
+    whole = read_file("session") else panic("the watch made it")
+
+    write_file("cut", whole[..whole.size - 10])
+    expect run_command("blockers cut") == CommandResult {
+      stdout: run_command("blockers session --sample 3").stdout,
+      stderr: "room: cut: left out its last line, which is incomplete\n",
+    }
+
+    write_file("twice", whole + whole)
+    expect run_command("blockers twice") == refusal("twice: line 5 of the recording is damaged")
+  })
+}
+
+test "a watch stops with an error if its recording can't be written" with scenarios {
+  with_tool(() => {
+    watcher = start_watch("-o session")
+    scenarios.set_disk_fault(:full)
+    expect watcher.wait_for_exit(1m) == 2 and watcher.stderr().contains("session")
+  })
+}
+
+test "a reader that goes away ends the program quietly" with scenarios {
+  with_tool(() => {
+    mapper = start_command("map saved")
+    mapper.close_output()
+    expect mapper.wait_for_exit(1m) == 141 and mapper.stderr() == ""
   })
 }

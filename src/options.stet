@@ -10,7 +10,7 @@ import ./spans { Span }
 
 // Explains why a large allocation may fail in a process that has plenty of memory free.
 //
-// A SOURCE is a process's id, or a file that holds a copy of /proc/PID/maps.
+// A SOURCE is a process's id, a recording from watch, or a copy of /proc/PID/maps.
 pub data Options {
   range: Span?,  // the addresses to look at, in hexadecimal
   align: SizeArgument?,  // start each buffer at a multiple of this (default: 4K)
@@ -18,16 +18,18 @@ pub data Options {
   fixed: List<MarkArgument>,  // never suggest a mapping with this in its name, or at this address
   fixed_over: SizeArgument?,  // never suggest a mapping that's larger than this
   removals: Count = 3,  // suggest removing at most this many mappings
+  sample: Count?,  // use this sample of a recording (default: the last)
   command: Command,
 }
   where Alignment.of(align?.bytes else page_size) is not none,
     "--align must be a power of two, and at least 4K"
 
 pub type Command =
-  | map(source: cli.File)                  // list the mappings and the gaps
+  | map(source: cli.File)  // list the mappings and the gaps
   | fit(source: cli.File, sizes: Buffers)  // test whether buffers of these sizes would all fit
-  | blockers(source: cli.File)             // name the mappings whose removal would open the most
+  | blockers(source: cli.File)  // name the mappings whose removal would open the most
   // track a process's gaps until it ends, or until Ctrl-C
+  | history(recording: cli.File, sizes: List<SizeArgument>)  // show the same from a recording
   | watch(pid: Pid, sizes: List<SizeArgument>, Watch)
 
 pub data Watch {
@@ -71,9 +73,7 @@ pub fn Options.marks(self) -> List<Mark> {
 pub data NoRange {}
 
 pub NoRange is Shown {
-  fn text(self) -> Text {
-    "the map has no mappings to take a range from, so give --range"
-  }
+  fn text(self) -> Text { "nothing is mapped above 00010000, so give --range" }
 }
 
 pub fn Options.range_for(self, map: MemoryMap) -> Span {

@@ -27,7 +27,7 @@ fn only_in(map: MemoryMap, other: MemoryMap) -> List<Mapping> {
 
 pub fn Entry.changes_nothing(self) -> Bool { @removed.is_empty() and @added.is_empty() }
 
-// Returns none if the entry can't have followed that map.
+// Returns none if the entry can't have followed that map. No running process has an empty one.
 pub fn Entry.apply(self, before: MemoryMap) -> Sample? {
   var map = MemoryMap(), to_remove = @removed[..], to_add = @added[..]
   for mapping in before.mappings {
@@ -48,7 +48,8 @@ pub fn Entry.apply(self, before: MemoryMap) -> Sample? {
     if not map.push(added) { return none }
   }
 
-  if to_remove.is_empty() { Sample { at: @at, map, code_address: @code_address } } else { none }
+  if not to_remove.is_empty() or map.mappings.is_empty() { return none }
+  Sample { at: @at, map, code_address: @code_address }
 }
 
 pub type Recorder { path: Path, file: io.File? = none }

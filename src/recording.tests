@@ -16,7 +16,7 @@ test "a sample reads back as it was taken" (
   sample = sample_of(generated_map(shared + new_end + last))
   entry = Entry.between(before, sample)
   expect decode(line_for(entry)) == ([entry], false)
-  expect entry.apply(before) == sample
+  expect entry.apply(before) == if sample.map.mappings.is_empty() { none } else { some(sample) }
   expect entry.changes_nothing() == (before == sample.map)
 }
 

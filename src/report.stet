@@ -1,7 +1,7 @@
 // Words the results for the user.
 import time
 import unicode
-import ./ages { Age, Ages, Tick }
+import ./ages { Age, Ages }
 import ./blockers { Advice }
 import ./fit { Request, Shortage, Verdict }
 import ./layout { Layout }
@@ -9,7 +9,7 @@ import ./maps { Mapping, MemoryMap }
 import ./sizes
 import ./spans { Span }
 
-// Returns a line for each mapping and gap, and then the totals.
+// Returns a line for each mapping and gap.
 pub fn regions(map: MemoryMap, layout: Layout) -> Text {
   rows = layout.regions.map(region => {
     var row: List<Text> = ["{region.span}", sizes.describe(region.span.size())]
@@ -22,19 +22,20 @@ pub fn regions(map: MemoryMap, layout: Layout) -> Text {
     row
   })
 
-  unicode.format_table(rows, [:left, :right]) + "\n" + totals(layout)
+  unicode.format_table(rows, [:left, :right])
 }
 
 fn label(mapping: Mapping) -> Text {
   if mapping.name == "" { "(anonymous)" } else { mapping.name }
 }
 
-pub fn sample(tick: Tick) -> Text {
-  "Sample:       {tick.number}, at {time.format_ms(tick.at)}\n"
-}
+pub fn totals(layout: Layout, ages: Ages) -> Text {
+  var text = ""
+  if ages.latest is some(tick) {
+    text.add("Sample:       {tick.number}, at {time.format_ms(tick.at)}\n")
+  }
 
-pub fn totals(layout: Layout) -> Text {
-  var text = "Range:        {sizes.describe(layout.range.size())} at {layout.range}\n"
+  text.add("Range:        {sizes.describe(layout.range.size())} at {layout.range}\n")
   gaps = layout.gaps().size.with_noun("gap", "gaps")
   text.add("Free:         {sizes.describe(layout.free_size())} in {gaps}\n")
   if layout.largest_gap() is some(gap) {
@@ -45,13 +46,11 @@ pub fn totals(layout: Layout) -> Text {
 }
 
 pub fn verdict(found: Verdict, request: Request, layout: Layout) -> Text {
-  answer = match found {
+  match found {
     :fits(places) => "The buffers fit.\n" + placements(places)
     :no_room(shortage) => "The buffers don't fit.\n{explanation(shortage, request, layout)}\n"
     :undecided => "Undecided: the search ran out of steps. Try again with more --steps.\n"
   }
-
-  totals(layout) + "\n" + answer
 }
 
 fn placements(places: [Span]) -> Text {

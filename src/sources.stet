@@ -4,6 +4,7 @@ import io
 import ./ages { Ages }
 import ./maps { MemoryMap }
 import ./process { Pid, Process, Sample }
+import ./recording { Damaged }
 import ./spans { Address }
 
 // A map, and as much else as its source knows.
@@ -26,12 +27,83 @@ pub fn Snapshot.advance(edit self, take sample: Sample) -> Bool {
   true
 }
 
-// A number is a process's id, and anything else is a file's name.
-pub fn load(source: cli.File) -> Snapshot {
+pub data Unusable { source: Text, problem: Text }
+
+pub Unusable is Shown {
+  fn text(self) -> Text { "{@source}: {@problem}" }
+}
+
+// A number is a process's id, and anything else is a file's name. From a recording, this returns
+// the sample with the wanted number, or else the last.
+pub fn load(source: cli.File, wanted: Int?) -> Snapshot {
   if source.text().parse_digits(10) is some(number) and Pid.of(number) is some(pid) {
+    if wanted is not none { fail not_a_recording(source) }
     sample = Process.find(pid).sample()
     return Snapshot { map: sample.map, code_address: sample.code_address }
   }
 
-  Snapshot { map: maps.parse(io.read(source.path())) }
+  contents = io.read(source.path())
+  if recording.is_recording(contents) {
+    return replay(source, contents, wanted, _ => {})
+  }
+
+  if wanted is not none { fail not_a_recording(source) }
+
+  map = maps.parse(contents) catch e { fail unusable(source, "{e}") }
+
+  // That's what a failed copy leaves, and it would look like room for anything.
+  if map.mappings.is_empty() { fail unusable(source, "it has no mappings") }
+  Snapshot { map }
+}
+
+// Like `load`, but only for a recording. It passes on each sample whose map has changed.
+pub fn load_history<E>(
+  source: cli.File,
+  wanted: Int?,
+  on_change: fn(Snapshot) fails E,
+) -> Snapshot {
+  contents = io.read(source.path())
+  if not recording.is_recording(contents) { fail not_a_recording(source) }
+  replay(source, contents, wanted, on_change)
+}
+
+fn replay<E>(
+  source: cli.File,
+  contents: [u8],
+  wanted: Int?,
+  on_change: fn(Snapshot) fails E,
+) -> Snapshot {
+  (entries, is_cut_short) = recording.decode(contents) catch e { fail unusable(source, "{e}") }
+  if is_cut_short {
+    io.print_error("room: {source}: left out its last line, which is incomplete")
+  }
+
+  count = wanted else entries.size
+  if count > entries.size {
+    fail unusable(source, "its last sample is number {entries.size}")
+  }
+
+  var snapshot = Snapshot {}
+  for index, entry in entries[..count] {
+    // Most samples are like this, and needn't cost a copy of the map.
+    if index > 0 and entry.changes_nothing() and entry.code_address == snapshot.code_address {
+      snapshot.ages.tick(entry.at)
+      continue
+    }
+
+    sample =
+      entry.apply(snapshot.map) else fail unusable(source, "{Damaged { line_number: index + 1 }}")
+
+    if snapshot.advance(sample) { on_change(snapshot) }
+  }
+
+  snapshot
+}
+
+fn unusable(source: cli.File, problem: Str) -> Unusable {
+  Unusable { source: source.text(), problem }
+}
+
+fn not_a_recording(source: cli.File) -> Unusable {
+  unusable(source, "it isn't a recording, which `room watch --out` makes")
 }
