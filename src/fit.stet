@@ -5,7 +5,7 @@ import ./packing
 import ./sizes { ByteCount, page_size }
 import ./spans { Span }
 
-// This many steps of the search take about a second.
+// This many steps of the search take a fraction of a second.
 pub const usual_steps = 100_000_000
 
 pub type Alignment = ByteCount where it >= page_size and (it & (it - 1)) == 0

@@ -1,0 +1,47 @@
+#!/usr/bin/env python3
+"""Runs each command on about as many mappings as Linux allows a process, which is 65,530."""
+import json
+import time
+
+from support import PAGE, Converter, room
+
+COUNT = 65_000
+
+
+def timed(*arguments, code=0):
+    began = time.monotonic()
+    lines = room(*arguments, code=code)
+    print(f"{time.monotonic() - began:5.2f} s  {' '.join(map(str, arguments[:5]))}")
+    return lines
+
+
+with Converter() as converter:
+    # The gaps between these are 11 pages each.
+    first = 0x10000000
+    for index in range(COUNT):
+        assert converter.map(PAGE, first + 12 * index * PAGE)
+    within = f"--range={first:x}-{first + 12 * COUNT * PAGE:x}"
+    pid = converter.pid
+
+    assert len(timed("map", pid, within)) == 2 * COUNT + 4
+    advice = timed("blockers", pid, within, "-n1000")
+    assert advice[1003] == "Removing 1,000 mappings would open 46.91 MiB at 10001000-12eec000."
+    assert len(timed("fit", pid, within, *["20K", "24K"] * 5000)) == 10_005
+    timed("fit", pid, within, "45K", code=1)
+    timed("watch", pid, within, "44K", "--every=1ms", "--samples=10", "-o", "session")
+
+# An hour's recording, at a sample a second, in which a mapping comes or goes once a minute.
+with open("session") as session:
+    start = session.readline()
+unchanged = {**json.loads(start), "added": []}
+with open("hour", "w") as hour:
+    hour.write(start)
+    for second in range(1, 3600):
+        entry = dict(unchanged)
+        if second % 120 == 60:
+            entry["added"] = [{"span": "00100000-00101000"}]
+        elif second % 120 == 0:
+            entry["removed"] = ["00100000-00101000"]
+        hour.write(json.dumps(entry) + "\n")
+
+assert timed("history", "hour", "44K").index("") == 1 + 60
