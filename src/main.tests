@@ -309,6 +309,13 @@ test "watch skips a sample whose map stays torn, and dates a growing mapping" wi
   })
 }
 
+test "watch doesn't run forever when --sample is typed for --samples" with scenarios {
+  with_tool(() => {
+    run = run_command("watch 42 --sample 2")
+    expect run.exit_code == 2 and run.stderr.contains("watch takes --samples, and not --sample")
+  })
+}
+
 test "watch refuses a process that's not there" with scenarios {
   with_tool(() => {
     write_file("/proc/42/maps", "")

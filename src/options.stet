@@ -22,15 +22,15 @@ pub data Options {
   command: Command,
 }
   where Alignment.of(align?.bytes else page_size) is not none,
-    "--align must be a power of two, and at least 4K"
+    "--align must be a power of two, and at least 4K",
+    sample is none or command is not :watch(_, _, _), "watch takes --samples, and not --sample"
 
 pub type Command =
   | map(source: cli.File)  // list the mappings and the gaps
   | fit(source: cli.File, sizes: Buffers)  // test whether buffers of these sizes would all fit
   | blockers(source: cli.File)  // name the mappings whose removal would open the most
-  // track a process's gaps until it ends, or until Ctrl-C
-  | history(recording: cli.File, sizes: List<SizeArgument>)  // show the same from a recording
-  | watch(pid: Pid, sizes: List<SizeArgument>, Watch)
+  | watch(pid: Pid, sizes: List<SizeArgument>, Watch)  // track a process's gaps until it ends
+  | history(recording: cli.File, sizes: List<SizeArgument>)  // replay a watch from its recording
 
 pub data Watch {
   out: cli.File?,     // record the samples in this new file
