@@ -58,16 +58,17 @@ pub fn Recorder.new(take path: Path) -> Recorder { Recorder { path } }
 
 // Each line is synced before the next is written, so a crash can only spoil the last one.
 pub fn Recorder.add(edit self, entry: Entry) {
-  // The file is made this late so that a watch that can't start leaves nothing in the next one's
-  // way.
-  if @file is none {
-    @file = io.create_new(@path, replacing: none)
-    io.sync_parent(@path)
+  line = json.encode(entry) + "\n"
+  if @file is some(file) {
+    file.add(line)
+    file.sync()
+    return
   }
 
-  file = @file else panic("the file was just made")
-  file.add(json.encode(entry) + "\n")
-  file.sync()
+  // The file is made this late so that a watch that can't start leaves none behind. It's private
+  // because Linux hides a process's addresses from other users.
+  io.save_new_private(@path, line)
+  @file = io.open_to_write(@path, create: false)
 }
 
 pub fn is_recording(contents: [u8]) -> Bool { contents.starts_with("\{") }

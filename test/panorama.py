@@ -1,5 +1,6 @@
 #!/usr/bin/env python3
 """Plays out the spec's story on a real 32-bit process, and has the kernel confirm each answer."""
+import os
 import re
 import signal
 import subprocess
@@ -37,6 +38,7 @@ with Converter() as converter:
     lines = ("".join(printed) + watch.stdout.read()).splitlines()
     assert watch.wait() == 0
     assert room("history", "session", "1.5G") == lines
+    assert os.stat("session").st_mode & 0o777 == 0o600
 
     # Each is named, with times on either side of when it was made. Times are cut to milliseconds.
     dated = re.findall(r"(\S+) +64 KiB .* between (\S+) and (\S+) ", "\n".join(lines))
