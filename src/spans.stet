@@ -12,9 +12,23 @@ pub fn Span.size(self) -> Int { @end - @start }
 
 pub fn Span.has(self, address: Int) -> Bool { @start <= address < @end }
 
-pub fn Span.is_inside(self, outer: Span) -> Bool { outer.start <= @start and @end <= outer.end }
+// The other modules' claims are worded with these two, so they have claims of their own.
+pub fn Span.is_inside(self, outer: Span) -> Bool {
+  claim result == every address in @start..@end { outer.has(address) }
 
-pub fn Span.overlaps(self, other: Span) -> Bool { @start < other.end and other.start < @end }
+  prove if not (outer.start <= @start and @end <= outer.end) {
+    not outer.has(@start) or not outer.has(@end - 1)
+  }
+
+  outer.start <= @start and @end <= outer.end
+}
+
+pub fn Span.overlaps(self, other: Span) -> Bool {
+  claim result == any address in @start..@end { other.has(address) }
+
+  prove if @start < other.end and other.start < @end { other.has(max(@start, other.start)) }
+  @start < other.end and other.start < @end
+}
 
 // A span is written as in /proc/PID/maps, so that the user can search for it there.
 pub Span is Shown {
