@@ -100,11 +100,10 @@ fn largest_stretch(space: Layout, costs: [Cost], max_removals: Size) -> Span? {
 
   var best: Span? = none, first = 0, removals = 0
   for last, cost in costs {
+    // The window can be cleared, and couldn't be if it began any earlier.
     invariant can_clear(costs, first, last, max_removals)
-    invariant removals == removals_before(costs, last) - removals_before(costs, first)
     invariant every earlier in 0..first { not can_clear(costs, earlier, last, max_removals) }
-    invariant if best is some(stretch) { is_opening(stretch, space, costs, max_removals) }
-    invariant none_beats(best?.size() else 0, space, costs, last, max_removals)
+    invariant removals == removals_before(costs, last) - removals_before(costs, first)
 
     if cost is :impossible {
       (first, removals) = (last + 1, 0)
@@ -149,11 +148,6 @@ proof fn opening_avoids_fixed(
   require every region in space.regions { layout.is_true_to(region, map.mappings) }
   claim avoids_fixed(stretch, map, space.range, marks)
 
-  prove stretch.is_inside(space.range)
-  prove every i in 0..costs.size {
-    if space.regions[i].span.overlaps(stretch) { costs[i] is not :impossible }
-  }
-
   prove every index, mapping in map.mappings {
     if mapping.span.overlaps(stretch) { not is_fixed(mapping, marks) }
   } by {
@@ -162,7 +156,6 @@ proof fn opening_avoids_fixed(
       prove 0 <= at < costs.size
         and space.regions[at].span.overlaps(mapping.span)
         and space.regions[at].span.overlaps(stretch)
-      prove layout.is_true_to(space.regions[at], map.mappings)
       prove space.regions[at].use is :mapping(shown) and shown == index
     }
   }

@@ -72,8 +72,6 @@ fn is_valid(places: [Span], request: Request, space: Layout) -> Bool {
 
   if places.size != request.sizes.size { return false }
   for i, place in places {
-    invariant every done in 0..i { is_placed(places, done, request, space) }
-
     if place.size() < request.sizes[i] or place.start % request.alignment != 0 { return false }
     if not space.regions.any(region => region.use is :gap and place.is_inside(region.span)) {
       return false

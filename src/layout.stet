@@ -55,6 +55,16 @@ pub fn Layout.of(map: MemoryMap, range: Span) -> Layout {
 
   var regions = List<Region>()
   for index, mapping in map.mappings {
+    // The regions so far are right, and reach to the end of the mapping before this one.
+    invariant is_chain(regions, range.start, covered_end(regions, range))
+    invariant every region in regions { is_true_to(region, map.mappings) }
+    invariant covered_end(regions, range)
+      == if index == 0 {
+        range.start
+      } else {
+        min(max(map.mappings[index - 1].span.end, range.start), range.end)
+      }
+
     if mapping.is_stack() {
       cover_to(edit regions, range, mapping.span.start - stack_guard_size, :gap)
       cover_to(edit regions, range, mapping.span.start, :stack_guard)

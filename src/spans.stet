@@ -16,17 +16,12 @@ pub fn Span.has(self, address: Int) -> Bool { @start <= address < @end }
 pub fn Span.is_inside(self, outer: Span) -> Bool {
   claim result == every address in @start..@end { outer.has(address) }
 
-  prove if not (outer.start <= @start and @end <= outer.end) {
-    not outer.has(@start) or not outer.has(@end - 1)
-  }
-
   outer.start <= @start and @end <= outer.end
 }
 
 pub fn Span.overlaps(self, other: Span) -> Bool {
   claim result == any address in @start..@end { other.has(address) }
 
-  prove if @start < other.end and other.start < @end { other.has(max(@start, other.start)) }
   @start < other.end and other.start < @end
 }
 
