@@ -17,3 +17,26 @@
    that many opens a larger one.
 6. A map that was caught changing is read again, and never used.
 7. A mapping is dated between the last sample that lacked it and the first that had it.
+
+## Other rules
+- The megabyte below the stack isn't free, since Linux keeps it clear. `map` shows it apart from the
+  gaps, and a mapping that's within it is fixed.
+- A mapping that the kernel labels, such as [heap], [stack] or [vdso], is fixed. One that the
+  program has labeled, as [anon:NAME], isn't.
+- A copy of /proc/PID/maps doesn't say which file is the program, so there it takes `--fixed`.
+- A mark is an address if it starts with 0x or has at least eight hexadecimal digits. A mark that
+  matches no mapping gets a warning.
+- Neighboring mappings of one file count as one removal, and all are fixed if one is.
+- More removals are only suggested if they open more than fewer would. Of equal stretches, the
+  lowest is chosen.
+- Size units are powers of 1,024. A buffer is rounded up to pages of 4 KiB, so a machine with larger
+  pages needs `--align`. Printed sizes are rounded down.
+- A map gets 100 attempts, 2 ms apart, to read the same twice. After that a watch warns and skips
+  the sample, and any other command fails.
+- A watch ends when its process does, even if another process has taken the id.
+- A mapping is dated by its oldest part. If a part came later, the last such sample is named too.
+  Times are in UTC.
+- A recording never replaces a file, and only its owner can read it. If its last line is
+  incomplete, that's left out with a warning. Any other line that can't be used is an error.
+- A SOURCE that's a number above 0 is a process's id, so write ./123 for a file. An empty map is
+  refused.
