@@ -23,7 +23,7 @@
   gaps, and a mapping that's within it is fixed.
 - A mapping that the kernel labels, such as [heap], [stack] or [vdso], is fixed. One that the
   program has labeled, as [anon:NAME], isn't.
-- A copy of /proc/PID/maps doesn't say which file is the program, so there it takes `--fixed`.
+- /proc/PID/maps doesn't say which file is the program, so with that or a copy it takes `--fixed`.
 - A mark is an address if it starts with 0x or has at least eight hexadecimal digits. A mark that
   matches no mapping gets a warning.
 - Neighboring mappings of one file count as one removal, and all are fixed if one is.
@@ -33,6 +33,8 @@
   pages needs `--align`. Printed sizes are rounded down.
 - A map gets 100 attempts, 2 ms apart, to read the same twice. After that a watch warns and skips
   the sample, and any other command fails.
+- A map in a file is read twice too, since the file may be /proc/PID/maps itself. One that comes
+  through a pipe can only be read once, so it's trusted as a copy is.
 - A watch ends when its process does, even if another process has taken the id.
 - A mapping is dated by its oldest part. If a part came later, the last such sample is named too.
   Times are in UTC.

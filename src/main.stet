@@ -5,14 +5,23 @@ import system
 import ./blockers
 import ./fit { Request }
 import ./layout { Layout }
+import ./maps
 import ./marks
 import ./options { Options, Watch }
 import ./process { Process }
 import ./recording { Entry, Recorder }
 import ./report
 import ./sources { Snapshot }
+import ./steady
 import ./timeline { Timeline }
 import ./watch
+
+// Whatever the command, a map is only parsed once two reads in a row have agreed on its text,
+// unless it came through a pipe.
+claim before maps.parse(text) {
+  (last steady.read_twice(_) returned agreed and agreed is some((_, read)) and read == text)
+    or last sources.can_be_read_again(_) returned false
+}
 
 fn show_map(given: Options, snapshot: Snapshot) -> u8 {
   space = Layout.of(snapshot.map, given.range_for(snapshot.map))

@@ -1,12 +1,8 @@
 // Takes samples of a running process's memory map, through /proc.
 import io
-import tasks
 import ./maps { MemoryMap }
 import ./spans { Address }
-
-// A map gets this many chances to hold still, with a pause after each.
-const max_attempts = 100
-const retry_pause = 2ms
+import ./steady { max_attempts }
 
 pub type Pid = Int where it > 0
 
@@ -38,7 +34,7 @@ pub fn Process.find(pid: Pid) -> Process {
 pub fn Process.sample(self) -> Sample {
   // The sample's map is parsed from a text that two reads in a row agreed on.
   claim if succeeds {
-    last read_twice(_) returned agreed
+    last steady.read_twice(_) returned agreed
       and agreed is some((_, text))
       and last maps.parse(parsed) returned map
       and parsed == text
@@ -46,7 +42,8 @@ pub fn Process.sample(self) -> Sample {
   }
 
   for _ in 0..max_attempts {
-    if read_twice(@pid) is some((at, text)) {
+    reading = steady.read_twice("/proc/{@pid}/maps") catch e { fail_read(@pid, e) }
+    if reading is some((at, text)) {
       // This comes after the map, to show that the process lasted until the map was read.
       Status { start_time, code_address } = read_status(@pid)
       if start_time != @start_time or text.is_empty() { fail Error { pid: @pid, reason: :gone } }
@@ -55,33 +52,13 @@ pub fn Process.sample(self) -> Sample {
       map = some(maps.parse(text)) catch maps.ParseError { problem: :out_of_order, .. } { none }
 
       // A process has no code address while it's ending, or starting another program.
-      if map is some(steady) and code_address != 0 {
-        return Sample { at, map: steady, code_address }
-      }
+      if map is some(whole) and code_address != 0 { return Sample { at, map: whole, code_address } }
     }
 
-    if tasks.sleep(retry_pause) is not :woke { fail NoAnswer {} }
+    steady.pause()
   }
 
   fail Error { pid: @pid, reason: :kept_changing }
-}
-
-// Linux hands a map over a few kilobytes at a time, and lets the process change it in between. So
-// one read may mix several states, and nothing in the text has to show it. Returns the text that
-// two reads in a row agree on, and a time between those reads.
-fn read_twice(pid: Pid) -> (Moment, List<u8>)? {
-  claim if succeeds { read_map.calls.size == 2 }
-  claim if succeeds and result is some((_, text)) {
-    every read_map(_) returned reading { reading == text }
-  }
-
-  first = read_map(pid)
-  at = Clock.now()
-  if read_map(pid) == first { (at, first) } else { none }
-}
-
-fn read_map(pid: Pid) -> List<u8> {
-  io.read("/proc/{pid}/maps") catch e { fail_read(pid, e) }
 }
 
 data Status { start_time: u64, code_address: Address }

@@ -6,6 +6,7 @@ import ./maps { MemoryMap }
 import ./process { Pid, Process, Sample }
 import ./recording { Damaged }
 import ./spans { Address }
+import ./steady
 
 // A map, and as much else as its source knows.
 pub data Snapshot {
@@ -49,11 +50,51 @@ pub fn load(source: cli.File, wanted: Int?) -> Snapshot {
 
   if wanted is not none { fail not_a_recording(source) }
 
-  map = maps.parse(contents) catch e { fail unusable(source, "{e}") }
+  // The file may be /proc/PID/maps itself, under any name.
+  map = (if can_be_read_again(source) {
+    read_steady_map(source)
+  } else {
+    maps.parse(contents)
+  }) catch maps.ParseError(e) {
+    fail unusable(source, "{e}")
+  }
 
   // That's what a failed copy leaves, and it would look like room for anything.
   if map.mappings.is_empty() { fail unusable(source, "it has no mappings") }
   Snapshot { map }
+}
+
+// A pipe gives its contents only once.
+pub fn can_be_read_again(source: cli.File) -> Bool { io.stat(source.path())?.kind is :file | none }
+
+fn read_steady_map(source: cli.File) -> MemoryMap {
+  // The map is parsed from a text that two reads in a row agreed on.
+  claim if succeeds {
+    last steady.read_twice(_) returned agreed
+      and agreed is some((_, text))
+      and last maps.parse(parsed) returned map
+      and parsed == text
+      and map == result
+  }
+
+  var torn: List<u8>? = none
+  for _ in 0..steady.max_attempts {
+    if steady.read_twice(source.path()) is some((_, text)) {
+      // Two reads could be torn in the same way. If the next two are as well, it was saved that
+      // way.
+      map = some(maps.parse(text)) catch e {
+        if e.problem is not :out_of_order or torn == text { fail e }
+        torn = text
+        none
+      }
+
+      if take map is some(whole) { return whole }
+    }
+
+    steady.pause()
+  }
+
+  fail unusable(source, "it changed every time that it was read")
 }
 
 // Like `load`, but only for a recording. It passes on each sample whose map has changed.

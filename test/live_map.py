@@ -1,10 +1,13 @@
 #!/usr/bin/env python3
 """Checks `room map` against the kernel, on a real 32-bit process."""
-from support import PAGE, Converter, room, span
+import os
+import subprocess
+
+from support import PAGE, PROGRAM, Converter, room, span
 
 
-def regions(pid):
-    lines = room("map", pid)
+def regions(source):
+    lines = room("map", source)
     return [(span(line.split()[0]), line.split()[3]) for line in lines[: lines.index("")]]
 
 
@@ -18,6 +21,13 @@ with Converter() as converter:
         real = [(span(line.split()[0]), line.split()[1]) for line in lines]
     assert [region for region in shown if region[1] not in ("gap", "----")] == real
     assert all(below[0][1] == above[0][0] for below, above in zip(shown, shown[1:]))
+
+    # A pipe can only be read once, and a file on standard input is read again from its start.
+    with open(f"/proc/{converter.pid}/maps") as live:
+        for stdin in ({"stdin": live}, {"input": open(live.name).read()}):
+            command = [PROGRAM, "map", "/dev/stdin"]
+            printed = subprocess.run(command, capture_output=True, text=True, **stdin)
+            assert printed.stdout.splitlines() == room("map", converter.pid), printed
 
     # The kernel gives out each gap whole, but nothing much larger, and then no gap is left.
     gaps = sorted((end - start for (start, end), use in shown if use == "gap"), reverse=True)
@@ -35,8 +45,10 @@ with Converter() as converter:
     converter.map(PAGE, high)
     converter.send(0, low, high)
 
-    for _ in range(40):
-        starts = [start for (start, _), use in regions(converter.pid) if use != "gap"]
+    # The live file is as safe a source as the id, even under another name.
+    os.symlink(f"/proc/{converter.pid}/maps", "link")
+    for source in [converter.pid, f"/proc/{converter.pid}/maps", "link"] * 40:
+        starts = [start for (start, _), use in regions(source) if use != "gap"]
         [low_at] = [at - low for at in starts if low <= at < low + places * PAGE]
         [high_at] = [at - high for at in starts if high <= at < high + places * PAGE]
-        assert (low_at - high_at) // PAGE % places in (0, 1), (low_at, high_at)
+        assert (low_at - high_at) // PAGE % places in (0, 1), (source, low_at, high_at)
