@@ -19,8 +19,9 @@
 7. A mapping is dated between the last sample that lacked it and the first that had it.
 
 ## Other rules
-- The megabyte below the stack isn't free, since Linux keeps it clear. `map` shows it apart from the
-  gaps, and a mapping that's within it is fixed.
+- The megabyte below the stack isn't free, since Linux keeps it clear, and `map` shows it apart from
+  the gaps. But if a mapping lies within it, Linux only keeps clear the part above that mapping, so
+  the part below is a gap. A mapping that's even partly within the megabyte is fixed.
 - A mapping that the kernel labels, such as [heap], [stack] or [vdso], is fixed. One that the
   program has labeled, as [anon:NAME], isn't.
 - /proc/PID/maps doesn't say which file is the program, so with that or a copy it takes `--fixed`.

@@ -26,13 +26,13 @@ pub type Shortage =
   | no_gap_for(Int)  // Enough is free, but no gap can hold a buffer of this size.
   | no_arrangement   // Each buffer would fit alone, but they don't together.
 
-// Says that each buffer has a place of its own that's large enough, aligned and unmapped.
+// Says that each buffer has a place of its own that's large enough, aligned and free.
 spec fn is_safe(places: [Span], request: Request, mappings: [Mapping], range: Span) -> Bool {
   places.size == request.sizes.size and every i in 0..places.size {
     places[i].size() >= request.sizes[i]
       and places[i].start % request.alignment == 0
       and places[i].is_inside(range)
-      and (every mapping in mappings { not mapping.span.overlaps(places[i]) })
+      and layout.is_free(places[i], mappings)
       and every j in 0..i { not places[j].overlaps(places[i]) }
   }
 }

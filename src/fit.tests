@@ -21,6 +21,17 @@ test "says why buffers don't fit" {
   expect verdict([5 * page, 5 * page]) == :no_room(:no_arrangement)
 }
 
+test "a buffer stays out of the stack's guard, which ends at the next mapping down" {
+  stack = Mapping { span: pages(1000, 1010), name: "[stack]" }
+  (map, free_pages) =
+    each((map_of([stack]), 744), (map_of([Mapping { span: pages(900, 901) }, stack]), 900))
+
+  expect decide(map, pages(0, 1010), Request { sizes: [free_pages * page] })
+    == :fits([pages(0, free_pages)])
+  expect decide(map, pages(0, 1010), Request { sizes: [free_pages * page, 1] })
+    == :no_room(:too_little_free)
+}
+
 test "the largest sizes don't overflow" {
   expect verdict(List.filled(100, 1 << 57), alignment: 1 << 57) == :no_room(:too_little_free)
   expect verdict([1], alignment: 1 << 57) == :no_room(:no_gap_for(page))

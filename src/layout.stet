@@ -2,7 +2,7 @@
 import ./maps { Mapping, MemoryMap }
 import ./spans { Span }
 
-// Linux places nothing this close below the stack, so that the stack can't grow into it.
+// Linux keeps this much clear below the stack, so that the stack can't grow into anything.
 pub const stack_guard_size = 1 << 20
 
 // Most systems refuse to map anything below this address (vm.mmap_min_addr).
@@ -31,15 +31,38 @@ pub spec fn is_chain(regions: [Region], start: Int, end: Int) -> Bool {
     and every region in regions { start <= region.span.start and region.span.end <= end }
 }
 
+// Says that Linux would refuse these addresses for being too near the stack. It only compares a new
+// mapping with the next one above, so any other mapping that's in between lifts the rule.
+pub spec fn crowds_stack(span: Span, mappings: [Mapping]) -> Bool {
+  any stack in mappings {
+    stack.is_stack()
+      and span.end <= stack.span.start < span.end + stack_guard_size
+      and every other in mappings { not (span.end <= other.span.start < stack.span.start) }
+  }
+}
+
+// Says that an allocation could have these addresses.
+pub spec fn is_free(span: Span, mappings: [Mapping]) -> Bool {
+  (every mapping in mappings { not mapping.span.overlaps(span) })
+    and not crowds_stack(span, mappings)
+}
+
+// Says that these addresses are in the megabyte below the stack, with nothing mapped up to it.
+pub spec fn is_stack_guard(span: Span, mappings: [Mapping]) -> Bool {
+  any stack in mappings {
+    stack.is_stack()
+      and span.end <= stack.span.start <= span.start + stack_guard_size
+      and every other in mappings {
+        other.span.end <= span.start or stack.span.start <= other.span.start
+      }
+  }
+}
+
 // Says that a region is what it's said to be.
 pub spec fn is_true_to(region: Region, mappings: [Mapping]) -> Bool {
   match region.use {
-    :gap => every mapping in mappings { not mapping.span.overlaps(region.span) }
-    :stack_guard => (every mapping in mappings { not mapping.span.overlaps(region.span) })
-      and any mapping in mappings {
-        mapping.is_stack()
-          and region.span.end <= mapping.span.start <= region.span.start + stack_guard_size
-      }
+    :gap => is_free(region.span, mappings)
+    :stack_guard => is_stack_guard(region.span, mappings)
     :mapping(index) => index < mappings.size and region.span.is_inside(mappings[index].span)
   }
 }

@@ -26,7 +26,7 @@ pub fn is_fixed(mapping: Mapping, marks: [Mark]) -> Bool {
 fn is_kernels(name: Str) -> Bool { name.starts_with("[") and not name.starts_with("[anon") }
 
 // Returns the marks that the user needn't give. One kind is for the program's own file. The other
-// is for whatever is within the stack's guard, whose addresses no allocation could get.
+// is for whatever is in the megabyte below the stack, since removing it could widen the guard.
 pub fn built_in(map: MemoryMap, code_address: Address?) -> List<Mark> {
   program = file_at(map, code_address)
   var marks = List<Mark>()

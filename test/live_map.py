@@ -36,6 +36,19 @@ with Converter() as converter:
         assert converter.map(size) is not None, size
     assert not any(use == "gap" for _, use in regions(converter.pid))
 
+# Near the stack, the gaps are just the pages that the kernel gives out, whether the megabyte below
+# it is empty, or has a mapping across its edge, or one or two inside it.
+for intruders in ([], [(258, 4)], [(100, 1)], [(200, 1), (1, 1)]):
+    with Converter() as converter:
+        [stack] = [end for (_, end), use in regions(converter.pid) if use == "----"]
+        for pages_below, count in intruders:
+            assert converter.map(count * PAGE, stack - pages_below * PAGE)
+
+        gaps = [where for where, use in regions(converter.pid) if use == "gap"]
+        for at in range(stack - 300 * PAGE, stack, PAGE):
+            is_in_gap = any(start <= at < end for start, end in gaps)
+            assert converter.would_give(at) == is_in_gap, (intruders, (stack - at) // PAGE)
+
 # Two pages move in step at the two ends of a long map, so a torn read shows them far apart.
 with Converter() as converter:
     low, high, places = 0x10000000, 0x80000000, 65536

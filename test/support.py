@@ -58,5 +58,11 @@ class Converter:
         flags = PRIVATE_ANONYMOUS | NO_RESERVE | (FIXED_NO_REPLACE if at else 0)
         return self.call(MMAP, at or 0, size, access, flags, 0xFFFFFFFF)
 
+    def would_give(self, at):
+        """Says whether the kernel gives out this page when it's asked to, but not forced to."""
+        given = self.call(MMAP, at, PAGE, 3, PRIVATE_ANONYMOUS, 0xFFFFFFFF)
+        self.unmap(given, PAGE)
+        return given == at
+
     def unmap(self, at, size):
         assert self.call(MUNMAP, at, size) == 0
