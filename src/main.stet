@@ -5,8 +5,8 @@ import system
 import ./blockers
 import ./fit { Request }
 import ./layout { Layout }
-import ./maps
-import ./marks
+import ./maps { Mapping }
+import ./marks { Mark }
 import ./options { Options, Watch }
 import ./process { Process }
 import ./recording { Entry, Recorder }
@@ -21,6 +21,13 @@ import ./watch
 claim before maps.parse(text) {
   (last steady.read_twice(_) returned agreed and agreed is some((_, read)) and read == text)
     or last sources.can_be_read_again(_) returned false
+}
+
+// All advice comes from show_advice, which is given the options just as they were read.
+claim never uses report.advice except [show_advice]
+
+claim before show_advice(given, _) {
+  any cli.read<Options>(_, _, _, _, _) returned read { identical(given, read) }
 }
 
 fn show_map(given: Options, snapshot: Snapshot) -> u8 {
@@ -54,7 +61,53 @@ fn show_blockers(given: Options, snapshot: Snapshot) -> u8 {
   0
 }
 
+// Says which mappings are fixed, as README.md and NOTES.md have it.
+spec fn must_stay(mapping: Mapping, given: Options, snapshot: Snapshot) -> Bool {
+  (any fixed in given.fixed {
+    match fixed.mark {
+      :name(text) => mapping.name.contains(text)
+      :addresses(span) => span.overlaps(mapping.span)
+      :larger_than(size) => mapping.span.end - mapping.span.start > size
+    }
+  })
+    or (given.fixed_over is some(limit) and mapping.span.end - mapping.span.start > limit.bytes)
+    or (mapping.name.starts_with("[") and not mapping.name.starts_with("[anon"))
+    or marks.is_programs(mapping.span, snapshot.map, snapshot.code_address)
+    or marks.is_near_stack(mapping.span, snapshot.map)
+}
+
+fn all_marks(given: Options, snapshot: Snapshot) -> List<Mark> {
+  claim every mapping: Mapping {
+    marks.is_fixed(mapping, result) == must_stay(mapping, given, snapshot)
+  }
+
+  given.marks() + marks.built_in(snapshot.map, snapshot.code_address)
+}
+
 fn show_advice(given: Options, snapshot: Snapshot) {
+  // The advice is for this map, with just those mappings fixed, and it's shown as it was found.
+  claim before blockers.advise(map, range, chosen, max_removals) {
+    map == snapshot.map
+      and (given.range is none or given.range == range)
+      and max_removals == given.removals
+      and every mapping: Mapping {
+        marks.is_fixed(mapping, chosen) == must_stay(mapping, given, snapshot)
+      }
+  }
+
+  claim before report.advice(shown, _, _) {
+    last blockers.advise(_, _, _, _) returned found and found == shown
+  }
+
+  // So no part of a mapping that has to stay is ever named for removal.
+  claim before report.advice(shown, _, _) {
+    every mapping in snapshot.map.mappings {
+      if must_stay(mapping, given, snapshot) {
+        every blocker in shown.blockers { not blocker.span.overlaps(mapping.span) }
+      }
+    }
+  }
+
   map = snapshot.map
 
   // A mistyped mark would silently leave its mapping open to suggestion.
@@ -64,8 +117,7 @@ fn show_advice(given: Options, snapshot: Snapshot) {
     }
   }
 
-  all_marks = given.marks() + marks.built_in(map, snapshot.code_address)
-  advice = blockers.advise(map, given.range_for(map), all_marks, given.removals)
+  advice = blockers.advise(map, given.range_for(map), all_marks(given, snapshot), given.removals)
   io.write_stdout("\n" + report.advice(advice, given.removals, snapshot.ages))
 }
 

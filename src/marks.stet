@@ -28,9 +28,24 @@ fn is_kernels(name: Str) -> Bool { name.starts_with("[") and not name.starts_wit
 // Returns the marks that the user needn't give. One kind is for the program's own file. The other
 // is for whatever is in the megabyte below the stack, since removing it could widen the guard.
 pub fn built_in(map: MemoryMap, code_address: Address?) -> List<Mark> {
+  claim every mapping: Mapping {
+    result.any(mark => mark.covers(mapping))
+      == (is_programs(mapping.span, map, code_address) or is_near_stack(mapping.span, map))
+  }
+
   program = file_at(map, code_address)
   var marks = List<Mark>()
-  for mapping in map.mappings {
+  for index, mapping in map.mappings {
+    invariant every other: Mapping {
+      marks.any(mark => mark.covers(other)) == any i in 0..index {
+        done = map.mappings[i]
+        (program is not none and done.file == program and done.span.overlaps(other.span))
+          or (done.is_stack()
+            and done.span.start - stack_guard_size < other.span.end
+            and other.span.start < done.span.end)
+      }
+    }
+
     if program is not none and mapping.file == program { marks.push(:addresses(mapping.span)) }
     if mapping.is_stack() {
       guard_start = max(mapping.span.start - stack_guard_size, 0)
@@ -39,6 +54,24 @@ pub fn built_in(map: MemoryMap, code_address: Address?) -> List<Mark> {
   }
 
   marks
+}
+
+// Says that some of these addresses belong to the file that has the program's code.
+pub spec fn is_programs(span: Span, map: MemoryMap, code_address: Address?) -> Bool {
+  code_address is some(address) and any code in map.mappings {
+    code.span.has(address)
+      and code.file is not none
+      and any part in map.mappings { part.file == code.file and part.span.overlaps(span) }
+  }
+}
+
+// Says that some of these addresses are in the stack, or in the megabyte below it.
+pub spec fn is_near_stack(span: Span, map: MemoryMap) -> Bool {
+  any stack in map.mappings {
+    stack.is_stack()
+      and stack.span.start - stack_guard_size < span.end
+      and span.start < stack.span.end
+  }
 }
 
 fn file_at(map: MemoryMap, address: Address?) -> maps.FileId? {

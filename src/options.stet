@@ -64,6 +64,10 @@ pub fn Options.request(self, buffers: [SizeArgument]) -> Request {
 pub fn Options.marks(self) -> List<Mark> {
   claim every given in @fixed { result.has(given.mark) }
   claim if @fixed_over is some(limit) { result.has(:larger_than(limit.bytes)) }
+  claim every mark in result {
+    (any given in @fixed { given.mark == mark })
+      or (@fixed_over is some(limit) and mark == :larger_than(limit.bytes))
+  }
 
   var chosen = @fixed.map(given => given.mark)
   if @fixed_over is some(limit) { chosen.push(:larger_than(limit.bytes)) }
