@@ -1,7 +1,9 @@
 // Finds the few mappings whose removal would open the largest stretch of addresses.
-import ./layout { Layout, Region }
+part proofs/blockers
+
+import ./layout { Layout, Region, crowds_stack }
 import ./maps { Mapping, MemoryMap }
-import ./marks { Mark, is_fixed }
+import ./marks { Mark, is_fixed, is_near_stack }
 import ./spans { Span }
 
 // The largest stretch that removing this many mappings would open.
@@ -13,6 +15,8 @@ pub data Advice {
 }
 
 pub fn advise(map: MemoryMap, range: Span, marks: [Mark], max_removals: Int) -> Advice {
+  proved require is_stack_fixed(map, marks)
+
   // Nothing that's fixed is suggested, whether alone or as part of a file.
   claim every blocker in result.blockers { not is_fixed(blocker, marks) }
   claim every mapping in map.mappings {
@@ -30,24 +34,135 @@ pub fn advise(map: MemoryMap, range: Span, marks: [Mark], max_removals: Int) -> 
     }
   }
 
+  // No stretch reaches into the stack's guard, and the guard is no wider once the blockers have
+  // gone.
+  claim every opening in result.openings { not crowds_stack(opening.stretch, map.mappings) }
+  claim every blocker in result.blockers { not is_near_stack(blocker.span, map) }
+
+  // Each stretch takes just as many removals as it says, and no other is as good.
+  claim every opening in result.openings {
+    opening.removals <= max_removals and is_best(opening, map.with_files_joined(), range, marks)
+  }
+
+  // No choice is left out. Whatever the removals could open, one that's listed opens as much with
+  // no more of them, unless as much is free already.
+  claim every stretch: Span {
+    if can_open(stretch, map.with_files_joined(), range, marks)
+        and removals_for(stretch, map.with_files_joined()) <= max_removals {
+      is_matched(stretch, result.openings, map.with_files_joined(), range)
+    }
+  }
+
+  // The openings rise, and the blockers are just the mappings that are in the way of the last.
+  claim every i in 1..result.openings.size {
+    result.openings[i - 1].removals < result.openings[i].removals
+  }
+
+  claim result.blockers.size == (result.openings.last()?.removals else 0)
+  claim every blocker in result.blockers { map.with_files_joined().mappings.has(blocker) }
+
   joined = map.with_files_joined()
   space = Layout.of(joined, range)
   costs = space.regions.map(region => cost_to_clear(region, joined, marks))
 
   var openings = List<Opening>(), size_to_beat = space.largest_gap()?.size() else 0
-  for removals in 1..=min(max_removals, costs.count(cost => cost is :one_removal)) {
-    invariant every opening in openings { avoids_fixed(opening.stretch, joined, range, marks) }
+  most_removals = min(max_removals, costs.count(cost => cost is :one_removal))
+  proof stack_is_fixed_when_joined(map, joined, marks)
+  prove is_priced(costs, space, joined, marks)
+  proof largest_gap_is_unbeaten(size_to_beat, space, joined, marks)
+  for removals in 1..most_removals + 1 {
+    invariant every opening in openings {
+      1 <= opening.removals < removals and is_best(opening, joined, range, marks)
+    }
 
-    stretch = largest_stretch(space, costs, removals) else continue
-    proof opening_avoids_fixed(stretch, joined, space, marks, costs, removals)
+    invariant every i in 1..openings.size { openings[i - 1].removals < openings[i].removals }
+    invariant size_to_beat
+      == (openings.last()?.stretch.size() else space.largest_gap()?.size() else 0)
+    invariant is_upper_bound(size_to_beat, removals - 1, joined, range, marks)
+    invariant every stretch: Span {
+      if can_open(stretch, joined, range, marks) and removals_for(stretch, joined) < removals {
+        is_matched(stretch, openings, joined, range)
+      }
+    }
+
+    found = largest_stretch(space, costs, removals)
+    proof no_stretch_beats(found?.size() else 0, removals, costs, space, joined, marks)
+    stretch = found else continue
+    proof opening_can_be_opened(stretch, removals, costs, space, joined, marks)
     if stretch.size() <= size_to_beat { continue }
     size_to_beat = stretch.size()
     openings.push(Opening { removals, stretch })
   }
 
+  prove every stretch: Span {
+    if can_open(stretch, joined, range, marks) {
+      removals_for(stretch, joined) <= costs.count(cost => cost is :one_removal)
+    }
+  } by {
+    stretch_is_in_a_run(stretch, costs, space, joined, marks)
+  }
+
+  prove every opening in openings { not crowds_stack(opening.stretch, map.mappings) } by {
+    joining_keeps_the_guard(opening.stretch, map, joined, range, marks)
+  }
+
   best = openings.last() else return Advice { openings, blockers: [] }
   blockers = joined.mappings.filter(mapping => mapping.span.overlaps(best.stretch))
   Advice { openings, blockers }
+}
+
+pub spec fn is_stack_fixed(map: MemoryMap, marks: [Mark]) -> Bool {
+  every mapping: Mapping {
+    if is_near_stack(mapping.span, map) { is_fixed(mapping, marks) }
+  }
+}
+
+// Says that a stretch would be free if the mappings in it were removed, and that they all may be.
+spec fn can_open(stretch: Span, map: MemoryMap, range: Span, marks: [Mark]) -> Bool {
+  stretch.is_inside(range)
+    and not crowds_stack(stretch, map.mappings)
+    and every mapping in map.mappings {
+      if mapping.span.overlaps(stretch) { not is_fixed(mapping, marks) }
+    }
+}
+
+spec fn removals_for(stretch: Span, map: MemoryMap) -> Int {
+  map.mappings.count(mapping => mapping.span.overlaps(stretch))
+}
+
+// Says that this many removals, or fewer, can't open more than `size`.
+spec fn is_upper_bound(
+  size: Int,
+  removals: Int,
+  map: MemoryMap,
+  range: Span,
+  marks: [Mark],
+) -> Bool {
+  every stretch: Span {
+    if can_open(stretch, map, range, marks) and removals_for(stretch, map) <= removals {
+      stretch.size() <= size
+    }
+  }
+}
+
+// Says that an opening takes that many removals, that no others open more, and that fewer open
+// less.
+spec fn is_best(opening: Opening, map: MemoryMap, range: Span, marks: [Mark]) -> Bool {
+  can_open(opening.stretch, map, range, marks)
+    and removals_for(opening.stretch, map) == opening.removals
+    and opening.removals >= 1
+    and is_upper_bound(opening.stretch.size(), opening.removals, map, range, marks)
+    and is_upper_bound(opening.stretch.size() - 1, opening.removals - 1, map, range, marks)
+}
+
+// Says that as much as this stretch is free, or is opened with no more removals than it takes.
+spec fn is_matched(stretch: Span, openings: [Opening], map: MemoryMap, range: Span) -> Bool {
+  (any free: Span {
+    free.is_inside(range) and layout.is_free(free, map.mappings) and free.size() >= stretch.size()
+  })
+    or any opening in openings {
+      opening.removals <= removals_for(stretch, map) and opening.stretch.size() >= stretch.size()
+    }
 }
 
 type Cost = nothing | one_removal | impossible
@@ -127,36 +242,4 @@ fn largest_stretch(space: Layout, costs: [Cost], max_removals: Size) -> Span? {
   }
 
   best
-}
-
-spec fn avoids_fixed(stretch: Span, map: MemoryMap, range: Span, marks: [Mark]) -> Bool {
-  stretch.is_inside(range) and every mapping in map.mappings {
-    if mapping.span.overlaps(stretch) { not is_fixed(mapping, marks) }
-  }
-}
-
-proof fn opening_avoids_fixed(
-  stretch: Span,
-  map: MemoryMap,
-  space: Layout,
-  marks: [Mark],
-  costs: [Cost],
-  removals: Int,
-) {
-  require costs.size == space.regions.size and is_opening(stretch, space, costs, removals)
-  require every i in 0..costs.size { costs[i] == cost_to_clear(space.regions[i], map, marks) }
-  require every region in space.regions { layout.is_true_to(region, map.mappings) }
-  claim avoids_fixed(stretch, map, space.range, marks)
-
-  prove every index, mapping in map.mappings {
-    if mapping.span.overlaps(stretch) { not is_fixed(mapping, marks) }
-  } by {
-    if mapping.span.overlaps(stretch) {
-      spec at = layout.index_at(space.regions, max(mapping.span.start, stretch.start))
-      prove 0 <= at < costs.size
-        and space.regions[at].span.overlaps(mapping.span)
-        and space.regions[at].span.overlaps(stretch)
-      prove space.regions[at].use is :mapping(shown) and shown == index
-    }
-  }
 }

@@ -91,3 +91,27 @@ test "a stretch stops at the stack's guard" {
   expect advise(map, pages(0, 1010), [], 3).openings
     == [Opening { removals: 1, stretch: pages(0, 744) }]
 }
+
+test "a stretch may end in the megabyte below the stack, at a mapping that stays there" {
+  map = map_of([
+    Mapping { span: pages(5, 6) },
+    Mapping { span: pages(900, 901) },
+    Mapping { span: pages(1000, 1010), name: "[stack]" },
+  ])
+
+  expect advise(map, pages(0, 1010), marks.built_in(map, none), 3) == Advice {
+    openings: [Opening { removals: 1, stretch: pages(0, 900) }],
+    blockers: [Mapping { span: pages(5, 6) }],
+  }
+}
+
+test "of two equal stretches, the lower is chosen" {
+  map = map_of([
+    mapping_of(pages(5, 6), :anonymous),
+    mapping_of(pages(10, 11), :heap),
+    mapping_of(pages(15, 16), :anonymous),
+  ])
+
+  expect advise(map, pages(0, 21), [], 3).openings
+    == [Opening { removals: 1, stretch: pages(0, 10) }]
+}

@@ -59,28 +59,33 @@ pub spec fn is_stack_guard(span: Span, mappings: [Mapping]) -> Bool {
 }
 
 // Says that a region is what it's said to be.
-pub spec fn is_true_to(region: Region, mappings: [Mapping]) -> Bool {
+pub spec fn is_true_to(region: Region, mappings: [Mapping], range: Span) -> Bool {
   match region.use {
     :gap => is_free(region.span, mappings)
     :stack_guard => is_stack_guard(region.span, mappings)
-    :mapping(index) => index < mappings.size and region.span.is_inside(mappings[index].span)
+    :mapping(index) => index < mappings.size
+      and region.span.start == max(mappings[index].span.start, range.start)
+      and region.span.end == min(mappings[index].span.end, range.end)
   }
+}
+
+pub spec fn is_layout_of(space: Layout, map: MemoryMap) -> Bool {
+  (every region in space.regions { is_true_to(region, map.mappings, space.range) })
+    // A gap is never shown in pieces.
+    and every i in 1..space.regions.size {
+      not (space.regions[i - 1].use is :gap and space.regions[i].use is :gap)
+    }
 }
 
 pub fn Layout.of(map: MemoryMap, range: Span) -> Layout {
   claim result.range == range
-  claim every region in result.regions { is_true_to(region, map.mappings) }
-
-  // A gap is never shown in pieces.
-  claim every i in 1..result.regions.size {
-    not (result.regions[i - 1].use is :gap and result.regions[i].use is :gap)
-  }
+  claim is_layout_of(result, map)
 
   var regions = List<Region>()
   for index, mapping in map.mappings {
     // The regions so far are right, and reach to the end of the mapping before this one.
     invariant is_chain(regions, range.start, covered_end(regions, range))
-    invariant every region in regions { is_true_to(region, map.mappings) }
+    invariant every region in regions { is_true_to(region, map.mappings, range) }
     invariant covered_end(regions, range)
       == if index == 0 {
         range.start
@@ -128,7 +133,14 @@ pub fn Layout.gaps(self) -> List<Span> {
 
 pub fn Layout.free_size(self) -> Int { @gaps().sum(gap => gap.size()) }
 
-pub fn Layout.largest_gap(self) -> Span? { @gaps().max_by(gap => gap.size()) }
+pub fn Layout.largest_gap(self) -> Span? {
+  claim if result is some(gap) { @regions.has(Region { span: gap, use: :gap }) }
+  claim every region in @regions {
+    if region.use is :gap { result is some(gap) and region.span.size() <= gap.size() }
+  }
+
+  @gaps().max_by(gap => gap.size())
+}
 
 // Finds the region that has an address, as proof that there is one.
 pub spec fn index_at(regions: [Region], address: Int) -> Int {
@@ -141,4 +153,20 @@ pub spec fn index_at(regions: [Region], address: Int) -> Int {
   last = regions.size - 1
   if last <= 0 or regions[last].span.start <= address { return last }
   index_at(regions[..last], address)
+}
+
+// The gaps leave out nothing that's free.
+pub proof fn free_span_is_in_a_gap(span: Span, space: Layout, map: MemoryMap) {
+  require is_layout_of(space, map), span.is_inside(space.range), is_free(span, map.mappings)
+  claim any region in space.regions { region.use is :gap and span.is_inside(region.span) }
+
+  prove every region in space.regions {
+    if region.span.overlaps(span) { region.use is :gap }
+  } by {
+    if region.use is :stack_guard { prove crowds_stack(span, map.mappings) }
+  }
+
+  at = index_at(space.regions, span.start)
+  prove space.regions[at].span.overlaps(span)
+  if space.regions[at].span.end < span.end { prove space.regions[at + 1].span.overlaps(span) }
 }

@@ -42,6 +42,14 @@ pub fn MemoryMap.with_files_joined(self) -> MemoryMap {
     any whole in result.mappings { part.span.is_inside(whole.span) and part.name == whole.name }
   }
 
+  // Nothing else is joined, and nothing is added.
+  claim every whole in result.mappings { is_made_of(whole, @mappings) }
+
+  // No file is left in neighboring parts.
+  claim every i in 1..result.mappings.size {
+    not result.mappings[i - 1].continues_in(result.mappings[i])
+  }
+
   var joined = List<Mapping>()
   for mapping in @mappings {
     if edit joined.last() is some(last) and last.continues_in(mapping) {
@@ -52,6 +60,18 @@ pub fn MemoryMap.with_files_joined(self) -> MemoryMap {
   }
 
   MemoryMap { mappings: joined }
+}
+
+// Says that a mapping is one of these parts, or an unbroken run of them that are all of one file.
+pub spec fn is_made_of(whole: Mapping, parts: [Mapping]) -> Bool {
+  (any first in parts {
+    first.span.start == whole.span.start
+      and first.name == whole.name
+      and (whole.file is not none or first == whole)
+  })
+    and every address in whole.span.start..whole.span.end {
+      any part in parts { part.span.has(address) and part.file == whole.file }
+    }
 }
 
 fn Mapping.continues_in(self, next: Mapping) -> Bool {
