@@ -26,10 +26,12 @@ pub type Shortage =
   | no_gap_for(Int)  // Enough is free, but no gap can hold a buffer of this size.
   | no_arrangement   // Each buffer would fit alone, but they don't together.
 
+spec fn in_whole_pages(size: Int) -> Int { (size + page_size - 1) / page_size * page_size }
+
 // Says that each buffer has a place of its own that's large enough, aligned and free.
 spec fn is_safe(places: [Span], request: Request, mappings: [Mapping], range: Span) -> Bool {
   places.size == request.sizes.size and every i in 0..places.size {
-    places[i].size() >= request.sizes[i]
+    places[i].size() >= in_whole_pages(request.sizes[i])
       and places[i].start % request.alignment == 0
       and places[i].is_inside(range)
       and layout.is_free(places[i], mappings)
@@ -40,9 +42,26 @@ spec fn is_safe(places: [Span], request: Request, mappings: [Mapping], range: Sp
 pub fn decide(map: MemoryMap, range: Span, request: Request) -> Verdict {
   claim if result is :fits(places) { is_safe(places, request, map.mappings, range) }
 
+  // There's no way to place buffers that are said not to fit.
+  claim if result is :no_room(:too_little_free | :no_gap_for(_)) {
+    every places: List<Span> { not is_safe(places, request, map.mappings, range) }
+  }
+
+  // The size that's blamed is one of the buffers', and has no place even by itself.
+  claim if result is :no_room(:no_gap_for(size)) {
+    (any asked in request.sizes { size == in_whole_pages(asked) }) and every place: Span {
+      if place.is_inside(range)
+          and layout.is_free(place, map.mappings)
+          and place.start % request.alignment == 0 {
+        place.size() < size
+      }
+    }
+  }
+
   space = Layout.of(map, range)
   gaps = space.gaps()
   needs = request.sizes.map(size => size.round_up(page_size))  // Linux maps whole pages.
+  proof every_way_is_a_packing(map, space, request, gaps, needs)
   if needs.sum(size => i128(size)) > space.free_size() { return :no_room(:too_little_free) }
   if needs.max() is some(largest) and not gaps.any(gap => holds(gap, largest, request.alignment)) {
     return :no_room(:no_gap_for(largest))
@@ -60,6 +79,10 @@ pub fn decide(map: MemoryMap, range: Span, request: Request) -> Verdict {
 }
 
 fn holds(gap: Span, size: Int, alignment: Alignment) -> Bool {
+  claim every place: Span {
+    if place.is_inside(gap) and place.start % alignment == 0 and place.size() >= size { result }
+  }
+
   gap.start.round_up(alignment) + size <= gap.end
 }
 
@@ -72,7 +95,10 @@ fn is_valid(places: [Span], request: Request, space: Layout) -> Bool {
 
   if places.size != request.sizes.size { return false }
   for i, place in places {
-    if place.size() < request.sizes[i] or place.start % request.alignment != 0 { return false }
+    if place.size() < request.sizes[i].round_up(page_size) or place.start % request.alignment != 0 {
+      return false
+    }
+
     if not space.regions.any(region => region.use is :gap and place.is_inside(region.span)) {
       return false
     }
@@ -84,8 +110,40 @@ fn is_valid(places: [Span], request: Request, space: Layout) -> Bool {
 }
 
 spec fn is_placed(places: [Span], i: Int, request: Request, space: Layout) -> Bool {
-  places[i].size() >= request.sizes[i]
+  places[i].size() >= in_whole_pages(request.sizes[i])
     and places[i].start % request.alignment == 0
     and (any region in space.regions { region.use is :gap and places[i].is_inside(region.span) })
     and every j in 0..i { not places[j].overlaps(places[i]) }
+}
+
+proof fn every_way_is_a_packing(
+  map: MemoryMap,
+  space: Layout,
+  request: Request,
+  gaps: [Span],
+  needs: [Int],
+) {
+  require layout.is_layout_of(space, map)
+  require every region in space.regions {
+    if region.use is :gap { gaps.has(region.span) }
+  }
+
+  require needs.size == request.sizes.size
+  require every i in 0..needs.size { needs[i] == in_whole_pages(request.sizes[i]) }
+  claim every place: Span {
+    if place.is_inside(space.range) and layout.is_free(place, map.mappings) {
+      any gap in gaps { place.is_inside(gap) }
+    }
+  } by {
+    layout.free_span_is_in_a_gap(place, space, map)
+  }
+
+  claim every places: List<Span> {
+    if is_safe(places, request, map.mappings, space.range) {
+      packing.is_packing(places, gaps, needs, request.alignment)
+        and needs.sum() <= gaps.sum(gap => gap.size())
+    }
+  } by {
+    packing.packing_takes_gaps(places, gaps, needs, request.alignment)
+  }
 }

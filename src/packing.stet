@@ -1,11 +1,23 @@
 // Searches for a way to pack buffers into gaps. That's bin packing, which can take exponential
 // time, so the search has a budget, and says so if it runs out.
+part proofs/packing
+
 import ./spans { Span }
 
 pub type Outcome =
   | packed(List<Int>)  // This has each buffer's address.
   | impossible
   | out_of_steps
+
+// Says that each buffer has an aligned place of its own in a gap.
+pub spec fn is_packing(places: [Span], gaps: [Span], sizes: [Int], alignment: Int) -> Bool {
+  alignment > 0 and places.size == sizes.size and every i in 0..places.size {
+    places[i].size() >= sizes[i]
+      and places[i].start % alignment == 0
+      and (any gap in gaps { places[i].is_inside(gap) })
+      and every j in 0..i { not places[j].overlaps(places[i]) }
+  }
+}
 
 // What's left of a gap. Its start is always aligned.
 data Bin { start: Int, end: Int }
