@@ -43,7 +43,7 @@ pub fn decide(map: MemoryMap, range: Span, request: Request) -> Verdict {
   claim if result is :fits(places) { is_safe(places, request, map.mappings, range) }
 
   // There's no way to place buffers that are said not to fit.
-  claim if result is :no_room(:too_little_free | :no_gap_for(_)) {
+  claim if result is :no_room(_) {
     every places: List<Span> { not is_safe(places, request, map.mappings, range) }
   }
 
