@@ -37,6 +37,21 @@ fn show_map(given: Options, snapshot: Snapshot) -> u8 {
 }
 
 fn show_fit(given: Options, snapshot: Snapshot, request: Request) -> u8 {
+  // The verdict is on this map and these buffers, and both the report and the exit code follow it.
+  claim before fit.decide(map, range, asked) {
+    map == snapshot.map and (given.range is none or given.range == range) and asked == request
+  }
+
+  claim before report.verdict(shown, _, _) {
+    last fit.decide(_, _, _) returned found and found == shown
+  }
+
+  claim if succeeds {
+    last fit.decide(_, _, _) returned found
+      and (result == 0) == (found is :fits(_))
+      and (result == 1) == (found is :no_room(_))
+  }
+
   range = given.range_for(snapshot.map)
   verdict = fit.decide(snapshot.map, range, request)
   space = Layout.of(snapshot.map, range)

@@ -54,6 +54,10 @@ pub Options is cli.Cli {
 }
 
 pub fn Options.request(self, buffers: [SizeArgument]) -> Request {
+  claim result.sizes.size == buffers.size
+  claim every i, buffer in buffers { result.sizes[i] == buffer.bytes }
+  claim result.alignment == (@align?.bytes else 4096)
+
   Request {
     sizes: buffers.map(buffer => buffer.bytes),
     alignment: @align?.bytes else page_size,
