@@ -137,7 +137,7 @@ fn show_advice(given: Options, snapshot: Snapshot) {
 }
 
 fn run_watch(given: Options, target: Process, request: Request, how: Watch) -> u8 {
-  var snapshot = Snapshot {}, lines = Timeline(request)
+  var snapshot = Snapshot(), lines = Timeline(request)
   var recorder = how.out.map(file => Recorder(file.path()))
   watch.each_sample(target, how.every, how.samples, sample => {
     if edit recorder is some(open) { open.add(Entry.between(snapshot.map, sample)) }

@@ -1,7 +1,7 @@
 // Gets a map from wherever the user says that it is.
 import cli
 import io
-import ./ages { Ages }
+import ./ages { Ages, Seen }
 import ./maps { MemoryMap }
 import ./process { Pid, Process, Sample }
 import ./recording { Damaged }
@@ -9,16 +9,23 @@ import ./spans { Address }
 import ./steady
 
 // A map, and as much else as its source knows.
-pub data Snapshot {
-  map: MemoryMap = MemoryMap(),
-  code_address: Address? = none,
-  ages: Ages = Ages(),
+pub type Snapshot {
+  pub readonly map: MemoryMap = MemoryMap(),
+  pub readonly code_address: Address? = none,
+  pub readonly ages: Ages = Ages(),
 }
+  // The dates, if there are any, are for this map.
+  claim @ages.latest is none or ages.latest_map(@ages.seen) == @map
+
+pub fn Snapshot.new() -> Snapshot { Snapshot {} }
 
 // Moves on to the next sample, and returns whether its map is different.
 pub fn Snapshot.advance(edit self, take sample: Sample) -> Bool {
+  claim @map == (old sample).map and @code_address == (old sample).code_address
+  claim @ages.seen == old @ages.seen + [Seen { at: (old sample).at, map: (old sample).map }]
+
   @code_address = sample.code_address
-  if sample.map == @map {
+  if @ages.latest is not none and sample.map == @map {
     @ages.tick(sample.at)
     return false
   }
