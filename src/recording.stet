@@ -1,4 +1,6 @@
 // The file that a watch saves. It has a line of JSON for each sample, with what has changed.
+part proofs/recording
+
 import io
 import json { Json }
 import ./maps { Mapping, MemoryMap }
@@ -9,7 +11,24 @@ pub data Entry { at: Moment, code_address: Address, removed: List<Span>, added: 
 
 pub Entry is Json { is_saved = true }
 
+// Says that an entry has a sample's time and code address, and just what's changed in its map.
+pub spec fn describes(entry: Entry, before: MemoryMap, sample: Sample) -> Bool {
+  entry.at == sample.at
+    and entry.code_address == sample.code_address
+    and is_change(entry.removed, entry.added, before.mappings, sample.map.mappings)
+}
+
+spec fn is_change(removed: [Span], added: [Mapping], before: [Mapping], after: [Mapping]) -> Bool {
+  removed == lacking(before, after).map(mapping => mapping.span) and added == lacking(after, before)
+}
+
+spec fn lacking(mappings: [Mapping], others: [Mapping]) -> [Mapping] {
+  mappings.filter(mapping => not others.has(mapping))
+}
+
 pub fn Entry.between(before: MemoryMap, sample: Sample) -> Entry {
+  claim describes(result, before, sample)
+
   Entry {
     at: sample.at,
     code_address: sample.code_address,
@@ -19,32 +38,64 @@ pub fn Entry.between(before: MemoryMap, sample: Sample) -> Entry {
 }
 
 fn only_in(map: MemoryMap, other: MemoryMap) -> List<Mapping> {
-  map.mappings.filter(mapping => {
-    index = other.mappings.partition_point(each => each.span.start < mapping.span.start)
-    not (other.mappings.get(index) is some(found) and found == mapping)
-  })
+  claim result == lacking(map.mappings, other.mappings)
+
+  map.mappings.filter(mapping => not is_in(mapping, other))
 }
 
-pub fn Entry.changes_nothing(self) -> Bool { @removed.is_empty() and @added.is_empty() }
+fn is_in(mapping: Mapping, map: MemoryMap) -> Bool {
+  claim result == map.mappings.has(mapping)
+
+  index = map.mappings.partition_point(each => each.span.start < mapping.span.start)
+  map.mappings.get(index) is some(found) and found == mapping
+}
+
+pub fn Entry.changes_nothing(self) -> Bool {
+  claim every before: MemoryMap {
+    every sample: Sample {
+      if result and describes(self, before, sample) { sample.map == before }
+    }
+  } by {
+    no_change_is_the_same(before.mappings, sample.map.mappings)
+  }
+
+  @removed.is_empty() and @added.is_empty()
+}
 
 // Returns none if the entry can't have followed that map. No running process has an empty one.
 pub fn Entry.apply(self, before: MemoryMap) -> Sample? {
+  // It gives back the sample just as it was taken.
+  claim every sample: Sample {
+    if describes(self, before, sample) and sample.map.mappings.size > 0 { result == sample }
+  }
+
   var map = MemoryMap(), to_remove = @removed[..], to_add = @added[..]
-  for mapping in before.mappings {
+  for index, mapping in before.mappings {
+    invariant is_on_course(map, to_remove, to_add, index, self, before)
+
+    proof next_step(map, to_remove, to_add, index, self, before)
     if to_remove.first() == mapping.span {
       to_remove = to_remove[1..]
       continue
     }
 
     while to_add.first() is some(added) and added.span.start < mapping.span.start {
+      invariant is_on_course(map, to_remove, to_add, index, self, before)
+
+      proof next_step(map, to_remove, to_add, index, self, before)
       if not map.push(added) { return none }
       to_add = to_add[1..]
     }
 
+    proof next_step(map, to_remove, to_add, index, self, before)
     if not map.push(mapping) { return none }
   }
 
-  for added in to_add {
+  for index, added in to_add {
+    invariant every sample: Sample {
+      if describes(self, before, sample) { sample.map.mappings == map.mappings + to_add[index..] }
+    }
+
     if not map.push(added) { return none }
   }
 
