@@ -9,12 +9,11 @@ import ./maps { Mapping }
 import ./marks { Mark }
 import ./options { Options, Watch }
 import ./process { Process }
-import ./recording { Entry, Recorder }
 import ./report
 import ./sources { Snapshot }
 import ./steady
 import ./timeline { Timeline }
-import ./watch
+import ./watch { Session }
 
 // Whatever the command, a map is only parsed once two reads in a row have agreed on its text,
 // unless it came through a pipe.
@@ -137,13 +136,14 @@ fn show_advice(given: Options, snapshot: Snapshot) {
 }
 
 fn run_watch(given: Options, target: Process, request: Request, how: Watch) -> u8 {
-  var snapshot = Snapshot(), lines = Timeline(request)
-  var recorder = how.out.map(file => Recorder(file.path()))
+  var session = Session(how.out.map(file => file.path())), lines = Timeline(request)
   watch.each_sample(target, how.every, how.samples, sample => {
-    if edit recorder is some(open) { open.add(Entry.between(snapshot.map, sample)) }
-    if snapshot.advance(sample) { lines.show(snapshot, given.range_for(snapshot.map)) }
+    if session.add(sample) {
+      lines.show(session.snapshot, given.range_for(session.snapshot.map))
+    }
   })
 
+  snapshot = session.snapshot
   if snapshot.ages.latest is none { return io.report(2, "room: stopped before the first sample") }
   io.write_stdout("\n")
   show_blockers(given, snapshot)

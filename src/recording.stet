@@ -103,14 +103,61 @@ pub fn Entry.apply(self, before: MemoryMap) -> Sample? {
   Sample { at: @at, map, code_address: @code_address }
 }
 
-pub type Recorder { path: Path, file: io.File? = none }
+// The map that the entry for the sample at this index starts from.
+pub spec fn map_before(index: Int, samples: [Sample]) -> MemoryMap {
+  samples.get(index - 1)?.map else MemoryMap()
+}
+
+// Says that a file has a whole line for each of these samples, in order, and nothing else.
+pub spec fn is_record_of(contents: [u8], samples: [Sample]) -> Bool {
+  lines = contents.parts('\n')
+  lines.size == samples.size + 1
+    and lines[samples.size].size == 0
+    and every i in 0..samples.size { is_line_for(lines[i], map_before(i, samples), samples[i]) }
+}
+
+spec fn is_line_for(line: [u8], before: MemoryMap, sample: Sample) -> Bool {
+  any entry: Entry {
+    json.spells(line, entry) and describes(entry, before, sample)
+  }
+}
+
+pub type Recorder {
+  path: Path,
+  file: io.File? = none,
+  pub readonly samples: ProofOnly<List<Sample>> = proof_only([]),
+  written: ProofOnly<List<u8>> = proof_only([]),
+}
+  claim is_record_of(@written, @samples)
 
 pub fn Recorder.new(take path: Path) -> Recorder { Recorder { path } }
 
+// Records a sample, as a change from the map of the one before it.
+pub fn Recorder.add(edit self, before: MemoryMap, sample: Sample) {
+  proved require before == map_before(@samples.size, @samples)
+  claim write_line.calls.size == 1
+  claim if fails { @samples == old @samples }
+  claim if succeeds {
+    @samples == old @samples + [sample]
+      and last write_line(_, _, line) returned _
+      and @written == old @written + line.bytes
+  }
+
+  text = json.encode(Entry.between(before, sample))
+  write_line(edit @file, @path, text + "\n")
+  proof one_more_line(@written, @samples, text.bytes, sample)
+  @samples = proof_only(@samples + [sample])
+  @written = proof_only(@written + text.bytes + ['\n'])
+}
+
 // Each line is synced before the next is written, so a crash can only spoil the last one.
-pub fn Recorder.add(edit self, entry: Entry) {
-  line = json.encode(entry) + "\n"
-  if @file is some(file) {
+fn write_line(edit opened: io.File?, path: Path, line: Str) {
+  claim if succeeds {
+    (last io.File.add(_, added) returned _ and added == line.bytes and io.File.sync returned _)
+      or (last io.save_new_private(_, saved) returned _ and saved == line.bytes)
+  }
+
+  if opened is some(file) {
     file.add(line)
     file.sync()
     return
@@ -118,8 +165,8 @@ pub fn Recorder.add(edit self, entry: Entry) {
 
   // The file is made this late so that a watch that can't start leaves none behind. It's private
   // because Linux hides a process's addresses from other users.
-  io.save_new_private(@path, line)
-  @file = io.open_to_write(@path, create: false)
+  io.save_new_private(path, line)
+  opened = io.open_to_write(path, create: false)
 }
 
 pub fn is_recording(contents: [u8]) -> Bool { contents.starts_with("\{") }
@@ -130,11 +177,31 @@ pub Damaged is Shown {
   fn text(self) -> Text { "line {@line_number} of the recording is damaged" }
 }
 
+pub spec fn describes_all(entries: [Entry], samples: [Sample]) -> Bool {
+  entries.size <= samples.size
+    and every i in 0..entries.size { describes(entries[i], map_before(i, samples), samples[i]) }
+}
+
 // Returns the entries, and whether a last line that was cut short has been left out.
 pub fn decode(contents: [u8]) -> (List<Entry>, Bool) {
+  claim every samples: List<Sample> {
+    if is_record_of(contents, samples) and samples.size > 0 {
+      succeeds
+        and result.0.size == samples.size
+        and describes_all(result.0, samples)
+        and not result.1
+    }
+  }
+
+  proof last_line_ends(contents)
   lines = (contents.strip_suffix("\n") else contents).split('\n').list()
   var entries = List<Entry>()
   for index, line in lines {
+    invariant entries.size == index
+    invariant every samples: List<Sample> {
+      if is_record_of(contents, samples) and samples.size > 0 { describes_all(entries, samples) }
+    }
+
     entry = json.decode_saved<Entry>(line) catch _ {
       if index > 0 and index == lines.size - 1 { return (entries, true) }
       fail Damaged { line_number: index + 1 }

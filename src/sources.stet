@@ -35,6 +35,16 @@ pub fn Snapshot.advance(edit self, take sample: Sample) -> Bool {
   true
 }
 
+// Says that a snapshot is at the last of these samples, and has its dates from them all.
+pub spec fn has_seen(snapshot: Snapshot, samples: [Sample]) -> Bool {
+  snapshot.map == recording.map_before(samples.size, samples)
+    and snapshot.code_address == samples.last()?.code_address
+    and snapshot.ages.seen.size == samples.size
+    and every i, sample in samples {
+      snapshot.ages.seen[i] == Seen { at: sample.at, map: sample.map }
+    }
+}
+
 pub data Unusable { source: Text, problem: Text }
 
 pub Unusable is Shown {
@@ -121,6 +131,16 @@ fn replay<E>(
   wanted: Int?,
   on_change: fn(Snapshot) fails E,
 ) -> Snapshot {
+  // A recording gives back each sample as it was taken, and is never taken for a damaged one.
+  claim every samples: List<Sample> {
+    if recording.is_record_of(contents, samples)
+        and 1 <= (wanted else samples.size) <= samples.size
+        and every sample in samples { sample.map.mappings.size > 0 } {
+      unusable never called
+        and if succeeds { has_seen(result, samples[..(wanted else samples.size)]) }
+    }
+  }
+
   (entries, is_cut_short) = recording.decode(contents) catch e { fail unusable(source, "{e}") }
   if is_cut_short {
     io.print_error("room: {source}: left out its last line, which is incomplete")
@@ -133,6 +153,15 @@ fn replay<E>(
 
   var snapshot = Snapshot {}
   for index, entry in entries[..count] {
+    invariant unusable never called
+    invariant every samples: List<Sample> {
+      if recording.is_record_of(contents, samples)
+          and samples.size > 0
+          and every sample in samples { sample.map.mappings.size > 0 } {
+        has_seen(snapshot, samples[..index])
+      }
+    }
+
     // Most samples are like this, and needn't cost a copy of the map.
     if index > 0 and entry.changes_nothing() and entry.code_address == snapshot.code_address {
       snapshot.ages.tick(entry.at)

@@ -27,7 +27,14 @@ pub fn Span.overlaps(self, other: Span) -> Bool {
 
 // A span is written as in /proc/PID/maps, so that the user can search for it there.
 pub Span is Shown {
-  fn text(self) -> Text { "{@start.hex(8)}-{@end.hex(8)}" }
+  fn text(self) -> Text {
+    claim parse_span(result) == self
+
+    proof hex_reads_back(@start)
+    proof hex_reads_back(@end)
+    prove (@start.hex(8) + "-" + @end.hex(8)).cut('-') == (@start.hex(8), some(@end.hex(8)))
+    "{@start.hex(8)}-{@end.hex(8)}"
+  }
 }
 
 // Reads a hexadecimal address, with or without 0x.
@@ -46,4 +53,12 @@ pub fn parse_span(text: Str) -> Span? {
 pub Span is FromText {
   misfit = "must be START-END in hexadecimal, with START below END"
   fn read(text: Str) -> Span? { parse_span(text) }
+}
+
+proof fn hex_reads_back(address: Address) {
+  claim parse_address(address.hex(8)) == address and not address.hex(8).has('-')
+
+  prove address.hex(8).parse_digits(16) == address
+  prove every c in address.hex(8).bytes { c != 'x' and c != '-' }
+  prove not address.hex(8).starts_with("0x")
 }

@@ -2,6 +2,23 @@
 import io
 import sockets
 import ./process { Process, Sample }
+import ./recording { Recorder }
+import ./sources { Snapshot }
+
+// What a watch has learned so far, and its recording, if it's making one.
+pub type Session { pub readonly snapshot: Snapshot, recorder: Recorder? }
+  // The recording and the dates are of the same samples.
+  claim if @recorder is some(open) { sources.has_seen(@snapshot, open.samples) }
+
+pub fn Session.new(take out: Path?) -> Session {
+  Session { snapshot: Snapshot(), recorder: out.map(path => Recorder(path)) }
+}
+
+// Returns whether the sample's map is different from the last one's.
+pub fn Session.add(edit self, take sample: Sample) -> Bool {
+  if edit @recorder is some(open) { open.add(@snapshot.map, sample) }
+  @snapshot.advance(sample)
+}
 
 // Passes on each sample, until the process ends, the user interrupts or there have been enough.
 pub fn each_sample<E>(

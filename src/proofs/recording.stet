@@ -122,3 +122,40 @@ proof fn next_step(
     prove if rest.size > 0 { rest[1..] == sample.map.mappings[map.mappings.size + 1..] }
   }
 }
+
+proof fn one_more_line(contents: [u8], samples: [Sample], line: [u8], sample: Sample) {
+  require is_record_of(contents, samples), not line.has('\n')
+  require is_line_for(line, map_before(samples.size, samples), sample)
+  claim is_record_of(contents + line + ['\n'], samples + [sample])
+
+  parts_join(contents + line, '\n', [])
+  if samples.size > 0 {
+    last_line_ends(contents)
+    earlier = contents[..contents.size - 1]
+    prove contents + line == earlier + ['\n'] + line
+    parts_join(earlier, '\n', line)
+  } else {
+    parts_rejoin(contents, contents.parts('\n'), ['\n'])
+    prove contents + line == line
+    parts_one(line, '\n')
+  }
+
+  lines = (contents + line + ['\n']).parts('\n')
+  prove lines.size == samples.size + 2 and lines[samples.size] == line
+  prove every i in 0..samples.size { lines[i] == contents.parts('\n')[i] }
+  prove every i in 0..=samples.size { map_before(i, samples + [sample]) == map_before(i, samples) }
+}
+
+proof fn last_line_ends(contents: [u8]) {
+  spec lines = contents.parts('\n')
+  claim if lines.size > 1 and lines[lines.size - 1].size == 0 {
+    contents.last() == '\n' and contents[..contents.size - 1].parts('\n') == lines[..lines.size - 1]
+  }
+
+  if contents.find_last('\n') is some(at) {
+    prove contents == contents[..at] + ['\n'] + contents[at + 1..]
+    parts_join(contents[..at], '\n', contents[at + 1..])
+  } else {
+    parts_one(contents, '\n')
+  }
+}
