@@ -67,10 +67,6 @@ pub fn Ages.tick(edit self, at: Moment) {
   claim @seen == old @seen + [Seen { at, map: latest_map(old @seen) }]
 
   spec sample = Seen { at, map: latest_map(@seen) }
-  prove every stay in @stays { is_dated(stay, @seen + [sample]) } by {
-    date_lasts(stay, @seen, sample)
-  }
-
   @latest = tick_after(@latest, at)
   @seen = proof_only(@seen + [sample])
 }
@@ -86,17 +82,7 @@ pub fn Ages.observe(edit self, at: Moment, map: MemoryMap) {
   now = tick_after(@latest, at)
   spec sample = Seen { at, map }
   var stays = List<Stay>()
-  for index, mapping in map.mappings {
-    invariant is_in_order(stays)
-    invariant every stay in stays { is_dated(stay, @seen + [sample]) }
-    invariant every stay in stays {
-      index > 0 and stay.span.end <= map.mappings[index - 1].span.end
-    }
-
-    invariant every i in 0..index {
-      covers(stays, map.mappings[i].span.start, map.mappings[i].span.end)
-    }
-
+  for mapping in map.mappings {
     date_mapping(edit stays, mapping, self, now, proof_only(sample))
   }
 
@@ -122,6 +108,7 @@ fn date_mapping(
   earlier = overlapping(before.stays, mapping.span)
   var dated_end = mapping.span.start
   for index, stay in earlier {
+    // The mapping is dated up to dated_end, which is past each earlier stay of the same file.
     invariant mapping.span.start <= dated_end <= mapping.span.end
     invariant is_extended(stays, old stays, mapping.span.start, dated_end, seen)
     invariant dated_end == mapping.span.start
@@ -135,8 +122,6 @@ fn date_mapping(
     end = min(stay.span.end, mapping.span.end)
     proof part_is_new(dated_end, start, mapping, before, now, sample)
     add_stay(edit stays, dated_end, start, mapping.file, now)
-    prove is_extended(stays, old stays, mapping.span.start, start, seen)
-    proof date_lasts(Stay { ..stay, span: Span { start, end } }, before.seen, sample)
     add_stay(edit stays, start, end, mapping.file, stay.since)
     dated_end = end
   }

@@ -34,8 +34,7 @@ pub fn advise(map: MemoryMap, range: Span, marks: [Mark], max_removals: Int) -> 
     }
   }
 
-  // No stretch reaches into the stack's guard, and the guard is no wider once the blockers have
-  // gone.
+  // No stretch reaches into the stack's guard, and removing the blockers doesn't widen the guard.
   claim every opening in result.openings { not crowds_stack(opening.stretch, map.mappings) }
   claim every blocker in result.blockers { not is_near_stack(blocker.span, map) }
 
@@ -71,6 +70,7 @@ pub fn advise(map: MemoryMap, range: Span, marks: [Mark], max_removals: Int) -> 
   prove is_priced(costs, space, joined, marks)
   proof largest_gap_is_unbeaten(size_to_beat, space, joined, marks)
   for removals in 1..most_removals + 1 {
+    // The openings so far are the best for fewer removals, and leave out nothing that those open.
     invariant every opening in openings {
       1 <= opening.removals < removals and is_best(opening, joined, range, marks)
     }
@@ -227,6 +227,7 @@ fn largest_stretch(space: Layout, costs: [Cost], max_removals: Size) -> Span? {
 
     if cost is :one_removal { removals += 1 }
     while removals > max_removals {
+      // The window shrinks only for as long as it couldn't be cleared.
       invariant 0 <= first <= last + 1
         and every i in first..last + 1 { costs[i] is not :impossible }
       invariant removals == removals_before(costs, last + 1) - removals_before(costs, first)

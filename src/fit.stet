@@ -86,7 +86,7 @@ fn holds(gap: Span, size: Int, alignment: Alignment) -> Bool {
   gap.start.round_up(alignment) + size <= gap.end
 }
 
-// The search isn't proved, so nothing that it finds is reported until it has passed this.
+// The search's addresses aren't proved, so they aren't reported until they have passed this.
 fn is_valid(places: [Span], request: Request, space: Layout) -> Bool {
   claim if result {
     places.size == request.sizes.size

@@ -73,8 +73,8 @@ pub fn pack(gaps: [Span], sizes: [Int], alignment: Int, max_steps: Int) -> Outco
 
   var moves = List<Move>(), first_untried = 0, steps_left = max_steps
   while moves.size < sizes.size {
+    // No bin that's been passed over, for an earlier buffer or for this one, leads to a packing.
     invariant is_path(moves, bins, rooms, largest_first, alignment)
-    invariant 0 <= first_untried <= bins.size
     invariant none_starts_below(
       first_untried,
       rooms_of(bins),

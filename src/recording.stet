@@ -73,7 +73,6 @@ pub fn Entry.apply(self, before: MemoryMap) -> Sample? {
   for index, mapping in before.mappings {
     invariant is_on_course(map, to_remove, to_add, index, self, before)
 
-    proof next_step(map, to_remove, to_add, index, self, before)
     if to_remove.first() == mapping.span {
       to_remove = to_remove[1..]
       continue

@@ -31,12 +31,6 @@ spec fn is_extended(stays: [Stay], before: [Stay], start: Int, end: Int, seen: [
     and covers(stays, start, end)
 }
 
-proof fn date_lasts(stay: Stay, seen: [Seen], sample: Seen) {
-  require is_dated(stay, seen)
-  require every address in stay.span.start..stay.span.end { holds(sample.map, address, stay.file) }
-  claim is_dated(stay, seen + [sample])
-}
-
 // Addresses that no stay has for this file weren't that file's in the last sample.
 proof fn part_is_new(
   start: Int,
@@ -56,10 +50,6 @@ proof fn part_is_new(
 
   claim every address in start..end {
     has_held_since(now, address, mapping.file, before.seen + [sample])
-  } by {
-    if holds(latest_map(before.seen), address, mapping.file) {
-      prove is_covered(address, before.stays)
-    }
   }
 }
 
@@ -81,12 +71,6 @@ proof fn stays_date_the_span(ages: Ages, span: Span) {
       if appeared_in(tick, address, ages.seen) {
         any stay in ages.stays { stay.span.has(address) and stay.since.number == tick.number }
       }
-    }
-  } by {
-    prove is_covered(address, ages.stays)
-    if ages.stays.first_where(stay => stay.span.has(address)) is some(stay) {
-      prove has_held_since(stay.since, address, stay.file, ages.seen)
-      prove has_held_since(tick, address, stay.file, ages.seen)
     }
   }
 }

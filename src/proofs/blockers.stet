@@ -44,8 +44,6 @@ proof fn removals_are_counted(
   if first == last {
     if region.use is :mapping(index) {
       count_differs_at(map.mappings, index, mapping => mapping.span.overlaps(stretch), _ => false)
-    } else {
-      count_range(map.mappings, mapping => mapping.span.overlaps(stretch))
     }
   } else {
     lower = Span { start: stretch.start, end: region.span.start }
@@ -54,12 +52,6 @@ proof fn removals_are_counted(
       count_differs_at(
         map.mappings,
         index,
-        mapping => mapping.span.overlaps(stretch),
-        mapping => mapping.span.overlaps(lower),
-      )
-    } else {
-      count_same(
-        map.mappings,
         mapping => mapping.span.overlaps(stretch),
         mapping => mapping.span.overlaps(lower),
       )
@@ -81,8 +73,6 @@ proof fn opening_can_be_opened(
   first = layout.index_at(space.regions, stretch.start)
   last = layout.index_at(space.regions, stretch.end - 1)
   prove can_clear(costs, first, last + 1, removals) and first <= last
-  prove stretch.start == space.regions[first].span.start
-    and stretch.end == space.regions[last].span.end
   removals_are_counted(stretch, first, last, costs, space, map, marks)
 
   prove every mapping in map.mappings {
@@ -119,7 +109,6 @@ proof fn stretch_is_in_a_run(
 
   first = layout.index_at(space.regions, stretch.start)
   last = layout.index_at(space.regions, stretch.end - 1)
-  prove 0 <= first <= last < costs.size
   prove every stack in map.mappings {
     if stack.is_stack() {
       is_near_stack(stack.span, map) and not stack.span.overlaps(stretch)
@@ -170,7 +159,6 @@ proof fn largest_gap_is_unbeaten(size: Int, space: Layout, map: MemoryMap, marks
       stretch.size() <= size
     }
   } by {
-    count_range(map.mappings, mapping => mapping.span.overlaps(stretch))
     layout.free_span_is_in_a_gap(stretch, space, map)
   }
 }

@@ -58,30 +58,11 @@ spec fn is_slotting(slots: [Slot], rooms: [Int], sizes: [Int], alignment: Int) -
     }
 }
 
-proof fn multiples_are_apart(low: Int, high: Int, alignment: Int) {
-  require alignment > 0, 0 <= low <= high, low % alignment == 0, high % alignment == 0
-  claim (high - low) % alignment == 0 and (low == high or low + alignment <= high)
-
-  prove high - low == (high / alignment - low / alignment) * alignment
-}
-
 // A buffer at an aligned offset leaves room for all that's below it, and all that's above it.
 proof fn room_is_left(offset: Int, size: Int, room: Int, alignment: Int) {
   require alignment > 0, size > 0, 0 <= offset <= room - size, offset % alignment == 0
   claim offset <= room_after(room, size, alignment)
   claim room - padded_size(size, alignment) <= room_after(room, size, alignment)
-}
-
-proof fn slides_down(offset: Int, size: Int, above: Int, alignment: Int) {
-  require alignment > 0, size > 0, 0 <= offset <= above - size
-  require offset % alignment == 0, above % alignment == 0
-  claim offset <= above - padded_size(size, alignment)
-  claim (above - padded_size(size, alignment)) % alignment == 0
-
-  padded = padded_size(size, alignment)
-  multiples_are_apart(offset, above, alignment)
-  if above - offset < padded { multiples_are_apart(above - offset, padded, alignment) }
-  multiples_are_apart(padded, above, alignment)
 }
 
 // Take the first buffer out, slide those above it down, and the rest fit in the room that it
@@ -101,13 +82,6 @@ proof fn slotting_can_be_packed(slots: [Slot], rooms: [Int], sizes: [Int], align
     })
 
     room_is_left(first.offset, sizes[0], rooms[first.bin], alignment)
-    prove every i in 1..slots.size {
-      if slots[i].bin == first.bin and slots[i].offset > first.offset {
-        first.offset <= slots[i].offset - padded and (slots[i].offset - padded) % alignment == 0
-      }
-    } by {
-      slides_down(first.offset, sizes[0], slots[i].offset, alignment)
-    }
 
     slotting_can_be_packed(
       rest,

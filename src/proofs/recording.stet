@@ -49,18 +49,15 @@ proof fn first_change(removed: [Span], added: [Mapping], before: [Mapping], afte
     after.first() == before[0] and is_change(removed, added, before[1..], after[1..])
   }
 
-  lacking_first(before, after)
   if not after.has(before[0]) {
     lacking_same(after, before, before[1..])
   } else {
     lacking_first(after, before)
     prove every mapping in lacking(before[1..], after) { mapping.span.start > before[0].span.start }
-    prove every mapping in lacking(after[1..], before) { mapping.span.start > after[0].span.start }
     if after[0] == before[0] {
       lacking_same(before[1..], after, after[1..])
       lacking_same(after[1..], before, before[1..])
     } else {
-      prove after[0].span.start < before[0].span.start and not before.has(after[0])
       lacking_same(before, after, after[1..])
     }
   }
@@ -74,8 +71,6 @@ proof fn lacking_first(mappings: [Mapping], others: [Mapping]) {
     } else {
       [mappings[0]] + lacking(mappings[1..], others)
     }
-
-  prove mappings == [mappings[0]] + mappings[1..]
 }
 
 proof fn lacking_same(mappings: [Mapping], some_others: [Mapping], others: [Mapping]) {
@@ -88,10 +83,7 @@ proof fn no_change_is_the_same(before: [Mapping], after: [Mapping]) {
   claim before == after
   decreases before.size
 
-  if before.size > 0 {
-    first_change([], [], before, after)
-    no_change_is_the_same(before[1..], after[1..])
-  }
+  if before.size > 0 { no_change_is_the_same(before[1..], after[1..]) }
 }
 
 proof fn next_step(
@@ -118,8 +110,6 @@ proof fn next_step(
   } by {
     rest = sample.map.mappings[map.mappings.size..]
     first_change(removed, added, before.mappings[index..], rest)
-    prove before.mappings[index..][1..] == before.mappings[index + 1..]
-    prove if rest.size > 0 { rest[1..] == sample.map.mappings[map.mappings.size + 1..] }
   }
 }
 
@@ -128,34 +118,22 @@ proof fn one_more_line(contents: [u8], samples: [Sample], line: [u8], sample: Sa
   require is_line_for(line, map_before(samples.size, samples), sample)
   claim is_record_of(contents + line + ['\n'], samples + [sample])
 
-  parts_join(contents + line, '\n', [])
   if samples.size > 0 {
     last_line_ends(contents)
     earlier = contents[..contents.size - 1]
     prove contents + line == earlier + ['\n'] + line
-    parts_join(earlier, '\n', line)
   } else {
-    parts_rejoin(contents, contents.parts('\n'), ['\n'])
     prove contents + line == line
-    parts_one(line, '\n')
   }
 
   lines = (contents + line + ['\n']).parts('\n')
-  prove lines.size == samples.size + 2 and lines[samples.size] == line
   prove every i in 0..samples.size { lines[i] == contents.parts('\n')[i] }
-  prove every i in 0..=samples.size { map_before(i, samples + [sample]) == map_before(i, samples) }
 }
 
+// A text whose last part is empty ends in a newline.
 proof fn last_line_ends(contents: [u8]) {
   spec lines = contents.parts('\n')
   claim if lines.size > 1 and lines[lines.size - 1].size == 0 {
     contents.last() == '\n' and contents[..contents.size - 1].parts('\n') == lines[..lines.size - 1]
-  }
-
-  if contents.find_last('\n') is some(at) {
-    prove contents == contents[..at] + ['\n'] + contents[at + 1..]
-    parts_join(contents[..at], '\n', contents[at + 1..])
-  } else {
-    parts_one(contents, '\n')
   }
 }

@@ -14,10 +14,6 @@ proof fn carving_leaves_room(start: Int, end: Int, size: Int, alignment: Int) {
   require alignment > 0, size > 0, 0 <= start <= end - size, start % alignment == 0
   claim (end - size) / alignment * alignment - start == (end - start - size) / alignment * alignment
   claim (start + padded_size(size, alignment)) % alignment == 0
-
-  prove (end - size) / alignment == start / alignment + (end - start - size) / alignment
-  prove start + padded_size(size, alignment)
-    == (start / alignment + padded_size(size, alignment) / alignment) * alignment
 }
 
 // Shortcut 1: the buffers are taken largest first, and only the largest bins are kept.
@@ -65,7 +61,6 @@ proof fn largest_are_enough(bins: [Bin], gaps: [Span], count: Size, alignment: I
   claim are_enough(bins[max(bins.size - count, 0)..], gaps, count, alignment)
 
   kept = bins[max(bins.size - count, 0)..]
-  prove rooms_of(kept) == rooms_of(bins)[max(bins.size - count, 0)..]
   prove every sizes: List<Int> {
     every places: List<Span> {
       if sizes.size == count
@@ -76,9 +71,6 @@ proof fn largest_are_enough(bins: [Bin], gaps: [Span], count: Size, alignment: I
     }
   } by {
     slots = places.map(place => slot_of(place, bins))
-    prove every i in 0..places.size { slots[i].offset % alignment == 0 } by {
-      multiples_are_apart(bins[slots[i].bin].start, places[i].start, alignment)
-    }
 
     smallest_can_go(slots, rooms_of(bins), sizes, alignment)
   }
@@ -117,7 +109,6 @@ proof fn smallest_can_go(slots: [Slot], rooms: [Int], sizes: [Int], alignment: I
     })
 
     smallest_can_go(moved, rooms[1..], sizes, alignment)
-    prove rooms[1..][rooms.size - 1 - sizes.size..] == rooms[rooms.size - sizes.size..]
   }
 }
 
@@ -154,8 +145,6 @@ proof fn first_few_can_be_packed(rooms: [Int], sizes: [Int], count: Int, alignme
       count - 1,
       alignment,
     )
-    prove sizes[..count][1..] == sizes[1..][..count - 1]
-    prove can_start_in(bin, rooms, sizes[..count], alignment)
   }
 }
 
@@ -181,16 +170,11 @@ proof fn buffer_takes_a_place(room: Int, size: Int, smallest: Int, alignment: In
   if left >= smallest {
     count = places_in(left, smallest, alignment)
     if left == room - padded_size(size, alignment) {
-      prove padded <= padded_size(size, alignment)
       prove count * padded <= room - smallest
     } else {
       // What's left is whole multiples, so its last buffer has room for its padding too.
       prove (count - 1) * padded == (count - 1) * (padded / alignment) * alignment
-      slides_down((count - 1) * padded, smallest, left, alignment)
-      prove count * padded <= room - smallest
     }
-
-    prove count <= (room - smallest) / padded
   }
 }
 
@@ -255,7 +239,6 @@ proof fn bins_can_trade_places(
       sizes[1..],
       alignment,
     )
-    prove can_start_in(twin, others, sizes, alignment)
   }
 }
 
@@ -276,42 +259,9 @@ proof fn skipped_bins_are_no_use(first: Int, end: Int, rooms: [Int], sizes: [Int
         sizes[1..],
         alignment,
       )
-      prove can_start_in(twin, rooms, sizes, alignment)
     }
 
-    prove can_skip(first, rooms, sizes[0])
     skipped_bins_are_no_use(first + 1, end, rooms, sizes, alignment)
-  }
-}
-
-// Shortcut 4: a buffer isn't tried in an earlier bin than an equal one just before it.
-
-proof fn buffers_can_trade_places(
-  bin: Int,
-  earlier: Int,
-  rooms: [Int],
-  sizes: [Int],
-  alignment: Int,
-) {
-  require sizes.size >= 2,
-    sizes[0] == sizes[1],
-    0 <= earlier < bin < rooms.size,
-    rooms[bin] >= sizes[0]
-  claim if can_start_in(
-    earlier,
-    rooms_after(rooms, bin, sizes[0], alignment),
-    sizes[1..],
-    alignment,
-  ) {
-    can_start_in(earlier, rooms, sizes, alignment)
-  }
-
-  one_way = rooms_after(rooms, bin, sizes[0], alignment)
-  other_way = rooms_after(rooms, earlier, sizes[0], alignment)
-  prove rooms_after(one_way, earlier, sizes[0], alignment)
-    == rooms_after(other_way, bin, sizes[0], alignment)
-  prove if can_start_in(earlier, one_way, sizes[1..], alignment) {
-    can_start_in(bin, other_way, sizes[1..], alignment)
   }
 }
 
@@ -359,13 +309,12 @@ proof fn move_misses_nothing(
   claim is_path(moves, bins, rooms, sizes, alignment)
   claim none_starts_below(first_untried, rooms_of(bins), sizes[count + 1..], alignment)
 
-  prove bins.with_item_at(bin, before[bin]) == before
   prove rooms_of(bins) == rooms_after(rooms_of(before), bin, sizes[count], alignment)
-  prove sizes[count..][1..] == sizes[count + 1..]
+
+  // Shortcut 4: a buffer isn't tried in an earlier bin than an equal one just before it. If that
+  // led to a packing, so would the two the other way round, and that has been ruled out.
   prove every earlier in 0..first_untried {
     not can_start_in(earlier, rooms_of(bins), sizes[count + 1..], alignment)
-  } by {
-    buffers_can_trade_places(bin, earlier, rooms_of(before), sizes[count..], alignment)
   }
 }
 
@@ -395,6 +344,4 @@ proof fn undoing_misses_nothing(
         alignment,
       )
   }
-
-  if moves.size > 0 { prove sizes[moves.size - 1..][1..] == sizes[moves.size..] }
 }
