@@ -28,13 +28,16 @@ pub type Shortage =
 
 spec fn in_whole_pages(size: Int) -> Int { (size + page_size - 1) / page_size * page_size }
 
+// Says that a place is aligned, in the range and free.
+spec fn is_open(place: Span, alignment: Alignment, mappings: [Mapping], range: Span) -> Bool {
+  place.start % alignment == 0 and place.is_inside(range) and layout.is_free(place, mappings)
+}
+
 // Says that each buffer has a place of its own that's large enough, aligned and free.
 spec fn is_safe(places: [Span], request: Request, mappings: [Mapping], range: Span) -> Bool {
   places.size == request.sizes.size and every i in 0..places.size {
     places[i].size() >= in_whole_pages(request.sizes[i])
-      and places[i].start % request.alignment == 0
-      and places[i].is_inside(range)
-      and layout.is_free(places[i], mappings)
+      and is_open(places[i], request.alignment, mappings, range)
       and every j in 0..i { not places[j].overlaps(places[i]) }
   }
 }
@@ -47,14 +50,23 @@ pub fn decide(map: MemoryMap, range: Span, request: Request) -> Verdict {
     every places: List<Span> { not is_safe(places, request, map.mappings, range) }
   }
 
+  // One buffer always gets a yes or a no.
+  claim if request.sizes.size == 1 { result is not :undecided }
+
+  // When the arrangement is blamed, each buffer has a place by itself.
+  claim if result is :no_room(:no_arrangement) {
+    every asked in request.sizes {
+      any place: Span {
+        is_open(place, request.alignment, map.mappings, range)
+          and place.size() >= in_whole_pages(asked)
+      }
+    }
+  }
+
   // The size that's blamed is one of the buffers', and has no place even by itself.
   claim if result is :no_room(:no_gap_for(size)) {
     (any asked in request.sizes { size == in_whole_pages(asked) }) and every place: Span {
-      if place.is_inside(range)
-          and layout.is_free(place, map.mappings)
-          and place.start % request.alignment == 0 {
-        place.size() < size
-      }
+      if is_open(place, request.alignment, map.mappings, range) { place.size() < size }
     }
   }
 
@@ -68,7 +80,20 @@ pub fn decide(map: MemoryMap, range: Span, request: Request) -> Verdict {
   }
 
   match packing.pack(gaps, needs, request.alignment, request.max_steps) {
-    :impossible => :no_room(:no_arrangement)
+    :impossible => {
+      // The gap that holds the largest buffer holds any of them.
+      prove if needs.max() is some(largest)
+          and gaps.first_where(gap => holds(gap, largest, request.alignment)) is some(gap) {
+        is_open(
+          Span { start: gap.start.round_up(request.alignment), end: gap.end },
+          request.alignment,
+          map.mappings,
+          range,
+        )
+      }
+
+      :no_room(:no_arrangement)
+    }
     :out_of_steps => :undecided
     :packed(starts) => {
       places = List.filled_by(needs.size, i => Span { start: starts[i], end: starts[i] + needs[i] })

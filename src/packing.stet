@@ -56,6 +56,8 @@ pub fn pack(gaps: [Span], sizes: [Int], alignment: Int, max_steps: Int) -> Outco
     every places: List<Span> { not is_packing(places, gaps, sizes, alignment) }
   }
 
+  claim if result is :out_of_steps { sizes.size > 1 }
+
   order = List.filled_by(sizes.size, i => i).sorted_by(i => -sizes[i])
   largest_first = order.map(i => sizes[i])
   var bins = largest_bins(gaps, sizes.size, alignment)
