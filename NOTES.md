@@ -10,13 +10,14 @@
 ## Rules that must always hold
 1. The gaps and mappings that I'm shown cover the stated range exactly, and none overlaps another.
 2. When I'm told that my buffers fit, each gets an aligned address in the range, where it overlaps
-   no mapping and no other buffer.
+   no mapping, no other buffer, and nothing that Linux keeps clear for the stack.
 3. I'm only told that my buffers don't fit if there's no way to place them.
 4. A mapping that's marked as fixed is never suggested for removal.
 5. Removing the mappings that are named opens the stretch that's promised, and no other choice of
    that many opens a larger one.
 6. A map that was caught changing is read again, and never used.
 7. A mapping is dated between the last sample that lacked it and the first that had it.
+8. A recording gives back each sample as it was taken.
 
 ## Other rules
 - The megabyte below the stack isn't free, since Linux keeps it clear, and `map` shows it apart from

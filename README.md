@@ -28,7 +28,7 @@ To learn when they appeared, watch the process as it works. This watches your sh
     tmp/room blockers tmp/session --sample 2 --fixed libc --fixed-over 16M
 
 ## Commands
-A SOURCE is a process's id, a recording, or a copy of /proc/PID/maps.
+A SOURCE is a process's id, a recording, or /proc/PID/maps or a copy of it.
 
 | Command | What it does |
 |-|-|
@@ -54,26 +54,47 @@ it's undecided.
 ## What it can't see
 - A change that's undone between two samples, or between the two reads of one sample. So anonymous
   memory that's freed and mapped again in that time keeps its old date.
+- That a copy, or a map that comes through a pipe, was changing as it was made, unless its lines
+  are out of order.
+- A stack guard that isn't Linux's usual megabyte, or one below a mapping that isn't labeled [stack].
 - Other reasons for an allocation to fail, such as `ulimit -v`, or too many mappings.
 - Whether the kernel would give out all of a `--range` that's wider than the default.
 
 ## How sure it is
+Here, addresses are *free* if nothing is mapped there and they aren't in the stack's guard. That's
+the megabyte below the stack, or just the part of it above the next mapping down.
+
 **Proved,** for every map:
-- The gaps and mappings cover the range exactly, without overlap, and nothing is mapped in a gap.
-- A mapping that's fixed is never suggested for removal, even as a part of a file. Which mappings
-  count as fixed is only tested.
-- Once the named mappings are removed, nothing is mapped in the stretch that they were in the way of.
-- The search for a stretch finds the largest that a number of removals can clear. That the advice
-  then lists each better choice, with that many mappings, is only tested.
-- A process's map is only used if two reads in a row gave the same text.
+- **Gaps.** The gaps, the mappings and the guard cover the range exactly, without overlap. The gaps
+  are just the addresses that are free.
+- **"Don't fit"** is only said if there's no way to give the buffers whole, aligned, free pages in
+  the range, whichever of the three reasons it gives. `fit` exits with 1 just then, and with 0 just
+  for a fit. One buffer is never undecided. That several usually aren't is only tested.
+- **Fixed mappings** are those that `--fixed` and `--fixed-over` mark, that the kernel labels, that
+  are of the program's file, or that reach into the megabyte below the stack. No part of one is
+  ever suggested, by any command. Reading a mark's words, and finding the address of the program's
+  code, are only tested.
+- **Advice.** A promised stretch is free once the mappings in it are removed, and those are the ones
+  named for the last stretch. It takes just as many removals as it says, counting a file's
+  neighboring parts as one. No other choice of that many opens more, and fewer open less. Up to
+  `-n`, no number of removals that would open more than fewer do is left out.
+- **Changing maps.** A map is only parsed once two reads in a row have given the same text, whether
+  it's a process's or a file's. A pipe is read once, and telling one from a file is only tested.
+- **Dates.** A mapping's date is the sample since which its oldest part has always been there, with
+  the times of that sample and of the one before, which lacked it. That a watch counts each sample
+  that it takes, and that a sample's time is between its two reads, are only tested.
+- **Recordings.** A file that holds just the lines that a watch wrote gives back each sample's map,
+  time and code address as they were taken, and so the same dates, as long as no map was empty.
+  That the lines reach the disk, and what happens to a damaged file, are only tested.
 
-**Checked on every call:** each buffer of a fit is aligned, large enough and in the range, and
-overlaps no mapping and no other buffer. It's proved that no fit is returned without that.
+**Checked on every call:** each buffer of a fit is aligned, large enough, in the range and free, and
+overlaps no other buffer. It's proved that no fit is returned without that, but not that the search
+always passes the check.
 
-**Only tested:** that "don't fit" is said only when there's no way, and the dates, both against slow
-models. So are parsing, recordings and all that's printed. The scripts in test/ have the kernel
-confirm the answers on a real 32-bit process, for which they need Python and gcc. With 65,000
-mappings, a command takes about 0.2 s.
+**Only tested:** parsing a map and the command line, the default range, and all that's printed,
+including which date goes beside which mapping. So is that Linux draws the guard as above. The
+scripts in test/ have the kernel confirm that and the other answers on a real 32-bit process, for
+which they need Python and gcc. With 65,000 mappings, a command takes about 0.2 s.
 
 ## The code
 | In src/ | What it has |
@@ -82,6 +103,7 @@ mappings, a command takes about 0.2 s.
 | layout | The gaps and mappings of a range |
 | fit, packing | Whether buffers fit, and the search for a way |
 | marks, blockers | Which mappings are fixed, and which to suggest |
-| process, watch | Samples of a running process |
+| steady, process, watch | Reading a map that may be changing, and samples of a running process |
 | ages, recording, sources | When addresses came into use, and saving and replaying samples |
 | options, main, report, timeline | The command line and the output |
+| proofs/ | The lemmas behind the claims of packing, blockers, ages and recording |

@@ -10,7 +10,7 @@ import ./spans { Span }
 
 // Explains why a large allocation may fail in a process that has plenty of memory free.
 //
-// A SOURCE is a process's id, a recording from watch, or a copy of /proc/PID/maps.
+// A SOURCE is a process's id, a recording from watch, or /proc/PID/maps or a copy of it.
 pub data Options {
   range: Span?,  // the addresses to look at, in hexadecimal
   align: SizeArgument?,  // start each buffer at a multiple of this (default: 4K)
