@@ -76,8 +76,8 @@ the megabyte below the stack, or just the part of it above the next mapping down
   code, are only tested.
 - **Advice.** A promised stretch is free once the mappings in it are removed, and those are the ones
   named for the last stretch. It takes just as many removals as it says, counting a file's
-  neighboring parts as one. No other choice of that many opens more, and fewer open less. Up to
-  `-n`, no number of removals that would open more than fewer do is left out.
+  neighboring parts as one. No other choice of that many that aren't fixed opens more, and fewer
+  open less. Up to `-n`, no number of removals is left out if it would open more than fewer do.
 - **Changing maps.** A map is only parsed once two reads in a row have given the same text, whether
   it's a process's or a file's. A pipe is read once, and telling one from a file is only tested.
 - **Dates.** A mapping's date is the sample since which its oldest part has always been there, with
