@@ -60,6 +60,13 @@ test "a process that has ended is gone, even if its id is in use again" {
   expect process.sample() fails Error { reason: :gone, .. }
 }
 
+test "a process is gone if its id has passed to one that may not be read" {
+  process = Process.find(42)
+  Fs.files["/proc/42/stat"] = stat_text(start_time: 501).into_bytes()
+  Fs.denied = ["/proc/42/maps"]
+  expect process.sample() fails Error { reason: :gone, .. }
+}
+
 test "a process that ends in the middle of a read is gone" {
   process = Process.find(42)
   Fs.files.clear()
