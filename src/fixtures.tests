@@ -40,8 +40,8 @@ pub fn generated_map(pieces: [Piece]) -> MemoryMap {
   map
 }
 
-// Returns the text of /proc/PID/stat for a process whose code is at 08048000.
-pub fn stat_text(start_time: Int) -> Text {
+// Returns the text of /proc/PID/stat.
+pub fn stat_text(start_time: Int, code_address: Int = 0x08048000) -> Text {
   "42 (a) b (c) S 1 42 42 0 -1 4194304 57 0 0 0 0 0 0 0 20 0 1 0 {start_time} 180224 0 "
-    + "18446744073709551615 134512640 134516743 4286581600 0 0 0 0 6 0 1 0 0 17 1 0 0 0 0 0\n"
+    + "18446744073709551615 {code_address} 134516743 4286581600 0 0 0 0 6 0 1 0 0 17 1 0 0 0 0 0\n"
 }

@@ -1,5 +1,6 @@
 import system { FakeDisk }
-import ./fixtures { stat_text }
+import tasks
+import ./fixtures { Few, stat_text }
 
 const one = "10000-11000 rw-p 0 00:00 0\n"
 const other = "20000-21000 rw-p 0 00:00 0\n"
@@ -82,4 +83,69 @@ test "a process that may not be read isn't taken for gone" {
 test "a stat file that's cut short is refused" {
   Fs.files["/proc/42/stat"] = copy "42 (convert) S 1".bytes
   expect Process.find(42) fails Error { reason: :odd_status, .. }
+}
+
+// What /proc shows of process 42. Its first thread has the process's own id, and stays listed with
+// an empty map once it has ended.
+data Model { threads: List<Int> = [42], next_id: Int = 43 }
+
+type Event = thread_starts | oldest_thread_ends | newest_thread_ends
+type Ending = not_waited_for | waited_for | id_is_reused | id_goes_to_a_stranger
+
+fn Model.apply(edit self, event: Event) {
+  match event {
+    :thread_starts => {
+      @threads.push(@next_id)
+      @next_id += 1
+    }
+    :oldest_thread_ends => if @threads.size > 1 { _ = @threads.remove(0) }
+    :newest_thread_ends => if @threads.size > 1 { _ = @threads.pop() }
+  }
+}
+
+fn Model.show(self, start_time: Int = 500) {
+  Fs.files.clear()
+  @show_thread("/proc/42", 42, start_time)
+  for id in @threads + [42] { @show_thread("/proc/42/task/{id}", id, start_time + id - 42) }
+}
+
+fn Model.show_thread(self, folder: Str, id: Int, start_time: Int) {
+  (map, code_address) = if @threads.has(id) { (one, 0x08048000) } else { ("", 0) }
+  Fs.files["{folder}/maps"] = copy map.bytes
+  Fs.files["{folder}/stat"] = stat_text(start_time, code_address).into_bytes()
+}
+
+// Lets each event happen after its number of milliseconds, which may be in the middle of a sample.
+fn live_through(events: [(Few, Event)]) {
+  var model = Model {}
+  for (delay, event) in events {
+    _ = tasks.sleep(1ms * delay)
+    model.apply(event)
+    model.show()
+  }
+}
+
+fn end_as(ending: Ending) {
+  match ending {
+    :not_waited_for => Model { threads: [] }.show()
+    :waited_for => Fs.files.clear()
+    :id_is_reused | :id_goes_to_a_stranger => Model {}.show(start_time: 900)
+  }
+
+  if ending is :id_goes_to_a_stranger { Fs.denied = ["/proc/42/maps", "/proc/42/task/42/maps"] }
+}
+
+test "a process gives true samples for as long as it has a thread, and then is gone" (
+  events: List<(Few, Event)>,
+  ending: Ending,
+) {
+  Model {}.show()
+  process = Process.find(42)
+  _ = tasks.all(
+    () => for _ in 0..=events.size { expect process.sample().map == maps.parse(one) },
+    () => live_through(events.first_items(30)),
+  )
+
+  end_as(ending)
+  expect process.sample() fails Error { reason: :gone, .. }
 }
