@@ -37,7 +37,8 @@
   the sample, and any other command fails.
 - A map in a file is read twice too, since the file may be /proc/PID/maps itself. One that comes
   through a pipe can only be read once, so it's trusted as a copy is.
-- A watch ends when its process does, even if another process has taken the id.
+- A watch ends when its process does, even if another process has taken the id. A process lasts
+  until its last thread ends, though /proc/PID/maps is empty once its first has.
 - A mapping is dated by its oldest part. If a part came later, the last such sample is named too.
   Times are in UTC.
 - A recording never replaces a file, and only its owner can read it. If its last line is

@@ -28,8 +28,11 @@ pub Error is Shown {
 }
 
 pub fn Process.find(pid: Pid) -> Process {
-  Process { pid, start_time: read_status(pid).start_time }
+  status = read_status(pid, "/proc/{pid}") else fail Error { pid, reason: :gone }
+  Process { pid, start_time: status.start_time }
 }
+
+type Attempt = taken(Sample) | changing | no_memory
 
 pub fn Process.sample(self) -> Sample {
   // The sample's map is parsed from a text that two reads in a row agreed on.
@@ -41,40 +44,82 @@ pub fn Process.sample(self) -> Sample {
       and map == result.map
   }
 
+  var reason = Reason.gone
   for _ in 0..max_attempts {
-    reading = steady.read_twice("/proc/{@pid}/maps") catch e { fail_read(@pid, e) }
-    if reading is some((at, text)) {
-      // This comes after the map, to show that the process lasted until the map was read.
-      Status { start_time, code_address } = read_status(@pid)
-      if start_time != @start_time or text.is_empty() { fail Error { pid: @pid, reason: :gone } }
+    attempt = @try_each_thread() catch e {
+      @check_is_same()  // The failure may be about another process, which has taken the id.
+      fail e
+    }
 
-      // Two reads could be torn in the same way, and then mappings may overlap.
-      map = some(maps.parse(text)) catch maps.ParseError { problem: :out_of_order, .. } { none }
-
-      // A process has no code address while it's ending, or starting another program.
-      if map is some(whole) and code_address != 0 { return Sample { at, map: whole, code_address } }
+    // This comes after the map, to show that the process lasted until the map was read.
+    @check_is_same()
+    reason = match take attempt {
+      :taken(sample) => return sample
+      :changing => :kept_changing
+      :no_memory => :gone  // Unless it lasts, this may only be one thread handing over to another.
     }
 
     steady.pause()
   }
 
-  fail Error { pid: @pid, reason: :kept_changing }
+  fail Error { pid: @pid, reason }
+}
+
+fn Process.check_is_same(self) {
+  if Process.find(@pid) != self { fail Error { pid: @pid, reason: :gone } }
+}
+
+// /proc/PID shows the map as the first thread has it, so it's empty once that thread has ended.
+fn Process.try_each_thread(self) -> Attempt {
+  first = @try_thread("/proc/{@pid}")
+  if first is not :no_memory { return first }
+
+  threads = io.list_names("/proc/{@pid}/task") catch e {
+    if has_ended("/proc/{@pid}", e) { return :no_memory }
+    fail e
+  }
+
+  for thread in threads {
+    attempt = @try_thread("/proc/{@pid}/task/{thread}")
+    if attempt is not :no_memory { return attempt }
+  }
+
+  :no_memory
+}
+
+fn Process.try_thread(self, folder: Path) -> Attempt {
+  reading = steady.read_twice("{folder}/maps") catch e {
+    if has_ended(folder, e) { return :no_memory }
+    fail e
+  }
+
+  (at, text) = reading else return :changing
+  if text.is_empty() { return :no_memory }
+  status = read_status(@pid, folder) else return :no_memory
+
+  // A process has no code address while it's ending, or starting another program.
+  if status.code_address == 0 { return :changing }
+
+  // Two reads could be torn in the same way, and then mappings may overlap.
+  map = maps.parse(text) catch maps.ParseError { problem: :out_of_order, .. } { return :changing }
+  :taken(Sample { at, map, code_address: status.code_address })
 }
 
 data Status { start_time: u64, code_address: Address }
 
-fn read_status(pid: Pid) -> Status {
-  text = io.read("/proc/{pid}/stat") catch e { fail_read(pid, e) }
+// Returns none if the thread that has this folder has ended.
+fn read_status(pid: Pid, folder: Path) -> Status? {
+  text = io.read("{folder}/stat") catch e {
+    if has_ended(folder, e) { return none }
+    fail e
+  }
+
   parse_status(text) else fail Error { pid, reason: :odd_status }
 }
 
-// A process that ends between the open and the read gives an error other than "missing".
-fn fail_read(pid: Pid, error: io.Error) -> never {
-  if error.reason is :missing or not io.exists("/proc/{pid}/stat") {
-    fail Error { pid, reason: :gone }
-  }
-
-  fail error
+// A thread that ends between the open and the read gives an error other than "missing".
+fn has_ended(folder: Path, error: io.Error) -> Bool {
+  error.reason is :missing or not io.exists("{folder}/stat")
 }
 
 // Reads fields 22 and 26 of /proc/PID/stat. Field 2 is a name in parentheses, which may hold spaces

@@ -4,10 +4,11 @@ import ./fixtures { Few, stat_text }
 
 const one = "10000-11000 rw-p 0 00:00 0\n"
 const other = "20000-21000 rw-p 0 00:00 0\n"
+const status = stat_text(start_time: 500)
 
 fn machine() -> FakeDisk {
   var disk = FakeDisk.new()
-  disk.files["/proc/42/stat"] = stat_text(start_time: 500).into_bytes()
+  disk.files["/proc/42/stat"] = copy status.bytes
   disk.files["/proc/42/maps"] = copy one.bytes
   disk
 }
@@ -27,25 +28,25 @@ test "a sample has the map, the address of the code, and a time between the two 
 
 test "a map that's caught changing is read again" {
   process = Process.find(42)
-  queue_reads([other, one + other, other, ""])
+  queue_reads([other, one + other, status, other, "", status])
   expect process.sample().map == maps.parse(one)
 }
 
 test "a map that's torn in the same way twice is read again" {
   process = Process.find(42)
-  queue_reads([other + other, other + other, stat_text(start_time: 500)])
+  queue_reads([other + other, other + other, status, status])
   expect process.sample().map == maps.parse(one)
 }
 
 test "a process that's between two programs is read again" {
   process = Process.find(42)
-  queue_reads([other, other, stat_text(start_time: 500).replace("134512640", "0")])
+  queue_reads([other, other, stat_text(start_time: 500, code_address: 0)])
   expect process.sample().map == maps.parse(one)
 }
 
 test "a map that never holds still isn't used" {
   process = Process.find(42)
-  for _ in 0..max_attempts { queue_reads([one, other]) }
+  for _ in 0..max_attempts { queue_reads([one, other, status]) }
   expect process.sample() fails Error { reason: :kept_changing, .. }
   expect process.sample().map == maps.parse(one)
 }
