@@ -44,6 +44,21 @@ test "a process that's between two programs is read again" {
   expect process.sample().map == maps.parse(one)
 }
 
+test "a map isn't given the code address of the program that replaced it" {
+  process = Process.find(42)
+  delay = 1ms * each(0..10)
+  (sample, _) = tasks.all(
+    () => process.sample(),
+    () => {
+      _ = tasks.sleep(delay)
+      Fs.files["/proc/42/maps"] = copy other.bytes
+      Fs.files["/proc/42/stat"] = stat_text(start_time: 500, code_address: 0x20000).into_bytes()
+    },
+  )
+
+  expect sample.map == maps.parse(if sample.code_address == 0x20000 { other } else { one })
+}
+
 test "a map that never holds still isn't used" {
   process = Process.find(42)
   for _ in 0..max_attempts { queue_reads([one, other, status]) }
