@@ -103,12 +103,23 @@ test "a stat file that's cut short is refused" {
 
 // What /proc shows of process 42. Its first thread has the process's own id, and stays listed with
 // an empty map once it has ended.
-data Model { threads: List<Int> = [42], next_id: Int = 43 }
+data Model {
+  threads: List<Int> = [42],
+  next_id: Int = 43,
+  code_address: Int = 0x08048000,
+  is_loading: Bool = false,  // The program isn't all mapped yet, and has no code address.
+}
 
-type Event = thread_starts | oldest_thread_ends | newest_thread_ends
+// Each program is at an address of its own, so a sample shows which one it's of.
+fn program_at(address: Int) -> Text {
+  "{address.hex(8)}-{(address + 0x1000).hex(8)} r-xp 0 08:01 7 /opt/convert\n"
+}
+
+type Event = thread_starts | oldest_thread_ends | newest_thread_ends | another_program_starts
 type Ending = not_waited_for | waited_for | id_is_reused | id_goes_to_a_stranger
 
 fn Model.apply(edit self, event: Event) {
+  @is_loading = event is :another_program_starts
   match event {
     :thread_starts => {
       @threads.push(@next_id)
@@ -116,6 +127,10 @@ fn Model.apply(edit self, event: Event) {
     }
     :oldest_thread_ends => if @threads.size > 1 { _ = @threads.remove(0) }
     :newest_thread_ends => if @threads.size > 1 { _ = @threads.pop() }
+    :another_program_starts => {
+      @threads = [42]
+      @code_address += 0x1000
+    }
   }
 }
 
@@ -126,7 +141,14 @@ fn Model.show(self, start_time: Int = 500) {
 }
 
 fn Model.show_thread(self, folder: Str, id: Int, start_time: Int) {
-  (map, code_address) = if @threads.has(id) { (one, 0x08048000) } else { ("", 0) }
+  (map, code_address): (Text, Int) = if not @threads.has(id) {
+    ("", 0)
+  } else if @is_loading {
+    (other, 0)
+  } else {
+    (program_at(@code_address), @code_address)
+  }
+
   Fs.files["{folder}/maps"] = copy map.bytes
   Fs.files["{folder}/stat"] = stat_text(start_time, code_address).into_bytes()
 }
@@ -139,6 +161,8 @@ fn live_through(events: [(Few, Event)]) {
     model.apply(event)
     model.show()
   }
+
+  Model { ..model, is_loading: false }.show()
 }
 
 fn end_as(ending: Ending) {
@@ -158,7 +182,10 @@ test "a process gives true samples for as long as it has a thread, and then is g
   Model {}.show()
   process = Process.find(42)
   _ = tasks.all(
-    () => for _ in 0..=events.size { expect process.sample().map == maps.parse(one) },
+    () => for _ in 0..=events.size {
+      sample = process.sample()
+      expect sample.map == maps.parse(program_at(sample.code_address))
+    },
     () => live_through(events.first_items(30)),
   )
 
