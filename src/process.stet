@@ -88,17 +88,19 @@ fn Process.try_each_thread(self) -> Attempt {
 }
 
 fn Process.try_thread(self, folder: Path) -> Attempt {
+  before = read_status(@pid, folder) else return :no_memory
   reading = steady.read_twice("{folder}/maps") catch e {
     if has_ended(folder, e) { return :no_memory }
     fail e
   }
 
+  status = read_status(@pid, folder) else return :no_memory
   (at, text) = reading else return :changing
   if text.is_empty() { return :no_memory }
-  status = read_status(@pid, folder) else return :no_memory
 
-  // A process has no code address while it's ending, or starting another program.
-  if status.code_address == 0 { return :changing }
+  // The code address has to be this map's, so no other program may have started meanwhile. There's
+  // no address at all while one is starting, or while the process is ending.
+  if status != before or status.code_address == 0 { return :changing }
 
   // Two reads could be torn in the same way, and then mappings may overlap.
   map = maps.parse(text) catch maps.ParseError { problem: :out_of_order, .. } { return :changing }

@@ -15,32 +15,33 @@ fn machine() -> FakeDisk {
 
 with Fs, Disk, FileInfo, FileControl = machine()
 
-// Sets what the next reads give. Later ones give what's on the disk.
-fn queue_reads(texts: [Str]) {
-  for text in texts { Fs.read.answer_next(:ok(copy text.bytes)) }
+// Sets what the next attempt reads. Later ones read what's on the disk.
+fn queue_attempt(first: Str, second: Str, stat: Str = status) {
+  for text in [stat, first, second, stat, stat] { Fs.read.answer_next(:ok(copy text.bytes)) }
 }
 
 test "a sample has the map, the address of the code, and a time between the two reads" {
   process = Process.find(42)
-  at = Clock.now() + 2ms  // A read of the fake disk takes that long.
+  at = Clock.now() + 4ms  // The stat file and the map take 2 ms each to read from the fake disk.
   expect process.sample() == Sample { at, map: maps.parse(one), code_address: 0x08048000 }
 }
 
 test "a map that's caught changing is read again" {
   process = Process.find(42)
-  queue_reads([other, one + other, status, other, "", status])
+  queue_attempt(other, one + other)
+  queue_attempt(other, "")
   expect process.sample().map == maps.parse(one)
 }
 
 test "a map that's torn in the same way twice is read again" {
   process = Process.find(42)
-  queue_reads([other + other, other + other, status, status])
+  queue_attempt(other + other, other + other)
   expect process.sample().map == maps.parse(one)
 }
 
 test "a process that's between two programs is read again" {
   process = Process.find(42)
-  queue_reads([other, other, stat_text(start_time: 500, code_address: 0)])
+  queue_attempt(other, other, stat_text(start_time: 500, code_address: 0))
   expect process.sample().map == maps.parse(one)
 }
 
@@ -61,7 +62,7 @@ test "a map isn't given the code address of the program that replaced it" {
 
 test "a map that never holds still isn't used" {
   process = Process.find(42)
-  for _ in 0..max_attempts { queue_reads([one, other, status]) }
+  for _ in 0..max_attempts { queue_attempt(one, other) }
   expect process.sample() fails Error { reason: :kept_changing, .. }
   expect process.sample().map == maps.parse(one)
 }
@@ -87,6 +88,7 @@ test "a process is gone if its id has passed to one that may not be read" {
 test "a process that ends in the middle of a read is gone" {
   process = Process.find(42)
   Fs.files.clear()
+  for _ in 0..each(0..3) { Fs.read.answer_next(:ok(copy status.bytes)) }
   Fs.read.answer_next(:failed(:other))
   expect process.sample() fails Error { reason: :gone, .. }
 }
