@@ -49,3 +49,12 @@ test "the default range ends with the highest mapping of the process's own" {
   expect default_range(map_of([])) is none
   expect default_range(map_of([Mapping { span: pages(1, 16) }])) is none
 }
+
+test "the default range doesn't reach across the kernel's space to an old x86 vdso" {
+  map = maps.parse("""
+    08048000-08148000 r-xp 00000000 08:01 10   /opt/convert
+    bf7e2000-bf803000 rw-p 00000000 00:00 0    [stack]
+    ffffe000-fffff000 r-xp 00000000 00:00 0    [vdso]
+    """)
+  expect default_range(map) == Span { start: 0x10000, end: 0xbf803000 }
+}
