@@ -121,6 +121,15 @@ fn covered_end(regions: [Region], range: Span) -> Int {
 // Returns the range to use when none is stated. Linux doesn't say where a process's space ends, but
 // it puts the stack near the top, so stopping at the highest mapping never promises too much.
 pub fn default_range(map: MemoryMap) -> Span? {
+  // It reaches as far as the process's own memory does, and no further.
+  claim if result is some(range) {
+    any mapping in map.mappings { mapping.is_own() and mapping.span.end == range.end }
+  }
+
+  claim every mapping in map.mappings {
+    if mapping.is_own() { mapping.span.end <= (result?.end else lowest_usable_address) }
+  }
+
   // On 32-bit ARM, the kernel's [vectors] page is far above the process's own space.
   highest = try map.mappings.last_where(mapping => mapping.name != "[vectors]")
   if highest.span.end <= lowest_usable_address { return none }

@@ -14,6 +14,15 @@ pub Mapping is Json
 
 pub fn Mapping.is_stack(self) -> Bool { @name == "[stack]" }
 
+// The kernel labels what it sets up, as in [stack] and [vdso]. A program can label its own memory
+// too, which then shows as [anon:LABEL] or [anon_shmem:LABEL].
+pub fn Mapping.has_kernels_label(self) -> Bool {
+  @name.starts_with("[") and not @name.starts_with("[anon")
+}
+
+// Returns false for pages that the kernel only lends the process, such as [vdso] and [vectors].
+pub fn Mapping.is_own(self) -> Bool { @is_stack() or @name == "[heap]" or not @has_kernels_label() }
+
 // Identifies a file even after it has been renamed or deleted.
 pub data FileId { device: Text, inode: u64 }
 

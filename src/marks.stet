@@ -18,12 +18,8 @@ pub fn Mark.covers(self, mapping: Mapping) -> Bool {
 }
 
 pub fn is_fixed(mapping: Mapping, marks: [Mark]) -> Bool {
-  is_kernels(mapping.name) or marks.any(mark => mark.covers(mapping))
+  mapping.has_kernels_label() or marks.any(mark => mark.covers(mapping))
 }
-
-// The kernel labels what it sets up, as in [stack] and [vdso]. A program can label its own memory
-// too, which then shows as [anon:LABEL] or [anon_shmem:LABEL].
-fn is_kernels(name: Str) -> Bool { name.starts_with("[") and not name.starts_with("[anon") }
 
 // Returns the marks that the user needn't give. One kind is for the program's own file. The other
 // is for whatever is in the megabyte below the stack, since removing it could widen the guard.
