@@ -40,7 +40,7 @@ A SOURCE is a process's id, a recording, or /proc/PID/maps or a copy of it.
 
 | Option | What it does |
 |-|-|
-| `--range START-END` | States the addresses to look at. By default they run from 00010000 to the end of the highest mapping. |
+| `--range START-END` | States the addresses to look at. By default they run from 00010000 to the end of the highest mapping, leaving out any that the kernel only lends the process, such as [vdso]. |
 | `--align SIZE` | Starts each buffer at a multiple of this power of two. The default is 4K. |
 | `--fixed MARK` | Never suggests a mapping with this text in its name, or at this address or START-END. It can be repeated. |
 | `--fixed-over SIZE` | Never suggests a larger mapping, such as the image that's being worked on. |

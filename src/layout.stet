@@ -119,7 +119,7 @@ fn covered_end(regions: [Region], range: Span) -> Int {
 }
 
 // Returns the range to use when none is stated. Linux doesn't say where a process's space ends, but
-// it puts the stack near the top, so stopping at the highest mapping never promises too much.
+// it puts the stack near the top, so stopping at its own highest mapping never promises too much.
 pub fn default_range(map: MemoryMap) -> Span? {
   // It reaches as far as the process's own memory does, and no further.
   claim if result is some(range) {
@@ -130,8 +130,8 @@ pub fn default_range(map: MemoryMap) -> Span? {
     if mapping.is_own() { mapping.span.end <= (result?.end else lowest_usable_address) }
   }
 
-  // On 32-bit ARM, the kernel's [vectors] page is far above the process's own space.
-  highest = try map.mappings.last_where(mapping => mapping.name != "[vectors]")
+  // ARM's [vectors] and an older x86's [vdso] are in the kernel's space, far above the process's.
+  highest = try map.mappings.last_where(mapping => mapping.is_own())
   if highest.span.end <= lowest_usable_address { return none }
   Span { start: lowest_usable_address, end: highest.span.end }
 }
