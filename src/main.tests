@@ -295,6 +295,14 @@ test "watch shows each change, and at its end says when the blockers appeared" w
   })
 }
 
+test "watch gives an address for each buffer that it says would fit" with scenarios {
+  with_tool(() => {
+    expect run_command("watch 42 1000M 1.25G --align 1M --samples 1").stdout
+      .lines()[1]
+      .ends_with("  fit at a0100000-de900000, 10000000-60000000")
+  })
+}
+
 test "watch skips a sample whose map stays torn, and dates a growing mapping" with scenarios {
   with_tool(() => {
     watcher = start_watch("--samples 5")
