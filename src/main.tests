@@ -2,7 +2,8 @@
 import server/scenarios {
   CommandResult, HostProcess, read_file, remove_file, run_command, start_command, wait, write_file,
 }
-import ./fixtures { stat_text }
+import ./fixtures { Few, Piece, generated_map, page, pages, stat_text }
+import ./spans { Span }
 
 // A 32-bit converter with nearly 4 GiB free, which a tile and a plugin cut into three.
 const converter = """
@@ -300,6 +301,45 @@ test "watch gives an address for each buffer that it says would fit" with scenar
     expect run_command("watch 42 1000M 1.25G --align 1M --samples 1").stdout
       .lines()[1]
       .ends_with("  fit at a0100000-de900000, 10000000-60000000")
+  })
+}
+
+// Returns the addresses that come after the word "fit" in the output.
+fn places_in(output: Str) -> List<Span> {
+  (_, after) = output.cut_text(" fit")
+  (verdict, _) = (after else "").cut_text("\n\n")
+  verdict.words().filter_map(word => spans.parse_span(word.trim_suffix(",")))
+}
+
+test "each command that says the buffers fit gives them free, aligned places of their own" (
+  first: Piece,
+  rest: List<Piece>,
+  first_page: Few,
+  extra_pages: Few,
+  more_extra_pages: List<Few>,
+  is_doubly_aligned: Bool,
+) with scenarios {
+  map = generated_map([first] + rest.first_items(5))
+  range = pages(first_page, 40)
+  sizes = ([extra_pages] + more_extra_pages.first_items(4)).map(extra => extra * page + 1)
+  alignment = if is_doubly_aligned { 2 * page } else { page }
+  asked = "{sizes.map(size => "{size}").join(" ")} --range {range} --align {alignment}"
+  with_tool(() => {
+    write_file("/proc/42/maps", map.mappings.map(m => "{m.span} rw-p 0 00:00 0\n").join(""))
+    fits = run_command("fit 42 {asked}").exit_code == 0
+    for command in ["fit 42", "watch 42 --samples 1 -o session", "history session"] {
+      output = run_command("{command} {asked}").stdout
+      expect output.contains("don't fit") == not fits
+      if not fits { continue }
+
+      places = places_in(output)
+      expect places.size == sizes.size
+      for i, place in places {
+        expect place.size() >= sizes[i] and place.start % alignment == 0 and place.is_inside(range)
+        expect not map.mappings.any(mapping => mapping.span.overlaps(place))
+        expect not places[..i].any(earlier => earlier.overlaps(place))
+      }
+    }
   })
 }
 
