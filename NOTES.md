@@ -37,6 +37,7 @@
   the sample, and any other command fails.
 - A map in a file is read twice too, since the file may be /proc/PID/maps itself. One that comes
   through a pipe can only be read once, so it's trusted as a copy is.
+- A watch's line gives the buffers' addresses in that sample. New addresses alone don't get a line.
 - A watch ends when its process does, even if another process has taken the id. A process lasts
   until its last thread ends, though /proc/PID/maps is empty once its first has.
 - A mapping is dated by its oldest part. If a part came later, the last such sample is named too.

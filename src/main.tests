@@ -259,7 +259,7 @@ fn to_seconds(text: Str) -> Text {
 
 const watch_report = """
   sample  time                      mappings         free  largest gap  buffers
-       1  2027-03-01T09:00:00.___Z         7     3.86 GiB     2.25 GiB  fit
+       1  2027-03-01T09:00:00.___Z         7     3.86 GiB     2.25 GiB  fit at 10000000-70000000
        3  2027-03-01T09:02:00.___Z         8     3.86 GiB     1.37 GiB  don't fit
 
   Sample:       4, at 2027-03-01T09:03:00.___Z

@@ -9,7 +9,7 @@ import ./spans { Span }
 
 pub type Timeline { request: Request, last_figures: Text? = none }
 
-// If the request has any buffers, each line says whether they'd fit.
+// If the request has any buffers, each line says whether they'd fit, and where.
 pub fn Timeline.new(take request: Request) -> Timeline { Timeline { request } }
 
 // Prints a line for the sample, unless it would repeat the figures of the last one.
@@ -18,11 +18,12 @@ pub fn Timeline.show(edit self, snapshot: Snapshot, range: Span) {
   tick = snapshot.ages.latest else panic("a timeline only shows samples")
   space = Layout.of(map, range)
   has_buffers = not @request.sizes.is_empty()
+  verdict = fit.decide(map, range, @request)
   figures = columns(
     "{map.mappings.size}",
     sizes.describe(space.free_size()),
     sizes.describe(space.largest_gap()?.size() else 0),
-    if has_buffers { summary(fit.decide(map, range, @request)) } else { "" },
+    if has_buffers { summary(verdict) } else { "" },
   )
 
   if @last_figures is none {
@@ -31,7 +32,7 @@ pub fn Timeline.show(edit self, snapshot: Snapshot, range: Span) {
   }
 
   if figures != @last_figures {
-    io.write_stdout(line("{tick.number}", time.format_ms(tick.at), figures))
+    io.write_stdout(line("{tick.number}", time.format_ms(tick.at), figures + addresses(verdict)))
     @last_figures = figures
   }
 }
@@ -49,4 +50,9 @@ table summary(verdict: Verdict) -> Str {
   :fits(_)    => "fit"
   :no_room(_) => "don't fit"
   :undecided  => "undecided"
+}
+
+fn addresses(verdict: Verdict) -> Text {
+  :fits(places) = verdict else return ""
+  if places.is_empty() { "" } else { " at " + places.map(place => "{place}").join(", ") }
 }

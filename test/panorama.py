@@ -20,7 +20,8 @@ with Converter() as converter:
     command = ["watch", str(converter.pid), "1.5G", "--every", "20ms", "-o", "session"]
     watch = subprocess.Popen([PROGRAM, *command], stdout=subprocess.PIPE, text=True)
     printed = [watch.stdout.readline(), watch.stdout.readline()]
-    assert printed[1].endswith("  fit\n"), printed
+    start, end = span(printed[1].partition("  fit at ")[2])
+    assert end - start == PANORAMA, printed
 
     # Three small mappings that outlive the images around them. Each gives the watch a new line.
     made = {}
