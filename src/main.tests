@@ -99,6 +99,15 @@ test "a source or a range that can't be used is refused" with scenarios {
   })
 }
 
+const cut_warning = "room: cut: it has no [stack], so it may be cut short, and the answer wrong\n"
+
+test "a copy that lacks its last lines gets a warning" with scenarios {
+  with_tool(() => {
+    write_file("cut", converter.lines()[..3].join("\n") + "\n")
+    expect run_command("fit cut 3G --range 10000-ffffe000").stderr == cut_warning
+  })
+}
+
 test "a name can't send escapes to the terminal" with scenarios {
   with_tool(() => {
     write_file("odd", "10000-20000 r--p 0 08:01 5 /tmp/\u{1b}[2J\n")
