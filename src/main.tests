@@ -108,6 +108,17 @@ test "a copy that lacks its last lines gets a warning" with scenarios {
   })
 }
 
+test "wherever a copy is cut, it's refused, warned of, or read as the whole one is" with scenarios {
+  with_tool(() => {
+    whole = run_command("map saved")
+    for size in 0..converter.size {
+      write_file("cut", converter[..size])
+      run = run_command("map cut")
+      expect run == whole or run.stderr == cut_warning or (run.exit_code == 2 and run.stdout == "")
+    }
+  })
+}
+
 test "a name can't send escapes to the terminal" with scenarios {
   with_tool(() => {
     write_file("odd", "10000-20000 r--p 0 08:01 5 /tmp/\u{1b}[2J\n")
