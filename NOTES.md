@@ -45,4 +45,4 @@
 - A recording never replaces a file, and only its owner can read it. If its last line is
   incomplete, that's left out with a warning. Any other line that can't be used is an error.
 - A SOURCE that's a number above 0 is a process's id, so write ./123 for a file. An empty map is
-  refused.
+  refused, and a map file with no [stack] is used with a warning, since it may be cut short.

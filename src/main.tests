@@ -92,7 +92,7 @@ test "a source or a range that can't be used is refused" with scenarios {
     write_file("letter", "Dear Ann,\n")
     expect run_command("map lost") == refusal(`"lost": no such file or folder`)
     expect run_command("map letter") == refusal("letter: line 1: expected a line of /proc/PID/maps")
-    write_file("low", "1000-2000 rw-p 0 00:00 0\n")
+    write_file("low", "1000-2000 rw-p 0 00:00 0 [stack]\n")
     expect run_command("fit empty 1G --range 0-ffffffff") == refusal("empty: it has no mappings")
     expect run_command("map low") == refusal("nothing is mapped above 00010000, so give --range")
     expect run_command("map saved --range 9-1").exit_code == 2

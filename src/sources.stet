@@ -78,6 +78,14 @@ pub fn load(source: cli.File, wanted: Int?) -> Snapshot {
 
   // That's what a failed copy leaves, and it would look like room for anything.
   if map.mappings.is_empty() { fail unusable(source, "it has no mappings") }
+
+  // The stack is at or near the end of a whole map. One that was written by hand may have none.
+  if not map.mappings.any(mapping => mapping.is_stack()) {
+    io.print_error(
+      "room: {source}: it has no [stack], so it may be cut short, and the answer wrong"
+    )
+  }
+
   Snapshot { map }
 }
 
