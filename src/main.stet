@@ -160,7 +160,24 @@ fn show_history(given: Options, file: cli.File, request: Request) -> u8 {
   show_blockers(given, last)
 }
 
+// Says that a request is for the buffers and the alignment that are on the command line.
+spec fn is_asked_for(request: Request, given: Options) -> Bool {
+  given.command is :fit(_, buffers)
+    and request.sizes.size == buffers.size
+    and (every i, buffer in buffers { request.sizes[i] == buffer.bytes })
+    and request.alignment == (given.align?.bytes else 4096)
+}
+
 fn run(given: Options) -> u8 {
+  // Every command keeps to the range that's stated.
+  claim before Layout.of(_, range) { given.range is none or given.range == range }
+
+  // `fit` is about the buffers that were asked for, and its exit code is passed on.
+  claim before show_fit(_, _, request) { is_asked_for(request, given) }
+  claim if succeeds and given.command is :fit(_, _) {
+    last show_fit(_, _, _) returned code and code == result
+  }
+
   match given.command {
     :map(source) => show_map(given, sources.load(source, given.sample))
     :fit(source, buffers) =>
@@ -172,6 +189,9 @@ fn run(given: Options) -> u8 {
 }
 
 fn main() -> u8 {
+  // The exit code is the command's own, or else an error's, which can't be taken for a verdict.
+  claim (last run(_) returned code and code == result) or result is 2 | 141 or run never called
+
   given = cli.read<Options>("room") catch e { return cli.report(e) }
   run(given) catch e {
     // The reader has gone, as after `| head`.

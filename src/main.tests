@@ -169,7 +169,7 @@ test "fit says why buffers don't fit" with scenarios {
   })
 }
 
-test "fit doesn't take a search that ran out of steps for a no" with scenarios {
+test "a search that ran out of steps isn't taken for a no" with scenarios {
   with_tool(() => {
     write_file("halves", "1a000-1b000 rw-p 0 00:00 0\n25000-26000 rw-p 0 00:00 0\n")
     command = "fit halves 20K 16K 16K 12K 8K 8K"
@@ -177,6 +177,10 @@ test "fit doesn't take a search that ran out of steps for a no" with scenarios {
 
     run = run_command("{command} --steps 0")
     expect run.exit_code == 3 and run.stdout.contains("Undecided")
+
+    write_file("/proc/42/maps", read_file("halves") else panic("it was just written"))
+    watched = run_command("watch 42 20K 16K 16K 12K 8K 8K --steps 0 --samples 1")
+    expect watched.stdout.lines()[1].ends_with("  undecided")
   })
 }
 
@@ -408,6 +412,9 @@ test "history shows what the watch did, and any sample can be a source" with sce
     expect watcher.wait_for_exit(1m) == 0
     expect run_command("history session 1.5G") == CommandResult { stdout: watcher.stdout() }
     expect watcher.stdout().ends_with(run_command("blockers session").stdout)
+
+    early = run_command("history session --sample 2").stdout
+    expect early.ends_with(run_command("blockers session --sample 2").stdout)
 
     expect run_command("fit session 1.5G").exit_code == 1
     expect run_command("fit session 1.5G --sample 2").exit_code == 0

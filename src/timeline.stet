@@ -52,6 +52,12 @@ table summary(verdict: Verdict) -> Str {
   :undecided  => "undecided"
 }
 
+// A search that gave up is never shown as a yes or a no.
+claim every verdict: Verdict {
+  (summary(verdict) == "fit") == (verdict is :fits(_))
+    and (summary(verdict) == "don't fit") == (verdict is :no_room(_))
+}
+
 fn addresses(verdict: Verdict) -> Text {
   :fits(places) = verdict else return ""
   if places.is_empty() { "" } else { " at " + places.map(place => "{place}").join(", ") }
