@@ -35,7 +35,7 @@ A SOURCE is a process's id, a recording, or /proc/PID/maps or a copy of it.
 | `map SOURCE` | Lists the mappings and the gaps. |
 | `fit SOURCE SIZE...` | Gives each buffer an address, or says why they don't all fit. |
 | `blockers SOURCE` | Names the few mappings whose removal would open the largest stretch. |
-| `watch PID [SIZE...]` | Takes a sample each second (`--every`), and prints a line when the figures change. When it or the process ends, it names the blockers and when each appeared. `-o FILE` records the samples. |
+| `watch PID [SIZE...]` | Takes a sample each second (`--every`), and prints a line when the figures change, with the buffers' addresses if they fit. When it or the process ends, it names the blockers and when each appeared. `-o FILE` records the samples. |
 | `history FILE [SIZE...]` | Does the same from a recording. |
 
 | Option | What it does |
@@ -52,11 +52,16 @@ It exits with 0, or with 2 for an error. `fit` exits with 1 if the buffers don't
 it's undecided.
 
 ## What it can't see
-- A change that's undone between two samples, or between the two reads of one sample. So anonymous
-  memory that's freed and mapped again in that time keeps its old date.
+- A change that's undone between two samples. So anonymous memory that's freed and mapped again in
+  that time keeps its old date, even if a small mapping has taken a part of a freed image.
+- That both reads of a sample were torn in the same way. A mapping that's moved back and forth
+  without a pause is often missing from the map, or in it twice. `kill -STOP` the process to be
+  sure.
+- That a line has been taken out of a copy or a recording, if the rest still makes sense.
 - That a copy, or a map that comes through a pipe, was changing as it was made, unless its lines
   are out of order.
-- A stack guard that isn't Linux's usual megabyte, or one below a mapping that isn't labeled [stack].
+- A stack guard that isn't Linux's usual megabyte, or one below a mapping that isn't labeled
+  [stack], such as the lower part of a stack that has been split.
 - Other reasons for an allocation to fail, such as `ulimit -v`, or too many mappings.
 - Whether the kernel would give out all of a `--range` that's wider than the default.
 
@@ -66,10 +71,13 @@ the megabyte below the stack, or just the part of it above the next mapping down
 
 **Proved,** for every map:
 - **Gaps.** The gaps, the mappings and the guard cover the range exactly, without overlap. The gaps
-  are just the addresses that are free.
+  are just the addresses that are free. Every command uses the range that's stated. The default
+  one ends with the highest mapping that's the stack, the heap, or without a kernel's label.
 - **"Don't fit"** is only said if there's no way to give the buffers whole, aligned, free pages in
-  the range, whichever of the three reasons it gives. `fit` exits with 1 just then, and with 0 just
-  for a fit. One buffer is never undecided. That several usually aren't is only tested.
+  the range, whichever of the three reasons it gives. Unless there's an error, `fit` exits with
+  1 just when it says so, and with 0 just for a fit, of the buffers on its command line. That
+  `watch` and `history` pass theirs on is only tested. One buffer is never undecided. That several
+  usually aren't is only tested.
 - **Fixed mappings** are those that `--fixed` and `--fixed-over` mark, that the kernel labels, that
   are of the program's file, or that reach into the megabyte below the stack. No part of one is
   ever suggested, by any command. Reading a mark's words, and finding the address of the program's
@@ -91,10 +99,11 @@ the megabyte below the stack, or just the part of it above the next mapping down
 overlaps no other buffer. It's proved that no fit is returned without that, but not that the search
 always passes the check.
 
-**Only tested:** parsing a map and the command line, the default range, and all that's printed,
-including which date goes beside which mapping. So is that Linux draws the guard as above. The
-scripts in test/ have the kernel confirm that and the other answers on a real 32-bit process, for
-which they need Python and gcc. With 65,000 mappings, a command takes about 0.2 s.
+**Only tested:** parsing a map and the command line, where the default range starts, telling when
+a process has ended, and all that's printed, including which date goes beside which mapping. So is
+that Linux draws the guard as above. The scripts in test/ have the kernel confirm that and the other
+answers on a real 32-bit process, for which they need Python and gcc. With 65,000 mappings, a
+command takes about 0.2 s, and 0.4 s more for each thousand of `-n`.
 
 ## The code
 | In src/ | What it has |
