@@ -1,29 +1,5 @@
 # Notes
 
-## Open questions about the spec
-- **Who marks a mapping as fixed?** The spec doesn't say. The user does, by name, address or size,
-  and whatever the kernel labels and the program's own file are always fixed.
-- **Does "would fit" mean that the allocator would find the room?** It's taken to mean that
-  addresses exist. An allocator that places one buffer at a time may still choose badly.
-- **How many mappings are "the few"?** Three, unless the user asks for another number.
-- **May the process be paused for a sample?** It never is. So if it keeps moving a mapping back and
-  forth, two reads can be torn alike, and the map then lacks that mapping or has it twice. Asking
-  for more reads to agree would make that rarer, but leave a busy process with few samples.
-- **When did a mapping appear, if it took a freed image's addresses between two samples?** It gets
-  the image's date, since it looks just like a piece of the image that was kept. The report could
-  also say when it last shrank. Only tracing the process's calls would tell the two apart.
-- **Is the anonymous mapping just after a fixed file fixed too?** It isn't, so `--fixed libc` can
-  suggest libc's zeroed data (.bss). Fixing it would hide any real blocker that lies there.
-- **Is a stated range to be trusted?** It is, so `--range 0-ffffffff` can put a buffer at address 0,
-  or above the process's space. It could be refused, or get a warning, beyond the default range.
-- **Should a map file with no [stack] be refused?** It may be cut short, or written by hand. It's
-  used, with a warning.
-- **Should guards be read from /proc/PID/smaps?** Only the map is read, so a gap can be a megabyte
-  too large below a MAP_GROWSDOWN mapping, or a stack that mprotect has split. smaps marks those,
-  but it's much slower to read, and a copy of the map wouldn't have it.
-- **Should a watch go on if its recording can't be written?** It stops with an error and no report,
-  as it does if it may no longer read the process. It could warn, and carry on without recording.
-
 ## Rules that must always hold
 1. The gaps and mappings that I'm shown cover the stated range exactly, and none overlaps another.
 2. When I'm told that my buffers fit, each gets an aligned address in the range, where it overlaps

@@ -51,17 +51,27 @@ A SOURCE is a process's id, a recording, or /proc/PID/maps or a copy of it.
 It exits with 0, or with 2 for an error. `fit` exits with 1 if the buffers don't fit, and with 3 if
 it's undecided.
 
+- **"Fit"** means that the addresses exist. An allocator that places one buffer at a time may still
+  choose badly.
+- **You mark what's fixed,** by name, address or size. Whatever the kernel labels, and the program's
+  own file, are always fixed.
+- **The anonymous mapping just after a fixed file isn't fixed.** It may be that file's zeroed data
+  (.bss), so `--fixed libc` can still suggest a part of libc. If it is, mark it by its address, as
+  in `--fixed 0xf7f20000`.
+- **A map file with no [stack]** is used, with a warning, since it may have been cut short.
+
 ## What it can't see
 - A change that's undone between two samples. So anonymous memory that's freed and mapped again in
-  that time keeps its old date, even if a small mapping has taken a part of a freed image.
-- That both reads of a sample were torn in the same way. A mapping that's moved back and forth
-  without a pause is often missing from the map, or in it twice. `kill -STOP` the process to be
-  sure.
+  that time keeps its old date, and a mapping that takes a freed image's addresses gets the image's.
+- That both reads of a sample were torn in the same way, since it never pauses the process. A
+  mapping that's moved back and forth nonstop is often missing from the map, or in it twice.
+  `kill -STOP` the process to be sure.
 - That a line has been taken out of a copy or a recording, if the rest still makes sense.
 - That a copy, or a map that comes through a pipe, was changing as it was made, unless its lines
   are out of order.
 - A stack guard that isn't Linux's usual megabyte, or one below a mapping that isn't labeled
-  [stack], such as the lower part of a stack that has been split.
+  [stack], such as a MAP_GROWSDOWN mapping or the lower part of a stack that has been split. It
+  doesn't read /proc/PID/smaps, which marks those, so such a gap can be a megabyte too large.
 - Other reasons for an allocation to fail, such as `ulimit -v`, or too many mappings.
 - Whether the kernel would give out all of a `--range` that's wider than the default.
 
