@@ -455,11 +455,34 @@ test "a damaged recording is reported" with scenarios {
   })
 }
 
-test "a watch stops with an error if its recording can't be written" with scenarios {
+test "a watch goes on to its report when the disk fills, and says where the recording stops"
+    with scenarios {
   with_tool(() => {
-    watcher = start_watch("-o session")
+    write_file("/proc/42/maps", converter.replace(tile_line, ""))
+    watcher = start_command("watch 42 1.5G --every 1m --samples 4 -o session")
+    wait(90s)
+    write_file("/proc/42/maps", converter)
     scenarios.set_disk_fault(:full)
-    expect watcher.wait_for_exit(1m) == 2 and watcher.stderr().contains("session")
+
+    expect watcher.wait_for_exit(5m) == 2
+    expect to_seconds(watcher.stdout()) == watch_report
+    expect watcher.stderr() == cut_recording_warning("the disk is full", last_saved: 2)
+    expect run_command("blockers session").stdout.starts_with("Sample:       2,")
+  })
+}
+
+fn cut_recording_warning(reason: Str, last_saved: Int) -> Text {
+  "room: \"session\": {reason}, so the recording is incomplete, "
+    + "and the last sample saved is {last_saved}\n"
+}
+
+test "a watch fails at once if its first sample can't be saved" with scenarios {
+  with_tool(() => {
+    expect run_command("watch 42 -o lost/session")
+      == refusal(`"lost/session": no such file or folder`)
+
+    scenarios.set_disk_fault(:full)
+    expect run_command("watch 42 -o session") == refusal(`"session": the disk is full`)
   })
 }
 
