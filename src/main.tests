@@ -1,6 +1,7 @@
 // These tests run the real main on a simulated machine.
 import server/scenarios {
-  CommandResult, HostProcess, read_file, remove_file, run_command, start_command, wait, write_file,
+  CommandResult, HostProcess, main_host, read_file, read_file_bytes, remove_file, run_command,
+  start_command, wait, write_file,
 }
 import ./fixtures { Few, Piece, generated_map, page, pages, stat_text }
 import ./spans { Span }
@@ -483,6 +484,74 @@ test "a watch fails at once if its first sample can't be saved" with scenarios {
 
     scenarios.set_disk_fault(:full)
     expect run_command("watch 42 -o session") == refusal(`"session": the disk is full`)
+  })
+}
+
+// Each sample has the converter's map, with the tile at one of a few places.
+fn map_with_tile(place: Few) -> Text {
+  start = 0x20000000 + place * 0x10000000
+  converter.replace("60000000-60010000", "{Span { start, end: start + 0x10000 }}")
+}
+
+// Gives each of these maps to one sample of a watch that takes one a minute.
+fn pass_samples(tiles: [Few]) {
+  for tile in tiles {
+    write_file("/proc/42/maps", map_with_tile(tile))
+    wait(1m)
+  }
+}
+
+table DiskTrouble | reason: Str {
+  no_space        | "the disk is full"
+  size_limit      | "it's too large"
+  bad_sync        | "it failed"
+}
+
+// Lets a write get this far, which is less than a line of a recording.
+fn start_trouble(trouble: DiskTrouble, bytes_left: Int) {
+  main_host().edit_disk(disk => match trouble {
+    :no_space => disk.free_bytes = bytes_left
+    :size_limit => disk.max_file_size = disk.files["session"].size + bytes_left
+    :bad_sync => disk.failing_syncs = 1
+  })
+}
+
+fn end_trouble() {
+  main_host().edit_disk(disk => {
+    disk.free_bytes = 1 << 20
+    disk.max_file_size = 1 << 20
+  })
+}
+
+test "however and whenever a recording fails, the watch is like one that makes none" (
+  earlier: List<Few>,
+  unsaved: Few,
+  later: List<Few>,
+  trouble: DiskTrouble,
+  tens_of_bytes_left: Few,
+  does_recover: Bool,
+) with scenarios {
+  saved = 1 + earlier.first_items(3).size
+  with_tool(() => {
+    plain = start_command("watch 42 1.5G --every 1m")
+    recorded = start_command("watch 42 1.5G --every 1m -o session")
+    wait(30s)
+    pass_samples(earlier.first_items(3))
+    history = run_command("history session 1.5G")
+
+    start_trouble(trouble, 10 * tens_of_bytes_left)
+    pass_samples([unsaved])
+    warning = cut_recording_warning(trouble.reason, last_saved: saved)
+    expect recorded.stderr() == warning
+    contents = read_file_bytes("session")
+
+    if does_recover { end_trouble() }
+    pass_samples(later.first_items(3))
+    for watcher in [plain, recorded] { watcher.signal(:int) }
+    expect plain.wait_for_exit(1m) == 0 and recorded.wait_for_exit(1m) == 2
+    expect to_seconds(recorded.stdout()) == to_seconds(plain.stdout())
+    expect recorded.stderr() == warning and read_file_bytes("session") == contents
+    expect run_command("history session 1.5G --sample {saved}").stdout == history.stdout
   })
 }
 

@@ -1,6 +1,7 @@
 // Samples a process again and again.
 import io
 import sockets
+import ./ages { Seen }
 import ./process { Process, Sample }
 import ./recording { Recorder }
 import ./sources { Snapshot }
@@ -16,6 +17,13 @@ pub fn Session.new(take out: Path?) -> Session {
 
 // Returns whether the sample's map is different from the last one's.
 pub fn Session.add(edit self, take sample: Sample) -> Bool {
+  // Whatever becomes of the recording, every sample after the first is counted.
+  claim if (old @snapshot).ages.latest is not none { succeeds }
+  claim if succeeds {
+    @snapshot.ages.seen
+      == old @snapshot.ages.seen + [Seen { at: (old sample).at, map: (old sample).map }]
+  }
+
   if edit @recorder is some(open) { open.add(@snapshot.map, sample) }
   @snapshot.advance(sample)
 }
