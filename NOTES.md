@@ -11,6 +11,8 @@
 6. A map that was caught changing is read again, and never used.
 7. A mapping is dated between the last sample that lacked it and the first that had it.
 8. A recording gives back each sample as it was taken.
+9. A recording that can't be written never costs me a later sample or the report, and I'm always
+   told that it's incomplete.
 
 ## Other rules
 - The megabyte below the stack isn't free, since Linux keeps it clear, and `map` shows it apart from
@@ -39,5 +41,7 @@
 - A recording never replaces a file, and only its owner can read it. If its last line can't be
   read, as after a crash, that's left out with a warning. Any other line that can't be used is an
   error.
+- A sample counts as saved once its line is synced. If the write or the sync failed at the very end,
+  `history` may also give back the sample after the last that the watch called saved.
 - A SOURCE that's a number above 0 is a process's id, so write ./123 for a file. An empty map is
   refused.

@@ -58,6 +58,10 @@ it's undecided.
 - **The anonymous mapping just after a fixed file isn't fixed.** It may be that file's zeroed data
   (.bss), so `--fixed libc` can still suggest a part of libc. If it is, mark it by its address, as
   in `--fixed 0xf7f20000`.
+- **If a recording can't be written,** as on a full disk, `watch` says so once, with the reason and
+  the last sample that was saved. It writes no more to the file, but goes on to its report, and then
+  exits with 2. `history` gives back what was saved. If even the first sample can't be saved, the
+  watch fails at once.
 - **A map file with no [stack]** is used, with a warning, since it may have been cut short.
 
 ## What it can't see

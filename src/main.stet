@@ -146,7 +146,8 @@ fn run_watch(given: Options, target: Process, request: Request, how: Watch) -> u
   snapshot = session.snapshot
   if snapshot.ages.latest is none { return io.report(2, "room: stopped before the first sample") }
   io.write_stdout("\n")
-  show_blockers(given, snapshot)
+  code = show_blockers(given, snapshot)
+  if session.is_recording_incomplete { 2 } else { code }
 }
 
 fn show_history(given: Options, file: cli.File, request: Request) -> u8 {

@@ -504,7 +504,7 @@ fn pass_samples(tiles: [Few]) {
 table DiskTrouble | reason: Str {
   no_space        | "the disk is full"
   size_limit      | "it's too large"
-  bad_sync        | "it failed"
+  bad_sync        | "the system reported an error"
 }
 
 // Lets a write get this far, which is less than a line of a recording.

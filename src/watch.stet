@@ -7,9 +7,15 @@ import ./recording { Recorder }
 import ./sources { Snapshot }
 
 // What a watch has learned so far, and its recording, if it's making one.
-pub type Session { pub readonly snapshot: Snapshot, recorder: Recorder? }
+pub type Session {
+  pub readonly snapshot: Snapshot,
+  recorder: Recorder?,
+  pub readonly is_recording_incomplete: Bool = false,
+}
   // The recording and the dates are of the same samples.
   claim if @recorder is some(open) { sources.has_seen(@snapshot, open.samples) }
+  // Nothing is written after a failure, so a line that's cut short stays the last.
+  claim if @is_recording_incomplete { @recorder is none }
 
 pub fn Session.new(take out: Path?) -> Session {
   Session { snapshot: Snapshot(), recorder: out.map(path => Recorder(path)) }
@@ -24,7 +30,23 @@ pub fn Session.add(edit self, take sample: Sample) -> Bool {
       == old @snapshot.ages.seen + [Seen { at: (old sample).at, map: (old sample).map }]
   }
 
-  if edit @recorder is some(open) { open.add(@snapshot.map, sample) }
+  // A sample that isn't saved is never passed over in silence.
+  claim if succeeds {
+    @is_recording_incomplete == (old @is_recording_incomplete or Recorder.add failed _)
+      and (io.print_error called) == (Recorder.add failed _)
+  }
+
+  if edit @recorder is some(open) {
+    open.add(@snapshot.map, sample) catch e {
+      saved = @snapshot.ages.latest else fail e
+      io.print_error(
+        "room: {e}, so the recording is incomplete, and the last sample saved is {saved.number}"
+      )
+      @recorder = none
+      @is_recording_incomplete = true
+    }
+  }
+
   @snapshot.advance(sample)
 }
 
