@@ -555,6 +555,23 @@ test "however and whenever a recording fails, the watch is like one that makes n
   })
 }
 
+const denial = "room: \"/proc/42/maps\": access is denied\n"
+
+fn deny(path: Str) { main_host().edit_disk(disk => disk.denied = [path]) }
+
+test "a watch that may no longer read its process gives its report, and then the error"
+    with scenarios {
+  with_tool(() => {
+    watcher = start_watch("1.5G")
+    deny("/proc/42/maps")
+    expect watcher.wait_for_exit(1m) == 2
+    expect to_seconds(watcher.stdout()) == watch_report and watcher.stderr() == denial
+
+    // With no sample, there's nothing to report.
+    expect run_command("watch 42") == CommandResult { exit_code: 2, stderr: denial }
+  })
+}
+
 test "a reader that goes away ends the program quietly" with scenarios {
   with_tool(() => {
     mapper = start_command("map saved")
