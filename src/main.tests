@@ -572,6 +572,36 @@ test "a watch that may no longer read its process gives its report, and then the
   })
 }
 
+type ReadTrouble = map_denied | stat_denied | map_garbled | stat_garbled
+
+test "however and whenever reading fails, the report is that of a watch that was stopped then" (
+  tiles: List<Few>,
+  trouble: ReadTrouble,
+  is_disk_full: Bool,
+) with scenarios {
+  with_tool(() => {
+    stopped = start_command("watch 42 1.5G --every 1m")
+    watcher = start_command("watch 42 1.5G --every 1m -o session")
+    wait(30s)
+    if is_disk_full { start_trouble(:no_space, bytes_left: 0) }
+    pass_samples(tiles.first_items(3))
+    warnings = watcher.stderr()
+    stopped.signal(:int)
+    expect stopped.wait_for_exit(1s) == 0
+
+    match trouble {
+      :map_denied => deny("/proc/42/maps")
+      :stat_denied => deny("/proc/42/stat")
+      :map_garbled => write_file("/proc/42/maps", "Dear Ann,\n")
+      :stat_garbled => write_file("/proc/42/stat", "Dear Ann,\n")
+    }
+
+    expect watcher.wait_for_exit(1m) == 2
+    expect to_seconds(watcher.stdout()) == to_seconds(stopped.stdout())
+    expect watcher.stderr() == warnings + run_command("map 42").stderr
+  })
+}
+
 test "a reader that goes away ends the program quietly" with scenarios {
   with_tool(() => {
     mapper = start_command("map saved")
