@@ -36,6 +36,8 @@
 - A watch's line gives the buffers' addresses in that sample. New addresses alone don't get a line.
 - A watch ends when its process does, even if another process has taken the id. A process lasts
   until its last thread ends, though /proc/PID/maps is empty once its first has.
+- Any other error in reading the process ends a watch as a denial does: with the report first, if
+  there has been a sample.
 - A mapping is dated by its oldest part. If a part came later, the last such sample is named too.
   Times are in UTC.
 - A recording never replaces a file, and only its owner can read it. If its last line can't be

@@ -62,6 +62,8 @@ it's undecided.
   the last sample that was saved. It writes no more to the file, but goes on to its report, and then
   exits with 2. `history` gives back what was saved. If even the first sample can't be saved, the
   watch fails at once.
+- **If the process may no longer be read,** `watch` prints the report for its samples so far, gives
+  the error, and exits with 2.
 - **A map file with no [stack]** is used, with a warning, since it may have been cut short.
 
 ## What it can't see

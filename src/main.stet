@@ -137,7 +137,7 @@ fn show_advice(given: Options, snapshot: Snapshot) {
 
 fn run_watch(given: Options, target: Process, request: Request, how: Watch) -> u8 {
   var session = Session(how.out.map(file => file.path())), lines = Timeline(request)
-  watch.each_sample(target, how.every, how.samples, sample => {
+  read_error = watch.each_sample(target, how.every, how.samples, sample => {
     if session.add(sample) {
       lines.show(session.snapshot, given.range_for(session.snapshot.map))
     }
@@ -147,6 +147,7 @@ fn run_watch(given: Options, target: Process, request: Request, how: Watch) -> u
   if snapshot.ages.latest is none { return io.report(2, "room: stopped before the first sample") }
   io.write_stdout("\n")
   code = show_blockers(given, snapshot)
+  if read_error is some(message) { return report_error(message) }
   if session.is_recording_incomplete { 2 } else { code }
 }
 
@@ -189,6 +190,8 @@ fn run(given: Options) -> u8 {
   }
 }
 
+fn report_error(message: Str) -> u8 { io.report(2, "room: {system.unquoted_line(message)}") }
+
 fn main() -> u8 {
   // The exit code is the command's own, or else an error's, which can't be taken for a verdict.
   claim (last run(_) returned code and code == result) or result is 2 | 141 or run never called
@@ -197,6 +200,6 @@ fn main() -> u8 {
   run(given) catch e {
     // The reader has gone, as after `| head`.
     if e is io.Error(failure) and failure.reason is :closed { return 141 }
-    io.report(2, "room: {system.unquoted_line("{e}")}")
+    report_error("{e}")
   }
 }

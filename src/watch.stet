@@ -51,19 +51,24 @@ pub fn Session.add(edit self, take sample: Sample) -> Bool {
 }
 
 // Passes on each sample, until the process ends, the user interrupts or there have been enough.
+// If the process can't be read after the first sample, it stops and returns the error's message.
 pub fn each_sample<E>(
   target: Process,
   pause: Duration,
   max_samples: Int?,
   handle: fn(take Sample) fails E,
-) {
+) -> Text? {
   // Signals wait in a queue, so that one never cuts a sample short.
   sockets.receive_signals([:int, :term, :hup], signals => {
     var count = 0
     loop {
-      sample = some(target.sample()) catch process.Error(e) {
-        if e.reason is :gone and count > 0 { return }
-        if e.reason is not :kept_changing { fail e }
+      sample = some(target.sample()) catch e {
+        reason = if e is process.Error(error) { some(error.reason) } else { none }
+        if reason != :kept_changing {
+          if count == 0 { fail e }
+          return if reason == :gone { none } else { "{e}" }
+        }
+
         io.print_error("room: skipped a sample, since {e}")
         none
       }
@@ -73,7 +78,7 @@ pub fn each_sample<E>(
         count += 1
       }
 
-      if count == max_samples or signals.next(wait: pause) is not none { return }
+      if count == max_samples or signals.next(wait: pause) is not none { return none }
     }
   })
 }
