@@ -609,3 +609,137 @@ test "a reader that goes away ends the program quietly" with scenarios {
     expect mapper.wait_for_exit(1m) == 141 and mapper.stderr() == ""
   })
 }
+
+// A converter on a kernel that keeps the top gigabyte for itself.
+const three_gigabytes = """
+  08048000-08148000 r-xp 00000000 08:01 10   /opt/convert
+  08148000-10000000 rw-p 00000000 00:00 0   [heap]
+  40000000-40010000 rw-p 00000000 00:00 0
+  70000000-70010000 rw-p 00000000 00:00 0
+  a0000000-a0010000 r-xp 00000000 08:01 11   /opt/lens.so
+  bffdf000-c0000000 rw-p 00000000 00:00 0   [stack]
+
+  """
+
+const low_warning =
+  "room: --range starts below 00010000, and Linux may not give out those addresses\n"
+
+fn high_warning(end: Int) -> Text {
+  "room: --range ends above {end.hex(8)}, and Linux may not give out those addresses\n"
+}
+
+test "fit uses a range that's wider than the default, but warns of each end" with scenarios {
+  with_tool(() => {
+    write_file("m", three_gigabytes)
+    expect run_command("fit m 900M --range 0-ffffffff") == CommandResult {
+      stdout: """
+        Range:        3.99 GiB at 00000000-ffffffff
+        Free:         3.87 GiB in 6 gaps
+        Largest gap:  1023.99 MiB at c0000000-ffffffff
+
+        The buffers fit.
+          buffer 1  c0000000-f8400000  900 MiB
+
+        """,
+      stderr: low_warning + high_warning(0xc0000000),
+    }
+
+    expect run_command("fit m 64M --range 0-08048000") == CommandResult {
+      stdout: """
+        Range:        128.28 MiB at 00000000-08048000
+        Free:         128.28 MiB in 1 gap
+        Largest gap:  128.28 MiB at 00000000-08048000
+
+        The buffers fit.
+          buffer 1  00000000-04000000  64 MiB
+
+        """,
+      stderr: low_warning,
+    }
+
+    write_file("m", three_gigabytes + "ffffe000-fffff000 r-xp 00000000 00:00 0   [vdso]\n")
+    expect run_command("fit m 1G --range c0000000-fffff000") == CommandResult {
+      exit_code: 1,
+      stdout: """
+        Range:        1023.99 MiB at c0000000-fffff000
+        Free:         1023.99 MiB in 1 gap
+        Largest gap:  1023.99 MiB at c0000000-ffffe000
+
+        The buffers don't fit.
+        They need more than the 1023.99 MiB that's free.
+
+        """,
+      stderr: high_warning(0xc0000000),
+    }
+  })
+}
+
+test "map and blockers warn of a range that's a page too wide" with scenarios {
+  with_tool(() => {
+    write_file("m", three_gigabytes)
+    expect run_command("map m --range bffdf000-c0001000") == CommandResult {
+      stdout: """
+        bffdf000-c0000000  132 KiB  rw-p  [stack]
+        c0000000-c0001000    4 KiB  gap
+
+        Range:        136 KiB at bffdf000-c0001000
+        Free:         4 KiB in 1 gap
+        Largest gap:  4 KiB at c0000000-c0001000
+
+        """,
+      stderr: high_warning(0xc0000000),
+    }
+
+    expect run_command("blockers m -n 1 --range 0000f000-50000000") == CommandResult {
+      stdout: """
+        Range:        1.24 GiB at 0000f000-50000000
+        Free:         1.12 GiB in 3 gaps
+        Largest gap:  768 MiB at 10000000-40000000
+
+        Removing 1 mapping would open 1 GiB at 10000000-50000000.
+
+        In the way of 1 GiB:
+          40000000-40010000  64 KiB  (anonymous)
+        One map can't say when they appeared, but `room watch` can.
+
+        """,
+      stderr: low_warning,
+    }
+  })
+}
+
+const two_samples = `{"at":"2027-01-07T10:00:00Z","code_address":134512640,"removed":[],"added":[`
+  + `{"span":"08048000-08148000","access":"r-xp","file":{"device":"08:01","inode":10},"name":"/opt/convert"},`
+  + `{"span":"08148000-10000000","access":"rw-p","name":"[heap]"},`
+  + `{"span":"bffdf000-c0000000","access":"rw-p","name":"[stack]"}]}`
+  + "\n"
+  + `{"at":"2027-01-07T10:00:01Z","code_address":134512640,"removed":[],"added":[`
+  + `{"span":"40000000-40010000","access":"rw-p","name":""},`
+  + `{"span":"70000000-70010000","access":"rw-p","name":""},`
+  + `{"span":"a0000000-a0010000","access":"r-xp","file":{"device":"08:01","inode":11},"name":"/opt/lens.so"}]}`
+  + "\n"
+
+test "history warns of a wide range just once" with scenarios {
+  with_tool(() => {
+    write_file("rec", two_samples)
+    expect run_command("history rec --range a0000000-d0000000") == CommandResult {
+      stdout: """
+        sample  time                      mappings         free  largest gap
+             1  2027-01-07T10:00:00.000Z         3   766.87 MiB   510.87 MiB
+             2  2027-01-07T10:00:01.000Z         6   766.80 MiB   510.80 MiB
+
+        Sample:       2, at 2027-01-07T10:00:01.000Z
+        Range:        768 MiB at a0000000-d0000000
+        Free:         766.80 MiB in 2 gaps
+        Largest gap:  510.80 MiB at a0010000-bfedf000
+
+        Removing 1 mapping would open 510.87 MiB at a0000000-bfedf000.
+
+        In the way of 510.87 MiB:
+          a0000000-a0010000  64 KiB  /opt/lens.so  appeared between 2027-01-07T10:00:00.000Z and 2027-01-07T10:00:01.000Z (sample 2)
+
+        """,
+      stderr: high_warning(0xc0000000),
+    }
+  })
+}
