@@ -743,3 +743,51 @@ test "history warns of a wide range just once" with scenarios {
     }
   })
 }
+
+// Where a process's memory ends. Up to 00010000, it has no default range.
+fn top_of_memory(top: Few) -> Int { (14 + top) * page }
+
+fn map_up_to(top: Few) -> Text {
+  end = top_of_memory(top)
+  "{Span { start: end - page, end }} rw-p 0 00:00 0\n"
+}
+
+// Returns the warnings that a run owes once it has used maps with these tops, in order.
+fn owed_warnings(range: Span, tops: [Few]) -> Text {
+  passed = tops.map(top_of_memory).first_where(end => 0x10000 < end < range.end)
+  (if range.start < 0x10000 { low_warning } else { "" })
+    + (if passed is some(end) { high_warning(end) } else { "" })
+}
+
+test "every command warns once of each end that's past the default range of a map that it uses" (
+  first_top: Few,
+  later_tops: List<Few>,
+  first_page: Few,
+  extra_pages: Few,
+  is_a_byte_wider: Bool,
+) with scenarios {
+  tops = [first_top] + later_tops.first_items(3)
+  whole = pages(13 + first_page, 14 + first_page + extra_pages)
+  range = if is_a_byte_wider { Span { start: whole.start - 1, end: whole.end + 1 } } else { whole }
+  with_tool(() => {
+    write_file("/proc/42/maps", map_up_to(first_top))
+    watcher = start_command("watch 42 4K --every 1m -o session --range {range}")
+    for index, top in tops {
+      write_file("/proc/42/maps", map_up_to(top))
+      wait(if index == 0 { 30s } else { 1m })
+      expect watcher.stderr() == owed_warnings(range, tops[..index + 1])
+    }
+
+    watcher.signal(:int)
+    expect watcher.wait_for_exit(1m) == 0 and watcher.stderr() == owed_warnings(range, tops)
+
+    for index, top in tops {
+      options = "--sample {index + 1} --range {range}"
+      expect run_command("history session {options}").stderr
+        == owed_warnings(range, tops[..index + 1])
+      for command in ["map session", "fit session 8K", "blockers session"] {
+        expect run_command("{command} {options}").stderr == owed_warnings(range, [top])
+      }
+    }
+  })
+}
