@@ -13,6 +13,8 @@
 8. A recording gives back each sample as it was taken.
 9. A recording that can't be written never costs me a later sample or the report, and I'm always
    told that it's incomplete.
+10. I'm never given an address outside the default range without a warning, if the map has such a
+    range.
 
 ## Other rules
 - The megabyte below the stack isn't free, since Linux keeps it clear, and `map` shows it apart from
@@ -25,6 +27,8 @@
   matches no mapping gets a warning.
 - Neighboring mappings of one file count as one removal, and all are fixed if one is.
   `--fixed-over` goes by their size together.
+- A blocker is named by all of its addresses, even if some are outside the range. They aren't on
+  offer, so that alone gets no warning.
 - More removals are only suggested if they open more than fewer would. Of equal stretches, the
   lowest is chosen.
 - Size units are powers of 1,024. A buffer is rounded up to pages of 4 KiB, so a machine with larger

@@ -58,6 +58,10 @@ it's undecided.
 - **The anonymous mapping just after a fixed file isn't fixed.** It may be that file's zeroed data
   (.bss), so `--fixed libc` can still suggest a part of libc. If it is, mark it by its address, as
   in `--fixed 0xf7f20000`.
+- **A `--range` that's wider than the default** is still used, but gets a warning on standard error
+  for each end that goes past it. Each comes once in a run at most. `watch` and `history` give it at
+  the first sample that calls for it, and the other commands go by the map that they answer for. A
+  map with nothing of its own above 00010000 has no default range, so only a low start is warned of.
 - **If a recording can't be written,** as on a full disk, `watch` says so once, with the reason and
   the last sample that was saved. It writes no more to the file, but goes on to its report, and then
   exits with 2. `history` gives back what was saved. If even the first sample can't be saved, the

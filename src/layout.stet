@@ -6,7 +6,7 @@ import ./spans { Span }
 pub const stack_guard_size = 1 << 20
 
 // Most systems refuse to map anything below this address (vm.mmap_min_addr).
-const lowest_usable_address = 0x10000
+pub const lowest_usable_address = 0x10000
 
 pub type Use =
   | gap

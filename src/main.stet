@@ -7,7 +7,7 @@ import ./fit { Request }
 import ./layout { Layout }
 import ./maps { Mapping }
 import ./marks { Mark }
-import ./options { Options, Watch }
+import ./options { Options, Warned, Watch }
 import ./process { Process }
 import ./report
 import ./sources { Snapshot }
@@ -29,13 +29,13 @@ claim before show_advice(given, _) {
   any cli.read<Options>(_, _, _, _, _) returned read { identical(given, read) }
 }
 
-fn show_map(given: Options, snapshot: Snapshot) -> u8 {
-  space = Layout.of(snapshot.map, given.range_for(snapshot.map))
+fn show_map(given: Options, snapshot: Snapshot, edit warned: Warned) -> u8 {
+  space = Layout.of(snapshot.map, given.range_for(snapshot.map, edit warned))
   io.write_stdout(report.regions(snapshot.map, space) + "\n" + report.totals(space, snapshot.ages))
   0
 }
 
-fn show_fit(given: Options, snapshot: Snapshot, request: Request) -> u8 {
+fn show_fit(given: Options, snapshot: Snapshot, request: Request, edit warned: Warned) -> u8 {
   // The verdict is on this map and these buffers, and both the report and the exit code follow it.
   claim before fit.decide(map, range, asked) {
     map == snapshot.map and (given.range is none or given.range == range) and asked == request
@@ -51,7 +51,7 @@ fn show_fit(given: Options, snapshot: Snapshot, request: Request) -> u8 {
       and (result == 1) == (found is :no_room(_))
   }
 
-  range = given.range_for(snapshot.map)
+  range = given.range_for(snapshot.map, edit warned)
   verdict = fit.decide(snapshot.map, range, request)
   space = Layout.of(snapshot.map, range)
   io.write_stdout(
@@ -61,17 +61,17 @@ fn show_fit(given: Options, snapshot: Snapshot, request: Request) -> u8 {
     :fits(_) => 0
     :no_room(:too_little_free) => 1
     :no_room(:no_gap_for(_) | :no_arrangement) => {
-      show_advice(given, snapshot)
+      show_advice(given, snapshot, edit warned)
       1
     }
     :undecided => 3
   }
 }
 
-fn show_blockers(given: Options, snapshot: Snapshot) -> u8 {
-  space = Layout.of(snapshot.map, given.range_for(snapshot.map))
+fn show_blockers(given: Options, snapshot: Snapshot, edit warned: Warned) -> u8 {
+  space = Layout.of(snapshot.map, given.range_for(snapshot.map, edit warned))
   io.write_stdout(report.totals(space, snapshot.ages))
-  show_advice(given, snapshot)
+  show_advice(given, snapshot, edit warned)
   0
 }
 
@@ -98,7 +98,7 @@ fn all_marks(given: Options, snapshot: Snapshot) -> List<Mark> {
   given.marks() + marks.built_in(snapshot.map, snapshot.code_address)
 }
 
-fn show_advice(given: Options, snapshot: Snapshot) {
+fn show_advice(given: Options, snapshot: Snapshot, edit warned: Warned) {
   // The advice is for this map, with just those mappings fixed, and it's shown as it was found.
   claim before blockers.advise(map, range, chosen, max_removals) {
     map == snapshot.map
@@ -131,35 +131,42 @@ fn show_advice(given: Options, snapshot: Snapshot) {
     }
   }
 
-  advice = blockers.advise(map, given.range_for(map), all_marks(given, snapshot), given.removals)
+  range = given.range_for(map, edit warned)
+  advice = blockers.advise(map, range, all_marks(given, snapshot), given.removals)
   io.write_stdout("\n" + report.advice(advice, given.removals, snapshot.ages))
 }
 
-fn run_watch(given: Options, target: Process, request: Request, how: Watch) -> u8 {
+fn run_watch(
+  given: Options,
+  target: Process,
+  request: Request,
+  how: Watch,
+  edit warned: Warned,
+) -> u8 {
   var session = Session(how.out.map(file => file.path())), lines = Timeline(request)
   read_error = watch.each_sample(target, how.every, how.samples, sample => {
     if session.add(sample) {
-      lines.show(session.snapshot, given.range_for(session.snapshot.map))
+      lines.show(session.snapshot, given.range_for(session.snapshot.map, edit warned))
     }
   })
 
   snapshot = session.snapshot
   if snapshot.ages.latest is none { return io.report(2, "room: stopped before the first sample") }
   io.write_stdout("\n")
-  code = show_blockers(given, snapshot)
+  code = show_blockers(given, snapshot, edit warned)
   if read_error is some(message) { return report_error(message) }
   if session.is_recording_incomplete { 2 } else { code }
 }
 
-fn show_history(given: Options, file: cli.File, request: Request) -> u8 {
+fn show_history(given: Options, file: cli.File, request: Request, edit warned: Warned) -> u8 {
   var lines = Timeline(request)
   last = sources.load_history(
     file,
     given.sample,
-    snapshot => lines.show(snapshot, given.range_for(snapshot.map)),
+    snapshot => lines.show(snapshot, given.range_for(snapshot.map, edit warned)),
   )
   io.write_stdout("\n")
-  show_blockers(given, last)
+  show_blockers(given, last, edit warned)
 }
 
 // Says that a request is for the buffers and the alignment that are on the command line.
@@ -180,13 +187,15 @@ fn run(given: Options) -> u8 {
     last show_fit(_, _, _) returned code and code == result
   }
 
+  var warned = Warned()
   match given.command {
-    :map(source) => show_map(given, sources.load(source, given.sample))
+    :map(source) => show_map(given, sources.load(source, given.sample), edit warned)
     :fit(source, buffers) =>
-      show_fit(given, sources.load(source, given.sample), given.request(buffers))
-    :blockers(source) => show_blockers(given, sources.load(source, given.sample))
-    :watch(pid, buffers, how) => run_watch(given, Process.find(pid), given.request(buffers), how)
-    :history(file, buffers) => show_history(given, file, given.request(buffers))
+      show_fit(given, sources.load(source, given.sample), given.request(buffers), edit warned)
+    :blockers(source) => show_blockers(given, sources.load(source, given.sample), edit warned)
+    :watch(pid, buffers, how) =>
+      run_watch(given, Process.find(pid), given.request(buffers), how, edit warned)
+    :history(file, buffers) => show_history(given, file, given.request(buffers), edit warned)
   }
 }
 

@@ -105,7 +105,8 @@ const cut_warning = "room: cut: it has no [stack], so it may be cut short, and t
 test "a copy that lacks its last lines gets a warning" with scenarios {
   with_tool(() => {
     write_file("cut", converter.lines()[..3].join("\n") + "\n")
-    expect run_command("fit cut 3G --range 10000-ffffe000").stderr == cut_warning
+    expect run_command("fit cut 3G --range 10000-ffffe000").stderr
+      == cut_warning + high_warning(0x10000000)
   })
 }
 

@@ -1,5 +1,6 @@
 // The command line.
 import cli
+import io
 import ./fit { Alignment, Request }
 import ./layout
 import ./maps { MemoryMap }
@@ -84,6 +85,34 @@ pub NoRange is Shown {
   fn text(self) -> Text { "nothing is mapped above 00010000, so give --range" }
 }
 
-pub fn Options.range_for(self, map: MemoryMap) -> Span {
-  @range else layout.default_range(map) else fail NoRange {}
+// Which ends of --range the user has been warned of in this run.
+pub type Warned { pub readonly of_start: Bool = false, pub readonly of_end: Bool = false }
+
+pub fn Warned.new() -> Warned { Warned {} }
+
+// Returns the range to use with this map, after warning of each end that goes past its default one.
+pub fn Options.range_for(self, map: MemoryMap, edit warned: Warned) -> Span {
+  usual = layout.default_range(map)
+  stated = @range else { return usual else fail NoRange {} }
+  if stated.start < layout.lowest_usable_address and not warned.of_start {
+    warn_of_start()
+    warned.of_start = true
+  }
+
+  if usual is some(range) and stated.end > range.end and not warned.of_end {
+    warn_of_end(range.end)
+    warned.of_end = true
+  }
+
+  stated
+}
+
+const doubt = "Linux may not give out those addresses"
+
+fn warn_of_start() {
+  io.print_error("room: --range starts below {layout.lowest_usable_address.hex(8)}, and {doubt}")
+}
+
+fn warn_of_end(usual_end: Int) {
+  io.print_error("room: --range ends above {usual_end.hex(8)}, and {doubt}")
 }
