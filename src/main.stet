@@ -9,6 +9,7 @@ import ./maps { Mapping }
 import ./marks { Mark }
 import ./options { Options, Warned, Watch }
 import ./process { Process }
+import ./recording { Recorder }
 import ./report
 import ./sources { Snapshot }
 import ./steady
@@ -143,6 +144,9 @@ fn run_watch(
   how: Watch,
   edit warned: Warned,
 ) -> u8 {
+  // A recording that's incomplete is never passed off as a success.
+  claim if succeeds and Recorder.add failed _ { result == 2 }
+
   var session = Session(how.out.map(file => file.path())), lines = Timeline(request)
   read_error = watch.each_sample(target, how.every, how.samples, sample => {
     if session.add(sample) {
@@ -180,6 +184,20 @@ spec fn is_asked_for(request: Request, given: Options) -> Bool {
 fn run(given: Options) -> u8 {
   // Every command keeps to the range that's stated.
   claim before Layout.of(_, range) { given.range is none or given.range == range }
+
+  // No address outside a map's default range is looked at, let alone offered, without a warning.
+  claim before Layout.of(map, range) {
+    last Options.range_for(_, source, marked) returned chosen
+      and chosen == range
+      and (map == source or map == source.with_files_joined())
+      and if layout.default_range(source) is some(usual) {
+        (usual.start <= range.start or marked.of_start)
+          and (range.end <= usual.end or marked.of_end)
+      }
+  }
+
+  // The warnings that have been given are never forgotten by starting afresh.
+  claim Warned.new.calls.size == 1
 
   // `fit` is about the buffers that were asked for, and its exit code is passed on.
   claim before show_fit(_, _, request) { is_asked_for(request, given) }

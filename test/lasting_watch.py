@@ -1,5 +1,5 @@
 #!/usr/bin/env python3
-"""Checks that a watch of a real process still gives its report when something goes wrong."""
+"""Checks that a watch of a real process still gives its report when the recording fails."""
 import os
 import resource
 import subprocess
