@@ -792,3 +792,13 @@ test "every command warns once of each end that's past the default range of a ma
     }
   })
 }
+
+const hidden_program_warning =
+  "room: Linux hid which file is the program, so mark it with --fixed\n"
+
+test "a program whose code address is hidden isn't suggested without a warning" with scenarios {
+  with_tool(() => {
+    write_file("/proc/42/stat", stat_text(start_time: 500, code_address: 1))
+    expect run_command("blockers 42 --range 10000-10000000").stderr == hidden_program_warning
+  })
+}
