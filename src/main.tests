@@ -802,3 +802,22 @@ test "a program whose code address is hidden isn't suggested without a warning" 
     expect run_command("blockers 42 --range 10000-10000000").stderr == hidden_program_warning
   })
 }
+
+test "no command suggests a running program's file without a warning" with scenarios {
+  is_hidden = each(false, true)
+  with_tool(() => {
+    code_address = if is_hidden { 1 } else { 0x08048000 }
+    write_file("/proc/42/stat", stat_text(start_time: 500, code_address))
+    for command in [
+      "watch 42 --samples 2 -o session",
+      "history session",
+      "blockers session",
+      "blockers 42",
+      "fit 42 128M --align 16M",
+    ] {
+      run = run_command("{command} --range 10000-10000000")
+      expect run.stdout.contains("/opt/convert") == is_hidden
+      expect run.stderr == if is_hidden { hidden_program_warning } else { "" }
+    }
+  })
+}
