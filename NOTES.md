@@ -22,7 +22,6 @@
   the part below is a gap. A mapping that's even partly within the megabyte is fixed.
 - A mapping that the kernel labels, such as [heap], [stack] or [vdso], is fixed. One that the
   program has labeled, as [anon:NAME], isn't.
-- /proc/PID/maps doesn't say which file is the program, so with that or a copy it takes `--fixed`.
 - A mark is an address if it starts with 0x or has at least eight hexadecimal digits. A mark that
   matches no mapping gets a warning.
 - Neighboring mappings of one file count as one removal, and all are fixed if one is.

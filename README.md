@@ -54,7 +54,8 @@ it's undecided.
 - **"Fit"** means that the addresses exist. An allocator that places one buffer at a time may still
   choose badly.
 - **You mark what's fixed,** by name, address or size. Whatever the kernel labels, and the program's
-  own file, are always fixed.
+  own file, are always fixed. But a map file doesn't say which that is, and Linux hides it if you
+  may read the map but not trace the process, which gets a warning. It then takes `--fixed`.
 - **The anonymous mapping just after a fixed file isn't fixed.** It may be that file's zeroed data
   (.bss), so `--fixed libc` can still suggest a part of libc. If it is, mark it by its address, as
   in `--fixed 0xf7f20000`.

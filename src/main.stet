@@ -132,6 +132,10 @@ fn show_advice(given: Options, snapshot: Snapshot, edit warned: Warned) {
     }
   }
 
+  if snapshot.code_address == process.hidden_code_address {
+    io.print_error("room: Linux hid which file is the program, so mark it with --fixed")
+  }
+
   range = given.range_for(map, edit warned)
   advice = blockers.advise(map, range, all_marks(given, snapshot), given.removals)
   io.write_stdout("\n" + report.advice(advice, given.removals, snapshot.ages))

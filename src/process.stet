@@ -12,6 +12,9 @@ pub data Sample {
   code_address: Address,  // This is in the program's own code, so it tells which file that is.
 }
 
+// Linux gives this as the code address to a user who may read the map, but not trace the process.
+pub const hidden_code_address = 1
+
 // An id can be reused, so it takes the start time too to name one process.
 pub type Process { pub readonly pid: Pid, start_time: u64 }
 
