@@ -1,6 +1,5 @@
 #!/usr/bin/env python3
 """Checks that a watch of a real process still gives its report when the recording fails."""
-import os
 import resource
 import subprocess
 
@@ -12,8 +11,10 @@ def limit_files():
 
 
 # The kernel cuts a line of the recording short, and sends SIGXFSZ.
-command = [PROGRAM, "watch", str(os.getpid()), "1G", "--every=1ms", "--samples=500", "-o", "session"]
-watch = subprocess.run(command, capture_output=True, text=True, preexec_fn=limit_files)
+with subprocess.Popen(["cat"], stdin=subprocess.PIPE) as idle:
+    command = [PROGRAM, "watch", str(idle.pid), "--every=1ms", "--samples=500", "-o", "session"]
+    watch = subprocess.run(command, capture_output=True, text=True, preexec_fn=limit_files)
+
 with open("session") as session:
     saved = session.read().count("\n")
 
