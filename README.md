@@ -66,7 +66,7 @@ it's undecided.
 - **If a recording can't be written,** as on a full disk, `watch` says so once, with the reason and
   the last sample that was saved. It writes no more to the file, but goes on to its report, and then
   exits with 2. `history` gives back what was saved. If even the first sample can't be saved, the
-  watch fails at once.
+  watch fails at once. It also fails if it can't print, so don't send its output to the same disk.
 - **If the process may no longer be read,** `watch` prints the report for its samples so far, gives
   the error, and exits with 2.
 - **A map file with no [stack]** is used, with a warning, since it may have been cut short.
@@ -95,8 +95,8 @@ the megabyte below the stack, or just the part of it above the next mapping down
   are just the addresses that are free. Every command uses the range that's stated. The default
   one ends with the highest mapping that's the stack, the heap, or without a kernel's label.
 - **Wide ranges.** No command looks for room outside a map's default range without first warning of
-  that end. Neither warning is given twice, or for an end that's within the default. Their words,
-  and that they reach standard error, are only tested.
+  that end, and an end that's within the default isn't warned of. The warnings' words, and that each
+  reaches standard error just once in a run, are only tested.
 - **"Don't fit"** is only said if there's no way to give the buffers whole, aligned, free pages in
   the range, whichever of the three reasons it gives. Unless there's an error, `fit` exits with
   1 just when it says so, and with 0 just for a fit, of the buffers on its command line. That
@@ -118,10 +118,10 @@ the megabyte below the stack, or just the part of it above the next mapping down
 - **Recordings.** A file that holds just the lines that a watch wrote gives back each sample's map,
   time and code address as they were taken, and so the same dates, as long as no map was empty.
   That the lines reach the disk, and what happens to a damaged file, are only tested.
-- **Failed writes.** After the first sample, a failed write doesn't keep a sample from being counted.
-  A message is printed, nothing more is written, and the watch can't exit with 0. What the message
-  says, and that the watch goes on to its report, are only tested. So is the report of a process
-  that may no longer be read.
+- **Failed writes.** Once the first sample is saved, a failed write to the recording doesn't keep a
+  sample from being counted. A message is printed, nothing more is recorded, and the watch can't
+  exit with 0. What the message says, and that the watch goes on to its report, are only tested. So
+  is the report of a process that may no longer be read.
 
 **Checked on every call:** each buffer of a fit is aligned, large enough, in the range and free, and
 overlaps no other buffer. It's proved that no fit is returned without that, but not that the search
