@@ -7,7 +7,7 @@
 3. I'm only told that my buffers don't fit if there's no way to place them.
 4. A mapping that's marked as fixed is never suggested for removal.
 5. Removing the mappings that are named opens the stretch that's promised, and no other choice of
-   that many opens a larger one.
+   that many opens a larger one. With `--lasting`, that's once the passing addresses are free.
 6. A map that was caught changing is read again, and never used.
 7. A mapping is dated between the last sample that lacked it and the first that had it.
 8. A recording gives back each sample as it was taken.
@@ -15,6 +15,11 @@
    told that it's incomplete.
 10. I'm never given an address outside the default range without a warning, if the map has such a
     range.
+11. With `--lasting`, no lasting or fixed address is ever counted as free, and no passing one is
+    ever named for removal.
+12. If I'm told that buffers fit or fitted, without "would", their addresses were really free in
+    that sample.
+13. Without `--lasting`, a mapping's age changes no answer: nothing that's mapped counts as free.
 
 ## Other rules
 - The megabyte below the stack isn't free, since Linux keeps it clear, and `map` shows it apart from
@@ -50,3 +55,12 @@
   `history` may also give back the sample after the last that the watch called saved.
 - A SOURCE that's a number above 0 is a process's id, so write ./123 for a file. An empty map is
   refused.
+- With `--lasting`, neighboring mappings of one file are all lasting if one is fixed. What's fixed
+  is judged afresh in each sample.
+- With `--lasting`, marks decide what's counted as free. So `map`, and a `fit` that gives no advice,
+  also warn of a mark that matches nothing, and of a program whose file is hidden.
+- With `--lasting`, a fit is always a "would fit", even if nothing is passing.
+- The error that `--lasting` needs dates comes before any other about the map or the process.
+  `history` gives it too, for a map file, or for a process's id that isn't also a file's name.
+- The last sample in which the buffers fitted may be one that got no line. Each sample is judged in
+  its own default range. "They may have fitted…" has a line to itself.
