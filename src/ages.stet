@@ -175,3 +175,12 @@ pub fn Ages.of(self, span: Span) -> Age? {
     newest: try ticks.max_by(tick => tick.number),
   }
 }
+
+// Returns the addresses that appeared less than this long before the latest sample, in order. Those
+// that were in the first sample are left out, since nobody knows how old they are.
+pub fn Ages.younger_than(self, duration: Duration) -> List<Span> {
+  now = @latest else return []
+  @stays.filter_map(stay => {
+    if stay.since.number > 1 and now.at - stay.since.at < duration { some(stay.span) } else { none }
+  })
+}

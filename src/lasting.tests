@@ -1,0 +1,76 @@
+import ./fixtures { Few, Piece, generated_map, map_of, mapping_of, page, pages }
+import ./model
+import ./process { Sample }
+
+fn sample_at(second: Int, take map: MemoryMap) -> Sample {
+  Sample { at: Moment.from_seconds(second), map, code_address: 3 * page }
+}
+
+fn snapshot_after(samples: [Sample]) -> Snapshot {
+  var snapshot = Snapshot()
+  for sample in samples { _ = snapshot.advance(sample) }
+  snapshot
+}
+
+// Returns what lasts of a map, if all of it has only just appeared.
+fn left_of(mappings: [Mapping], marks: [Mark]) -> List<Mapping> {
+  snapshot = snapshot_after([sample_at(0, map_of([])), sample_at(1, map_of(mappings))])
+  Rule { duration: 1m, marks }.lasting_map(snapshot).mappings
+}
+
+test "agrees with looking back at each page, even if the clock goes back" (
+  steps: List<(Few, List<Piece>)>,
+  extra_seconds: Few,
+  fixed_page: u8,
+  extra_fixed_pages: Few,
+) {
+  samples = steps.first_items(6)
+    .map(((second, pieces)) => { sample_at(second, generated_map(pieces.first_items(8))) })
+
+  if samples.is_empty() { return }
+  rule = Rule {
+    duration: Duration.from_seconds(1 + extra_seconds),
+    marks: [
+      :addresses(pages(fixed_page % 64, fixed_page % 64 + 1)),
+      :larger_than((4 + extra_fixed_pages) * page),
+    ],
+  }
+
+  expect rule.lasting_map(snapshot_after(samples))
+    == model.lasting_map(samples, rule.duration, rule.marks)
+}
+
+test "a mapping that's partly passing leaves each unbroken lasting part" {
+  merged = map_of([Mapping { span: pages(10, 90) }])
+  snapshot = snapshot_after([
+    sample_at(0, map_of([Mapping { span: pages(20, 21) }])),
+    sample_at(10, map_of([Mapping { span: pages(20, 22) }, Mapping { span: pages(50, 51) }])),
+    sample_at(11, merged),
+    sample_at(70, merged),
+  ])
+
+  spans_after = [61s, 60s, 59s].map(duration => {
+    Rule { duration, marks: [] }.lasting_map(snapshot).mappings.map(mapping => mapping.span)
+  })
+
+  expect spans_after == [[pages(20, 21)], [pages(20, 22), pages(50, 51)], [pages(10, 90)]]
+}
+
+test "a file's neighboring mappings all last if one is fixed, or they're too large together" {
+  parts = [mapping_of(pages(10, 12), :plugin), mapping_of(pages(12, 14), :plugin)]
+  expect left_of(parts, [:larger_than(4 * page)]).is_empty()
+  expect left_of(parts, [:larger_than(3 * page)]) == parts
+  expect left_of(parts, [:addresses(pages(13, 14))]) == parts
+}
+
+test "the program, the heap and what's in the stack's guard last, however new they are" {
+  fixed = [
+    mapping_of(pages(3, 4), :library),
+    mapping_of(pages(6, 7), :library),
+    mapping_of(pages(7, 9), :heap),
+    Mapping { span: pages(700, 745) },
+    Mapping { span: pages(1000, 1010), name: "[stack]" },
+  ]
+
+  expect left_of(fixed, []) == fixed
+}
