@@ -7,6 +7,29 @@ import ./spans { Span }
 // An address is passing until it has been mapped for this long, unless its mapping is fixed.
 pub data Rule { duration: Duration, marks: List<Mark> }
 
+// The mappings that a command answers for: the lasting ones if there's a rule, and otherwise all.
+pub type View { whole: read MemoryMap, lasting: MemoryMap? }
+
+pub fn View.of(snapshot: Snapshot, rule: Rule?) -> View {
+  from snapshot
+
+  View { whole: snapshot.map, lasting: rule?.lasting_map(snapshot) }
+}
+
+pub fn View.map(self) -> read MemoryMap { @lasting else @whole }
+
+// Returns how much of the range is passing, or none if there's no rule.
+pub fn View.passing_size(self, range: Span) -> Int? {
+  lasting = try @lasting
+  mapped_size(@whole, range) - mapped_size(lasting, range)
+}
+
+fn mapped_size(map: MemoryMap, range: Span) -> Int {
+  map.mappings.sum(mapping => {
+    max(min(mapping.span.end, range.end) - max(mapping.span.start, range.start), 0)
+  })
+}
+
 // Returns the sample's map without its passing addresses. Each unbroken part that's left of a
 // mapping is a mapping of its own.
 pub fn Rule.lasting_map(self, snapshot: Snapshot) -> MemoryMap {

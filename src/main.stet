@@ -4,6 +4,7 @@ import io
 import system
 import ./blockers
 import ./fit { Request }
+import ./lasting { View }
 import ./layout { Layout }
 import ./maps { Mapping }
 import ./marks { Mark }
@@ -31,8 +32,11 @@ claim before show_advice(given, _) {
 }
 
 fn show_map(given: Options, snapshot: Snapshot, edit warned: Warned) -> u8 {
-  space = Layout.of(snapshot.map, given.range_for(snapshot.map, edit warned))
-  io.write_stdout(report.regions(snapshot.map, space) + "\n" + report.totals(space, snapshot.ages))
+  view = View.of(snapshot, given.lasting_rule())
+  range = given.range_for(snapshot.map, edit warned)
+  space = Layout.of(view.map(), range)
+  totals = report.totals(space, snapshot.ages, view.passing_size(range))
+  io.write_stdout(report.regions(view.map(), space) + "\n" + totals)
   0
 }
 
@@ -52,17 +56,19 @@ fn show_fit(given: Options, snapshot: Snapshot, request: Request, edit warned: W
       and (result == 1) == (found is :no_room(_))
   }
 
+  view = View.of(snapshot, given.lasting_rule())
   range = given.range_for(snapshot.map, edit warned)
-  verdict = fit.decide(snapshot.map, range, request)
-  space = Layout.of(snapshot.map, range)
+  verdict = fit.decide(view.map(), range, request)
+  space = Layout.of(view.map(), range)
+  totals = report.totals(space, snapshot.ages, view.passing_size(range))
   io.write_stdout(
-    report.totals(space, snapshot.ages) + "\n" + report.verdict(verdict, request, space)
+    totals + "\n" + report.verdict(verdict, request, space, given.lasting is not none)
   )
   match verdict {
     :fits(_) => 0
     :no_room(:too_little_free) => 1
     :no_room(:no_gap_for(_) | :no_arrangement) => {
-      show_advice(given, snapshot, edit warned)
+      show_advice(given, snapshot, view, edit warned)
       1
     }
     :undecided => 3
@@ -70,9 +76,11 @@ fn show_fit(given: Options, snapshot: Snapshot, request: Request, edit warned: W
 }
 
 fn show_blockers(given: Options, snapshot: Snapshot, edit warned: Warned) -> u8 {
-  space = Layout.of(snapshot.map, given.range_for(snapshot.map, edit warned))
-  io.write_stdout(report.totals(space, snapshot.ages))
-  show_advice(given, snapshot, edit warned)
+  view = View.of(snapshot, given.lasting_rule())
+  range = given.range_for(snapshot.map, edit warned)
+  space = Layout.of(view.map(), range)
+  io.write_stdout(report.totals(space, snapshot.ages, view.passing_size(range)))
+  show_advice(given, snapshot, view, edit warned)
   0
 }
 
@@ -99,7 +107,7 @@ fn all_marks(given: Options, snapshot: Snapshot) -> List<Mark> {
   given.marks() + marks.built_in(snapshot.map, snapshot.code_address)
 }
 
-fn show_advice(given: Options, snapshot: Snapshot, edit warned: Warned) {
+fn show_advice(given: Options, snapshot: Snapshot, view: View, edit warned: Warned) {
   // The advice is for this map, with just those mappings fixed, and it's shown as it was found.
   claim before blockers.advise(map, range, chosen, max_removals) {
     map == snapshot.map
@@ -137,7 +145,7 @@ fn show_advice(given: Options, snapshot: Snapshot, edit warned: Warned) {
   }
 
   range = given.range_for(map, edit warned)
-  advice = blockers.advise(map, range, all_marks(given, snapshot), given.removals)
+  advice = blockers.advise(view.map(), range, all_marks(given, snapshot), given.removals)
   io.write_stdout("\n" + report.advice(advice, given.removals, snapshot.ages))
 }
 
@@ -171,10 +179,15 @@ fn show_history(given: Options, file: cli.File, request: Request, edit warned: W
   last = sources.load_history(
     file,
     given.sample,
+    given.lasting is not none,
     snapshot => lines.show(snapshot, given.range_for(snapshot.map, edit warned)),
   )
   io.write_stdout("\n")
   show_blockers(given, last, edit warned)
+}
+
+fn load(given: Options, source: cli.File) -> Snapshot {
+  sources.load(source, given.sample, needs_dates: given.lasting is not none)
 }
 
 // Says that a request is for the buffers and the alignment that are on the command line.
@@ -211,10 +224,10 @@ fn run(given: Options) -> u8 {
 
   var warned = Warned()
   match given.command {
-    :map(source) => show_map(given, sources.load(source, given.sample), edit warned)
+    :map(source) => show_map(given, load(given, source), edit warned)
     :fit(source, buffers) =>
-      show_fit(given, sources.load(source, given.sample), given.request(buffers), edit warned)
-    :blockers(source) => show_blockers(given, sources.load(source, given.sample), edit warned)
+      show_fit(given, load(given, source), given.request(buffers), edit warned)
+    :blockers(source) => show_blockers(given, load(given, source), edit warned)
     :watch(pid, buffers, how) =>
       run_watch(given, Process.find(pid), given.request(buffers), how, edit warned)
     :history(file, buffers) => show_history(given, file, given.request(buffers), edit warned)

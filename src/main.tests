@@ -821,3 +821,112 @@ test "no command suggests a running program's file without a warning" with scena
     }
   })
 }
+
+// Two images come and go, and leave a tile and a plugin. A third is merged with the tile.
+const busy_session: Str = embed "../examples/converter.session"
+
+test "map with --lasting lists only the lasting part of a mapping" with scenarios {
+  with_tool(() => {
+    write_file("rec", busy_session)
+    expect run_command("map rec --lasting 1m --sample 6") == CommandResult {
+      stdout: """
+        00010000-08048000  128.21 MiB  gap
+        08048000-08148000       1 MiB  r-xp  /opt/convert
+        08148000-10000000  126.71 MiB  rw-p  [heap]
+        10000000-6fff0000    1.49 GiB  gap
+        6fff0000-70000000      64 KiB  rw-p  (anonymous)
+        70000000-bfedf000    1.24 GiB  gap
+        bfedf000-bffdf000       1 MiB  ----  (kept clear for the stack)
+        bffdf000-c0000000     132 KiB  rw-p  [stack]
+
+        Sample:       6, at 2027-01-07T10:02:30.000Z
+        Range:        2.99 GiB at 00010000-c0000000
+        Free:         2.87 GiB in 3 gaps
+        Passing:      1 GiB, counted as free
+        Largest gap:  1.49 GiB at 10000000-6fff0000
+
+        """,
+    }
+  })
+}
+
+test "blockers with --lasting names the tile, and not the image that it's merged with"
+    with scenarios {
+  with_tool(() => {
+    write_file("rec", busy_session)
+    expect run_command("blockers rec --lasting 1m") == CommandResult {
+      stdout: """
+        Sample:       7, at 2027-01-07T10:03:00.000Z
+        Range:        2.99 GiB at 00010000-c0000000
+        Free:         2.87 GiB in 4 gaps
+        Passing:      1023.93 MiB, counted as free
+        Largest gap:  1.49 GiB at 10000000-6fff0000
+
+        Removing 1 mapping would open 2.25 GiB at 10000000-a0000000.
+        Removing 2 mappings would open 2.74 GiB at 10000000-bfedf000.
+
+        In the way of 2.74 GiB:
+          6fff0000-70000000  64 KiB  (anonymous)   appeared between 2027-01-07T10:01:00.000Z and 2027-01-07T10:01:30.000Z (sample 4)
+          a0000000-a0010000  64 KiB  /opt/lens.so  appeared between 2027-01-07T10:01:30.000Z and 2027-01-07T10:02:00.000Z (sample 5)
+
+        """,
+    }
+  })
+}
+
+test "fit with --lasting says that the buffers would fit, unless the image is fixed"
+    with scenarios {
+  with_tool(() => {
+    write_file("rec", busy_session)
+    expect run_command("fit rec 1G --lasting 1m") == CommandResult {
+      stdout: """
+        Sample:       7, at 2027-01-07T10:03:00.000Z
+        Range:        2.99 GiB at 00010000-c0000000
+        Free:         2.87 GiB in 4 gaps
+        Passing:      1023.93 MiB, counted as free
+        Largest gap:  1.49 GiB at 10000000-6fff0000
+
+        The buffers would fit once the passing mappings are gone.
+          buffer 1  10000000-50000000  1 GiB
+
+        """,
+    }
+
+    expect run_command("fit rec 1G --lasting 1m --fixed-over 16M") == CommandResult {
+      exit_code: 1,
+      stdout: """
+        Sample:       7, at 2027-01-07T10:03:00.000Z
+        Range:        2.99 GiB at 00010000-c0000000
+        Free:         1.87 GiB in 4 gaps
+        Passing:      0 B, counted as free
+        Largest gap:  768 MiB at 70000000-a0000000
+
+        The buffers don't fit.
+        1.87 GiB is free, but one needs 1 GiB in one piece, and the largest gap is 256 MiB short.
+
+        Removing 1 mapping would open 1.24 GiB at 70000000-bfedf000.
+
+        In the way of 1.24 GiB:
+          a0000000-a0010000  64 KiB  /opt/lens.so  appeared between 2027-01-07T10:01:30.000Z and 2027-01-07T10:02:00.000Z (sample 5)
+
+        """,
+    }
+  })
+}
+
+test "--lasting is refused without dates, or without a duration" with scenarios {
+  with_tool(() => {
+    for source in ["saved", "42", "43"] {
+      for command in ["map {source}", "fit {source} 1G", "blockers {source}", "history {source}"] {
+        expect run_command("{command} --lasting 1m")
+          == refusal("--lasting needs a recording or a watch")
+      }
+    }
+
+    write_file("rec", busy_session)
+    for duration in ["0s", "-1s", "5", "soon"] {
+      run = run_command("map rec --lasting {duration}")
+      expect run.exit_code == 2 and run.stdout == ""
+    }
+  })
+}

@@ -2,6 +2,7 @@
 import cli
 import io
 import ./fit { Alignment, Request }
+import ./lasting { Rule }
 import ./layout
 import ./maps { MemoryMap }
 import ./marks { Mark, MarkArgument }
@@ -18,6 +19,7 @@ pub data Options {
   steps: Size = fit.usual_steps,  // how long to search for a way to fit the buffers
   fixed: List<MarkArgument>,  // never suggest a mapping with this in its name, or at this address
   fixed_over: SizeArgument?,  // never suggest a mapping that's larger than this
+  lasting: Period?,  // count addresses as free until they have been mapped for this long
   removals: Count = 3,  // suggest removing at most this many mappings
   sample: Count?,  // use this sample of a recording (default: the last)
   command: Command,
@@ -34,14 +36,14 @@ pub type Command =
   | history(recording: cli.File, sizes: List<SizeArgument>)  // replay a watch from its recording
 
 pub data Watch {
-  out: cli.File?,     // record the samples in this new file
-  every: Pause = 1s,  // how long to wait between samples
-  samples: Count?,    // stop after this many
+  out: cli.File?,      // record the samples in this new file
+  every: Period = 1s,  // how long to wait between samples
+  samples: Count?,     // stop after this many
 }
 
 pub Watch is cli.Cli { out as "-o --out FILE", every as "--every DURATION" }
 
-pub type Pause = Duration where it > 0s
+pub type Period = Duration where it > 0s
 pub type Buffers = List<SizeArgument> where it.size > 0
 pub type Count = Int where it >= 1
 
@@ -50,6 +52,7 @@ pub Options is cli.Cli {
   align as "--align SIZE"
   fixed as "--fixed MARK"
   fixed_over as "--fixed-over SIZE"
+  lasting as "--lasting DURATION"
   removals as "-n --removals"
   command as "COMMAND"
 }
@@ -78,6 +81,8 @@ pub fn Options.marks(self) -> List<Mark> {
   if @fixed_over is some(limit) { chosen.push(:larger_than(limit.bytes)) }
   chosen
 }
+
+pub fn Options.lasting_rule(self) -> Rule? { Rule { duration: try @lasting, marks: @marks() } }
 
 pub data NoRange {}
 

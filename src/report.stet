@@ -29,7 +29,7 @@ fn label(mapping: Mapping) -> Text {
   if mapping.name == "" { "(anonymous)" } else { mapping.name }
 }
 
-pub fn totals(layout: Layout, ages: Ages) -> Text {
+pub fn totals(layout: Layout, ages: Ages, passing_size: Int?) -> Text {
   var text = ""
   if ages.latest is some(tick) {
     text.add("Sample:       {tick.number}, at {time.format_ms(tick.at)}\n")
@@ -38,6 +38,10 @@ pub fn totals(layout: Layout, ages: Ages) -> Text {
   text.add("Range:        {sizes.describe(layout.range.size())} at {layout.range}\n")
   gaps = layout.gaps().size.with_noun("gap", "gaps")
   text.add("Free:         {sizes.describe(layout.free_size())} in {gaps}\n")
+  if passing_size is some(size) {
+    text.add("Passing:      {sizes.describe(size)}, counted as free\n")
+  }
+
   if layout.largest_gap() is some(gap) {
     text.add("Largest gap:  {sizes.describe(gap.size())} at {gap}\n")
   }
@@ -45,8 +49,10 @@ pub fn totals(layout: Layout, ages: Ages) -> Text {
   text
 }
 
-pub fn verdict(found: Verdict, request: Request, layout: Layout) -> Text {
+pub fn verdict(found: Verdict, request: Request, layout: Layout, is_lasting: Bool) -> Text {
   match found {
+    :fits(places) if is_lasting =>
+      "The buffers would fit once the passing mappings are gone.\n" + placements(places)
     :fits(places) => "The buffers fit.\n" + placements(places)
     :no_room(shortage) => "The buffers don't fit.\n{explanation(shortage, request, layout)}\n"
     :undecided => "Undecided: the search ran out of steps. Try again with more --steps.\n"

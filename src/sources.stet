@@ -51,10 +51,19 @@ pub Unusable is Shown {
   fn text(self) -> Text { "{@source}: {@problem}" }
 }
 
+pub data NoDates {}
+
+pub NoDates is Shown {
+  fn text(self) -> Text { "--lasting needs a recording or a watch" }
+}
+
+fn pid_in(source: cli.File) -> Pid? { Pid.of(try source.text().parse_digits(10)) }
+
 // A number is a process's id, and anything else is a file's name. From a recording, this returns
 // the sample with the wanted number, or else the last.
-pub fn load(source: cli.File, wanted: Int?) -> Snapshot {
-  if source.text().parse_digits(10) is some(number) and Pid.of(number) is some(pid) {
+pub fn load(source: cli.File, wanted: Int?, needs_dates: Bool = false) -> Snapshot {
+  if pid_in(source) is some(pid) {
+    if needs_dates { fail NoDates {} }
     if wanted is not none { fail not_a_recording(source) }
     sample = Process.find(pid).sample()
     return Snapshot { map: sample.map, code_address: sample.code_address }
@@ -65,6 +74,7 @@ pub fn load(source: cli.File, wanted: Int?) -> Snapshot {
     return replay(source, contents, wanted, _ => {})
   }
 
+  if needs_dates { fail NoDates {} }
   if wanted is not none { fail not_a_recording(source) }
 
   // The file may be /proc/PID/maps itself, under any name.
@@ -126,10 +136,16 @@ fn read_steady_map(source: cli.File) -> MemoryMap {
 pub fn load_history<E>(
   source: cli.File,
   wanted: Int?,
+  needs_dates: Bool,
   on_change: fn(Snapshot) fails E,
 ) -> Snapshot {
+  if needs_dates and pid_in(source) is not none and not io.exists(source.path()) { fail NoDates {} }
   contents = io.read(source.path())
-  if not recording.is_recording(contents) { fail not_a_recording(source) }
+  if not recording.is_recording(contents) {
+    if needs_dates { fail NoDates {} }
+    fail not_a_recording(source)
+  }
+
   replay(source, contents, wanted, on_change)
 }
 
