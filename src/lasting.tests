@@ -8,7 +8,7 @@ fn sample_at(second: Int, take map: MemoryMap) -> Sample {
 
 fn snapshot_after(samples: [Sample]) -> Snapshot {
   var snapshot = Snapshot()
-  for sample in samples { _ = snapshot.advance(sample) }
+  for sample in samples { snapshot.advance(sample) }
   snapshot
 }
 

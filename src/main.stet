@@ -159,11 +159,11 @@ fn run_watch(
   // A recording that's incomplete is never passed off as a success.
   claim if succeeds and Recorder.add failed _ { result == 2 }
 
-  var session = Session(how.out.map(file => file.path())), lines = Timeline(request)
+  var session = Session(how.out.map(file => file.path()))
+  var lines = Timeline(request, given.lasting_rule())
   read_error = watch.each_sample(target, how.every, how.samples, sample => {
-    if session.add(sample) {
-      lines.show(session.snapshot, given.range_for(session.snapshot.map, edit warned))
-    }
+    session.add(sample)
+    lines.show(session.snapshot, given.range_for(session.snapshot.map, edit warned))
   })
 
   snapshot = session.snapshot
@@ -175,7 +175,7 @@ fn run_watch(
 }
 
 fn show_history(given: Options, file: cli.File, request: Request, edit warned: Warned) -> u8 {
-  var lines = Timeline(request)
+  var lines = Timeline(request, given.lasting_rule())
   last = sources.load_history(
     file,
     given.sample,

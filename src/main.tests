@@ -930,3 +930,75 @@ test "--lasting is refused without dates, or without a duration" with scenarios 
     }
   })
 }
+
+test "with --lasting, a line is printed only when the largest gap or the verdict changes"
+    with scenarios {
+  with_tool(() => {
+    // The tile comes of age in sample 6. The plugin does in sample 7, but leaves the largest gap.
+    write_file("rec", busy_session)
+    expect run_command("history rec --lasting 1m").stdout.starts_with("""
+      sample  time                      mappings         free  largest gap
+           1  2027-01-07T10:00:00.000Z         3     2.87 GiB     2.74 GiB
+           6  2027-01-07T10:02:30.000Z         4     2.87 GiB     1.49 GiB
+
+      Sample:
+      """)
+
+    expect run_command("history rec 1.25G 1G --lasting 1m").stdout.starts_with("""
+      sample  time                      mappings         free  largest gap  buffers
+           1  2027-01-07T10:00:00.000Z         3     2.87 GiB     2.74 GiB  would fit at 10000000-60000000, 60000000-a0000000
+           6  2027-01-07T10:02:30.000Z         4     2.87 GiB     1.49 GiB  would fit at 10000000-60000000, 70000000-b0000000
+           7  2027-01-07T10:03:00.000Z         5     2.87 GiB     1.49 GiB  don't fit
+
+      Sample:
+      """)
+  })
+}
+
+test "a watch prints a line as a mapping comes of age, and records the whole of each sample"
+    with scenarios {
+  with_tool(() => {
+    watcher = start_watch("1.5G --lasting 90s --samples 6 -o session")
+    expect watcher.wait_for_exit(5m) == 0
+    expect to_seconds(watcher.stdout()).starts_with("""
+      sample  time                      mappings         free  largest gap  buffers
+           1  2027-03-01T09:00:00.___Z         7     3.86 GiB     2.25 GiB  would fit at 10000000-70000000
+           5  2027-03-01T09:04:00.___Z         8     3.86 GiB     1.37 GiB  don't fit
+
+      Sample:
+      """)
+
+    expect run_command("history session 1.5G --lasting 90s").stdout == watcher.stdout()
+    expect to_seconds(run_command("history session 1.5G --sample 4").stdout) == watch_report
+  })
+}
+
+test "history without --lasting still shows every change" with scenarios {
+  with_tool(() => {
+    write_file("rec", busy_session)
+    expect run_command("history rec 1.5G") == CommandResult {
+      stdout: """
+        sample  time                      mappings         free  largest gap  buffers
+             1  2027-01-07T10:00:00.000Z         3     2.87 GiB     2.74 GiB  fit at 10000000-70000000
+             2  2027-01-07T10:00:30.000Z         4     1.62 GiB     1.25 GiB  don't fit
+             3  2027-01-07T10:01:00.000Z         3     2.87 GiB     2.74 GiB  fit at 10000000-70000000
+             4  2027-01-07T10:01:30.000Z         4     1.87 GiB     1.49 GiB  don't fit
+             5  2027-01-07T10:02:00.000Z         5     2.87 GiB     1.49 GiB  don't fit
+             6  2027-01-07T10:02:30.000Z         5     1.87 GiB      768 MiB  don't fit
+
+        Sample:       7, at 2027-01-07T10:03:00.000Z
+        Range:        2.99 GiB at 00010000-c0000000
+        Free:         1.87 GiB in 4 gaps
+        Largest gap:  768 MiB at 70000000-a0000000
+
+        Removing 1 mapping would open 2.25 GiB at 10000000-a0000000.
+        Removing 2 mappings would open 2.74 GiB at 10000000-bfedf000.
+
+        In the way of 2.74 GiB:
+          30000000-70000000   1 GiB  (anonymous)   appeared between 2027-01-07T10:01:00.000Z and 2027-01-07T10:01:30.000Z (sample 4), last grew in sample 6
+          a0000000-a0010000  64 KiB  /opt/lens.so  appeared between 2027-01-07T10:01:30.000Z and 2027-01-07T10:02:00.000Z (sample 5)
+
+        """,
+    }
+  })
+}

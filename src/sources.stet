@@ -13,26 +13,34 @@ pub type Snapshot {
   pub readonly map: MemoryMap = MemoryMap(),
   pub readonly code_address: Address? = none,
   pub readonly ages: Ages = Ages(),
+  pub readonly is_repeat: Bool = false,  // The sample before had the same map and code address.
 }
   // The dates, if there are any, are for this map.
   claim @ages.latest is none or ages.latest_map(@ages.seen) == @map
 
 pub fn Snapshot.new() -> Snapshot { Snapshot {} }
 
-// Moves on to the next sample, and returns whether its map is different.
-pub fn Snapshot.advance(edit self, take sample: Sample) -> Bool {
+// Moves on to the next sample.
+pub fn Snapshot.advance(edit self, take sample: Sample) {
   claim @map == (old sample).map and @code_address == (old sample).code_address
   claim @ages.seen == old @ages.seen + [Seen { at: (old sample).at, map: (old sample).map }]
 
-  @code_address = sample.code_address
-  if @ages.latest is not none and sample.map == @map {
-    @ages.tick(sample.at)
-    return false
+  if @ages.latest is not none and sample.map == @map and sample.code_address == @code_address {
+    @repeat(sample.at)
+    return
   }
 
+  @code_address = sample.code_address
   @map = take sample.map
   @ages.observe(sample.at, @map)
-  true
+  @is_repeat = false
+}
+
+fn Snapshot.repeat(edit self, at: Moment) {
+  require @ages.latest is not none
+
+  @ages.tick(at)
+  @is_repeat = true
 }
 
 // Says that a snapshot is at the last of these samples, and has its dates from them all.
@@ -132,12 +140,12 @@ fn read_steady_map(source: cli.File) -> MemoryMap {
   fail unusable(source, "it changed every time that it was read")
 }
 
-// Like `load`, but only for a recording. It passes on each sample whose map has changed.
+// Like `load`, but only for a recording. It passes on each sample.
 pub fn load_history<E>(
   source: cli.File,
   wanted: Int?,
   needs_dates: Bool,
-  on_change: fn(Snapshot) fails E,
+  on_sample: fn(Snapshot) fails E,
 ) -> Snapshot {
   if needs_dates and pid_in(source) is not none and not io.exists(source.path()) { fail NoDates {} }
   contents = io.read(source.path())
@@ -146,14 +154,14 @@ pub fn load_history<E>(
     fail not_a_recording(source)
   }
 
-  replay(source, contents, wanted, on_change)
+  replay(source, contents, wanted, on_sample)
 }
 
 fn replay<E>(
   source: cli.File,
   contents: [u8],
   wanted: Int?,
-  on_change: fn(Snapshot) fails E,
+  on_sample: fn(Snapshot) fails E,
 ) -> Snapshot {
   // A recording gives back each sample as it was taken, and is never taken for a damaged one.
   claim every samples: List<Sample> {
@@ -188,14 +196,14 @@ fn replay<E>(
 
     // Most samples are like this, and needn't cost a copy of the map.
     if index > 0 and entry.changes_nothing() and entry.code_address == snapshot.code_address {
-      snapshot.ages.tick(entry.at)
-      continue
+      snapshot.repeat(entry.at)
+    } else {
+      sample =
+        entry.apply(snapshot.map) else fail unusable(source, "{Damaged { line_number: index + 1 }}")
+      snapshot.advance(sample)
     }
 
-    sample =
-      entry.apply(snapshot.map) else fail unusable(source, "{Damaged { line_number: index + 1 }}")
-
-    if snapshot.advance(sample) { on_change(snapshot) }
+    on_sample(snapshot)
   }
 
   snapshot

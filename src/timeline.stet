@@ -2,38 +2,57 @@
 import io
 import time
 import ./fit { Request, Verdict }
+import ./lasting { Rule, View }
 import ./layout { Layout }
 import ./sizes
 import ./sources { Snapshot }
 import ./spans { Span }
 
-pub type Timeline { request: Request, last_figures: Text? = none }
+pub type Timeline {
+  request: Request,
+  rule: Rule?,
+  young: List<Span> = [],   // These addresses were too young to last, in the latest sample.
+  last_news: Text? = none,  // This has the figures that get a line when they change.
+}
 
-// If the request has any buffers, each line says whether they'd fit, and where.
-pub fn Timeline.new(take request: Request) -> Timeline { Timeline { request } }
+// If the request has any buffers, each line says whether they'd fit, and where. If there's a rule,
+// the lines are about the lasting mappings.
+pub fn Timeline.new(take request: Request, take rule: Rule?) -> Timeline {
+  Timeline { request, rule }
+}
 
-// Prints a line for the sample, unless it would repeat the figures of the last one.
+// Takes each sample in turn, and prints a line for it if it has any news.
 pub fn Timeline.show(edit self, snapshot: Snapshot, range: Span) {
-  map = snapshot.map
+  // While the map stands still, the figures only change as addresses come of age.
+  young: List<Span> = if @rule is some(rule) {
+    snapshot.ages.younger_than(rule.duration)
+  } else {
+    []
+  }
+
+  if snapshot.is_repeat and young == @young { return }
+  @young = young
+
+  view = View.of(snapshot, @rule)
+  map = view.map()
   tick = snapshot.ages.latest else panic("a timeline only shows samples")
   space = Layout.of(map, range)
   has_buffers = not @request.sizes.is_empty()
+  is_lasting = @rule is not none
   verdict = fit.decide(map, range, @request)
-  figures = columns(
-    "{map.mappings.size}",
-    sizes.describe(space.free_size()),
-    sizes.describe(space.largest_gap()?.size() else 0),
-    if has_buffers { summary(verdict) } else { "" },
-  )
+  largest = sizes.describe(space.largest_gap()?.size() else 0)
+  buffers = if has_buffers { summary(verdict, is_lasting) } else { "" }
+  figures = columns("{map.mappings.size}", sizes.describe(space.free_size()), largest, buffers)
 
-  if @last_figures is none {
+  if @last_news is none {
     headings = columns("mappings", "free", "largest gap", if has_buffers { "buffers" } else { "" })
     io.write_stdout(line("sample", "time", headings))
   }
 
-  if figures != @last_figures {
+  news = if is_lasting { "{largest} {buffers}" } else { figures }
+  if news != @last_news {
     io.write_stdout(line("{tick.number}", time.format_ms(tick.at), figures + addresses(verdict)))
-    @last_figures = figures
+    @last_news = news
   }
 }
 
@@ -46,16 +65,22 @@ fn columns(mappings: Str, free: Str, largest: Str, buffers: Str) -> Text {
   "{mappings.pad_start(8)}  {free.pad_start(11)}  {largest.pad_start(11)}  {buffers}"
 }
 
-table summary(verdict: Verdict) -> Str {
-  :fits(_)    => "fit"
-  :no_room(_) => "don't fit"
-  :undecided  => "undecided"
+table summary(verdict: Verdict, is_lasting: Bool) -> Str {
+  :fits(_)    | false => "fit"
+  :fits(_)    | true  => "would fit"
+  :no_room(_) | _     => "don't fit"
+  :undecided  | _     => "undecided"
 }
 
-// A search that gave up is never shown as a yes or a no.
+// A search that gave up is never shown as a yes or a no, and a fit that counts on passing addresses
+// is never shown as a real one.
 claim every verdict: Verdict {
-  (summary(verdict) == "fit") == (verdict is :fits(_))
-    and (summary(verdict) == "don't fit") == (verdict is :no_room(_))
+  every is_lasting: Bool {
+    words = summary(verdict, is_lasting)
+    (words == "fit") == (verdict is :fits(_) and not is_lasting)
+      and (words == "would fit") == (verdict is :fits(_) and is_lasting)
+      and (words == "don't fit") == (verdict is :no_room(_))
+  }
 }
 
 fn addresses(verdict: Verdict) -> Text {

@@ -21,8 +21,7 @@ pub fn Session.new(take out: Path?) -> Session {
   Session { snapshot: Snapshot(), recorder: out.map(path => Recorder(path)) }
 }
 
-// Returns whether the sample's map is different from the last one's.
-pub fn Session.add(edit self, take sample: Sample) -> Bool {
+pub fn Session.add(edit self, take sample: Sample) {
   // Whatever becomes of the recording, every sample after the first is counted.
   claim if (old @snapshot).ages.latest is not none { succeeds }
   claim if succeeds {
