@@ -12,6 +12,7 @@ import ./options { Options, Warned, Watch }
 import ./process { Process }
 import ./recording { Recorder }
 import ./report
+import ./sightings { Sightings }
 import ./sources { Snapshot }
 import ./steady
 import ./timeline { Timeline }
@@ -75,11 +76,17 @@ fn show_fit(given: Options, snapshot: Snapshot, request: Request, edit warned: W
   }
 }
 
-fn show_blockers(given: Options, snapshot: Snapshot, edit warned: Warned) -> u8 {
+fn show_blockers(
+  given: Options,
+  snapshot: Snapshot,
+  sightings: Sightings?,
+  edit warned: Warned,
+) -> u8 {
   view = View.of(snapshot, given.lasting_rule())
   range = given.range_for(snapshot.map, edit warned)
   space = Layout.of(view.map(), range)
   io.write_stdout(report.totals(space, snapshot.ages, view.passing_size(range)))
+  if sightings is some(known) { io.write_stdout("\n" + report.last_fit(known)) }
   show_advice(given, snapshot, view, edit warned)
   0
 }
@@ -169,7 +176,7 @@ fn run_watch(
   snapshot = session.snapshot
   if snapshot.ages.latest is none { return io.report(2, "room: stopped before the first sample") }
   io.write_stdout("\n")
-  code = show_blockers(given, snapshot, edit warned)
+  code = show_blockers(given, snapshot, lines.sightings, edit warned)
   if read_error is some(message) { return report_error(message) }
   if session.is_recording_incomplete { 2 } else { code }
 }
@@ -183,7 +190,7 @@ fn show_history(given: Options, file: cli.File, request: Request, edit warned: W
     snapshot => lines.show(snapshot, given.range_for(snapshot.map, edit warned)),
   )
   io.write_stdout("\n")
-  show_blockers(given, last, edit warned)
+  show_blockers(given, last, lines.sightings, edit warned)
 }
 
 fn load(given: Options, source: cli.File) -> Snapshot {
@@ -227,7 +234,7 @@ fn run(given: Options) -> u8 {
     :map(source) => show_map(given, load(given, source), edit warned)
     :fit(source, buffers) =>
       show_fit(given, load(given, source), given.request(buffers), edit warned)
-    :blockers(source) => show_blockers(given, load(given, source), edit warned)
+    :blockers(source) => show_blockers(given, load(given, source), none, edit warned)
     :watch(pid, buffers, how) =>
       run_watch(given, Process.find(pid), given.request(buffers), how, edit warned)
     :history(file, buffers) => show_history(given, file, given.request(buffers), edit warned)

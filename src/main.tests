@@ -1002,3 +1002,120 @@ test "history without --lasting still shows every change" with scenarios {
     }
   })
 }
+
+test "history with --lasting shows when the room was lost" with scenarios {
+  with_tool(() => {
+    write_file("rec", busy_session)
+    expect run_command("history rec 1.5G --lasting 90s") == CommandResult {
+      stdout: """
+        sample  time                      mappings         free  largest gap  buffers
+             1  2027-01-07T10:00:00.000Z         3     2.87 GiB     2.74 GiB  would fit at 10000000-70000000
+             7  2027-01-07T10:03:00.000Z         4     2.87 GiB     1.49 GiB  don't fit
+
+        Sample:       7, at 2027-01-07T10:03:00.000Z
+        Range:        2.99 GiB at 00010000-c0000000
+        Free:         2.87 GiB in 3 gaps
+        Passing:      1 GiB, counted as free
+        Largest gap:  1.49 GiB at 10000000-6fff0000
+
+        The buffers last fitted in sample 3, at 2027-01-07T10:01:00.000Z.
+          buffer 1  10000000-70000000  1.50 GiB
+
+        Removing 1 mapping would open 2.74 GiB at 10000000-bfedf000.
+
+        In the way of 2.74 GiB:
+          6fff0000-70000000  64 KiB  (anonymous)  appeared between 2027-01-07T10:01:00.000Z and 2027-01-07T10:01:30.000Z (sample 4)
+
+        """,
+    }
+  })
+}
+
+// The tile was there from the start, and an image has been merged with it.
+const crowded_session =
+  `{"at":"2027-01-07T10:00:00Z","code_address":134512640,"removed":[],"added":[`
+    + `{"span":"08048000-08148000","access":"r-xp","file":{"device":"08:01","inode":10},"name":"/opt/convert"},`
+    + `{"span":"08148000-10000000","access":"rw-p","name":"[heap]"},`
+    + `{"span":"60000000-70000000","access":"rw-p","name":""},`
+    + `{"span":"bffdf000-c0000000","access":"rw-p","name":"[stack]"}]}`
+    + "\n"
+    + `{"at":"2027-01-07T10:00:30Z","code_address":134512640,"removed":["60000000-70000000"],"added":[`
+    + `{"span":"60000000-90000000","access":"rw-p","name":""}]}`
+    + "\n"
+    + `{"at":"2027-01-07T10:01:00Z","code_address":134512640,"removed":[],"added":[`
+    + `{"span":"a0000000-a0010000","access":"r-xp","file":{"device":"08:01","inode":11},"name":"/opt/lens.so"}]}`
+    + "\n"
+
+test "history with --lasting says if the buffers never fitted" with scenarios {
+  with_tool(() => {
+    write_file("rec", crowded_session)
+    expect run_command("history rec 1.5G --lasting 1h --range 10000000-80000000") == CommandResult {
+      stdout: """
+        sample  time                      mappings         free  largest gap  buffers
+             1  2027-01-07T10:00:00.000Z         4     1.50 GiB     1.25 GiB  don't fit
+
+        Sample:       3, at 2027-01-07T10:01:00.000Z
+        Range:        1.75 GiB at 10000000-80000000
+        Free:         1.50 GiB in 2 gaps
+        Passing:      256 MiB, counted as free
+        Largest gap:  1.25 GiB at 10000000-60000000
+
+        The buffers were never seen to fit.
+
+        Removing 1 mapping would open 1.75 GiB at 10000000-80000000.
+
+        In the way of 1.75 GiB:
+          60000000-70000000  256 MiB  (anonymous)  already there at 2027-01-07T10:00:00.000Z (sample 1)
+
+        """,
+    }
+  })
+}
+
+// Returns the paragraph that comes after the totals.
+fn after_totals(command: Str) -> Text {
+  copy run_command(command).stdout.split_text("\n\n").list()[2]
+}
+
+test "the last fit may be in a sample that got no line, and is never after the one reported on"
+    with scenarios {
+  with_tool(() => {
+    write_file("rec", busy_session)
+    expect after_totals("history rec 700M --lasting 1m") == """
+      The buffers last fitted in sample 7, at 2027-01-07T10:03:00.000Z.
+        buffer 1  70000000-9bc00000  700 MiB
+      """
+
+    expect after_totals("history rec 1.5G --lasting 1m --sample 2") == """
+      The buffers last fitted in sample 1, at 2027-01-07T10:00:00.000Z.
+        buffer 1  10000000-70000000  1.50 GiB
+      """
+
+    expect after_totals("history rec --lasting 1m").starts_with("Removing")
+  })
+}
+
+test "a sample that was undecided is named, unless the buffers fitted after it" with scenarios {
+  with_tool(() => {
+    top = "30000-31000 rw-p 0 00:00 0\n"
+    halves = "1a000-1b000 rw-p 0 00:00 0\n25000-31000 rw-p 0 00:00 0\n"
+    full = "10000-31000 rw-p 0 00:00 0\n"
+    write_file("/proc/42/maps", halves)
+    watcher = start_command("watch 42 --every 1m --samples 7 -o session")
+    wait(30s)
+    for map in [full, top, halves, halves, full, top] {
+      write_file("/proc/42/maps", map)
+      wait(1m)
+    }
+
+    expect watcher.wait_for_exit(1m) == 0
+    command = "history session 20K 16K 16K 12K 8K 8K --steps 0 --lasting 1h --sample"
+    expect after_totals("{command} 2")
+      == "The buffers were never seen to fit.\nThey may have fitted as late as sample 1."
+
+    paragraph = after_totals("{command} 6")
+    expect paragraph.starts_with("The buffers last fitted in sample 3, ")
+    expect paragraph.lines()[7..] == ["They may have fitted as late as sample 5."]
+    for number in [3, 7] { expect after_totals("{command} {number}").lines().size == 7 }
+  })
+}

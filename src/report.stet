@@ -6,6 +6,7 @@ import ./blockers { Advice }
 import ./fit { Request, Shortage, Verdict }
 import ./layout { Layout }
 import ./maps { Mapping, MemoryMap }
+import ./sightings { Sightings }
 import ./sizes
 import ./spans { Span }
 
@@ -57,6 +58,21 @@ pub fn verdict(found: Verdict, request: Request, layout: Layout, is_lasting: Boo
     :no_room(shortage) => "The buffers don't fit.\n{explanation(shortage, request, layout)}\n"
     :undecided => "Undecided: the search ran out of steps. Try again with more --steps.\n"
   }
+}
+
+pub fn last_fit(sightings: Sightings) -> Text {
+  var text = if sightings.last_fit is some(found) {
+    "The buffers last fitted in sample {found.tick.number}, at {time.format_ms(found.tick.at)}.\n"
+      + placements(found.places)
+  } else {
+    "The buffers were never seen to fit.\n"
+  }
+
+  if sightings.last_undecided is some(number) {
+    text.add("They may have fitted as late as sample {number}.\n")
+  }
+
+  text
 }
 
 fn placements(places: [Span]) -> Text {

@@ -4,6 +4,7 @@ import time
 import ./fit { Request, Verdict }
 import ./lasting { Rule, View }
 import ./layout { Layout }
+import ./sightings { Sightings }
 import ./sizes
 import ./sources { Snapshot }
 import ./spans { Span }
@@ -11,18 +12,22 @@ import ./spans { Span }
 pub type Timeline {
   request: Request,
   rule: Rule?,
-  young: List<Span> = [],   // These addresses were too young to last, in the latest sample.
+  pub readonly sightings: Sightings?,  // This takes both a rule and buffers.
+  young: List<Span> = [],  // These addresses were too young to last, in the latest sample.
   last_news: Text? = none,  // This has the figures that get a line when they change.
 }
 
 // If the request has any buffers, each line says whether they'd fit, and where. If there's a rule,
 // the lines are about the lasting mappings.
 pub fn Timeline.new(take request: Request, take rule: Rule?) -> Timeline {
-  Timeline { request, rule }
+  has_sightings = rule is not none and not request.sizes.is_empty()
+  Timeline { request, rule, sightings: if has_sightings { Sightings(request) } else { none } }
 }
 
 // Takes each sample in turn, and prints a line for it if it has any news.
 pub fn Timeline.show(edit self, snapshot: Snapshot, range: Span) {
+  if edit @sightings is some(sightings) { sightings.add(snapshot, range) }
+
   // While the map stands still, the figures only change as addresses come of age.
   young: List<Span> = if @rule is some(rule) {
     snapshot.ages.younger_than(rule.duration)
