@@ -32,8 +32,29 @@ claim before show_advice(given, _) {
   any cli.read<Options>(_, _, _, _, _) returned read { identical(given, read) }
 }
 
+// A mistyped mark, or a hidden program, would silently leave a mapping that isn't fixed.
+fn warn_of_marks(given: Options, snapshot: Snapshot) {
+  for fixed in given.fixed {
+    if not snapshot.map.mappings.any(mapping => fixed.mark.covers(mapping)) {
+      io.print_error("room: --fixed {fixed} matches no mapping")
+    }
+  }
+
+  if snapshot.code_address == process.hidden_code_address {
+    io.print_error("room: Linux hid which file is the program, so mark it with --fixed")
+  }
+}
+
+fn view_for(given: Options, snapshot: Snapshot) -> View {
+  from snapshot
+
+  // With --lasting, the marks bear on every answer, and not just on the advice.
+  if given.lasting is not none { warn_of_marks(given, snapshot) }
+  View.of(snapshot, given.lasting_rule())
+}
+
 fn show_map(given: Options, snapshot: Snapshot, edit warned: Warned) -> u8 {
-  view = View.of(snapshot, given.lasting_rule())
+  view = view_for(given, snapshot)
   range = given.range_for(snapshot.map, edit warned)
   space = Layout.of(view.map(), range)
   totals = report.totals(space, snapshot.ages, view.passing_size(range))
@@ -57,7 +78,7 @@ fn show_fit(given: Options, snapshot: Snapshot, request: Request, edit warned: W
       and (result == 1) == (found is :no_room(_))
   }
 
-  view = View.of(snapshot, given.lasting_rule())
+  view = view_for(given, snapshot)
   range = given.range_for(snapshot.map, edit warned)
   verdict = fit.decide(view.map(), range, request)
   space = Layout.of(view.map(), range)
@@ -82,7 +103,7 @@ fn show_blockers(
   sightings: Sightings?,
   edit warned: Warned,
 ) -> u8 {
-  view = View.of(snapshot, given.lasting_rule())
+  view = view_for(given, snapshot)
   range = given.range_for(snapshot.map, edit warned)
   space = Layout.of(view.map(), range)
   io.write_stdout(report.totals(space, snapshot.ages, view.passing_size(range)))
@@ -138,20 +159,8 @@ fn show_advice(given: Options, snapshot: Snapshot, view: View, edit warned: Warn
     }
   }
 
-  map = snapshot.map
-
-  // A mistyped mark would silently leave its mapping open to suggestion.
-  for fixed in given.fixed {
-    if not map.mappings.any(mapping => fixed.mark.covers(mapping)) {
-      io.print_error("room: --fixed {fixed} matches no mapping")
-    }
-  }
-
-  if snapshot.code_address == process.hidden_code_address {
-    io.print_error("room: Linux hid which file is the program, so mark it with --fixed")
-  }
-
-  range = given.range_for(map, edit warned)
+  if given.lasting is none { warn_of_marks(given, snapshot) }  // Otherwise view_for has warned.
+  range = given.range_for(snapshot.map, edit warned)
   advice = blockers.advise(view.map(), range, all_marks(given, snapshot), given.removals)
   io.write_stdout("\n" + report.advice(advice, given.removals, snapshot.ages))
 }

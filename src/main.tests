@@ -1119,3 +1119,20 @@ test "a sample that was undecided is named, unless the buffers fitted after it" 
     for number in [3, 7] { expect after_totals("{command} {number}").lines().size == 7 }
   })
 }
+
+test "with --lasting, every command warns once if what should be fixed may not be" with scenarios {
+  with_tool(() => {
+    write_file("/proc/42/stat", stat_text(start_time: 500, code_address: 1))
+    for command in [
+      "watch 42 --samples 2 -o session",
+      "history session",
+      "blockers session",
+      "map session",
+      "fit session 1G",
+      "fit session 1.5G",
+    ] {
+      expect run_command("{command} --lasting 1m --fixed lense").stderr
+        == "room: --fixed lense matches no mapping\n" + hidden_program_warning
+    }
+  })
+}
