@@ -1,9 +1,16 @@
 // These tests run the real main on a simulated machine.
+import json
+import time
 import server/scenarios {
   CommandResult, HostProcess, main_host, read_file, read_file_bytes, remove_file, run_command,
   start_command, wait, write_file,
 }
-import ./fixtures { Few, Piece, generated_map, page, pages, stat_text }
+import ./fixtures { Few, Piece, generated_map, map_of, page, pages, stat_text }
+import ./maps { MemoryMap }
+import ./model
+import ./process { Sample }
+import ./recording { Entry }
+import ./sizes
 import ./spans { Span }
 
 // A 32-bit converter with nearly 4 GiB free, which a tile and a plugin cut into three.
@@ -1134,5 +1141,137 @@ test "with --lasting, every command warns once if what should be fixed may not b
       expect run_command("{command} --lasting 1m --fixed lense").stderr
         == "room: --fixed lense matches no mapping\n" + hidden_program_warning
     }
+  })
+}
+
+// A generated sample. The clock may go back, and with no pieces the map stands still.
+data Step { second: Few, pieces: List<Piece> }
+
+fn samples_of(first: Piece, steps: [Step]) -> List<Sample> {
+  var samples = List<Sample>(), map = above_lowest([first])
+  for step in [Step { second: 0, pieces: [] }] + steps.first_items(5) {
+    if not step.pieces.is_empty() { map = above_lowest(step.pieces.first_items(5)) }
+    samples.push(Sample { at: Moment.from_seconds(step.second), map, code_address: 0x08048000 })
+  }
+
+  samples
+}
+
+fn above_lowest(pieces: [Piece]) -> MemoryMap {
+  map_of(generated_map(pieces).mappings.map(mapping => {
+    span = Span { start: mapping.span.start + 0x10000, end: mapping.span.end + 0x10000 }
+    Mapping { ..mapping, span }
+  }))
+}
+
+fn recording_of(samples: [Sample]) -> Text {
+  var text = "", before = MemoryMap()
+  for sample in samples {
+    text.add(json.encode(Entry.between(before, sample)) + "\n")
+    before = sample.map
+  }
+
+  text
+}
+
+// Returns a map file, with a stack far above so that it's never empty.
+fn text_of(map: MemoryMap) -> Text {
+  lines = map.mappings.map(m => {
+    "{m.span} {m.access} 0 {m.file?.device else "00:00"} {m.file?.inode else 0} {m.name}\n"
+  })
+
+  lines.join("") + "bffdf000-c0000000 rw-p 0 00:00 0 [stack]\n"
+}
+
+fn usual_range(map: MemoryMap) -> Span {
+  Span { start: 0x10000, end: map.mappings[map.mappings.size - 1].span.end }
+}
+
+// Leaves out the lines and the dates that only a recording can give, or only a map file.
+fn undated(output: Str) -> List<Text> {
+  output.lines()
+    .filter(line => not ["Sample:", "Passing:", "One map"].any(start => line.starts_with(start)))
+    .map(line => "{line.cut_text("  appeared").0.cut_text("  already").0.trim_end()}")
+}
+
+test "with --lasting, map, fit and blockers answer as they would for the model's lasting map" (
+  first: Piece,
+  steps: List<Step>,
+  extra_seconds: Few,
+  extra_pages: Few,
+  extra_fixed_pages: Few,
+  stated_start: Few?,
+) with scenarios {
+  samples = samples_of(first, steps)
+  whole = samples[samples.size - 1].map
+  duration = Duration.from_seconds(1 + extra_seconds)
+  limit = (4 + extra_fixed_pages) * page
+  left = model.lasting_map(samples, duration, [:larger_than(limit)])
+  stated = stated_start.map(start => pages(16 + start, 36))
+  range = stated else usual_range(whole)
+  passing_pages = List.filled_by(range.size() / page, i => range.start + i * page).count(at => {
+    whole.mappings.any(m => m.span.has(at)) and not left.mappings.any(m => m.span.has(at))
+  })
+
+  with_tool(() => {
+    write_file("rec", recording_of(samples))
+    write_file("left", text_of(left))
+    options = "--lasting {duration}" + if stated is some(span) { " --range {span}" } else { "" }
+    for (command, buffers) in [
+      ("map", ""),
+      ("blockers", ""),
+      ("fit", " {4 + 4 * extra_pages}K 8K"),
+    ] {
+      run = run_command("{command} rec{buffers} --fixed-over {limit} {options}")
+      plain = run_command("{command} left{buffers} --fixed-over {limit} --range {range}")
+      would = plain.stdout.replace(
+        "buffers fit.",
+        "buffers would fit once the passing mappings are gone.",
+      )
+      expect run.exit_code == plain.exit_code and undated(run.stdout) == undated(would)
+      expect run.stdout.contains("Passing:      {sizes.describe(passing_pages * page)}, counted")
+    }
+  })
+}
+
+test "with --lasting, history agrees with asking the model about each sample" (
+  first: Piece,
+  steps: List<Step>,
+  extra_seconds: Few,
+  extra_pages: Few,
+) with scenarios {
+  samples = samples_of(first, steps)
+  duration = Duration.from_seconds(1 + extra_seconds)
+  request = Request { sizes: [(1 + extra_pages) * page, page] }
+  var rows = List<Text>(), last_news = "", paragraph = "The buffers were never seen to fit."
+  for index, sample in samples {
+    range = usual_range(sample.map)
+    left = model.lasting_map(samples[..index + 1], duration, [])
+    space = Layout.of(left, range)
+    largest = sizes.describe(space.largest_gap()?.size() else 0)
+    (verdict, addresses) = if fit.decide(left, range, request) is :fits(places) {
+      ("would fit", " at {places[0]}, {places[1]}")
+    } else {
+      ("don't fit", "")
+    }
+
+    if "{largest} {verdict}" != last_news {
+      last_news = "{largest} {verdict}"
+      totals = "{left.mappings.size} {sizes.describe(space.free_size())}"
+      rows.push("{index + 1} {time.format_ms(sample.at)} {totals} {last_news}{addresses}")
+    }
+
+    if fit.decide(sample.map, range, request) is :fits(places) {
+      paragraph = "The buffers last fitted in sample {index + 1}, at {time.format_ms(sample.at)}. "
+        + "buffer 1 {places[0]} {4 + 4 * extra_pages} KiB buffer 2 {places[1]} 4 KiB"
+    }
+  }
+
+  with_tool(() => {
+    write_file("rec", recording_of(samples))
+    output = run_command("history rec {4 + 4 * extra_pages}K 4K --lasting {duration}").stdout
+    paragraphs = output.split_text("\n\n").list()
+    expect paragraphs[0].lines()[1..].map(line => line.words().list().join(" ")) == rows
+    expect paragraphs[2].words().list().join(" ") == paragraph
   })
 }
