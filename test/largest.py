@@ -29,6 +29,7 @@ with Converter() as converter:
     assert len(timed("fit", pid, within, *["20K", "24K"] * 5000)) == 10_005
     timed("fit", pid, within, "45K", code=1)
     timed("watch", pid, within, "44K", "--every=1ms", "--samples=10", "-o", "session")
+    timed("watch", pid, within, "44K", "--lasting=1s", "--every=1ms", "--samples=10")
 
 # An hour's recording, at a sample a second, in which a mapping comes or goes once a minute.
 with open("session") as session:
@@ -45,3 +46,23 @@ with open("hour", "w") as hour:
         hour.write(json.dumps(entry) + "\n")
 
 assert timed("history", "hour", "44K").index("") == 1 + 60
+
+# Here nearly all the mappings appear in sample 2, and come of age half an hour later.
+whole = json.loads(start)
+stack = [mapping for mapping in whole["added"] if mapping.get("name") == "[stack]"]
+others = [mapping for mapping in whole["added"] if mapping not in stack]
+with open("hour") as hour, open("aging", "w") as aging:
+    for second, line in enumerate(hour):
+        entry = json.loads(line)
+        entry["at"] = f"2027-01-07T10:{second // 60:02}:{second % 60:02}Z"
+        if second < 2:
+            entry["added"] = [stack, others][second]
+        aging.write(json.dumps(entry) + "\n")
+
+lines = timed("history", "aging", "48K", "--lasting=30m", within)
+assert [line.split()[0] for line in lines[1 : lines.index("")]] == ["1", "1802"], lines
+assert "The buffers last fitted in sample 1, at 2027-01-07T10:00:00.000Z." in lines
+assert len(timed("map", "aging", "--lasting=30m", within)) == 2 * COUNT + 6
+lines = timed("blockers", "aging", "--lasting=1h", within)
+assert "Passing:      253.90 MiB, counted as free" in lines, lines
+timed("fit", "aging", "48K", "--lasting=1h", within)
