@@ -176,9 +176,23 @@ pub fn Ages.of(self, span: Span) -> Age? {
   }
 }
 
+// Says that what's at this address came after the first sample, and less than this long ago.
+pub spec fn is_young(address: Int, duration: Duration, seen: [Seen]) -> Bool {
+  any tick: Tick {
+    appeared_in(tick, address, seen)
+      and tick.number > 1
+      and seen[seen.size - 1].at - tick.at < duration
+  }
+}
+
 // Returns the addresses that appeared less than this long before the latest sample, in order. Those
 // that were in the first sample are left out, since nobody knows how old they are.
 pub fn Ages.younger_than(self, duration: Duration) -> List<Span> {
+  claim spans.is_in_order(result)
+  claim every address: Int {
+    spans.is_among(address, result) == is_young(address, duration, @seen)
+  }
+
   now = @latest else return []
   @stays.filter_map(stay => {
     if stay.since.number > 1 and now.at - stay.since.at < duration { some(stay.span) } else { none }

@@ -1,17 +1,73 @@
 // Tells the mappings that stay from those that are only passing through, such as an image.
+part proofs/lasting
+
+import ./ages
 import ./maps { Mapping, MemoryMap }
 import ./marks { Mark }
 import ./sources { Snapshot }
-import ./spans { Span }
+import ./spans { Span, is_among }
 
 // An address is passing until it has been mapped for this long, unless its mapping is fixed.
 pub data Rule { duration: Duration, marks: List<Mark> }
+
+// Says that an address is in a fixed mapping, going by the whole map.
+spec fn is_fixed_at(address: Int, snapshot: Snapshot, given: [Mark]) -> Bool {
+  any whole in snapshot.map.with_files_joined().mappings {
+    whole.span.has(address) and is_marked(whole, snapshot, given)
+  }
+}
+
+pub spec fn is_marked(mapping: Mapping, snapshot: Snapshot, given: [Mark]) -> Bool {
+  marks.is_fixed(mapping, given)
+    or marks.is_programs(mapping.span, snapshot.map, snapshot.code_address)
+    or marks.is_near_stack(mapping.span, snapshot.map)
+}
+
+pub spec fn is_passing(address: Int, snapshot: Snapshot, rule: Rule) -> Bool {
+  ages.is_young(address, rule.duration, snapshot.ages.seen)
+    and not is_fixed_at(address, snapshot, rule.marks)
+}
+
+// Says that a map has a mapping for each unbroken lasting part of the sample's, and no others.
+pub spec fn is_lasting_map(lasting: MemoryMap, snapshot: Snapshot, rule: Rule) -> Bool {
+  (every part in lasting.mappings {
+    any mapping in snapshot.map.mappings { is_lasting_part(part, mapping, snapshot, rule) }
+  }) and every mapping in snapshot.map.mappings { is_kept(mapping, lasting, snapshot, rule) }
+}
+
+spec fn is_lasting_part(part: Mapping, mapping: Mapping, snapshot: Snapshot, rule: Rule) -> Bool {
+  is_part_of(part, mapping)
+    and (every address in part.span.start..part.span.end {
+      not is_passing(address, snapshot, rule)
+    })
+    and (part.span.start == mapping.span.start or is_passing(part.span.start - 1, snapshot, rule))
+    and (part.span.end == mapping.span.end or is_passing(part.span.end, snapshot, rule))
+}
+
+spec fn is_part_of(part: Mapping, mapping: Mapping) -> Bool {
+  part.span.is_inside(mapping.span) and part == Mapping { ..mapping, span: part.span }
+}
+
+spec fn is_kept(mapping: Mapping, lasting: MemoryMap, snapshot: Snapshot, rule: Rule) -> Bool {
+  every address in mapping.span.start..mapping.span.end {
+    is_passing(address, snapshot, rule) or is_mapped(address, lasting)
+  }
+}
+
+spec fn is_mapped(address: Int, map: MemoryMap) -> Bool {
+  any mapping in map.mappings { mapping.span.has(address) }
+}
+
+pub spec fn is_view(map: MemoryMap, snapshot: Snapshot, rule: Rule?) -> Bool {
+  if rule is some(given) { is_lasting_map(map, snapshot, given) } else { map == snapshot.map }
+}
 
 // The mappings that a command answers for: the lasting ones if there's a rule, and otherwise all.
 pub type View { whole: read MemoryMap, lasting: MemoryMap? }
 
 pub fn View.of(snapshot: Snapshot, rule: Rule?) -> View {
   from snapshot
+  claim is_view(result.map(), snapshot, rule)
 
   View { whole: snapshot.map, lasting: rule?.lasting_map(snapshot) }
 }
@@ -30,32 +86,78 @@ fn mapped_size(map: MemoryMap, range: Span) -> Int {
   })
 }
 
-// Returns the sample's map without its passing addresses. Each unbroken part that's left of a
-// mapping is a mapping of its own.
+// Returns the sample's map without its passing addresses.
 pub fn Rule.lasting_map(self, snapshot: Snapshot) -> MemoryMap {
+  claim is_lasting_map(result, snapshot, self)
+
   young = snapshot.ages.younger_than(@duration)
-  all_marks = @marks + marks.built_in(snapshot.map, snapshot.code_address)
-
-  // A file's neighboring mappings are all fixed if one is, as they are for the advice.
-  joined = snapshot.map.with_files_joined()
-  fixed = joined.mappings.filter(whole => marks.is_fixed(whole, all_marks)).map(whole => whole.span)
-
+  fixed = fixed_spans(snapshot, @marks)
   var lasting = MemoryMap()
-  for mapping in snapshot.map.mappings {
-    if overlapping(fixed, mapping.span).is_empty() {
-      add_without(edit lasting, mapping, overlapping(young, mapping.span))
-    } else {
-      add_without(edit lasting, mapping, [])
+  for index, mapping in snapshot.map.mappings {
+    invariant every part in lasting.mappings {
+      any i in 0..index {
+        is_lasting_part(part, snapshot.map.mappings[i], snapshot, self)
+      }
     }
+
+    invariant every i in 0..index { is_kept(snapshot.map.mappings[i], lasting, snapshot, self) }
+
+    is_fixed = not overlapping(fixed, mapping.span).is_empty()
+    holes: [Span] = if is_fixed { [] } else { overlapping(young, mapping.span) }
+    prove every address in mapping.span.start..mapping.span.end {
+      is_among(address, holes) == is_passing(address, snapshot, self)
+    }
+
+    proof parts_between_holes_last(mapping, holes, snapshot, self)
+    add_without(edit lasting, mapping, holes)
   }
 
   lasting
 }
 
+// A file's neighboring mappings are all fixed if one is, as they are for the advice.
+fn fixed_spans(snapshot: Snapshot, given: [Mark]) -> List<Span> {
+  claim spans.is_in_order(result)
+  claim every address: Int {
+    is_among(address, result) == is_fixed_at(address, snapshot, given)
+  }
+
+  // A mapping is fixed as a whole or not at all.
+  claim every mapping in snapshot.map.mappings {
+    every span in result {
+      if span.overlaps(mapping.span) { mapping.span.is_inside(span) }
+    }
+  }
+
+  all_marks = given + marks.built_in(snapshot.map, snapshot.code_address)
+  joined = snapshot.map.with_files_joined()
+  joined.mappings.filter(whole => marks.is_fixed(whole, all_marks)).map(whole => whole.span)
+}
+
 // Adds the parts of a mapping that are between the holes.
 fn add_without(edit map: MemoryMap, mapping: Mapping, holes: [Span]) {
+  proved require spans.is_in_order(holes) and every hole in holes { hole.overlaps(mapping.span) }
+  claim every part in (old map).mappings { map.mappings.has(part) }
+  claim every part in map.mappings {
+    (old map).mappings.has(part) or is_between(part, mapping, holes)
+  }
+
+  claim every address in mapping.span.start..mapping.span.end {
+    is_among(address, holes) or is_mapped(address, map)
+  }
+
   var start = mapping.span.start
-  for hole in holes {
+  for index, hole in holes {
+    invariant start == if index == 0 { mapping.span.start } else { holes[index - 1].end }
+    invariant every part in (old map).mappings { map.mappings.has(part) }
+    invariant every part in map.mappings {
+      (old map).mappings.has(part) or is_between(part, mapping, holes)
+    }
+
+    invariant every address in mapping.span.start..start {
+      is_among(address, holes) or is_mapped(address, map)
+    }
+
     add_part(edit map, mapping, start, hole.start)
     start = hole.end
   }
@@ -70,6 +172,13 @@ fn add_part(edit map: MemoryMap, mapping: Mapping, start: Int, end: Int) {
 }
 
 fn overlapping(sorted: [Span], span: Span) -> [Span] {
+  proved require spans.is_in_order(sorted)
+  claim spans.is_in_order(result)
+  claim every other in result { sorted.has(other) and other.overlaps(span) }
+  claim every other in sorted {
+    if other.overlaps(span) { result.has(other) }
+  }
+
   first = sorted.partition_point(other => other.end <= span.start)
   end = sorted.partition_point(other => other.start < span.end)
   sorted[first..end]

@@ -47,10 +47,21 @@ fn warn_of_marks(given: Options, snapshot: Snapshot) {
 
 fn view_for(given: Options, snapshot: Snapshot) -> View {
   from snapshot
+  claim lasting.is_view(result.map(), snapshot, given.lasting_rule())
+
+  // However new it is, no part of a mapping that has to stay is counted as free.
+  claim every mapping in snapshot.map.mappings {
+    if must_stay(mapping, given, snapshot) { result.map().mappings.has(mapping) }
+  }
 
   // With --lasting, the marks bear on every answer, and not just on the advice.
   if given.lasting is not none { warn_of_marks(given, snapshot) }
-  View.of(snapshot, given.lasting_rule())
+  view = View.of(snapshot, given.lasting_rule())
+  proof if given.lasting_rule() is some(rule) {
+    lasting.fixed_mappings_are_kept(view.map(), snapshot, rule)
+  }
+
+  view
 }
 
 fn show_map(given: Options, snapshot: Snapshot, edit warned: Warned) -> u8 {
@@ -63,13 +74,19 @@ fn show_map(given: Options, snapshot: Snapshot, edit warned: Warned) -> u8 {
 }
 
 fn show_fit(given: Options, snapshot: Snapshot, request: Request, edit warned: Warned) -> u8 {
-  // The verdict is on this map and these buffers, and both the report and the exit code follow it.
+  // The verdict is on this map, or what lasts of it, and these buffers, and both the report and the
+  // exit code follow it.
   claim before fit.decide(map, range, asked) {
-    map == snapshot.map and (given.range is none or given.range == range) and asked == request
+    lasting.is_view(map, snapshot, given.lasting_rule())
+      and (given.range is none or given.range == range)
+      and asked == request
   }
 
-  claim before report.verdict(shown, _, _) {
-    last fit.decide(_, _, _) returned found and found == shown
+  // A fit is only worded as a real one if it's for the whole map.
+  claim before report.verdict(shown, _, _, is_lasting) {
+    last fit.decide(map, _, _) returned found
+      and found == shown
+      and (is_lasting or map == snapshot.map)
   }
 
   claim if succeeds {
@@ -136,9 +153,12 @@ fn all_marks(given: Options, snapshot: Snapshot) -> List<Mark> {
 }
 
 fn show_advice(given: Options, snapshot: Snapshot, view: View, edit warned: Warned) {
-  // The advice is for this map, with just those mappings fixed, and it's shown as it was found.
+  proved require lasting.is_view(view.map(), snapshot, given.lasting_rule())
+
+  // The advice is for this map, or what lasts of it, with just those mappings fixed, and it's shown
+  // as it was found.
   claim before blockers.advise(map, range, chosen, max_removals) {
-    map == snapshot.map
+    lasting.is_view(map, snapshot, given.lasting_rule())
       and (given.range is none or given.range == range)
       and max_removals == given.removals
       and every mapping: Mapping {
@@ -157,6 +177,22 @@ fn show_advice(given: Options, snapshot: Snapshot, view: View, edit warned: Warn
         every blocker in shown.blockers { not blocker.span.overlaps(mapping.span) }
       }
     }
+  }
+
+  // Nor is any address that's passing.
+  claim before report.advice(shown, _, _) {
+    if given.lasting_rule() is some(rule) {
+      every blocker in shown.blockers {
+        every address in blocker.span.start..blocker.span.end {
+          not lasting.is_passing(address, snapshot, rule)
+        }
+      }
+    }
+  }
+
+  proof if given.lasting_rule() is some(rule) {
+    lasting.fixed_mappings_are_kept(view.map(), snapshot, rule)
+    lasting.nothing_passing_is_joined(view.map(), snapshot, rule)
   }
 
   if given.lasting is none { warn_of_marks(given, snapshot) }  // Otherwise view_for has warned.
@@ -222,7 +258,11 @@ fn run(given: Options) -> u8 {
   claim before Layout.of(map, range) {
     last Options.range_for(_, source, marked) returned chosen
       and chosen == range
-      and (map == source or map == source.with_files_joined())
+      and (map == source
+        or map == source.with_files_joined()
+        or (last lasting.Rule.lasting_map(_, whole) returned left
+          and whole.map == source
+          and (map == left or map == left.with_files_joined())))
       and if layout.default_range(source) is some(usual) {
         (usual.start <= range.start or marked.of_start)
           and (range.end <= usual.end or marked.of_end)

@@ -82,7 +82,12 @@ pub fn Options.marks(self) -> List<Mark> {
   chosen
 }
 
-pub fn Options.lasting_rule(self) -> Rule? { Rule { duration: try @lasting, marks: @marks() } }
+pub fn Options.lasting_rule(self) -> Rule? {
+  claim result?.duration == @lasting
+  claim if result is some(rule) { rule.marks == @marks() }
+
+  Rule { duration: try @lasting, marks: @marks() }
+}
 
 pub data NoRange {}
 

@@ -25,6 +25,16 @@ pub fn Span.overlaps(self, other: Span) -> Bool {
   @start < other.end and other.start < @end
 }
 
+pub spec fn is_in_order(spans: [Span]) -> Bool {
+  every j in 0..spans.size {
+    every i in 0..j { spans[i].end <= spans[j].start }
+  }
+}
+
+pub spec fn is_among(address: Int, spans: [Span]) -> Bool {
+  any span in spans { span.has(address) }
+}
+
 // A span is written as in /proc/PID/maps, so that the user can search for it there.
 pub Span is Shown {
   fn text(self) -> Text {

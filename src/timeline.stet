@@ -26,6 +26,14 @@ pub fn Timeline.new(take request: Request, take rule: Rule?) -> Timeline {
 
 // Takes each sample in turn, and prints a line for it if it has any news.
 pub fn Timeline.show(edit self, snapshot: Snapshot, range: Span) {
+  // A verdict is on this sample, and is only worded as a real fit if it's for the whole map.
+  claim before summary(shown, is_lasting) {
+    last fit.decide(map, _, _) returned found
+      and found == shown
+      and lasting.is_view(map, snapshot, old @rule)
+      and (is_lasting or map == snapshot.map)
+  }
+
   if edit @sightings is some(sightings) { sightings.add(snapshot, range) }
 
   // While the map stands still, the figures only change as addresses come of age.
