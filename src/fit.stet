@@ -34,7 +34,7 @@ spec fn is_open(place: Span, alignment: Alignment, mappings: [Mapping], range: S
 }
 
 // Says that each buffer has a place of its own that's large enough, aligned and free.
-spec fn is_safe(places: [Span], request: Request, mappings: [Mapping], range: Span) -> Bool {
+pub spec fn is_safe(places: [Span], request: Request, mappings: [Mapping], range: Span) -> Bool {
   places.size == request.sizes.size and every i in 0..places.size {
     places[i].size() >= in_whole_pages(request.sizes[i])
       and is_open(places[i], request.alignment, mappings, range)

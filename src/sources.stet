@@ -17,6 +17,9 @@ pub type Snapshot {
 }
   // The dates, if there are any, are for this map.
   claim @ages.latest is none or ages.latest_map(@ages.seen) == @map
+  claim if @is_repeat {
+    @ages.seen.size >= 2 and @ages.seen[@ages.seen.size - 2].map == @map
+  }
 
 pub fn Snapshot.new() -> Snapshot { Snapshot {} }
 
