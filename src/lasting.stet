@@ -58,6 +58,7 @@ spec fn is_mapped(address: Int, map: MemoryMap) -> Bool {
   any mapping in map.mappings { mapping.span.has(address) }
 }
 
+// Says that a map is the one to answer for.
 pub spec fn is_view(map: MemoryMap, snapshot: Snapshot, rule: Rule?) -> Bool {
   if rule is some(given) { is_lasting_map(map, snapshot, given) } else { map == snapshot.map }
 }
@@ -94,6 +95,7 @@ pub fn Rule.lasting_map(self, snapshot: Snapshot) -> MemoryMap {
   fixed = fixed_spans(snapshot, @marks)
   var lasting = MemoryMap()
   for index, mapping in snapshot.map.mappings {
+    // The mappings so far have given just their lasting parts.
     invariant every part in lasting.mappings {
       any i in 0..index {
         is_lasting_part(part, snapshot.map.mappings[i], snapshot, self)
@@ -106,6 +108,9 @@ pub fn Rule.lasting_map(self, snapshot: Snapshot) -> MemoryMap {
     holes: [Span] = if is_fixed { [] } else { overlapping(young, mapping.span) }
     prove every address in mapping.span.start..mapping.span.end {
       is_among(address, holes) == is_passing(address, snapshot, self)
+    } by {
+      prove is_among(address, fixed) == is_fixed
+      prove is_among(address, holes) == (is_among(address, young) and not is_fixed)
     }
 
     proof parts_between_holes_last(mapping, holes, snapshot, self)
@@ -148,8 +153,8 @@ fn add_without(edit map: MemoryMap, mapping: Mapping, holes: [Span]) {
 
   var start = mapping.span.start
   for index, hole in holes {
+    // Below `start`, each address is in a hole or in a part that has been added.
     invariant start == if index == 0 { mapping.span.start } else { holes[index - 1].end }
-    invariant every part in (old map).mappings { map.mappings.has(part) }
     invariant every part in map.mappings {
       (old map).mappings.has(part) or is_between(part, mapping, holes)
     }

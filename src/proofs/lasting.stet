@@ -28,12 +28,6 @@ pub proof fn fixed_mappings_are_kept(map: MemoryMap, snapshot: Snapshot, rule: R
       prove any whole in snapshot.map.with_files_joined().mappings {
         mapping.span.is_inside(whole.span) and is_marked(whole, snapshot, rule.marks)
       }
-
-      prove every address in mapping.span.start..mapping.span.end {
-        not is_passing(address, snapshot, rule)
-      }
-
-      prove is_mapped(mapping.span.start, map)
     }
   }
 
