@@ -27,6 +27,49 @@ To learn when they appeared, watch the process as it works. This watches your sh
     tmp/room history tmp/session 1G 1G                   # when would these have fitted?
     tmp/room blockers tmp/session --sample 2 --fixed libc --fixed-over 16M
 
+## Lasting and passing mappings
+A busy converter's images come and go, so its timeline flips between "fit" and "don't fit", and the
+advice names the image that's being worked on. `--lasting` looks past them. In this recording, a
+64 KiB tile outlives the image that it was made with, and is now merged with a new one:
+
+    $ tmp/room history examples/converter.session 1.5G --lasting 90s
+    sample  time                      mappings         free  largest gap  buffers
+         1  2027-01-07T10:00:00.000Z         3     2.87 GiB     2.74 GiB  would fit at 10000000-70000000
+         7  2027-01-07T10:03:00.000Z         4     2.87 GiB     1.49 GiB  don't fit
+
+    Sample:       7, at 2027-01-07T10:03:00.000Z
+    Range:        2.99 GiB at 00010000-c0000000
+    Free:         2.87 GiB in 3 gaps
+    Passing:      1 GiB, counted as free
+    Largest gap:  1.49 GiB at 10000000-6fff0000
+
+    The buffers last fitted in sample 3, at 2027-01-07T10:01:00.000Z.
+      buffer 1  10000000-70000000  1.50 GiB
+
+    Removing 1 mapping would open 2.74 GiB at 10000000-bfedf000.
+
+    In the way of 2.74 GiB:
+      6fff0000-70000000  64 KiB  (anonymous)  appeared between 2027-01-07T10:01:00.000Z and 2027-01-07T10:01:30.000Z (sample 4)
+
+- **A mapped address is passing** in a sample that's less than DURATION after the one in which it
+  appeared. Otherwise it's lasting, as is whatever has been there since sample 1, and all of a fixed
+  mapping. Each unbroken lasting part of a mapping counts as a mapping.
+- **Every command answers as though the passing addresses were free,** so buffers only "would fit".
+  What's fixed, the default range and its warnings still go by the whole map, and a recording still
+  holds all of it. It needs dates, so a map file, or a process outside `watch`, is an error.
+- **The timeline** only gets a line when the largest gap's printed size or the verdict changes. That
+  can happen while the map stands still, as a mapping comes of age.
+- **The report** of `watch` and `history` names the last sample in which the buffers really fitted,
+  with the passing mappings in place, or says that they never did. If the search was undecided after
+  that, it adds `They may have fitted as late as sample N.`
+
+It has limits:
+- Addresses that images fill in every sample look lasting, even if it's a new image each time. So
+  does an image that was there in sample 1, for as long as it stays.
+- A new leak looks passing until DURATION is up.
+- Ages go by the samples' times, even if the clock was changed. Setting it forward makes mappings
+  look older, and setting it back can make a lasting one passing again.
+
 ## Commands
 A SOURCE is a process's id, a recording, or /proc/PID/maps or a copy of it.
 
@@ -44,6 +87,7 @@ A SOURCE is a process's id, a recording, or /proc/PID/maps or a copy of it.
 | `--align SIZE` | Starts each buffer at a multiple of this power of two. The default is 4K. |
 | `--fixed MARK` | Never suggests a mapping with this text in its name, or at this address or START-END. It can be repeated. |
 | `--fixed-over SIZE` | Never suggests a larger mapping, such as the image that's being worked on. |
+| `--lasting DURATION` | Counts addresses as free until they have been mapped for this long, such as `90s` or `5m`. |
 | `-n N` | Suggests at most this many mappings. The default is 3. |
 | `--sample N` | Uses this sample of a recording, and not the last. |
 | `--steps N` | Sets how long `fit` searches. Dozens of buffers that nearly fill the gaps can leave it undecided. |
@@ -88,7 +132,8 @@ it's undecided.
 
 ## How sure it is
 Here, addresses are *free* if nothing is mapped there and they aren't in the stack's guard. That's
-the megabyte below the stack, or just the part of it above the next mapping down.
+the megabyte below the stack, or just the part of it above the next mapping down. With
+`--lasting`, passing addresses count as free too, except in the sample where buffers "last fitted".
 
 **Proved,** for every map:
 - **Gaps.** The gaps, the mappings and the guard cover the range exactly, without overlap. The gaps
@@ -115,6 +160,14 @@ the megabyte below the stack, or just the part of it above the next mapping down
 - **Dates.** A mapping's date is the sample since which its oldest part has always been there, with
   the times of that sample and of the one before, which lacked it. That a watch counts each sample
   that it takes, and that a sample's time is between its two reads, are only tested.
+- **Lasting mappings.** With `--lasting`, verdicts and advice are for just the unbroken lasting
+  parts of the map, as defined above. So no lasting or fixed address is counted as free, and no
+  passing one is named for removal. Without it, they're for the whole map, and only a verdict on the
+  whole map is chosen to be worded without "would". The list, the totals, the passing size, which
+  samples get a line, and that the timeline is given the command line's options, are only tested.
+- **The last fit.** Given each sample in turn, the one that's named really had those addresses free,
+  and no later one had room, except perhaps up to the one that's named as undecided. That `watch`
+  and `history` pass on each sample, and that the one named as undecided was, are only tested.
 - **Recordings.** A file that holds just the lines that a watch wrote gives back each sample's map,
   time and code address as they were taken, and so the same dates, as long as no map was empty.
   That the lines reach the disk, and what happens to a damaged file, are only tested.
@@ -131,7 +184,8 @@ always passes the check.
 a process has ended, and all that's printed, including which date goes beside which mapping. So is
 that Linux draws the guard as above. The scripts in test/ have the kernel confirm that and the other
 answers on a real 32-bit process, for which they need Python and gcc. With 65,000 mappings, a
-command takes about 0.2 s, and 0.4 s more for each thousand of `-n`.
+command takes about 0.2 s, and 0.4 s more for each thousand of `-n`. `history --lasting` takes
+about 2 s for an hour of samples.
 
 ## The code
 | In src/ | What it has |
@@ -142,5 +196,6 @@ command takes about 0.2 s, and 0.4 s more for each thousand of `-n`.
 | marks, blockers | Which mappings are fixed, and which to suggest |
 | steady, process, watch | Reading a map that may be changing, and samples of a running process |
 | ages, recording, sources | When addresses came into use, and saving and replaying samples |
+| lasting, sightings | Which addresses are only passing, and when buffers last really fitted |
 | options, main, report, timeline | The command line and the output |
-| proofs/ | The lemmas behind the claims of packing, blockers, ages and recording |
+| proofs/ | The lemmas behind the claims of packing, blockers, ages, lasting and recording |
