@@ -1,13 +1,19 @@
 # Notes
 
+## Open question
+- Should `--movable` be able to free a fixed mapping? Its ticket has the advice choose among all the
+  mappings that a mark matches, but SPEC.md says that a fixed one is never suggested. So for now a
+  mapping that's both stays fixed, without a warning.
+
 ## Rules that must always hold
 1. The gaps and mappings that I'm shown cover the stated range exactly, and none overlaps another.
 2. When I'm told that my buffers fit, each gets an aligned address in the range, where it overlaps
    no mapping, no other buffer, and nothing that Linux keeps clear for the stack.
 3. I'm only told that my buffers don't fit if there's no way to place them.
-4. A mapping that's marked as fixed is never suggested for removal.
+4. A mapping that's marked as fixed is never suggested for removal, even if `--movable` marks it.
 5. Removing the mappings that are named opens the stretch that's promised, and no other choice of
    that many opens a larger one. With `--lasting`, that's once the passing addresses are free.
+   With `--movable`, the choice is among the mappings that it marks.
 6. A map that was caught changing is read again, and never used.
 7. A mapping is dated between the last sample that lacked it and the first that had it.
 8. A recording gives back each sample as it was taken.
@@ -20,6 +26,10 @@
 12. If I'm told that buffers fit or fitted, without "would", their addresses were really free in
     that sample.
 13. Without `--lasting`, a mapping's age changes no answer: nothing that's mapped counts as free.
+14. With `--movable`, a mapping that it doesn't mark is never named for removal.
+15. `--movable` changes only the advice. The list, the totals, the verdicts, the timeline and the
+    recording are as they'd be without it.
+16. Without `--movable`, any mapping that isn't fixed may be suggested.
 
 ## Other rules
 - The megabyte below the stack isn't free, since Linux keeps it clear, and `map` shows it apart from
@@ -64,3 +74,8 @@
   `history` gives it too, for a map file, or for a process's id that isn't also a file's name.
 - The last sample in which the buffers fitted may be one that got no line. Each sample is judged in
   its own default range. "They may have fitted…" has a line to itself.
+- A `--movable` mark that matches nothing is only warned of when advice is worked out, even with
+  `--lasting`, and just once if it's repeated. One that matches only what's fixed, passing or outside
+  the range gets no warning.
+- With `--lasting`, a `--movable` address that's passing marks nothing, even if the rest of its
+  mapping or its file is lasting.
