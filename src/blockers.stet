@@ -3,7 +3,7 @@ part proofs/blockers
 
 import ./layout { Layout, Region, crowds_stack }
 import ./maps { Mapping, MemoryMap }
-import ./marks { Mark, is_fixed, is_near_stack }
+import ./marks { Marks, is_fixed, is_near_stack }
 import ./spans { Span }
 
 // The largest stretch that removing this many mappings would open.
@@ -14,13 +14,13 @@ pub data Advice {
   blockers: List<Mapping>,  // These are in the way of the last opening.
 }
 
-pub fn advise(map: MemoryMap, range: Span, marks: [Mark], max_removals: Int) -> Advice {
+pub fn advise(map: MemoryMap, range: Span, marks: Marks, max_removals: Int) -> Advice {
   proved require is_stack_fixed(map, marks)
 
   // Nothing that's fixed is suggested, whether alone or as part of a file.
-  claim every blocker in result.blockers { not is_fixed(blocker, marks) }
+  claim every blocker in result.blockers { not is_fixed(blocker, marks.fixed) }
   claim every mapping in map.mappings {
-    if is_fixed(mapping, marks) {
+    if is_fixed(mapping, marks.fixed) {
       every blocker in result.blockers { not blocker.span.overlaps(mapping.span) }
     }
   }
@@ -111,18 +111,18 @@ pub fn advise(map: MemoryMap, range: Span, marks: [Mark], max_removals: Int) -> 
   Advice { openings, blockers }
 }
 
-pub spec fn is_stack_fixed(map: MemoryMap, marks: [Mark]) -> Bool {
+pub spec fn is_stack_fixed(map: MemoryMap, marks: Marks) -> Bool {
   every mapping: Mapping {
-    if is_near_stack(mapping.span, map) { is_fixed(mapping, marks) }
+    if is_near_stack(mapping.span, map) { is_fixed(mapping, marks.fixed) }
   }
 }
 
 // Says that a stretch would be free if the mappings in it were removed, and that they all may be.
-spec fn can_open(stretch: Span, map: MemoryMap, range: Span, marks: [Mark]) -> Bool {
+spec fn can_open(stretch: Span, map: MemoryMap, range: Span, marks: Marks) -> Bool {
   stretch.is_inside(range)
     and not crowds_stack(stretch, map.mappings)
     and every mapping in map.mappings {
-      if mapping.span.overlaps(stretch) { not is_fixed(mapping, marks) }
+      if mapping.span.overlaps(stretch) { marks.may_remove(mapping) }
     }
 }
 
@@ -136,7 +136,7 @@ spec fn is_upper_bound(
   removals: Int,
   map: MemoryMap,
   range: Span,
-  marks: [Mark],
+  marks: Marks,
 ) -> Bool {
   every stretch: Span {
     if can_open(stretch, map, range, marks) and removals_for(stretch, map) <= removals {
@@ -147,7 +147,7 @@ spec fn is_upper_bound(
 
 // Says that an opening takes that many removals, that no others open more, and that fewer open
 // less.
-spec fn is_best(opening: Opening, map: MemoryMap, range: Span, marks: [Mark]) -> Bool {
+spec fn is_best(opening: Opening, map: MemoryMap, range: Span, marks: Marks) -> Bool {
   can_open(opening.stretch, map, range, marks)
     and removals_for(opening.stretch, map) == opening.removals
     and opening.removals >= 1
@@ -167,11 +167,15 @@ spec fn is_matched(stretch: Span, openings: [Opening], map: MemoryMap, range: Sp
 
 type Cost = nothing | one_removal | impossible
 
-fn cost_to_clear(region: Region, map: MemoryMap, marks: [Mark]) -> Cost {
+fn cost_to_clear(region: Region, map: MemoryMap, marks: Marks) -> Cost {
   match region.use {
     :gap => :nothing
     :stack_guard => :impossible
-    :mapping(index) => if is_fixed(map.mappings[index], marks) { :impossible } else { :one_removal }
+    :mapping(index) => if marks.may_remove(map.mappings[index]) {
+      :one_removal
+    } else {
+      :impossible
+    }
   }
 }
 

@@ -19,6 +19,11 @@ fn model_pages(pieces: [Piece], is_library_fixed: Bool) -> List<Page> {
   cells
 }
 
+// Leaves a thing removable only if it has one of these pages.
+fn with_only_movable(cells: [Page], movable: [Int]) -> List<Page> {
+  cells.map(cell => if cell is :free or movable.any(i => cells[i] == cell) { cell } else { :fixed })
+}
+
 // Tries every stretch of pages, and returns the size of the largest that can be cleared.
 fn model_largest(cells: [Page], max_removals: Int) -> Int {
   var largest = 0
@@ -39,15 +44,22 @@ test "agrees with trying every stretch" (
   first_page: Few,
   extra_pages: u8,
   is_library_fixed: Bool,
+  movable_pages: List<u8>,
   max_removals: Few,
 ) {
   pieces = all_pieces.first_items(20)
   end_page = first_page + 1 + Int(extra_pages)
   var cells = model_pages(pieces, is_library_fixed)
-  cells.grow_to(end_page, :free)
+  movable = movable_pages.map(number => Int(number) % (cells.size + 1))
+  cells.grow_to(max(end_page, cells.size + 1), :free)
+  if not movable.is_empty() { cells = with_only_movable(cells, movable) }
   sizes = List.filled_by(max_removals + 1, n => model_largest(cells[first_page..end_page], n))
 
-  chosen: List<Mark> = if is_library_fixed { [:name("libc")] } else { [] }
+  chosen = Marks {
+    fixed: if is_library_fixed { [:name("libc")] } else { [] },
+    movable: movable.map(i => :addresses(pages(i, i + 1))),
+  }
+
   advice = advise(generated_map(pieces), pages(first_page, end_page), chosen, max_removals)
 
   var expected = List<(Int, Int)>()
@@ -68,7 +80,7 @@ test "the best two needn't include the best one" {
     mapping_of(pages(21, 22), :plugin),
   ])
 
-  expect advise(map, pages(0, 25), [], 3) == Advice {
+  expect advise(map, pages(0, 25), Marks {}, 3) == Advice {
     openings: [
       Opening { removals: 1, stretch: pages(0, 10) },
       Opening { removals: 2, stretch: pages(11, 25) },
@@ -79,8 +91,28 @@ test "the best two needn't include the best one" {
 
 test "a file stays whole if a part of it is fixed, even a part outside the range" {
   map = map_of([mapping_of(pages(5, 6), :plugin), mapping_of(pages(6, 7), :plugin)])
-  expect advise(map, pages(0, each(6, 9)), [:addresses(pages(6, 7))], 3)
+  expect advise(map, pages(0, each(6, 9)), Marks { fixed: [:addresses(pages(6, 7))] }, 3)
     == Advice { openings: [], blockers: [] }
+}
+
+test "all of a file is movable if a part of it is, even a part outside the range" {
+  map = map_of([mapping_of(pages(5, 6), :plugin), mapping_of(pages(6, 7), :plugin)])
+  expect advise(map, pages(0, 6), Marks { movable: [:addresses(pages(6, 7))] }, 3) == Advice {
+    openings: [Opening { removals: 1, stretch: pages(0, 6) }],
+    blockers: [mapping_of(pages(5, 7), :plugin)],
+  }
+}
+
+test "the anonymous mapping after a movable file needs its own mark" {
+  map = map_of([mapping_of(pages(5, 6), :plugin), mapping_of(pages(6, 7), :anonymous)])
+  expect advise(map, pages(0, 9), Marks { movable: [:name("lens")] }, 3).openings
+    == [Opening { removals: 1, stretch: pages(0, 6) }]
+  expect advise(
+    map,
+    pages(0, 9),
+    Marks { movable: [:name("lens"), :addresses(pages(6, 7))] },
+    3,
+  ).blockers == map.mappings
 }
 
 test "a stretch stops at the stack's guard" {
@@ -88,7 +120,7 @@ test "a stretch stops at the stack's guard" {
     Mapping { span: pages(5, 6) },
     Mapping { span: pages(1000, 1010), name: "[stack]" },
   ])
-  expect advise(map, pages(0, 1010), [], 3).openings
+  expect advise(map, pages(0, 1010), Marks {}, 3).openings
     == [Opening { removals: 1, stretch: pages(0, 744) }]
 }
 
@@ -99,7 +131,7 @@ test "a stretch may end in the megabyte below the stack, at a mapping that stays
     Mapping { span: pages(1000, 1010), name: "[stack]" },
   ])
 
-  expect advise(map, pages(0, 1010), marks.built_in(map, none), 3) == Advice {
+  expect advise(map, pages(0, 1010), Marks { fixed: marks.built_in(map, none) }, 3) == Advice {
     openings: [Opening { removals: 1, stretch: pages(0, 900) }],
     blockers: [Mapping { span: pages(5, 6) }],
   }
@@ -112,6 +144,6 @@ test "of two equal stretches, the lower is chosen" {
     mapping_of(pages(15, 16), :anonymous),
   ])
 
-  expect advise(map, pages(0, 21), [], 3).openings
+  expect advise(map, pages(0, 21), Marks {}, 3).openings
     == [Opening { removals: 1, stretch: pages(0, 10) }]
 }

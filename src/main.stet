@@ -7,7 +7,7 @@ import ./fit { Request }
 import ./lasting { View }
 import ./layout { Layout }
 import ./maps { Mapping }
-import ./marks { Mark }
+import ./marks { Marks }
 import ./options { Options, Warned, Watch }
 import ./process { Process }
 import ./recording { Recorder }
@@ -144,12 +144,15 @@ spec fn must_stay(mapping: Mapping, given: Options, snapshot: Snapshot) -> Bool 
     or marks.is_near_stack(mapping.span, snapshot.map)
 }
 
-fn all_marks(given: Options, snapshot: Snapshot) -> List<Mark> {
+fn all_marks(given: Options, snapshot: Snapshot) -> Marks {
   claim every mapping: Mapping {
-    marks.is_fixed(mapping, result) == must_stay(mapping, given, snapshot)
+    marks.is_fixed(mapping, result.fixed) == must_stay(mapping, given, snapshot)
   }
 
-  given.marks() + marks.built_in(snapshot.map, snapshot.code_address)
+  Marks {
+    fixed: given.marks() + marks.built_in(snapshot.map, snapshot.code_address),
+    movable: given.movable.map(movable => movable.mark),
+  }
 }
 
 fn show_advice(given: Options, snapshot: Snapshot, view: View, edit warned: Warned) {
@@ -162,7 +165,7 @@ fn show_advice(given: Options, snapshot: Snapshot, view: View, edit warned: Warn
       and (given.range is none or given.range == range)
       and max_removals == given.removals
       and every mapping: Mapping {
-        marks.is_fixed(mapping, chosen) == must_stay(mapping, given, snapshot)
+        marks.is_fixed(mapping, chosen.fixed) == must_stay(mapping, given, snapshot)
       }
   }
 

@@ -1275,3 +1275,176 @@ test "with --lasting, history agrees with asking the model about each sample" (
     expect paragraphs[2].words().list().join(" ") == paragraph
   })
 }
+
+// A converter with two plug-ins, a tile and a system library.
+const with_plugins = """
+  08048000-08148000 r-xp 00000000 08:01 10   /opt/convert
+  08200000-10000000 rw-p 00000000 00:00 0   [heap]
+  40000000-40008000 r-xp 00000000 08:01 12   /opt/plugins/raw.so
+  40008000-40010000 rw-p 00000000 08:01 12   /opt/plugins/raw.so
+  60000000-60010000 rw-p 00000000 00:00 0
+  a0000000-a0008000 r-xp 00000000 08:01 11   /opt/plugins/lens.so
+  a0008000-a0010000 rw-p 00000000 08:01 11   /opt/plugins/lens.so
+  c0000000-c0200000 r-xp 00000000 08:01 13   /lib/libc.so.6
+  f7ffa000-f7ffd000 r-xp 00000000 00:00 0   [vdso]
+  ff7e2000-ff803000 rw-p 00000000 00:00 0   [stack]
+
+  """
+
+const plugins_totals = """
+  Range:        3.99 GiB at 00010000-ff803000
+  Free:         3.86 GiB in 8 gaps
+  Largest gap:  1023.93 MiB at 60010000-a0000000
+
+
+  """
+
+test "with --movable, the advice chooses among the mappings that are marked" with scenarios {
+  with_tool(() => {
+    write_file("m", with_plugins)
+    expect run_command("blockers m --movable plugins") == CommandResult {
+      stdout: plugins_totals + """
+        Removing 1 mapping would open 1.49 GiB at 60010000-c0000000.
+
+        In the way of 1.49 GiB:
+          a0000000-a0010000  64 KiB  /opt/plugins/lens.so
+        One map can't say when they appeared, but `room watch` can.
+
+        """,
+    }
+
+    expect run_command("fit m 2G --movable plugins --movable 0x60000000") == CommandResult {
+      exit_code: 1,
+      stdout: plugins_totals + """
+        The buffers don't fit.
+        3.86 GiB is free, but one needs 2 GiB in one piece, and the largest gap is 1 GiB short.
+
+        Removing 1 mapping would open 1.49 GiB at 40010000-a0000000.
+        Removing 2 mappings would open 2.25 GiB at 10000000-a0000000.
+        Removing 3 mappings would open 2.75 GiB at 10000000-c0000000.
+
+        In the way of 2.75 GiB:
+          40000000-40010000  64 KiB  /opt/plugins/raw.so
+          60000000-60010000  64 KiB  (anonymous)
+          a0000000-a0010000  64 KiB  /opt/plugins/lens.so
+        One map can't say when they appeared, but `room watch` can.
+
+        """,
+    }
+  })
+}
+
+test "a --movable mark that matches part of a mapping or a file marks all of it" with scenarios {
+  with_tool(() => {
+    write_file("m", with_plugins)
+    expect run_command("blockers m --movable 0x40009000") == CommandResult {
+      stdout: plugins_totals + """
+        Removing 1 mapping would open 1.25 GiB at 10000000-60000000.
+
+        In the way of 1.25 GiB:
+          40000000-40010000  64 KiB  /opt/plugins/raw.so
+        One map can't say when they appeared, but `room watch` can.
+
+        """,
+    }
+
+    expect run_command("blockers m -n 2 --movable 50000000-a0001000") == CommandResult {
+      stdout: plugins_totals + """
+        Removing 1 mapping would open 1.49 GiB at 40010000-a0000000.
+        Removing 2 mappings would open 1.99 GiB at 40010000-c0000000.
+
+        In the way of 1.99 GiB:
+          60000000-60010000  64 KiB  (anonymous)
+          a0000000-a0010000  64 KiB  /opt/plugins/lens.so
+        One map can't say when they appeared, but `room watch` can.
+
+        """,
+    }
+  })
+}
+
+test "buffers that fit get the same addresses with --movable" with scenarios {
+  with_tool(() => {
+    write_file("m", with_plugins)
+    expect run_command("fit m 1000M --movable plugins") == CommandResult {
+      stdout: plugins_totals + """
+        The buffers fit.
+          buffer 1  60010000-9e810000  1000 MiB
+
+        """,
+    }
+  })
+}
+
+test "a fixed mapping isn't suggested, even if --movable marks it" with scenarios {
+  with_tool(() => {
+    write_file("m", with_plugins)
+    expect run_command("blockers m --movable plugins --fixed lens")
+      == run_command("blockers m --movable raw.so")
+
+    // The program's file, the kernel's mappings and what's in the stack's guard need no --fixed.
+    near_stack = "ff700000-ff701000 rw-p 0 00:00 0\n"
+    write_file("/proc/42/maps", with_plugins.replace("ff7e2000-", near_stack + "ff7e2000-"))
+    for range in ["10000-40010000", "c0000000-ff803000"] {
+      run = run_command("blockers 42 --range {range} --movable 0x0-0xffffffff")
+      expect run == run_command("blockers 42 --range {range}")
+      expect run.stdout.contains("Removing 1 ") and not run.stdout.contains("Removing 2 ")
+    }
+  })
+}
+
+// A tile and a plug-in come to stay, and then an image passes through.
+const plugin_session =
+  `{"at":"2027-01-07T10:00:00Z","code_address":134512640,"removed":[],"added":[`
+    + `{"span":"08048000-08148000","access":"r-xp","file":{"device":"08:01","inode":10},"name":"/opt/convert"},`
+    + `{"span":"08200000-10000000","access":"rw-p","name":"[heap]"},`
+    + `{"span":"bffdf000-c0000000","access":"rw-p","name":"[stack]"}]}`
+    + "\n"
+    + `{"at":"2027-01-07T10:00:30Z","code_address":134512640,"removed":[],"added":[`
+    + `{"span":"30000000-30010000","access":"rw-p","name":""},`
+    + `{"span":"70000000-70010000","access":"r-xp","file":{"device":"08:01","inode":11},"name":"/opt/plugins/lens.so"}]}`
+    + "\n"
+    + `{"at":"2027-01-07T10:01:30Z","code_address":134512640,"removed":[],"added":[]}`
+    + "\n"
+    + `{"at":"2027-01-07T10:02:00Z","code_address":134512640,"removed":[],"added":[`
+    + `{"span":"80000000-b0000000","access":"rw-p","name":""}]}`
+    + "\n"
+
+test "history with --lasting advises on just the movable mappings" with scenarios {
+  with_tool(() => {
+    write_file("rec", plugin_session)
+    expect run_command("history rec 2G --lasting 1m --movable lens.so") == CommandResult {
+      stdout: """
+        sample  time                      mappings         free  largest gap  buffers
+             1  2027-01-07T10:00:00.000Z         3     2.87 GiB     2.74 GiB  would fit at 10000000-90000000
+             3  2027-01-07T10:01:30.000Z         5     2.87 GiB     1.24 GiB  don't fit
+
+        Sample:       4, at 2027-01-07T10:02:00.000Z
+        Range:        2.99 GiB at 00010000-c0000000
+        Free:         2.87 GiB in 5 gaps
+        Passing:      768 MiB, counted as free
+        Largest gap:  1.24 GiB at 70010000-bfedf000
+
+        The buffers last fitted in sample 1, at 2027-01-07T10:00:00.000Z.
+          buffer 1  10000000-90000000  2 GiB
+
+        Removing 1 mapping would open 2.24 GiB at 30010000-bfedf000.
+
+        In the way of 2.24 GiB:
+          70000000-70010000  64 KiB  /opt/plugins/lens.so  appeared between 2027-01-07T10:00:00.000Z and 2027-01-07T10:00:30.000Z (sample 2)
+
+        """,
+    }
+  })
+}
+
+test "with --lasting, --movable goes by each lasting part's own addresses" with scenarios {
+  with_tool(() => {
+    // The tile at 6fff0000 is merged with a passing image, which starts at 30000000.
+    write_file("rec", busy_session)
+    command = "blockers rec --lasting 1m --movable lens"
+    expect run_command("{command} --movable 0x6fff0000") == run_command("blockers rec --lasting 1m")
+    expect run_command("{command} --movable 0x30000000") == run_command(command)
+    expect not run_command(command).stdout.contains("(anonymous)")
+  })
+}

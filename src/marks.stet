@@ -1,4 +1,4 @@
-// Says which mappings are fixed, and so may never be suggested for removal.
+// Says which mappings are fixed, and which may be suggested for removal.
 import ./layout { stack_guard_size }
 import ./maps { Mapping, MemoryMap }
 import ./sizes { ByteCount }
@@ -19,6 +19,18 @@ pub fn Mark.covers(self, mapping: Mapping) -> Bool {
 
 pub fn is_fixed(mapping: Mapping, marks: [Mark]) -> Bool {
   mapping.has_kernels_label() or marks.any(mark => mark.covers(mapping))
+}
+
+// The marks that advice goes by. If none is for what's movable, every mapping counts as movable.
+pub data Marks { fixed: List<Mark> = [], movable: List<Mark> = [] }
+
+pub fn Marks.is_movable(self, mapping: Mapping) -> Bool {
+  @movable.is_empty() or @movable.any(mark => mark.covers(mapping))
+}
+
+// A fixed mapping stays, even if it's marked as movable too.
+pub fn Marks.may_remove(self, mapping: Mapping) -> Bool {
+  @is_movable(mapping) and not is_fixed(mapping, @fixed)
 }
 
 // Returns the marks that the user needn't give. One kind is for the program's own file. The other

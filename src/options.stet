@@ -19,6 +19,7 @@ pub data Options {
   steps: Size = fit.usual_steps,  // how long to search for a way to fit the buffers
   fixed: List<MarkArgument>,  // never suggest a mapping with this in its name, or at this address
   fixed_over: SizeArgument?,  // never suggest a mapping that's larger than this
+  movable: List<MarkArgument>,  // only suggest mappings with this in their name, or at this address
   lasting: Period?,  // count addresses as free until they have been mapped for this long
   removals: Count = 3,  // suggest removing at most this many mappings
   sample: Count?,  // use this sample of a recording (default: the last)
@@ -52,6 +53,7 @@ pub Options is cli.Cli {
   align as "--align SIZE"
   fixed as "--fixed MARK"
   fixed_over as "--fixed-over SIZE"
+  movable as "--movable MARK"
   lasting as "--lasting DURATION"
   removals as "-n --removals"
   command as "COMMAND"

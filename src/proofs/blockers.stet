@@ -1,7 +1,7 @@
 // Ties the runs of regions, which the search looks at, to the stretches that the advice is about.
 part of blockers
 
-spec fn is_priced(costs: [Cost], space: Layout, map: MemoryMap, marks: [Mark]) -> Bool {
+spec fn is_priced(costs: [Cost], space: Layout, map: MemoryMap, marks: Marks) -> Bool {
   layout.is_layout_of(space, map)
     and is_stack_fixed(map, marks)
     and costs.size == space.regions.size
@@ -26,7 +26,7 @@ proof fn removals_are_counted(
   costs: [Cost],
   space: Layout,
   map: MemoryMap,
-  marks: [Mark],
+  marks: Marks,
 ) {
   require is_priced(costs, space, map, marks), 0 <= first <= last < costs.size
   require space.regions[first].span.has(stretch.start),
@@ -65,7 +65,7 @@ proof fn opening_can_be_opened(
   costs: [Cost],
   space: Layout,
   map: MemoryMap,
-  marks: [Mark],
+  marks: Marks,
 ) {
   require is_priced(costs, space, map, marks), is_opening(stretch, space, costs, removals)
   claim can_open(stretch, map, space.range, marks) and removals_for(stretch, map) <= removals
@@ -76,7 +76,7 @@ proof fn opening_can_be_opened(
   removals_are_counted(stretch, first, last, costs, space, map, marks)
 
   prove every mapping in map.mappings {
-    if mapping.span.overlaps(stretch) { not is_fixed(mapping, marks) }
+    if mapping.span.overlaps(stretch) { marks.may_remove(mapping) }
   } by {
     at = layout.index_at(space.regions, max(mapping.span.start, stretch.start))
     prove first <= at <= last and space.regions[at].span.overlaps(mapping.span)
@@ -96,7 +96,7 @@ proof fn stretch_is_in_a_run(
   costs: [Cost],
   space: Layout,
   map: MemoryMap,
-  marks: [Mark],
+  marks: Marks,
 ) {
   require is_priced(costs, space, map, marks), can_open(stretch, map, space.range, marks)
   claim removals_for(stretch, map) <= costs.count(cost => cost is :one_removal)
@@ -129,7 +129,7 @@ proof fn no_stretch_beats(
   costs: [Cost],
   space: Layout,
   map: MemoryMap,
-  marks: [Mark],
+  marks: Marks,
 ) {
   require is_priced(costs, space, map, marks), none_beats(size, space, costs, costs.size, removals)
   claim is_upper_bound(size, removals, map, space.range, marks)
@@ -146,7 +146,7 @@ proof fn no_stretch_beats(
   }
 }
 
-proof fn largest_gap_is_unbeaten(size: Int, space: Layout, map: MemoryMap, marks: [Mark]) {
+proof fn largest_gap_is_unbeaten(size: Int, space: Layout, map: MemoryMap, marks: Marks) {
   require layout.is_layout_of(space, map)
   require every region in space.regions {
     if region.use is :gap { region.span.size() <= size }
@@ -163,7 +163,7 @@ proof fn largest_gap_is_unbeaten(size: Int, space: Layout, map: MemoryMap, marks
   }
 }
 
-proof fn stack_is_fixed_when_joined(map: MemoryMap, joined: MemoryMap, marks: [Mark]) {
+proof fn stack_is_fixed_when_joined(map: MemoryMap, joined: MemoryMap, marks: Marks) {
   require joined == map.with_files_joined(), is_stack_fixed(map, marks)
   claim is_stack_fixed(joined, marks)
 }
@@ -173,7 +173,7 @@ proof fn joining_keeps_the_guard(
   map: MemoryMap,
   joined: MemoryMap,
   range: Span,
-  marks: [Mark],
+  marks: Marks,
 ) {
   require joined == map.with_files_joined(), can_open(stretch, joined, range, marks)
   claim not crowds_stack(stretch, map.mappings)
