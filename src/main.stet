@@ -169,12 +169,12 @@ fn show_advice(given: Options, snapshot: Snapshot, view: View, edit warned: Warn
       }
   }
 
-  claim before report.advice(shown, _, _) {
+  claim before report.advice(shown, _, _, _) {
     last blockers.advise(_, _, _, _) returned found and found == shown
   }
 
   // So no part of a mapping that has to stay is ever named for removal.
-  claim before report.advice(shown, _, _) {
+  claim before report.advice(shown, _, _, _) {
     every mapping in snapshot.map.mappings {
       if must_stay(mapping, given, snapshot) {
         every blocker in shown.blockers { not blocker.span.overlaps(mapping.span) }
@@ -183,7 +183,7 @@ fn show_advice(given: Options, snapshot: Snapshot, view: View, edit warned: Warn
   }
 
   // Nor is any address that's passing.
-  claim before report.advice(shown, _, _) {
+  claim before report.advice(shown, _, _, _) {
     if given.lasting_rule() is some(rule) {
       every blocker in shown.blockers {
         every address in blocker.span.start..blocker.span.end {
@@ -201,7 +201,8 @@ fn show_advice(given: Options, snapshot: Snapshot, view: View, edit warned: Warn
   if given.lasting is none { warn_of_marks(given, snapshot) }  // Otherwise view_for has warned.
   range = given.range_for(snapshot.map, edit warned)
   advice = blockers.advise(view.map(), range, all_marks(given, snapshot), given.removals)
-  io.write_stdout("\n" + report.advice(advice, given.removals, snapshot.ages))
+  is_movable_only = not given.movable.is_empty()
+  io.write_stdout("\n" + report.advice(advice, given.removals, is_movable_only, snapshot.ages))
 }
 
 fn run_watch(

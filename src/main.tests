@@ -1448,3 +1448,27 @@ test "with --lasting, --movable goes by each lasting part's own addresses" with 
     expect not run_command(command).stdout.contains("(anonymous)")
   })
 }
+
+test "with --movable, the advice says if no movable mapping would help" with scenarios {
+  with_tool(() => {
+    write_file("m", with_plugins)
+    expect run_command("fit m 1G -n 1 --range 50000000-f0000000 --movable raw.so")
+      == CommandResult {
+        exit_code: 1,
+        stdout: """
+          Range:        2.50 GiB at 50000000-f0000000
+          Free:         2.49 GiB in 4 gaps
+          Largest gap:  1023.93 MiB at 60010000-a0000000
+
+          The buffers don't fit.
+          2.49 GiB is free, but one needs 1 GiB in one piece, and the largest gap is 64 KiB short.
+
+          Removing up to 1 movable mapping would open no larger stretch.
+
+          """,
+      }
+
+    expect run_command("blockers m --movable lens --fixed lens").stdout
+      == plugins_totals + "Removing up to 3 movable mappings would open no larger stretch.\n"
+  })
+}

@@ -102,8 +102,13 @@ fn explanation(shortage: Shortage, request: Request, layout: Layout) -> Text {
   }
 }
 
-pub fn advice(found: Advice, max_removals: Int, ages: Ages) -> Text {
+pub fn advice(found: Advice, max_removals: Int, is_movable_only: Bool, ages: Ages) -> Text {
   best = found.openings.last() else {
+    if is_movable_only {
+      few = max_removals.with_noun("movable mapping", "movable mappings")
+      return "Removing up to {few} would open no larger stretch.\n"
+    }
+
     few = max_removals.with_noun("mapping", "mappings")
     return "Removing up to {few} would open no larger stretch, unless fixed ones went too.\n"
   }
