@@ -7,7 +7,7 @@ import ./fit { Request }
 import ./lasting { View }
 import ./layout { Layout }
 import ./maps { Mapping }
-import ./marks { Marks }
+import ./marks { MarkArgument, Marks }
 import ./options { Options, Warned, Watch }
 import ./process { Process }
 import ./recording { Recorder }
@@ -32,13 +32,15 @@ claim before show_advice(given, _) {
   any cli.read<Options>(_, _, _, _, _) returned read { identical(given, read) }
 }
 
+fn warn_if_unmatched(option: Str, argument: MarkArgument, snapshot: Snapshot) {
+  if not snapshot.map.mappings.any(mapping => argument.mark.covers(mapping)) {
+    io.print_error("room: {option} {argument} matches no mapping")
+  }
+}
+
 // A mistyped mark, or a hidden program, would silently leave a mapping that isn't fixed.
 fn warn_of_marks(given: Options, snapshot: Snapshot) {
-  for fixed in given.fixed {
-    if not snapshot.map.mappings.any(mapping => fixed.mark.covers(mapping)) {
-      io.print_error("room: --fixed {fixed} matches no mapping")
-    }
-  }
+  for fixed in given.fixed { warn_if_unmatched("--fixed", fixed, snapshot) }
 
   if snapshot.code_address == process.hidden_code_address {
     io.print_error("room: Linux hid which file is the program, so mark it with --fixed")
@@ -199,6 +201,7 @@ fn show_advice(given: Options, snapshot: Snapshot, view: View, edit warned: Warn
   }
 
   if given.lasting is none { warn_of_marks(given, snapshot) }  // Otherwise view_for has warned.
+  for movable in Set.of(given.movable) { warn_if_unmatched("--movable", movable, snapshot) }
   range = given.range_for(snapshot.map, edit warned)
   advice = blockers.advise(view.map(), range, all_marks(given, snapshot), given.removals)
   is_movable_only = not given.movable.is_empty()

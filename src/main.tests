@@ -1472,3 +1472,48 @@ test "with --movable, the advice says if no movable mapping would help" with sce
       == plugins_totals + "Removing up to 3 movable mappings would open no larger stretch.\n"
   })
 }
+
+test "a --movable mark that matches nothing gets a warning" with scenarios {
+  with_tool(() => {
+    write_file("m", with_plugins)
+    expect run_command("blockers m --movable lenz.so") == CommandResult {
+      stdout: plugins_totals + """
+        Removing up to 3 movable mappings would open no larger stretch.
+
+        """,
+      stderr: "room: --movable lenz.so matches no mapping\n",
+    }
+  })
+}
+
+const lenz_warning = "room: --movable lenz.so matches no mapping\n"
+
+test "a --movable mark is warned of once, and only when advice is worked out" with scenarios {
+  lasting = each("", " --lasting 1m")
+  with_tool(() => {
+    options = "--movable lenz.so --movable lens.so --movable lenz.so{lasting}"
+    for command in [
+      "watch 42 --samples 2 -o session",
+      "history session",
+      "blockers session",
+      "fit session 1.5G",
+    ] {
+      expect run_command("{command} {options}").stderr == lenz_warning
+    }
+
+    for command in ["map session", "fit session 1G", "fit session 2G 2G"] {
+      expect run_command("{command} {options}").stderr == ""
+    }
+  })
+}
+
+test "a --movable mark is looked for in all of the sample that's advised on" with scenarios {
+  with_tool(() => {
+    // The plug-in appears in sample 2, when it's still passing.
+    write_file("rec", plugin_session)
+    command = "history rec --movable lens.so --lasting 1m --range 10000000-20000000"
+    expect run_command("{command} --sample 2").stderr == ""
+    expect run_command("{command} --sample 1").stderr
+      == "room: --movable lens.so matches no mapping\n"
+  })
+}
