@@ -1517,3 +1517,75 @@ test "a --movable mark is looked for in all of the sample that's advised on" wit
       == "room: --movable lens.so matches no mapping\n"
   })
 }
+
+fn before_advice(output: Str) -> Text { copy output.cut_text("Removing").0 }
+
+fn advice_in(output: Str) -> List<Text> { undated(output.cut_text("Removing").1 else "") }
+
+test "--movable changes only the advice, which is as if the model's unmarked mappings were fixed" (
+  first: Piece,
+  steps: List<Step>,
+  lasting_seconds: Few,
+  is_plugin_marked: Bool,
+  first_page: u8,
+  more_pages: List<u8>,
+  extra_fixed_pages: Few,
+  extra_pages: Few,
+) with scenarios {
+  samples = samples_of(first, steps)
+  whole = samples[samples.size - 1].map
+  range = usual_range(whole)
+  limit = (4 + extra_fixed_pages) * page
+  duration = Duration.from_seconds(lasting_seconds)
+  (left, lasting) = if lasting_seconds == 0 {
+    (whole, "")
+  } else {
+    (model.lasting_map(samples, duration, [:larger_than(limit)]), " --lasting {duration}")
+  }
+
+  names: List<Text> = if is_plugin_marked { ["lens"] } else { [] }
+  addresses =
+    ([first_page] + more_pages.first_items(5)).map(n => range.start + Int(n) * page % range.size())
+  movable = (names + addresses.map(at => "0x{at.hex(8)}")).map(mark => " --movable {mark}").join("")
+  fixed = model.unmarked(left, names, addresses).map(m => " --fixed {m.span}").join("")
+  with_tool(() => {
+    write_file("rec", recording_of(samples))
+    write_file("left", text_of(left))
+    expected = run_command("blockers left --fixed-over {limit} --range {range}{fixed}").stdout
+      .replace("3 mappings would open no", "3 movable mappings would open no")
+      .replace(", unless fixed ones went too", "")
+
+    buffers = "{4 + 4 * extra_pages}K 8K"
+    for command in ["map rec", "blockers rec", "fit rec {buffers}", "history rec {buffers}"] {
+      plain = run_command("{command} --fixed-over {limit}{lasting}")
+      run = run_command("{command} --fixed-over {limit}{lasting}{movable}")
+      expect run.exit_code == plain.exit_code
+      expect before_advice(run.stdout) == before_advice(plain.stdout)
+      expect advice_in(run.stdout)
+        == advice_in(if plain.stdout.contains("Removing") { expected } else { "" })
+    }
+  })
+}
+
+test "a watch with --movable has the timeline and the recording of one without" with scenarios {
+  lasting = each("", " --lasting 90s")
+  with_tool(() => {
+    command = "watch 42 1.5G --every 1m --samples 5{lasting}"
+    plain = start_command("{command} -o plain")
+    watcher = start_command("{command} -o session --movable lens")
+    wait(30s)
+    pass_samples([1, 2, 2, 2])
+    expect plain.wait_for_exit(1m) == 0 and watcher.wait_for_exit(1m) == 0
+    expect before_advice(to_seconds(watcher.stdout())) == before_advice(to_seconds(plain.stdout()))
+    expect plain.stdout().contains("(anonymous)")
+    expect advice_in(watcher.stdout())
+      == advice_in(run_command("blockers 42 --fixed 0x40000000").stdout)
+    expect untimed_lines("session") == untimed_lines("plain")
+  })
+}
+
+// Returns a recording's lines without their first field, which is the time.
+fn untimed_lines(file: Str) -> List<Text> {
+  recorded = read_file(file) else panic("a watch made it")
+  recorded.lines().map(line => "{line.cut(',').1 else panic("a line has several fields")}")
+}

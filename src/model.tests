@@ -1,4 +1,4 @@
-// A slow, plain version of --lasting, which follows the rules' words a page at a time.
+// Slow, plain versions of --lasting and --movable, which follow the rules' words.
 import ./fixtures { map_of, page }
 import ./maps { Mapping, MemoryMap }
 import ./marks { Mark }
@@ -41,4 +41,25 @@ pub fn lasting_map(samples: [Sample], duration: Duration, given: [Mark]) -> Memo
   }
 
   map_of(parts)
+}
+
+// Returns the mappings that have no marked name or address, nor a neighbor of their file that has.
+pub fn unmarked(map: MemoryMap, names: [Text], addresses: [Int]) -> List<Mapping> {
+  all = map.mappings
+  var marked = all.filter(m => {
+    names.any(name => m.name.contains(name)) or addresses.any(address => m.span.has(address))
+  })
+
+  while all.first_where(m => not marked.has(m) and marked.any(other => are_one(m, other)))
+      is some(next) {
+    marked.push(next)
+  }
+
+  all.filter(m => not marked.has(m))
+}
+
+fn are_one(a: Mapping, b: Mapping) -> Bool {
+  a.file is not none
+    and a.file == b.file
+    and (a.span.end == b.span.start or b.span.end == a.span.start)
 }
