@@ -26,10 +26,15 @@ with Converter() as converter:
     assert len(timed("map", pid, within)) == 2 * COUNT + 4
     advice = timed("blockers", pid, within, "-n1000")
     assert advice[1003] == "Removing 1,000 mappings would open 46.91 MiB at 10001000-12eec000."
+    # The first 500 mappings are movable, with a mark each.
+    movable = [f"--movable={first + 12 * index * PAGE:#x}" for index in range(500)]
+    advice = timed("blockers", pid, within, "-n1000", *movable)
+    assert advice[503:505] == ["Removing 500 mappings would open 23.43 MiB at 10000000-11770000.", ""]
     assert len(timed("fit", pid, within, *["20K", "24K"] * 5000)) == 10_005
     timed("fit", pid, within, "45K", code=1)
     timed("watch", pid, within, "44K", "--every=1ms", "--samples=10", "-o", "session")
     timed("watch", pid, within, "44K", "--lasting=1s", "--every=1ms", "--samples=10")
+    timed("watch", pid, within, "44K", "--every=1ms", "--samples=10", *movable)
 
 # An hour's recording, at a sample a second, in which a mapping comes or goes once a minute.
 with open("session") as session:
@@ -62,6 +67,8 @@ with open("hour") as hour, open("aging", "w") as aging:
 lines = timed("history", "aging", "48K", "--lasting=30m", within)
 assert [line.split()[0] for line in lines[1 : lines.index("")]] == ["1", "1802"], lines
 assert "The buffers last fitted in sample 1, at 2027-01-07T10:00:00.000Z." in lines
+lines = timed("history", "aging", "48K", "--lasting=30m", within, *movable)
+assert "Removing 3 mappings would open 188 KiB at 10001000-10030000." in lines, lines
 assert len(timed("map", "aging", "--lasting=30m", within)) == 2 * COUNT + 6
 lines = timed("blockers", "aging", "--lasting=1h", within)
 assert "Passing:      253.90 MiB, counted as free" in lines, lines
