@@ -25,6 +25,9 @@ pub fn advise(map: MemoryMap, range: Span, marks: Marks, max_removals: Int) -> A
     }
   }
 
+  // Only what's movable is suggested.
+  claim every blocker in result.blockers { marks.is_movable(blocker) }
+
   // Removing the blockers leaves nothing in the stretch.
   claim if result.openings.last() is some(opening) {
     opening.stretch.is_inside(range) and every mapping in map.mappings {

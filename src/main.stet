@@ -131,25 +131,36 @@ fn show_blockers(
   0
 }
 
-// Says which mappings are fixed, as README.md and NOTES.md have it.
-spec fn must_stay(mapping: Mapping, given: Options, snapshot: Snapshot) -> Bool {
-  (any fixed in given.fixed {
-    match fixed.mark {
+spec fn is_marked_by(arguments: [MarkArgument], mapping: Mapping) -> Bool {
+  any argument in arguments {
+    match argument.mark {
       :name(text) => mapping.name.contains(text)
       :addresses(span) => span.overlaps(mapping.span)
       :larger_than(size) => mapping.span.end - mapping.span.start > size
     }
-  })
+  }
+}
+
+// Says which mappings are fixed, as README.md and NOTES.md have it.
+spec fn must_stay(mapping: Mapping, given: Options, snapshot: Snapshot) -> Bool {
+  is_marked_by(given.fixed, mapping)
     or (given.fixed_over is some(limit) and mapping.span.end - mapping.span.start > limit.bytes)
     or (mapping.name.starts_with("[") and not mapping.name.starts_with("[anon"))
     or marks.is_programs(mapping.span, snapshot.map, snapshot.code_address)
     or marks.is_near_stack(mapping.span, snapshot.map)
 }
 
+// Says that --movable marks a mapping, or wasn't given.
+spec fn can_move(mapping: Mapping, given: Options) -> Bool {
+  given.movable.size == 0 or is_marked_by(given.movable, mapping)
+}
+
 fn all_marks(given: Options, snapshot: Snapshot) -> Marks {
   claim every mapping: Mapping {
     marks.is_fixed(mapping, result.fixed) == must_stay(mapping, given, snapshot)
   }
+
+  claim every mapping: Mapping { result.is_movable(mapping) == can_move(mapping, given) }
 
   Marks {
     fixed: given.marks() + marks.built_in(snapshot.map, snapshot.code_address),
@@ -160,14 +171,15 @@ fn all_marks(given: Options, snapshot: Snapshot) -> Marks {
 fn show_advice(given: Options, snapshot: Snapshot, view: View, edit warned: Warned) {
   proved require lasting.is_view(view.map(), snapshot, given.lasting_rule())
 
-  // The advice is for this map, or what lasts of it, with just those mappings fixed, and it's shown
-  // as it was found.
+  // The advice is for this map, or what lasts of it, with just those mappings fixed or movable, and
+  // it's shown as it was found.
   claim before blockers.advise(map, range, chosen, max_removals) {
     lasting.is_view(map, snapshot, given.lasting_rule())
       and (given.range is none or given.range == range)
       and max_removals == given.removals
       and every mapping: Mapping {
         marks.is_fixed(mapping, chosen.fixed) == must_stay(mapping, given, snapshot)
+          and chosen.is_movable(mapping) == can_move(mapping, given)
       }
   }
 
@@ -191,6 +203,24 @@ fn show_advice(given: Options, snapshot: Snapshot, view: View, edit warned: Warn
         every address in blocker.span.start..blocker.span.end {
           not lasting.is_passing(address, snapshot, rule)
         }
+      }
+    }
+  }
+
+  // Nor is any part of a mapping that --movable doesn't mark, taking a file's neighbors as one.
+  claim before report.advice(shown, _, _, _) {
+    every mapping in view.map().with_files_joined().mappings {
+      if not can_move(mapping, given) {
+        every blocker in shown.blockers { not blocker.span.overlaps(mapping.span) }
+      }
+    }
+  }
+
+  // An anonymous mapping is never named on the strength of a neighbor's mark.
+  claim before report.advice(shown, _, _, _) {
+    every mapping in view.map().mappings {
+      if mapping.file is none and not can_move(mapping, given) {
+        every blocker in shown.blockers { not blocker.span.overlaps(mapping.span) }
       }
     }
   }
