@@ -27,6 +27,30 @@ To learn when they appeared, watch the process as it works. This watches your sh
     tmp/room history tmp/session 1G 1G                   # when would these have fitted?
     tmp/room blockers tmp/session --sample 2 --fixed libc --fixed-over 16M
 
+## Movable mappings
+If you can only move a few things, such as your plug-ins, say which with `--movable`. The advice
+then chooses among those. The rest stay where they are, and a stretch ends at them:
+
+    $ tmp/room blockers examples/converter.maps --movable lens.so
+    Range:        3.99 GiB at 00010000-ff803000
+    Free:         3.86 GiB in 5 gaps
+    Largest gap:  1.37 GiB at a0010000-f7ffa000
+
+    Removing 1 mapping would open 2.37 GiB at 60010000-f7ffa000.
+
+    In the way of 2.37 GiB:
+      a0000000-a0010000  64 KiB  /opt/lens.so
+    One map can't say when they appeared, but `room watch` can.
+
+- **A mark** is written as for `--fixed`, so `--movable /opt/plugins/` covers whatever was loaded
+  from there. If it matches part of a mapping, it marks all of it, and a file's neighboring mappings
+  are all marked if one is. With `--lasting`, each lasting part is matched by its own addresses.
+- **The anonymous mapping just after a marked file needs its own mark,** as in
+  `--movable 0xa0010000`, even if it's that file's zeroed data (.bss).
+- **A fixed mapping stays fixed,** so `--movable /opt/plugins/ --fixed raw.so` leaves one out.
+- **Only the advice changes.** Whenever it's worked out, a mark that matches nothing in that
+  sample's whole map gets a warning on standard error.
+
 ## Lasting and passing mappings
 A busy converter's images come and go, so its timeline flips between "fit" and "don't fit", and the
 advice names the image that's being worked on. `--lasting` looks past them. In this recording, a
@@ -87,6 +111,7 @@ A SOURCE is a process's id, a recording, or /proc/PID/maps or a copy of it.
 | `--align SIZE` | Starts each buffer at a multiple of this power of two. The default is 4K. |
 | `--fixed MARK` | Never suggests a mapping with this text in its name, or at this address or START-END. It can be repeated. |
 | `--fixed-over SIZE` | Never suggests a larger mapping, such as the image that's being worked on. |
+| `--movable MARK` | Only suggests mappings with this text in their name, or at this address or START-END. It can be repeated. |
 | `--lasting DURATION` | Counts addresses as free until they have been mapped for this long, such as `90s` or `5m`. |
 | `-n N` | Suggests at most this many mappings. The default is 3. |
 | `--sample N` | Uses this sample of a recording, and not the last. |
@@ -153,8 +178,12 @@ the megabyte below the stack, or just the part of it above the next mapping down
   code, are only tested.
 - **Advice.** A promised stretch is free once the mappings in it are removed, and those are the ones
   named for the last stretch. It takes just as many removals as it says, counting a file's
-  neighboring parts as one. No other choice of that many that aren't fixed opens more, and fewer
+  neighboring parts as one. No other choice of that many that may be removed opens more, and fewer
   open less. Up to `-n`, no number of removals is left out if it would open more than fewer do.
+- **Movable mappings.** Any mapping that isn't fixed may be removed, but with `--movable`, just those
+  that it marks, counting a file's neighboring parts as one. No part of another is ever suggested,
+  by any command. That `--movable` changes nothing but the advice is only tested, and so is its
+  warning.
 - **Changing maps.** A map is only parsed once two reads in a row have given the same text, whether
   it's a process's or a file's. A pipe is read once, and telling one from a file is only tested.
 - **Dates.** A mapping's date is the sample since which its oldest part has always been there, with
@@ -193,7 +222,7 @@ about 2 s for an hour of samples.
 | spans, sizes, maps | Addresses, sizes and memory maps, and how they're read |
 | layout | The gaps and mappings of a range |
 | fit, packing | Whether buffers fit, and the search for a way |
-| marks, blockers | Which mappings are fixed, and which to suggest |
+| marks, blockers | Which mappings are fixed or movable, and which to suggest |
 | steady, process, watch | Reading a map that may be changing, and samples of a running process |
 | ages, recording, sources | When addresses came into use, and saving and replaying samples |
 | lasting, sightings | Which addresses are only passing, and when buffers last really fitted |
