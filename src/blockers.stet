@@ -125,7 +125,9 @@ spec fn can_open(stretch: Span, map: MemoryMap, range: Span, marks: Marks) -> Bo
   stretch.is_inside(range)
     and not crowds_stack(stretch, map.mappings)
     and every mapping in map.mappings {
-      if mapping.span.overlaps(stretch) { marks.may_remove(mapping) }
+      if mapping.span.overlaps(stretch) {
+        marks.is_movable(mapping) and not is_fixed(mapping, marks.fixed)
+      }
     }
 }
 
