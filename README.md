@@ -165,56 +165,64 @@ the megabyte below the stack, or just the part of it above the next mapping down
   are just the addresses that are free. Every command uses the range that's stated. The default
   one ends with the highest mapping that's the stack, the heap, or without a kernel's label.
 - **Wide ranges.** No command looks for room outside a map's default range without first warning of
-  that end, and an end that's within the default isn't warned of. The warnings' words, and that each
-  reaches standard error just once in a run, are only tested.
+  that end, and an end that's within the default isn't warned of. That each warning reaches
+  standard error just once in a run is only tested.
 - **"Don't fit"** is only said if there's no way to give the buffers whole, aligned, free pages in
-  the range, whichever of the three reasons it gives. Unless there's an error, `fit` exits with
-  1 just when it says so, and with 0 just for a fit, of the buffers on its command line. That
-  `watch` and `history` pass theirs on is only tested. One buffer is never undecided. That several
-  usually aren't is only tested.
-- **Fixed mappings** are those that `--fixed` and `--fixed-over` mark, that the kernel labels, that
-  are of the program's file, or that reach into the megabyte below the stack. No part of one is
-  ever suggested, by any command. Reading a mark's words, and finding the address of the program's
-  code, are only tested.
-- **Advice.** A promised stretch is free once the mappings in it are removed, and those are the ones
-  named for the last stretch. It takes just as many removals as it says, counting a file's
-  neighboring parts as one. No other choice of that many that may be removed opens more, and fewer
-  open less. Up to `-n`, no number of removals is left out if it would open more than fewer do.
-- **Movable mappings.** Any mapping that isn't fixed may be removed, but with `--movable`, just those
-  that it marks, counting a file's neighboring parts as one. No part of another is ever suggested,
-  by any command. That `--movable` changes nothing but the advice is only tested, and so is its
-  warning.
+  the range. Unless there's an error, `fit` exits with 0 just when it has placed the buffers on its
+  command line, and with 1 just when it finds that they don't fit. One buffer is never undecided.
+  That several usually aren't is only tested.
+- **Fixed mappings.** No command suggests any part of a mapping that `--fixed` or `--fixed-over`
+  marks, that the kernel labels, that's of the program's file, or that reaches into the megabyte
+  below the stack. Finding the program's file is only tested. It's the one that Linux started, so
+  after `ld-linux.so ./convert`, it's the loader.
+- **Advice.** A promised stretch is free once the mappings in it are removed, and it takes just as
+  many removals as it says. The mappings that are named are those in the last stretch. Among the
+  mappings that may be removed, no other choice of that many opens more, and fewer open less. Up to
+  `-n`, every number of removals that opens more than fewer do is listed.
+- **Movable mappings.** The advice chooses among all the mappings that aren't fixed, or with
+  `--movable`, just those of them that it marks. No command suggests any part of another. That
+  `--movable` changes nothing but the advice is only tested, and so is its warning.
 - **Changing maps.** A map is only parsed once two reads in a row have given the same text, whether
   it's a process's or a file's. A pipe is read once, and telling one from a file is only tested.
-- **Dates.** A mapping's date is the sample since which its oldest part has always been there, with
-  the times of that sample and of the one before, which lacked it. That a watch counts each sample
-  that it takes, and that a sample's time is between its two reads, are only tested.
-- **Lasting mappings.** With `--lasting`, verdicts and advice are for just the unbroken lasting
-  parts of the map, as defined above. So no lasting or fixed address is counted as free, and no
-  passing one is named for removal. Without it, they're for the whole map, and only a verdict on the
-  whole map is chosen to be worded without "would". The list, the totals, the passing size, which
-  samples get a line, and that the timeline is given the command line's options, are only tested.
-- **The last fit.** Given each sample in turn, the one that's named really had those addresses free,
-  and no later one had room, except perhaps up to the one that's named as undecided. That `watch`
-  and `history` pass on each sample, and that the one named as undecided was, are only tested.
-- **Recordings.** A file that holds just the lines that a watch wrote gives back each sample's map,
-  time and code address as they were taken, and so the same dates, as long as no map was empty.
-  That the lines reach the disk, and what happens to a damaged file, are only tested.
+- **Dates.** An address dates from the first of the unbroken run of samples in which it has held
+  the same file, or anonymous memory. A mapping gets its oldest address's date, with the times of
+  that sample and the one before. Files are told apart by device and inode, and not by name, so a
+  new file that takes a deleted one's inode and addresses gets its date too. That a sample's time is
+  between its two reads is only tested.
+- **Lasting mappings.** With `--lasting`, verdicts and advice are for just the lasting parts of the
+  map, going by those dates. So no lasting or fixed address is counted as free, and no passing one
+  is named for removal. Without it, they're for the whole map. A fit that counts on passing
+  addresses is never treated as a real one. The list, the totals, the passing size and which samples
+  get a line are only tested.
+- **The last fit.** The sample that's named really had those addresses free. No later one had room,
+  except perhaps up to the one in "They may have fitted as late as sample N". That sample N really
+  was undecided is only tested.
+- **Recordings.** A file that holds just the lines that a watch wrote gives back those samples as
+  they were taken, and so the same dates, as long as no map was empty. That a watch writes a line
+  for every sample, that the lines reach the disk, and what happens to a damaged file, are only
+  tested.
 - **Failed writes.** Once the first sample is saved, a failed write to the recording doesn't keep a
-  sample from being counted. A message is printed, nothing more is recorded, and the watch can't
-  exit with 0. What the message says, and that the watch goes on to its report, are only tested. So
-  is the report of a process that may no longer be read.
+  sample from being counted. A message is printed, and nothing more is recorded. That the watch goes
+  on to its report, and then exits with 2, is only tested. So is the report of a process that may no
+  longer be read.
+
+Those rules rely on three jobs that are only tested:
+- Giving each command the right map from its SOURCE and `--sample`.
+- Passing on every sample in `watch` and `history`, and giving their timeline and last fit the
+  buffers and options that are on the command line.
+- Finding all of a file's neighboring mappings, which count as one removal, and are marked together.
 
 **Checked on every call:** each buffer of a fit is aligned, large enough, in the range and free, and
 overlaps no other buffer. It's proved that no fit is returned without that, but not that the search
 always passes the check.
 
-**Only tested:** parsing a map and the command line, where the default range starts, telling when
-a process has ended, and all that's printed, including which date goes beside which mapping. So is
-that Linux draws the guard as above. The scripts in test/ have the kernel confirm that and the other
-answers on a real 32-bit process, for which they need Python and gcc. With 65,000 mappings, a
-command takes about 0.2 s, and 0.4 s more for each thousand of `-n`. `history --lasting` takes
-about 2 s for an hour of samples.
+**Also only tested:** parsing a map, the command line and its marks, where the default range starts,
+telling when a process has ended, and all that's printed, including which date goes beside which
+mapping. So is that Linux draws the guard as above. The scripts in test/ have the kernel confirm
+that and the other answers on a real 32-bit process, for which they need Python and gcc.
+
+With 65,000 mappings, a command takes about 0.2 s, and 0.4 s more for each thousand of `-n`.
+`history --lasting` takes about 2 s for an hour of samples.
 
 ## The code
 | In src/ | What it has |
