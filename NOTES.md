@@ -1,10 +1,5 @@
 # Notes
 
-## Open question
-- Should `--movable` be able to free a fixed mapping? Its ticket has the advice choose among all the
-  mappings that a mark matches, but SPEC.md says that a fixed one is never suggested. So for now a
-  mapping that's both stays fixed, without a warning.
-
 ## Rules that must always hold
 1. The gaps and mappings that I'm shown cover the stated range exactly, and none overlaps another.
 2. When I'm told that my buffers fit, each gets an aligned address in the range, where it overlaps
@@ -37,6 +32,7 @@
   the part below is a gap. A mapping that's even partly within the megabyte is fixed.
 - A mapping that the kernel labels, such as [heap], [stack] or [vdso], is fixed. One that the
   program has labeled, as [anon:NAME], isn't.
+- A mapping that's both fixed and movable stays fixed, without a warning.
 - A mark is an address if it starts with 0x or has at least eight hexadecimal digits. A mark that
   matches no mapping gets a warning.
 - Neighboring mappings of one file count as one removal, and all are fixed if one is.
