@@ -1589,3 +1589,65 @@ fn untimed_lines(file: Str) -> List<Text> {
   recorded = read_file(file) else panic("a watch made it")
   recorded.lines().map(line => "{line.cut(',').1 else panic("a line has several fields")}")
 }
+
+// Returns a line of a recording, for a sample this long after 10:00.
+fn line_at(elapsed: Duration, added: [Str] = [], removed: [Str] = []) -> Text {
+  at = time.format(Moment.from_seconds(1_799_316_000) + elapsed)
+  spans = removed.map(span => "\"{span}\"").join(",")
+  `{"at":"`
+    + at
+    + `","code_address":134512640,"removed":[`
+    + spans
+    + `],"added":[`
+    + added.join(",")
+    + "]}\n"
+}
+
+fn anonymous(span: Str) -> Text { `{"span":"` + span + `","access":"rw-p","name":""}` }
+
+fn lost_start_warning(file: Str) -> Text {
+  "room: {file}: its first sample has no [stack], so its start may be lost, and the answer wrong\n"
+}
+
+test "a recording that has lost its start gets a warning, and then its answer" with scenarios {
+  with_tool(() => {
+    image = line_at(0s, [anonymous("a0000000-a1000000")])
+    write_file("rec", image + line_at(1s))
+    expect run_command("fit rec 2G") == CommandResult {
+      stdout: """
+        Sample:       2, at 2027-01-07T10:00:01.000Z
+        Range:        2.51 GiB at 00010000-a1000000
+        Free:         2.49 GiB in 1 gap
+        Largest gap:  2.49 GiB at 00010000-a0000000
+
+        The buffers fit.
+          buffer 1  00010000-80010000  2 GiB
+
+        """,
+      stderr: lost_start_warning("rec"),
+    }
+
+    write_file("rec", image + line_at(1s, [anonymous("80000000-80010000")]))
+    expect run_command("history rec 2G") == CommandResult {
+      stdout: """
+        sample  time                      mappings         free  largest gap  buffers
+             1  2027-01-07T10:00:00.000Z         1     2.49 GiB     2.49 GiB  fit at 00010000-80010000
+             2  2027-01-07T10:00:01.000Z         2     2.49 GiB     1.99 GiB  don't fit
+
+        Sample:       2, at 2027-01-07T10:00:01.000Z
+        Range:        2.51 GiB at 00010000-a1000000
+        Free:         2.49 GiB in 2 gaps
+        Largest gap:  1.99 GiB at 00010000-80000000
+
+        Removing 1 mapping would open 2.49 GiB at 00010000-a0000000.
+        Removing 2 mappings would open 2.51 GiB at 00010000-a1000000.
+
+        In the way of 2.51 GiB:
+          80000000-80010000  64 KiB  (anonymous)  appeared between 2027-01-07T10:00:00.000Z and 2027-01-07T10:00:01.000Z (sample 2)
+          a0000000-a1000000  16 MiB  (anonymous)  already there at 2027-01-07T10:00:00.000Z (sample 1)
+
+        """,
+      stderr: lost_start_warning("rec"),
+    }
+  })
+}
