@@ -1651,3 +1651,39 @@ test "a recording that has lost its start gets a warning, and then its answer" w
     }
   })
 }
+
+fn with_stack(sample: Sample) -> Sample {
+  stack = Mapping { span: Span { start: 0xbffdf000, end: 0xc0000000 }, name: "[stack]" }
+  Sample { ..sample, map: map_of(sample.map.mappings + [stack]) }
+}
+
+test "every command warns first, and once, just if a recording's first sample has no stack" (
+  first: Piece,
+  steps: List<Step>,
+  lost_lines: Few,
+  has_late_stack: Bool,
+  options_index: Few,
+) with scenarios {
+  var samples = samples_of(first, steps)
+  for index, edit sample in samples {
+    if index > 0 or not has_late_stack { sample = with_stack(sample) }
+  }
+
+  lines = recording_of(samples).lines()[lost_lines % samples.size..].join("\n") + "\n"
+  warnings = if lines.lines()[0].contains("[stack]") { 0 } else { 1 }
+  warning = lost_start_warning("rec")
+  options = ["", " --sample 1", " --sample 2", " --lasting 2s"][options_index % 4]
+  with_tool(() => {
+    write_file("rec", lines)
+    for command in ["map rec", "fit rec 8K", "blockers rec", "history rec 8K"] {
+      stderr = run_command(command + options).stderr
+      expect stderr.count(warning) == warnings and stderr.starts_with(warning.repeat(warnings))
+
+      // This run ends at its first output.
+      unread = start_command(command + options)
+      unread.close_output()
+      _ = unread.wait_for_exit(1m)
+      expect unread.stderr().count(warning) == warnings
+    }
+  })
+}
