@@ -25,6 +25,7 @@
 15. `--movable` changes only the advice. The list, the totals, the verdicts, the timeline and the
     recording are as they'd be without it.
 16. Without `--movable`, any mapping that isn't fixed may be suggested.
+17. I'm never answered from a recording whose first sample has no [stack] without a warning.
 
 ## Other rules
 - The megabyte below the stack isn't free, since Linux keeps it clear, and `map` shows it apart from
@@ -57,6 +58,8 @@
 - A recording never replaces a file, and only its owner can read it. If its last line can't be
   read, as after a crash, that's left out with a warning. Any other line that can't be used is an
   error.
+- The warning of a recording's lost start comes before any other message. A recording that's refused
+  for a line that can't be parsed gets just that error.
 - A sample counts as saved once its line is synced. If the write or the sync failed at the very end,
   `history` may also give back the sample after the last that the watch called saved.
 - A SOURCE that's a number above 0 is a process's id, so write ./123 for a file. An empty map is

@@ -138,7 +138,8 @@ it's undecided.
   watch fails at once. It also fails if it can't print, so don't send its output to the same disk.
 - **If the process may no longer be read,** `watch` prints the report for its samples so far, gives
   the error, and exits with 2.
-- **A map file with no [stack]** is used, with a warning, since it may have been cut short.
+- **A map file with no [stack]** is used, with a warning, since it may have been cut short. So is a
+  recording whose first sample has none, since its start may be lost.
 
 ## What it can't see
 - A change that's undone between two samples. So anonymous memory that's freed and mapped again in

@@ -789,12 +789,13 @@ test "every command warns once of each end that's past the default range of a ma
     watcher.signal(:int)
     expect watcher.wait_for_exit(1m) == 0 and watcher.stderr() == owed_warnings(range, tops)
 
+    no_stack = lost_start_warning("session")
     for index, top in tops {
       options = "--sample {index + 1} --range {range}"
       expect run_command("history session {options}").stderr
-        == owed_warnings(range, tops[..index + 1])
+        == no_stack + owed_warnings(range, tops[..index + 1])
       for command in ["map session", "fit session 8K", "blockers session"] {
-        expect run_command("{command} {options}").stderr == owed_warnings(range, [top])
+        expect run_command("{command} {options}").stderr == no_stack + owed_warnings(range, [top])
       }
     }
   })

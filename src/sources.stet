@@ -177,6 +177,12 @@ fn replay<E>(
   }
 
   (entries, is_cut_short) = recording.decode(contents) catch e { fail unusable(source, "{e}") }
+
+  // Only the first line has a whole map, but the later ones may make sense without it.
+  if entries.first() is some(first) and not first.added.any(mapping => mapping.is_stack()) {
+    warn_of_lost_start(source)
+  }
+
   if is_cut_short {
     io.print_error("room: {source}: left out its last line, which is incomplete")
   }
@@ -210,6 +216,12 @@ fn replay<E>(
   }
 
   snapshot
+}
+
+fn warn_of_lost_start(source: cli.File) {
+  io.print_error(
+    "room: {source}: its first sample has no [stack], so its start may be lost, and the answer wrong"
+  )
 }
 
 fn unusable(source: cli.File, problem: Str) -> Unusable {
