@@ -1688,3 +1688,21 @@ test "every command warns first, and once, just if a recording's first sample ha
     }
   })
 }
+
+const cut_short_warning =
+  "room: session: it was cut short during the watch, so the recording is incomplete\n"
+
+test "a watch whose recording is emptied says so, goes on to its report, and exits with 2"
+    with scenarios {
+  with_tool(() => {
+    write_file("/proc/42/maps", converter.replace(tile_line, ""))
+    watcher = start_command("watch 42 1.5G --every 1m --samples 4 -o session")
+    wait(90s)
+    write_file("/proc/42/maps", converter)
+    main_host().edit_disk(disk => disk.files["session"].clear())
+
+    expect watcher.wait_for_exit(5m) == 2
+    expect to_seconds(watcher.stdout()) == watch_report and watcher.stderr() == cut_short_warning
+    expect read_file("session") == ""
+  })
+}
