@@ -1706,3 +1706,52 @@ test "a watch whose recording is emptied says so, goes on to its report, and exi
     expect read_file("session") == ""
   })
 }
+
+// A file that's cut may be as long as it was, or longer, by the time that the watch looks.
+type Refill = nothing | zeros | other_lines
+
+fn cut_recording(bytes_lost: Int, refill: Refill) {
+  main_host().edit_disk(disk => {
+    edit contents = disk.files["session"]
+    size = contents.size
+    contents.truncate(max(size - bytes_lost, 0))
+    match refill {
+      :nothing => {}
+      :zeros => contents.grow_to(size, 0)
+      :other_lines => contents.extend("-\n".repeat(size))
+    }
+  })
+}
+
+test "however and whenever a recording is cut short, the watch says so once, and exits with 2" (
+  earlier: List<Few>,
+  later: List<Few>,
+  extra_bytes_lost: u8,
+  refill: Refill,
+) with scenarios {
+  is_emptied = each(false, true)
+  ending = each(Ending.interrupted, Ending.process_ends)
+  with_tool(() => {
+    plain = start_command("watch 42 1.5G --every 1m")
+    recorded = start_command("watch 42 1.5G --every 1m -o session")
+    wait(30s)
+    pass_samples(earlier.first_items(3))
+    cut_recording(if is_emptied { 1 << 20 } else { 1 + Int(extra_bytes_lost) }, refill)
+    contents = read_file_bytes("session")
+
+    for tile in later.first_items(2) {
+      pass_samples([tile])
+      expect recorded.stderr() == cut_short_warning
+    }
+
+    if ending is :interrupted {
+      for watcher in [plain, recorded] { watcher.signal(:int) }
+    } else {
+      remove_file("/proc/42/maps")
+    }
+
+    expect plain.wait_for_exit(1m) == 0 and recorded.wait_for_exit(1m) == 2
+    expect to_seconds(recorded.stdout()) == to_seconds(plain.stdout())
+    expect recorded.stderr() == cut_short_warning and read_file_bytes("session") == contents
+  })
+}
