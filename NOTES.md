@@ -26,6 +26,7 @@
     recording are as they'd be without it.
 16. Without `--movable`, any mapping that isn't fixed may be suggested.
 17. I'm never answered from a recording whose first sample has no [stack] without a warning.
+18. A watch whose recording was emptied or shortened never exits with 0.
 
 ## Other rules
 - The megabyte below the stack isn't free, since Linux keeps it clear, and `map` shows it apart from
@@ -62,6 +63,9 @@
   for a line that can't be parsed gets just that error.
 - A sample counts as saved once its line is synced. If the write or the sync failed at the very end,
   `history` may also give back the sample after the last that the watch called saved.
+- A watch last looks at its recording just before its report. One that has been removed or replaced
+  counts as one that can't be written, and one that has only been renamed goes on under its new name.
+  Only a recording's first trouble gets a message.
 - A SOURCE that's a number above 0 is a process's id, so write ./123 for a file. An empty map is
   refused.
 - With `--lasting`, neighboring mappings of one file are all lasting if one is fixed. What's fixed

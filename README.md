@@ -136,6 +136,8 @@ it's undecided.
   the last sample that was saved. It writes no more to the file, but goes on to its report, and then
   exits with 2. `history` gives back what was saved. If even the first sample can't be saved, the
   watch fails at once. It also fails if it can't print, so don't send its output to the same disk.
+- **If a recording is emptied or shortened,** as by log rotation, `watch` says so once, at its next
+  sample or at its end. It too writes no more to the file, goes on to its report, and exits with 2.
 - **If the process may no longer be read,** `watch` prints the report for its samples so far, gives
   the error, and exits with 2.
 - **A map file with no [stack]** is used, with a warning, since it may have been cut short. So is a

@@ -246,7 +246,8 @@ fn run_watch(
   edit warned: Warned,
 ) -> u8 {
   // A recording that's incomplete is never passed off as a success.
-  claim if succeeds and Recorder.add failed _ { result == 2 }
+  claim if succeeds and (Recorder.add failed _ or Recorder.finish failed _) { result == 2 }
+  claim if succeeds { Session.finish called }
 
   var session = Session(how.out.map(file => file.path()))
   var lines = Timeline(request, given.lasting_rule())
@@ -255,6 +256,7 @@ fn run_watch(
     lines.show(session.snapshot, given.range_for(session.snapshot.map, edit warned))
   })
 
+  session.finish()
   snapshot = session.snapshot
   if snapshot.ages.latest is none { return io.report(2, "room: stopped before the first sample") }
   io.write_stdout("\n")

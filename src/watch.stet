@@ -3,7 +3,7 @@ import io
 import sockets
 import ./ages { Seen }
 import ./process { Process, Sample }
-import ./recording { Recorder }
+import ./recording { CutShort, Recorder }
 import ./sources { Snapshot }
 
 // What a watch has learned so far, and its recording, if it's making one.
@@ -37,16 +37,31 @@ pub fn Session.add(edit self, take sample: Sample) {
 
   if edit @recorder is some(open) {
     open.add(@snapshot.map, sample) catch e {
-      saved = @snapshot.ages.latest else fail e
-      io.print_error(
-        "room: {e}, so the recording is incomplete, and the last sample saved is {saved.number}"
-      )
-      @recorder = none
-      @is_recording_incomplete = true
+      if @snapshot.ages.latest is none { fail e }
+      @stop_recording("{e}", is_cut_short: e is CutShort(_))
     }
   }
 
   @snapshot.advance(sample)
+}
+
+// Looks at the recording once more, after the last sample.
+pub fn Session.finish(edit self) {
+  claim if old @recorder is not none { Recorder.finish called }
+  claim @is_recording_incomplete == (old @is_recording_incomplete or Recorder.finish failed _)
+  claim (io.print_error called) == (Recorder.finish failed _)
+
+  if @recorder is some(open) {
+    open.finish() catch e { @stop_recording("{e}", is_cut_short: e is CutShort(_)) }
+  }
+}
+
+fn Session.stop_recording(edit self, reason: Str, is_cut_short: Bool) {
+  last = @snapshot.ages.latest else panic("a recording starts with a sample")
+  saved = if is_cut_short { "" } else { ", and the last sample saved is {last.number}" }
+  io.print_error("room: {reason}, so the recording is incomplete{saved}")
+  @recorder = none
+  @is_recording_incomplete = true
 }
 
 // Passes on each sample, until the process ends, the user interrupts or there have been enough.

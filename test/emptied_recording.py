@@ -22,3 +22,14 @@ with subprocess.Popen(["cat"], stdin=subprocess.PIPE) as idle:
         assert errors == (
             f"room: {name}: it was cut short during the watch, so the recording is incomplete\n"
         ), errors
+
+    # An editor or `sed -i` puts another file in its place, here after the last sample.
+    command = [PROGRAM, "watch", str(idle.pid), "--every=1h", "-o", "session"]
+    watch = subprocess.Popen(command, stdout=subprocess.PIPE, stderr=subprocess.PIPE, text=True)
+    watch.stdout.readline()
+    open("empty", "w").close()
+    os.replace("empty", "session")
+    watch.terminate()
+    output, errors = watch.communicate()
+    assert watch.returncode == 2 and "Largest gap:" in output, (watch.returncode, errors)
+    assert "so the recording is incomplete" in errors, errors
