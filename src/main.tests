@@ -1755,3 +1755,139 @@ test "however and whenever a recording is cut short, the watch says so once, and
     expect recorded.stderr() == cut_short_warning and read_file_bytes("session") == contents
   })
 }
+
+fn of_file(span: Str, inode: Int, name: Str, access: Str = "rw-s") -> Text {
+  `{"span":"`
+    + span
+    + `","access":"`
+    + access
+    + `","file":{"device":"08:01","inode":`
+    + "{inode}"
+    + `},"name":"`
+    + name
+    + `"}`
+}
+
+// Returns a recording's first line, with the converter's own mappings around these.
+fn first_line(others: [Str] = []) -> Text {
+  program = of_file("08048000-08148000", 10, "/opt/convert", access: "r-xp")
+  heap = `{"span":"08148000-10000000","access":"rw-p","name":"[heap]"}`
+  stack = `{"span":"bffdf000-c0000000","access":"rw-p","name":"[stack]"}`
+  line_at(0s, [program, heap] + others + [stack])
+}
+
+const tile_span = "60000000-60010000"
+
+// Each scratch file gets the addresses and the inode of the one before.
+fn scratch(letter: Str) -> Text { of_file(tile_span, 7, "/tmp/tile{letter} (deleted)") }
+
+test "a new scratch file doesn't get the date of the deleted one whose inode it has"
+    with scenarios {
+  with_tool(() => {
+    write_file("rec", first_line([scratch("A")]) + line_at(1h, [scratch("B")], [tile_span]))
+    expect run_command("blockers rec") == CommandResult {
+      stdout: """
+        Sample:       2, at 2027-01-07T11:00:00.000Z
+        Range:        2.99 GiB at 00010000-c0000000
+        Free:         2.87 GiB in 3 gaps
+        Largest gap:  1.49 GiB at 60010000-bfedf000
+
+        Removing 1 mapping would open 2.74 GiB at 10000000-bfedf000.
+
+        In the way of 2.74 GiB:
+          60000000-60010000  64 KiB  /tmp/tileB (deleted)  appeared between 2027-01-07T10:00:00.000Z and 2027-01-07T11:00:00.000Z (sample 2)
+
+        """,
+    }
+
+    expect run_command("fit rec 2G --lasting 90s") == CommandResult {
+      stdout: """
+        Sample:       2, at 2027-01-07T11:00:00.000Z
+        Range:        2.99 GiB at 00010000-c0000000
+        Free:         2.87 GiB in 2 gaps
+        Passing:      64 KiB, counted as free
+        Largest gap:  2.74 GiB at 10000000-bfedf000
+
+        The buffers would fit once the passing mappings are gone.
+          buffer 1  10000000-90000000  2 GiB
+
+        """,
+    }
+  })
+}
+
+test "scratch files that follow one another are passing, until one of them stays" with scenarios {
+  with_tool(() => {
+    write_file(
+      "rec",
+      [
+        first_line(),
+        line_at(30s, [scratch("A")]),
+        line_at(60s, [scratch("B")], [tile_span]),
+        line_at(90s, [scratch("C")], [tile_span]),
+        line_at(120s, [scratch("D")], [tile_span]),
+        line_at(150s),
+        line_at(180s),
+      ].join(""),
+    )
+
+    expect run_command("history rec 2G --lasting 1m") == CommandResult {
+      stdout: """
+        sample  time                      mappings         free  largest gap  buffers
+             1  2027-01-07T10:00:00.000Z         3     2.87 GiB     2.74 GiB  would fit at 10000000-90000000
+             7  2027-01-07T10:03:00.000Z         4     2.87 GiB     1.49 GiB  don't fit
+
+        Sample:       7, at 2027-01-07T10:03:00.000Z
+        Range:        2.99 GiB at 00010000-c0000000
+        Free:         2.87 GiB in 3 gaps
+        Passing:      0 B, counted as free
+        Largest gap:  1.49 GiB at 60010000-bfedf000
+
+        The buffers last fitted in sample 1, at 2027-01-07T10:00:00.000Z.
+          buffer 1  10000000-90000000  2 GiB
+
+        Removing 1 mapping would open 2.74 GiB at 10000000-bfedf000.
+
+        In the way of 2.74 GiB:
+          60000000-60010000  64 KiB  /tmp/tileD (deleted)  appeared between 2027-01-07T10:01:30.000Z and 2027-01-07T10:02:00.000Z (sample 5)
+
+        """,
+    }
+  })
+}
+
+test "a file that's renamed and deleted keeps its date, but one that's made again doesn't"
+    with scenarios {
+  lens = "a0000000-a0010000"
+  with_tool(() => {
+    made_again = of_file("60000000-60020000", 7, "/tmp/tileA")
+    protected = of_file(lens, 11, "/opt/lens.old (deleted)", access: "r--p")
+    write_file(
+      "rec",
+      [
+        first_line([scratch("A")]),
+        line_at(30s, [of_file(lens, 11, "/opt/lens.so", access: "r-xp")]),
+        line_at(60s, [of_file(lens, 11, "/opt/lens.old", access: "r-xp")], [lens]),
+        line_at(90s, [of_file(lens, 11, "/opt/lens.old (deleted)", access: "r-xp")], [lens]),
+        line_at(120s, [made_again, protected], [tile_span, lens]),
+      ].join(""),
+    )
+
+    expect run_command("blockers rec") == CommandResult {
+      stdout: """
+        Sample:       5, at 2027-01-07T10:02:00.000Z
+        Range:        2.99 GiB at 00010000-c0000000
+        Free:         2.87 GiB in 4 gaps
+        Largest gap:  1.25 GiB at 10000000-60000000
+
+        Removing 1 mapping would open 2.25 GiB at 10000000-a0000000.
+        Removing 2 mappings would open 2.74 GiB at 10000000-bfedf000.
+
+        In the way of 2.74 GiB:
+          60000000-60020000  128 KiB  /tmp/tileA               appeared between 2027-01-07T10:01:30.000Z and 2027-01-07T10:02:00.000Z (sample 5)
+          a0000000-a0010000   64 KiB  /opt/lens.old (deleted)  appeared between 2027-01-07T10:00:00.000Z and 2027-01-07T10:00:30.000Z (sample 2)
+
+        """,
+    }
+  })
+}
