@@ -46,11 +46,26 @@ spec fn holds(map: MemoryMap, address: Int, file: FileId?) -> Bool {
   any mapping in map.mappings { mapping.span.has(address) and mapping.file == file }
 }
 
-// Says that every sample from this one on had that file there, and the one before it didn't.
+// Says that a deleted file had this address, and that another path has it in the next map.
+spec fn is_replaced(address: Int, before: MemoryMap, after: MemoryMap) -> Bool {
+  any deleted in before.mappings {
+    deleted.span.has(address)
+      and deleted.file is not none
+      and deleted.name.ends_with(" (deleted)")
+      and any other in after.mappings { other.span.has(address) and other.name != deleted.name }
+  }
+}
+
+// Says that every sample from this one on had that same file there, and the one before it didn't.
 spec fn has_held_since(tick: Tick, address: Int, file: FileId?, seen: [Seen]) -> Bool {
   is_tick_of(tick, seen)
     and (every i in tick.number - 1..seen.size { holds(seen[i].map, address, file) })
-    and (tick.number == 1 or not holds(seen[tick.number - 2].map, address, file))
+    and (every i in tick.number..seen.size {
+      not is_replaced(address, seen[i - 1].map, seen[i].map)
+    })
+    and (tick.number == 1
+      or not holds(seen[tick.number - 2].map, address, file)
+      or is_replaced(address, seen[tick.number - 2].map, seen[tick.number - 1].map))
 }
 
 // Says that whatever is now at this address appeared in that sample.
@@ -163,6 +178,15 @@ pub fn Ages.of(self, span: Span) -> Age? {
       if appeared_in(tick, address, @seen) {
         result is some(age) and age.oldest.number <= tick.number <= age.newest.number
       }
+    }
+  }
+
+  // What has taken a deleted file's place under another path is never dated from before it did.
+  claim every i in 1..@seen.size {
+    if every address in span.start..span.end {
+      is_replaced(address, @seen[i - 1].map, @seen[i].map)
+    } {
+      result is none or (result is some(age) and age.oldest.number > i)
     }
   }
 

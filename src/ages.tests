@@ -1,5 +1,6 @@
-import ./fixtures { Piece, generated_map, map_of, mapping_of, page, pages }
+import ./fixtures { Few, Piece, generated_map, map_of, mapping_of, page, pages, scratch_file }
 import ./maps { Mapping }
+import ./model
 
 fn second(number: Int) -> Moment { Moment.from_seconds(number) }
 
@@ -17,17 +18,6 @@ fn ages_after(samples: [MemoryMap]) -> Ages {
   ages
 }
 
-// The model goes back through the samples, for as long as the address has had the same thing.
-fn first_sample_with(samples: [MemoryMap], address: Int, file: FileId?) -> Int {
-  var number = samples.size
-  while number > 1
-      and samples[number - 2].mappings.any(m => m.span.has(address) and m.file == file) {
-    number -= 1
-  }
-
-  number
-}
-
 test "agrees with looking back at each page" (pieces: List<List<Piece>>) {
   samples = pieces.map(sample => generated_map(sample.first_items(8)))
   ages = ages_after(samples)
@@ -35,12 +25,26 @@ test "agrees with looking back at each page" (pieces: List<List<Piece>>) {
   for mapping in last.mappings {
     var numbers = List<Int>()
     for address in mapping.span.start..mapping.span.end by page {
-      numbers.push(first_sample_with(samples, address, mapping.file))
+      numbers.push(model.first_sample_with(samples, address))
     }
 
     numbers.sort()
     expect ages.of(mapping.span)
       == Age { oldest: tick_of(numbers[0]), newest: tick_of(numbers[numbers.size - 1]) }
+  }
+}
+
+test "a file keeps its date under any new name, unless its old one was a deleted file's" (
+  steps: List<(Few, Bool)>,
+) {
+  names = ["/a", "/b", "/a (deleted)", "/b (deleted)", "/a (deleted)/a", "/a(deleted)", "/c"]
+  samples = steps.map(((name, is_wide)) => {
+    map_of([scratch_file(pages(1, if is_wide { 3 } else { 2 }), names[name])])
+  })
+
+  for count in 1..=samples.size {
+    expect ages_after(samples[..count]).of(pages(1, 2))?.oldest
+      == tick_of(model.first_sample_with(samples[..count], page))
   }
 }
 

@@ -6,7 +6,7 @@ type Page = free | fixed | removable(Int)
 fn model_pages(pieces: [Piece], is_library_fixed: Bool) -> List<Page> {
   var cells = List<Page>(), number = 0
   for i, piece in pieces {
-    is_file = piece.kind is :library | :plugin
+    is_file = piece.kind is :library | :plugin | :scratch_a | :scratch_b
     if not (is_file and i > 0 and piece.gap == 0 and pieces[i - 1].kind == piece.kind) {
       number += 1
     }

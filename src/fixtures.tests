@@ -9,7 +9,8 @@ pub type Few = Int where 0 <= it <= 6
 // A generated mapping, and the gap before it, both in pages.
 pub data Piece { gap: Few, extra_pages: Few, kind: Kind }
 
-pub type Kind = anonymous | library | plugin | heap
+// The two scratch files have been deleted, and have the same inode.
+pub type Kind = anonymous | library | plugin | heap | scratch_a | scratch_b
 
 pub fn pages(start: Int, end: Int) -> Span { Span { start: start * page, end: end * page } }
 
@@ -25,7 +26,13 @@ pub fn mapping_of(span: Span, kind: Kind) -> Mapping {
     :library => Mapping { span, file: FileId { device: "08:01", inode: 1 }, name: "/lib/libc.so" }
     :plugin => Mapping { span, file: FileId { device: "08:01", inode: 2 }, name: "/opt/lens.so" }
     :heap => Mapping { span, name: "[heap]" }
+    :scratch_a => scratch_file(span, "/tmp/a (deleted)")
+    :scratch_b => scratch_file(span, "/tmp/b (deleted)")
   }
+}
+
+pub fn scratch_file(span: Span, name: Str) -> Mapping {
+  Mapping { span, file: FileId { device: "08:01", inode: 3 }, name }
 }
 
 // Lays the pieces out from address 0 upward.

@@ -1,18 +1,27 @@
-// Slow, plain versions of --lasting and --movable, which follow the rules' words.
+// Slow, plain versions of the dates, --lasting and --movable, which follow the rules' words.
 import ./fixtures { map_of, page }
 import ./maps { Mapping, MemoryMap }
 import ./marks { Mark }
 import ./process { Sample }
 import ./spans { Span }
 
-fn is_passing(samples: [Sample], mapping: Mapping, address: Int, duration: Duration) -> Bool {
-  var first = samples.size - 1
-  while first > 0
-      and samples[first - 1].map.mappings.any(m => m.span.has(address) and m.file == mapping.file) {
-    first -= 1
+// Returns the number of the sample in which what's at this address appeared. It goes back through
+// the samples, for as long as the address has had the same thing.
+pub fn first_sample_with(samples: [MemoryMap], address: Int) -> Int {
+  here = samples.map(map => map.mappings.first_where(m => m.span.has(address)).map(m => copy m))
+  var number = samples.size
+  while number > 1 and here[number - 2] is some(earlier) and here[number - 1] is some(later) {
+    was_deleted = earlier.file is not none and earlier.name.ends_with(" (deleted)")
+    if later.file != earlier.file or (was_deleted and later.name != earlier.name) { break }
+    number -= 1
   }
 
-  first > 0 and samples[samples.size - 1].at - samples[first].at < duration
+  number
+}
+
+fn is_passing(samples: [Sample], address: Int, duration: Duration) -> Bool {
+  first = first_sample_with(samples.map(sample => sample.map), address)
+  first > 1 and samples[samples.size - 1].at - samples[first - 1].at < duration
 }
 
 fn is_fixed(mapping: Mapping, sample: Sample, given: [Mark]) -> Bool {
@@ -30,7 +39,7 @@ pub fn lasting_map(samples: [Sample], duration: Duration, given: [Mark]) -> Memo
     stays = is_fixed(mapping, sample, given)
     var is_in_part = false
     for address in mapping.span.start..mapping.span.end by page {
-      lasts = stays or not is_passing(samples, mapping, address, duration)
+      lasts = stays or not is_passing(samples, address, duration)
       if lasts {
         start = if is_in_part and parts.pop() is some(part) { part.span.start } else { address }
         parts.push(Mapping { ..mapping, span: Span { start, end: address + page } })
@@ -61,5 +70,6 @@ pub fn unmarked(map: MemoryMap, names: [Text], addresses: [Int]) -> List<Mapping
 fn are_one(a: Mapping, b: Mapping) -> Bool {
   a.file is not none
     and a.file == b.file
+    and a.name == b.name
     and (a.span.end == b.span.start or b.span.end == a.span.start)
 }
