@@ -27,6 +27,7 @@
 16. Without `--movable`, any mapping that isn't fixed may be suggested.
 17. I'm never answered from a recording whose first sample has no [stack] without a warning.
 18. A watch whose recording was emptied or shortened never exits with 0.
+19. A file that takes a deleted one's place under another path never gets its date.
 
 ## Other rules
 - The megabyte below the stack isn't free, since Linux keeps it clear, and `map` shows it apart from

@@ -146,6 +146,11 @@ it's undecided.
 ## What it can't see
 - A change that's undone between two samples. So anonymous memory that's freed and mapped again in
   that time keeps its old date, and a mapping that takes a freed image's addresses gets the image's.
+- Every new file that gets a deleted one's addresses and inode. If a file's name ends with
+  ` (deleted)` in one sample, another path at those addresses in the next is a new file. Any other
+  renaming, a deletion or a change of access keeps the date. So a new file is still missed if it
+  shows the same name, or if the old one wasn't seen deleted. And renaming a deleted file's folder
+  restarts its date.
 - That both reads of a sample were torn in the same way, since it never pauses the process. A
   mapping that's moved back and forth nonstop is often missing from the map, or in it twice.
   `kill -STOP` the process to be sure.
@@ -189,9 +194,9 @@ the megabyte below the stack, or just the part of it above the next mapping down
   it's a process's or a file's. A pipe is read once, and telling one from a file is only tested.
 - **Dates.** An address dates from the first of the unbroken run of samples in which it has held
   the same file, or anonymous memory. A mapping gets its oldest address's date, with the times of
-  that sample and the one before. Files are told apart by device and inode, and not by name, so a
-  new file that takes a deleted one's inode and addresses gets its date too. That a sample's time is
-  between its two reads is only tested.
+  that sample and the one before. Files are told apart by device and inode, but one that takes a
+  deleted file's addresses under another path never gets its date. That a sample's time is between
+  its two reads is only tested.
 - **Lasting mappings.** With `--lasting`, verdicts and advice are for just the lasting parts of the
   map, going by those dates. So no lasting or fixed address is counted as free, and no passing one
   is named for removal. Without it, they're for the whole map. A fit that counts on passing

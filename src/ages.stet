@@ -11,7 +11,12 @@ import ./spans { Span }
 pub data Tick { number: Int, at: Moment, previous_at: Moment? }
 
 // Addresses that have had the same file, or anonymous memory, in every sample since that one.
-data Stay { span: Span, file: FileId?, since: Tick }
+data Stay { span: Span, file: FileId?, deleted_name: Text?, since: Tick }
+
+// A deleted file can't be renamed, so another path is another file, even if it has the same inode.
+fn Stay.goes_on_in(self, mapping: Mapping) -> Bool {
+  @file == mapping.file and (@deleted_name is none or @deleted_name == mapping.name)
+}
 
 // When the oldest and the newest parts of a mapping appeared.
 pub data Age { oldest: Tick, newest: Tick }
@@ -129,24 +134,26 @@ fn date_mapping(
     invariant dated_end == mapping.span.start
       or (index > 0 and dated_end <= earlier[index - 1].span.end)
     invariant every i in 0..index {
-      if earlier[i].file == mapping.file { min(earlier[i].span.end, mapping.span.end) <= dated_end }
+      if earlier[i].goes_on_in(mapping) { min(earlier[i].span.end, mapping.span.end) <= dated_end }
     }
 
-    if stay.file != mapping.file { continue }
+    if not stay.goes_on_in(mapping) { continue }
     start = max(stay.span.start, mapping.span.start)
     end = min(stay.span.end, mapping.span.end)
     proof part_is_new(dated_end, start, mapping, before, now, sample)
-    add_stay(edit stays, dated_end, start, mapping.file, now)
-    add_stay(edit stays, start, end, mapping.file, stay.since)
+    add_stay(edit stays, dated_end, start, mapping, now)
+    add_stay(edit stays, start, end, mapping, stay.since)
     dated_end = end
   }
 
   proof part_is_new(dated_end, mapping.span.end, mapping, before, now, sample)
-  add_stay(edit stays, dated_end, mapping.span.end, mapping.file, now)
+  add_stay(edit stays, dated_end, mapping.span.end, mapping, now)
 }
 
-fn add_stay(edit stays: List<Stay>, start: Int, end: Int, file: FileId?, since: Tick) {
-  if start < end { stays.push(Stay { span: Span { start, end }, file, since }) }
+fn add_stay(edit stays: List<Stay>, start: Int, end: Int, mapping: Mapping, since: Tick) {
+  if start >= end { return }
+  deleted_name: Text? = if mapping.is_of_deleted_file() { mapping.name } else { none }
+  stays.push(Stay { span: Span { start, end }, file: mapping.file, deleted_name, since })
 }
 
 fn overlapping(stays: [Stay], span: Span) -> [Stay] {

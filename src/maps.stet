@@ -23,7 +23,11 @@ pub fn Mapping.has_kernels_label(self) -> Bool {
 // Returns false for pages that the kernel only lends the process, such as [vdso] and [vectors].
 pub fn Mapping.is_own(self) -> Bool { @is_stack() or @name == "[heap]" or not @has_kernels_label() }
 
-// Identifies a file even after it has been renamed or deleted.
+pub fn Mapping.is_of_deleted_file(self) -> Bool {
+  @file is not none and @name.ends_with(" (deleted)")
+}
+
+// Identifies a file even after it has been renamed. Once it's deleted, another may get its inode.
 pub data FileId { device: Text, inode: u64 }
 
 pub type MemoryMap { pub readonly mappings: List<Mapping> = [] }

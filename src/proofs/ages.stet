@@ -43,7 +43,7 @@ proof fn part_is_new(
   require sample.map.mappings.has(mapping), mapping.span.start <= start <= end <= mapping.span.end
   require now.number == before.seen.size + 1, is_tick_of(now, before.seen + [sample])
   require every stay in before.stays {
-    if stay.file == mapping.file {
+    if stay.goes_on_in(mapping) {
       start == end or stay.span.end <= start or end <= stay.span.start
     }
   }
