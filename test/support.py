@@ -1,5 +1,8 @@
 """What the scripts share: the built program, and a 32-bit process that does as it's told."""
+import datetime
+import json
 import os
+import resource
 import struct
 import subprocess
 import sys
@@ -21,6 +24,46 @@ def room(*arguments, code=0):
 def span(text):
     start, end = text.split("-")
     return int(start, 16), int(end, 16)
+
+
+def room_within(seconds, *arguments):
+    """Like `room`, with a limit on CPU time, which other scripts don't use up. Returns that too."""
+    before = sum(resource.getrusage(resource.RUSAGE_CHILDREN)[:2])
+    done = subprocess.run(
+        [PROGRAM, *map(str, arguments)],
+        capture_output=True,
+        text=True,
+        preexec_fn=lambda: resource.setrlimit(resource.RLIMIT_CPU, (seconds, seconds)),
+    )
+    used = sum(resource.getrusage(resource.RUSAGE_CHILDREN)[:2]) - before
+    print(f"{used:5.2f} s  {' '.join(map(str, arguments))}")
+    assert done.returncode == 0 and not done.stderr, (arguments, used, done.returncode, done.stderr)
+    return done.stdout.splitlines(), used
+
+
+def mapping(start, end, name="", inode=None):
+    file = {"file": {"device": "08:01", "inode": inode}} if inode else {}
+    return {"span": f"{start:08x}-{end:08x}", "access": "rw-p", **file, "name": name}
+
+
+def write_recording(name, count, changing, staying=()):
+    """Writes samples a second apart. Each has the program, the stack and `changing(index)`."""
+    code = mapping(0x08048000, 0x08148000, "/opt/convert", inode=10)
+    first = [code, *staying, mapping(0xFF7E2000, 0xFF803000, "[stack]")]
+    before = []
+    with open(name, "w") as file:
+        for index in range(count):
+            now = sorted(changing(index), key=lambda each: each["span"])
+            added = [each for each in now if each not in before] + (first if index == 0 else [])
+            at = datetime.datetime(2027, 1, 7, 10) + datetime.timedelta(seconds=index)
+            entry = {
+                "at": at.isoformat() + "Z",
+                "code_address": 0x08048000,
+                "removed": [each["span"] for each in before if each not in now],
+                "added": sorted(added, key=lambda each: each["span"]),
+            }
+            print(json.dumps(entry), file=file)
+            before = now
 
 
 class Converter:
