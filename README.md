@@ -240,7 +240,7 @@ With 65,000 mappings, a command takes about 0.2 s, and 0.4 s more for each thous
 | fit, packing | Whether buffers fit, and the search for a way |
 | marks, blockers | Which mappings are fixed or movable, and which to suggest |
 | steady, process, watch | Reading a map that may be changing, and samples of a running process |
-| ages, recording, sources | When addresses came into use, and saving and replaying samples |
+| ages, dates, recording, sources | When addresses came into use, and saving and replaying samples |
 | lasting, sightings | Which addresses are only passing, and when buffers last really fitted |
 | options, main, report, timeline | The command line and the output |
 | proofs/ | The lemmas behind the claims of packing, blockers, ages, lasting and recording |

@@ -2,21 +2,9 @@
 //
 // It follows addresses and not mappings, because Linux merges and splits those. A small mapping
 // that was made next to an image, and merged with it, keeps its own date when the image has gone.
-part proofs/ages
-
+import ./dates { Dates, Tick }
 import ./maps { FileId, Mapping, MemoryMap }
-import ./spans { Span }
-
-// When a sample was taken. Whatever is new in it appeared after the one before it.
-pub data Tick { number: Int, at: Moment, previous_at: Moment? }
-
-// Addresses that have had the same file, or anonymous memory, in every sample since that one.
-data Stay { span: Span, file: FileId?, deleted_name: Text?, since: Tick }
-
-// A deleted file can't be renamed, so another path is another file, even if it has the same inode.
-fn Stay.goes_on_in(self, mapping: Mapping) -> Bool {
-  @file == mapping.file and (@deleted_name is none or @deleted_name == mapping.name)
-}
+import ./spans { Span, is_among }
 
 // When the oldest and the newest parts of a mapping appeared.
 pub data Age { oldest: Tick, newest: Tick }
@@ -25,18 +13,23 @@ pub data Age { oldest: Tick, newest: Tick }
 pub data Seen { at: Moment, map: MemoryMap }
 
 pub type Ages {
-  stays: List<Stay> = [],
+  dates: Dates? = none,  // The dates of addresses that aren't mapped mean nothing.
   pub readonly latest: Tick? = none,
   pub readonly seen: ProofOnly<List<Seen>> = proof_only([]),  // This has every sample so far.
 }
   claim @seen.size == (@latest?.number else 0)
   claim if @latest is some(tick) { is_tick_of(tick, @seen) }
-  // The stays date every address that's in the latest sample, and date it rightly.
-  claim is_in_order(@stays)
-  claim every stay in @stays { is_dated(stay, @seen) }
-  claim every mapping in latest_map(@seen).mappings {
-    covers(@stays, mapping.span.start, mapping.span.end)
+  claim (@dates is none) == (@latest is none)
+  // Every address that's in the latest sample is dated rightly.
+  claim if @dates is some(known) { is_dated(known, @seen) }
+
+spec fn is_dated(dates: Dates, seen: [Seen]) -> Bool {
+  every mapping in latest_map(seen).mappings {
+    every address in mapping.span.start..mapping.span.end {
+      has_held_since(dates.at(address), address, mapping.file, seen)
+    }
   }
+}
 
 pub spec fn latest_map(seen: [Seen]) -> MemoryMap { seen.last()?.map else MemoryMap() }
 
@@ -84,6 +77,7 @@ pub fn Ages.new() -> Ages { Ages {} }
 
 // Counts a sample whose map is the same as the last one's.
 pub fn Ages.tick(edit self, at: Moment) {
+  require @latest is not none
   claim @seen == old @seen + [Seen { at, map: latest_map(old @seen) }]
 
   spec sample = Seen { at, map: latest_map(@seen) }
@@ -95,82 +89,69 @@ fn tick_after(latest: Tick?, at: Moment) -> Tick {
   Tick { number: (latest?.number else 0) + 1, at, previous_at: latest?.at }
 }
 
-// Counts a sample, and dates whatever is new in its map.
-pub fn Ages.observe(edit self, at: Moment, map: MemoryMap) {
+// Says that these spans have each address that's new in `after`, and none that it has kept.
+pub spec fn are_new(spans: [Span], before: MemoryMap, after: MemoryMap) -> Bool {
+  every mapping in after.mappings {
+    every address in mapping.span.start..mapping.span.end {
+      is_among(address, spans)
+        == (not holds(before, address, mapping.file) or is_replaced(address, before, after))
+    }
+  }
+}
+
+// Returns the addresses at which these mappings are new. It takes in the gap below each, so that
+// many mappings which come at once make one span.
+pub fn new_spans(before: MemoryMap, added: [Mapping]) -> List<Span> {
+  claim every after: MemoryMap {
+    if (every mapping in added { after.mappings.has(mapping) })
+        and every mapping in after.mappings { added.has(mapping) or before.mappings.has(mapping) } {
+      are_new(result, before, after)
+    }
+  }
+
+  var new = List<Span>()
+  for mapping in added { add_new(edit new, before, mapping) }
+  new
+}
+
+fn add_new(edit new: List<Span>, before: MemoryMap, mapping: Mapping) {
+  (first, end) = before.overlapping(mapping.span)
+  earlier = before.mappings[first..end]
+  var start = if earlier.first() is some(lowest) and lowest.span.start <= mapping.span.start {
+    mapping.span.start
+  } else {
+    before.mappings.get(first - 1)?.span.end else 0
+  }
+
+  for kept in earlier {
+    if not kept.goes_on_as(mapping) { continue }
+    spans.add(edit new, start, kept.span.start)
+    start = kept.span.end
+  }
+
+  spans.add(edit new, start, mapping.span.end)
+}
+
+// Counts a sample, and dates the addresses that are new in its map.
+pub fn Ages.observe(edit self, at: Moment, map: ProofOnly<MemoryMap>, new: [Span]) {
+  proved require are_new(new, latest_map(@seen), map)
   claim @seen == old @seen + [Seen { at, map }]
 
   now = tick_after(@latest, at)
-  spec sample = Seen { at, map }
-  var stays = List<Stay>()
-  for mapping in map.mappings {
-    date_mapping(edit stays, mapping, self, now, proof_only(sample))
+  if edit @dates is some(known) {
+    for span in new { known.set(span, now) }
+  } else {
+    @dates = Dates(now)
   }
 
-  @stays = stays
   @latest = now
-  @seen = proof_only(@seen + [sample])
+  @seen = proof_only(@seen + [Seen { at, map }])
 }
 
-// Adds stays for one of a new sample's mappings. Its parts that `before` had keep their dates.
-fn date_mapping(
-  edit stays: List<Stay>,
-  mapping: Mapping,
-  before: Ages,
-  now: Tick,
-  sample: ProofOnly<Seen>,
-) {
-  proved require sample.map.mappings.has(mapping)
-  proved require now.number == before.seen.size + 1 and is_tick_of(now, before.seen + [sample])
-  proved require is_in_order(stays) and every stay in stays { stay.span.end <= mapping.span.start }
-  claim is_extended(stays, old stays, mapping.span.start, mapping.span.end, before.seen + [sample])
-
-  spec seen = before.seen + [sample]
-  earlier = overlapping(before.stays, mapping.span)
-  var dated_end = mapping.span.start
-  for index, stay in earlier {
-    // The mapping is dated up to dated_end, which is past each earlier stay of the same file.
-    invariant mapping.span.start <= dated_end <= mapping.span.end
-    invariant is_extended(stays, old stays, mapping.span.start, dated_end, seen)
-    invariant dated_end == mapping.span.start
-      or (index > 0 and dated_end <= earlier[index - 1].span.end)
-    invariant every i in 0..index {
-      if earlier[i].goes_on_in(mapping) { min(earlier[i].span.end, mapping.span.end) <= dated_end }
-    }
-
-    if not stay.goes_on_in(mapping) { continue }
-    start = max(stay.span.start, mapping.span.start)
-    end = min(stay.span.end, mapping.span.end)
-    proof part_is_new(dated_end, start, mapping, before, now, sample)
-    add_stay(edit stays, dated_end, start, mapping, now)
-    add_stay(edit stays, start, end, mapping, stay.since)
-    dated_end = end
-  }
-
-  proof part_is_new(dated_end, mapping.span.end, mapping, before, now, sample)
-  add_stay(edit stays, dated_end, mapping.span.end, mapping, now)
-}
-
-fn add_stay(edit stays: List<Stay>, start: Int, end: Int, mapping: Mapping, since: Tick) {
-  if start >= end { return }
-  deleted_name: Text? = if mapping.is_of_deleted_file() { mapping.name } else { none }
-  stays.push(Stay { span: Span { start, end }, file: mapping.file, deleted_name, since })
-}
-
-fn overlapping(stays: [Stay], span: Span) -> [Stay] {
-  proved require is_in_order(stays)
-  claim is_in_order(result)
-  claim every stay in result { stays.has(stay) and stay.span.overlaps(span) }
-  claim every stay in stays {
-    if stay.span.overlaps(span) { result.has(stay) }
-  }
-
-  first = stays.partition_point(stay => stay.span.end <= span.start)
-  end = stays.partition_point(stay => stay.span.start < span.end)
-  stays[first..end]
-}
-
-// Returns none if the latest sample had nothing at these addresses, or there has been no sample.
-pub fn Ages.of(self, span: Span) -> Age? {
+// Takes the latest sample's map. Returns none if that has nothing at these addresses, or there has
+// been no sample.
+pub fn Ages.of(self, span: Span, map: MemoryMap) -> Age? {
+  proved require @latest is none or map == latest_map(@seen)
   claim (result is not none)
     == any mapping in latest_map(@seen).mappings { mapping.span.overlaps(span) }
 
@@ -197,10 +178,11 @@ pub fn Ages.of(self, span: Span) -> Age? {
     }
   }
 
-  proof stays_date_the_span(self, span)
+  known = try @dates
+  (first, end) = map.overlapping(span)
+  ticks = map.mappings[first..end].flat_map(mapping => known.within(mapping.span.shared_with(span)))
 
   // Samples are compared by number, since the clock may have been set back between them.
-  ticks = overlapping(@stays, span).map(stay => stay.since)
   Age {
     oldest: try ticks.min_by(tick => tick.number),
     newest: try ticks.max_by(tick => tick.number),
@@ -216,16 +198,16 @@ pub spec fn is_young(address: Int, duration: Duration, seen: [Seen]) -> Bool {
   }
 }
 
-// Returns the addresses that appeared less than this long before the latest sample, in order. Those
-// that were in the first sample are left out, since nobody knows how old they are.
+// Returns the addresses that appeared less than this long before the latest sample, in order, and
+// perhaps some that aren't mapped. Those that were in the first sample are left out.
 pub fn Ages.younger_than(self, duration: Duration) -> List<Span> {
-  claim spans.is_in_order(result)
-  claim every address: Int {
-    spans.is_among(address, result) == is_young(address, duration, @seen)
+  claim spans.are_apart(result)
+  claim every mapping in latest_map(@seen).mappings {
+    every address in mapping.span.start..mapping.span.end {
+      is_among(address, result) == is_young(address, duration, @seen)
+    }
   }
 
   now = @latest else return []
-  @stays.filter_map(stay => {
-    if stay.since.number > 1 and now.at - stay.since.at < duration { some(stay.span) } else { none }
-  })
+  (@dates else panic("a sample has dates")).young(now.at, duration)
 }

@@ -235,7 +235,7 @@ fn show_advice(given: Options, snapshot: Snapshot, view: View, edit warned: Warn
   range = given.range_for(snapshot.map, edit warned)
   advice = blockers.advise(view.map(), range, all_marks(given, snapshot), given.removals)
   is_movable_only = not given.movable.is_empty()
-  io.write_stdout("\n" + report.advice(advice, given.removals, is_movable_only, snapshot.ages))
+  io.write_stdout("\n" + report.advice(advice, given.removals, is_movable_only, snapshot))
 }
 
 fn run_watch(

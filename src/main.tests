@@ -1891,3 +1891,51 @@ test "a file that's renamed and deleted keeps its date, but one that's made agai
     }
   })
 }
+
+// Returns a recording in which the tile comes, grows four times, and then has these addresses.
+fn leak_recording(last: Str) -> Text {
+  spans = List.filled_by(5, i => "60000000-{(0x60010000 + i * 0x4000).hex(8)}") + ["{last}"]
+  var text = first_line() + line_at(30s, [anonymous(spans[0])])
+  for i in 1..spans.size {
+    text.add(line_at(30s * (i + 1), [anonymous(spans[i])], [spans[i - 1]]))
+  }
+
+  text
+}
+
+test "each part of a leak keeps its own date" with scenarios {
+  with_tool(() => {
+    write_file("rec", leak_recording(last: "60000000-60024000"))
+    expect run_command("blockers rec --lasting 1m") == CommandResult {
+      stdout: """
+        Sample:       7, at 2027-01-07T10:03:00.000Z
+        Range:        2.99 GiB at 00010000-c0000000
+        Free:         2.87 GiB in 3 gaps
+        Passing:      32 KiB, counted as free
+        Largest gap:  1.49 GiB at 6001c000-bfedf000
+
+        Removing 1 mapping would open 2.74 GiB at 10000000-bfedf000.
+
+        In the way of 2.74 GiB:
+          60000000-6001c000  112 KiB  (anonymous)  appeared between 2027-01-07T10:00:00.000Z and 2027-01-07T10:00:30.000Z (sample 2), last grew in sample 5
+
+        """,
+    }
+
+    write_file("rec", leak_recording(last: "60010000-60018000"))
+    expect run_command("blockers rec") == CommandResult {
+      stdout: """
+        Sample:       7, at 2027-01-07T10:03:00.000Z
+        Range:        2.99 GiB at 00010000-c0000000
+        Free:         2.87 GiB in 3 gaps
+        Largest gap:  1.49 GiB at 60018000-bfedf000
+
+        Removing 1 mapping would open 2.74 GiB at 10000000-bfedf000.
+
+        In the way of 2.74 GiB:
+          60010000-60018000  32 KiB  (anonymous)  appeared between 2027-01-07T10:00:30.000Z and 2027-01-07T10:01:00.000Z (sample 3), last grew in sample 4
+
+        """,
+    }
+  })
+}

@@ -23,8 +23,11 @@ pub fn Mapping.has_kernels_label(self) -> Bool {
 // Returns false for pages that the kernel only lends the process, such as [vdso] and [vectors].
 pub fn Mapping.is_own(self) -> Bool { @is_stack() or @name == "[heap]" or not @has_kernels_label() }
 
-pub fn Mapping.is_of_deleted_file(self) -> Bool {
-  @file is not none and @name.ends_with(" (deleted)")
+// Says whether a mapping in the next sample is of the same file, or anonymous memory too. A deleted
+// file can't be renamed, so another path is another file, even if it has the same inode.
+pub fn Mapping.goes_on_as(self, later: Mapping) -> Bool {
+  @file == later.file
+    and (@file is none or not @name.ends_with(" (deleted)") or @name == later.name)
 }
 
 // Identifies a file even after it has been renamed. Once it's deleted, another may get its inode.
@@ -46,6 +49,19 @@ pub fn MemoryMap.push(edit self, take mapping: Mapping) -> Bool {
   if @mappings.last() is some(last) and last.span.end > mapping.span.start { return false }
   @mappings.push(mapping)
   true
+}
+
+// Returns the index of the first mapping that has any of these addresses, and the one past the
+// last.
+pub fn MemoryMap.overlapping(self, span: Span) -> (Int, Int) {
+  claim 0 <= result.0 <= result.1 <= @mappings.size
+  claim every i, mapping in @mappings {
+    (i < result.0) == (mapping.span.end <= span.start)
+      and (i < result.1) == (mapping.span.start < span.end)
+  }
+
+  first = @mappings.partition_point(mapping => mapping.span.end <= span.start)
+  (first, @mappings.partition_point(mapping => mapping.span.start < span.end))
 }
 
 // Returns the map with each file's neighboring mappings as one. A library is mapped in four or five

@@ -8,6 +8,7 @@ import ./layout { Layout }
 import ./maps { Mapping, MemoryMap }
 import ./sightings { Sightings }
 import ./sizes
+import ./sources { Snapshot }
 import ./spans { Span }
 
 // Returns a line for each mapping and gap.
@@ -102,7 +103,7 @@ fn explanation(shortage: Shortage, request: Request, layout: Layout) -> Text {
   }
 }
 
-pub fn advice(found: Advice, max_removals: Int, is_movable_only: Bool, ages: Ages) -> Text {
+pub fn advice(found: Advice, max_removals: Int, is_movable_only: Bool, snapshot: Snapshot) -> Text {
   best = found.openings.last() else {
     if is_movable_only {
       few = max_removals.with_noun("movable mapping", "movable mappings")
@@ -123,12 +124,12 @@ pub fn advice(found: Advice, max_removals: Int, is_movable_only: Bool, ages: Age
   text.add("\nIn the way of {sizes.describe(best.stretch.size())}:\n")
   rows = found.blockers.map(mapping => {
     var row: List<Text> = ["  {mapping.span}", sizes.describe(mapping.span.size()), label(mapping)]
-    if ages.of(mapping.span) is some(age) { row.push(arrival(age)) }
+    if snapshot.ages.of(mapping.span, snapshot.map) is some(age) { row.push(arrival(age)) }
     row
   })
 
   text.add(unicode.format_table(rows, [:left, :right]))
-  if ages.latest is none {
+  if snapshot.ages.latest is none {
     text.add("One map can't say when they appeared, but `room watch` can.\n")
   }
 

@@ -1,5 +1,6 @@
 // Remembers when buffers last really fitted, with every mapping in place.
-import ./ages { Seen, Tick }
+import ./ages { Seen }
+import ./dates { Tick }
 import ./fit { Request, Verdict }
 import ./layout
 import ./sources { Snapshot }

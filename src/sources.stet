@@ -33,9 +33,9 @@ pub fn Snapshot.advance(edit self, take sample: Sample) {
     return
   }
 
+  @ages.observe(sample.at, proof_only(sample.map), ages.new_spans(@map, sample.map.mappings))
   @code_address = sample.code_address
   @map = take sample.map
-  @ages.observe(sample.at, @map)
   @is_repeat = false
 }
 

@@ -25,6 +25,12 @@ pub fn Span.overlaps(self, other: Span) -> Bool {
   @start < other.end and other.start < @end
 }
 
+pub fn Span.shared_with(self, other: Span) -> Span {
+  require @overlaps(other)
+
+  Span { start: max(@start, other.start), end: min(@end, other.end) }
+}
+
 pub spec fn is_in_order(spans: [Span]) -> Bool {
   every j in 0..spans.size {
     every i in 0..j { spans[i].end <= spans[j].start }
@@ -33,6 +39,32 @@ pub spec fn is_in_order(spans: [Span]) -> Bool {
 
 pub spec fn is_among(address: Int, spans: [Span]) -> Bool {
   any span in spans { span.has(address) }
+}
+
+// Says that spans are in order, and that none touches the next.
+pub spec fn are_apart(spans: [Span]) -> Bool {
+  every j in 0..spans.size {
+    every i in 0..j { spans[i].end < spans[j].start }
+  }
+}
+
+// Adds the addresses from `start` to `end`, if there are any, as part of the last span if they can
+// be.
+pub fn add(edit spans: List<Span>, start: Int, end: Int) {
+  claim every address: Int {
+    is_among(address, spans) == (is_among(address, old spans) or start <= address < end)
+  }
+
+  claim if are_apart(old spans) and (every span in old spans { span.end <= start }) {
+    are_apart(spans) and every span in spans { span.end <= max(start, end) }
+  }
+
+  if start >= end { return }
+  if edit spans.last() is some(last) and last.start <= start <= last.end {
+    last = Span { start: last.start, end: max(last.end, end) }
+  } else {
+    spans.push(Span { start, end })
+  }
 }
 
 // A span is written as in /proc/PID/maps, so that the user can search for it there.
