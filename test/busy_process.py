@@ -1,5 +1,7 @@
 #!/usr/bin/env python3
 """Checks that an hour's recording of a large, busy process is read in seconds."""
+import random
+
 from support import PAGE, mapping, room_within, write_recording
 
 HOUR, FIRST, STRIDE = 3600, 0x20000000, 6 * PAGE
@@ -17,3 +19,22 @@ for name, image, largest in [
     lines, _ = room_within(10, "history", name, "100M", "--lasting=90s")
     assert lines.index("") == 2 and "Passing:      128 MiB, counted as free" in lines, lines
     assert "The buffers last fitted in sample 3600, at 2027-01-07T10:59:59.000Z." in lines, lines
+
+# Wherever the changes are, and whether or not they last, a sample may only cost a few passes over
+# the map. These are a sixth as long, and get 3 s.
+rng = random.Random(1)
+files = [mapping(start, start + PAGE, f"/opt/tile{start:x}", inode=start) for start in starts]
+for name, staying, changing in [
+    ("both-ends", pages, lambda i: [[ABOVE], [BELOW]][i % 2]),
+    ("scattered", pages, lambda i: [
+        mapping(start + 2 * PAGE, start + 3 * PAGE) for start in rng.sample(starts, 20)
+    ]),
+    ("leaking", pages, lambda i: [mapping(0xE0000000, 0xE0010000 + i * PAGE)] + [BELOW] * (i % 2)),
+    ("heap", pages, lambda i: [mapping(0x08148000, 0x08150000 + i * PAGE, "[heap]")]),
+    ("staying", pages, lambda i: [ABOVE] * (i // 2 % 2)),
+    ("files", files, lambda i: [BELOW] * (i % 2)),
+]:
+    write_recording(name, HOUR // 6, changing, staying)
+    room_within(3, "blockers", name)
+    for options in [[], ["100M"], ["100M", "1G", "--lasting=1s"], ["100M", "--lasting=90s"]]:
+        room_within(3, "history", name, *options)
