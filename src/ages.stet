@@ -103,10 +103,7 @@ pub spec fn are_new(spans: [Span], before: MemoryMap, after: MemoryMap) -> Bool 
 // many mappings which come at once make one span.
 pub fn new_spans(before: MemoryMap, added: [Mapping]) -> List<Span> {
   claim every after: MemoryMap {
-    if (every mapping in added { after.mappings.has(mapping) })
-        and every mapping in after.mappings { added.has(mapping) or before.mappings.has(mapping) } {
-      are_new(result, before, after)
-    }
+    if maps.has_gained(after, before, added) { are_new(result, before, after) }
   }
 
   var new = List<Span>()

@@ -41,6 +41,14 @@ pub type MemoryMap { pub readonly mappings: List<Mapping> = [] }
 
 pub fn MemoryMap.new() -> MemoryMap { MemoryMap {} }
 
+pub fn MemoryMap.into_mappings(take self) -> List<Mapping> { take @mappings }
+
+// Says that `after` has these mappings, and otherwise only ones that `before` has.
+pub spec fn has_gained(after: MemoryMap, before: MemoryMap, added: [Mapping]) -> Bool {
+  (every mapping in added { after.mappings.has(mapping) })
+    and every mapping in after.mappings { added.has(mapping) or before.mappings.has(mapping) }
+}
+
 // Adds a mapping above all the others, or returns false if it isn't above them.
 pub fn MemoryMap.push(edit self, take mapping: Mapping) -> Bool {
   claim result == (old @mappings).all(earlier => earlier.span.end <= (old mapping).span.start)

@@ -63,15 +63,18 @@ pub fn Entry.changes_nothing(self) -> Bool {
 }
 
 // Returns none if the entry can't have followed that map. No running process has an empty one.
-pub fn Entry.apply(self, before: MemoryMap) -> Sample? {
+pub fn Entry.apply(self, take before: MemoryMap) -> Sample? {
   // It gives back the sample just as it was taken.
   claim every sample: Sample {
-    if describes(self, before, sample) and sample.map.mappings.size > 0 { result == sample }
+    if describes(self, old before, sample) and sample.map.mappings.size > 0 { result == sample }
   }
 
+  claim if result is some(sample) { maps.has_gained(sample.map, old before, @added) }
+
+  spec whole = before
   var map = MemoryMap(), to_remove = @removed[..], to_add = @added[..]
-  for index, mapping in before.mappings {
-    invariant is_on_course(map, to_remove, to_add, index, self, before)
+  for index, mapping in take before.into_mappings() {
+    invariant is_on_course(map, to_remove, to_add, index, self, whole)
 
     if to_remove.first() == mapping.span {
       to_remove = to_remove[1..]
@@ -79,20 +82,20 @@ pub fn Entry.apply(self, before: MemoryMap) -> Sample? {
     }
 
     while to_add.first() is some(added) and added.span.start < mapping.span.start {
-      invariant is_on_course(map, to_remove, to_add, index, self, before)
+      invariant is_on_course(map, to_remove, to_add, index, self, whole)
 
-      proof next_step(map, to_remove, to_add, index, self, before)
+      proof next_step(map, to_remove, to_add, index, self, whole)
       if not map.push(added) { return none }
       to_add = to_add[1..]
     }
 
-    proof next_step(map, to_remove, to_add, index, self, before)
+    proof next_step(map, to_remove, to_add, index, self, whole)
     if not map.push(mapping) { return none }
   }
 
   for index, added in to_add {
     invariant every sample: Sample {
-      if describes(self, before, sample) { sample.map.mappings == map.mappings + to_add[index..] }
+      if describes(self, whole, sample) { sample.map.mappings == map.mappings + to_add[index..] }
     }
 
     if not map.push(added) { return none }

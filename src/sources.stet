@@ -4,7 +4,7 @@ import io
 import ./ages { Ages, Seen }
 import ./maps { MemoryMap }
 import ./process { Pid, Process, Sample }
-import ./recording { Damaged }
+import ./recording { Damaged, Entry }
 import ./spans { Address }
 import ./steady
 
@@ -37,6 +37,16 @@ pub fn Snapshot.advance(edit self, take sample: Sample) {
   @code_address = sample.code_address
   @map = take sample.map
   @is_repeat = false
+}
+
+// Like `advance`, but it only dates what the entry adds, and copies nothing else. Returns none if
+// the entry can't have followed this sample.
+fn Snapshot.after(take self, entry: Entry) -> Snapshot? {
+  new = ages.new_spans(@map, entry.added)
+  var known = take @ages
+  sample = try entry.apply(take @map)
+  known.observe(sample.at, proof_only(sample.map), new)
+  Snapshot { map: sample.map, code_address: sample.code_address, ages: known }
 }
 
 fn Snapshot.repeat(edit self, at: Moment) {
@@ -203,13 +213,12 @@ fn replay<E>(
       }
     }
 
-    // Most samples are like this, and needn't cost a copy of the map.
+    // Most samples are like this, and needn't cost a pass over the map.
     if index > 0 and entry.changes_nothing() and entry.code_address == snapshot.code_address {
       snapshot.repeat(entry.at)
     } else {
-      sample =
-        entry.apply(snapshot.map) else fail unusable(source, "{Damaged { line_number: index + 1 }}")
-      snapshot.advance(sample)
+      snapshot =
+        snapshot.after(entry) else fail unusable(source, "{Damaged { line_number: index + 1 }}")
     }
 
     on_sample(snapshot)
