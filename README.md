@@ -236,7 +236,7 @@ With 65,000 mappings, a command takes about 0.2 s, and 0.4 s more for each thous
 | In src/ | What it has |
 |-|-|
 | spans, sizes, maps | Addresses, sizes and memory maps, and how they're read |
-| layout | The gaps and mappings of a range |
+| layout, gaps | The gaps and mappings of a range |
 | fit, packing | Whether buffers fit, and the search for a way |
 | marks, blockers | Which mappings are fixed or movable, and which to suggest |
 | steady, process, watch | Reading a map that may be changing, and samples of a running process |

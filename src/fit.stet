@@ -1,6 +1,7 @@
 // Decides whether a list of buffers would fit in a map's gaps, and if not, why not.
-import ./layout { Layout }
-import ./maps { Mapping, MemoryMap }
+import ./gaps { Gaps }
+import ./layout
+import ./maps { Mapping }
 import ./packing
 import ./sizes { ByteCount, page_size }
 import ./spans { Span }
@@ -42,7 +43,9 @@ pub spec fn is_safe(places: [Span], request: Request, mappings: [Mapping], range
   }
 }
 
-pub fn decide(map: MemoryMap, range: Span, request: Request) -> Verdict {
+pub fn decide(gaps: Gaps, request: Request) -> Verdict {
+  spec map = gaps.map
+  spec range = gaps.range
   claim if result is :fits(places) { is_safe(places, request, map.mappings, range) }
 
   // There's no way to place buffers that are said not to fit.
@@ -70,20 +73,20 @@ pub fn decide(map: MemoryMap, range: Span, request: Request) -> Verdict {
     }
   }
 
-  space = Layout.of(map, range)
-  gaps = space.gaps()
   needs = request.sizes.map(size => size.round_up(page_size))  // Linux maps whole pages.
-  proof every_way_is_a_packing(map, space, request, gaps, needs)
-  if needs.sum(size => i128(size)) > space.free_size() { return :no_room(:too_little_free) }
-  if needs.max() is some(largest) and not gaps.any(gap => holds(gap, largest, request.alignment)) {
+  smallest = needs.min() else return :fits([])
+  roomy = gaps.spans.filter(gap => gap.size() >= smallest)  // Most gaps are too small to search.
+  proof every_way_is_a_packing(gaps, roomy, request, needs)
+  if needs.sum(size => i128(size)) > gaps.free_size() { return :no_room(:too_little_free) }
+  if needs.max() is some(largest) and not roomy.any(gap => holds(gap, largest, request.alignment)) {
     return :no_room(:no_gap_for(largest))
   }
 
-  match packing.pack(gaps, needs, request.alignment, request.max_steps) {
+  match packing.pack(roomy, needs, request.alignment, request.max_steps) {
     :impossible => {
       // The gap that holds the largest buffer holds any of them.
       prove if needs.max() is some(largest)
-          and gaps.first_where(gap => holds(gap, largest, request.alignment)) is some(gap) {
+          and roomy.first_where(gap => holds(gap, largest, request.alignment)) is some(gap) {
         is_open(
           Span { start: gap.start.round_up(request.alignment), end: gap.end },
           request.alignment,
@@ -97,7 +100,7 @@ pub fn decide(map: MemoryMap, range: Span, request: Request) -> Verdict {
     :out_of_steps => :undecided
     :packed(starts) => {
       places = List.filled_by(needs.size, i => Span { start: starts[i], end: starts[i] + needs[i] })
-      if not is_valid(places, request, space) { panic("the search gave a wrong placement") }
+      if not is_valid(places, request, roomy) { panic("the search gave a wrong placement") }
       :fits(places)
     }
   }
@@ -112,10 +115,10 @@ fn holds(gap: Span, size: Int, alignment: Alignment) -> Bool {
 }
 
 // The search's addresses aren't proved, so they aren't reported until they have passed this.
-fn is_valid(places: [Span], request: Request, space: Layout) -> Bool {
+fn is_valid(places: [Span], request: Request, gaps: [Span]) -> Bool {
   claim if result {
     places.size == request.sizes.size
-      and every i in 0..places.size { is_placed(places, i, request, space) }
+      and every i in 0..places.size { is_placed(places, i, request, gaps) }
   }
 
   if places.size != request.sizes.size { return false }
@@ -124,51 +127,33 @@ fn is_valid(places: [Span], request: Request, space: Layout) -> Bool {
       return false
     }
 
-    if not space.regions.any(region => region.use is :gap and place.is_inside(region.span)) {
-      return false
-    }
-
+    if not gaps.any(gap => place.is_inside(gap)) { return false }
     if places[..i].any(earlier => earlier.overlaps(place)) { return false }
   }
 
   true
 }
 
-spec fn is_placed(places: [Span], i: Int, request: Request, space: Layout) -> Bool {
+spec fn is_placed(places: [Span], i: Int, request: Request, gaps: [Span]) -> Bool {
   places[i].size() >= in_whole_pages(request.sizes[i])
     and places[i].start % request.alignment == 0
-    and (any region in space.regions { region.use is :gap and places[i].is_inside(region.span) })
+    and (any gap in gaps { places[i].is_inside(gap) })
     and every j in 0..i { not places[j].overlaps(places[i]) }
 }
 
-proof fn every_way_is_a_packing(
-  map: MemoryMap,
-  space: Layout,
-  request: Request,
-  gaps: [Span],
-  needs: [Int],
-) {
-  require layout.is_layout_of(space, map)
-  require every region in space.regions {
-    if region.use is :gap { gaps.has(region.span) }
-  }
-
+proof fn every_way_is_a_packing(gaps: Gaps, roomy: [Span], request: Request, needs: [Int]) {
   require needs.size == request.sizes.size
   require every i in 0..needs.size { needs[i] == in_whole_pages(request.sizes[i]) }
-  claim every place: Span {
-    if place.is_inside(space.range) and layout.is_free(place, map.mappings) {
-      any gap in gaps { place.is_inside(gap) }
-    }
-  } by {
-    layout.free_span_is_in_a_gap(place, space, map)
+  require every gap in gaps.spans {
+    if any need in needs { gap.size() >= need } { roomy.has(gap) }
   }
 
   claim every places: List<Span> {
-    if is_safe(places, request, map.mappings, space.range) {
-      packing.is_packing(places, gaps, needs, request.alignment)
-        and needs.sum() <= gaps.sum(gap => gap.size())
+    if is_safe(places, request, gaps.map.mappings, gaps.range) {
+      packing.is_packing(places, roomy, needs, request.alignment)
+        and needs.sum() <= gaps.spans.sum(gap => gap.size())
     }
   } by {
-    packing.packing_takes_gaps(places, gaps, needs, request.alignment)
+    packing.packing_takes_gaps(places, gaps.spans, needs, request.alignment)
   }
 }

@@ -2,7 +2,10 @@ import ./fixtures { map_of, page, pages }
 
 // The gaps are pages 1 to 7 and 9 to 13.
 fn verdict(sizes: List<ByteCount>, alignment: Alignment = page) -> Verdict {
-  decide(map_of([Mapping { span: pages(7, 9) }]), pages(1, 13), Request { sizes, alignment })
+  decide(Gaps.of(map_of([Mapping { span: pages(7, 9) }]), pages(1, 13)), Request {
+    sizes,
+    alignment,
+  })
 }
 
 test "each buffer gets whole pages, in the order that they were given" {
@@ -26,9 +29,9 @@ test "a buffer stays out of the stack's guard, which ends at the next mapping do
   (map, free_pages) =
     each((map_of([stack]), 744), (map_of([Mapping { span: pages(900, 901) }, stack]), 900))
 
-  expect decide(map, pages(0, 1010), Request { sizes: [free_pages * page] })
+  expect decide(Gaps.of(map, pages(0, 1010)), Request { sizes: [free_pages * page] })
     == :fits([pages(0, free_pages)])
-  expect decide(map, pages(0, 1010), Request { sizes: [free_pages * page, 1] })
+  expect decide(Gaps.of(map, pages(0, 1010)), Request { sizes: [free_pages * page, 1] })
     == :no_room(:too_little_free)
 }
 
@@ -39,11 +42,11 @@ test "the largest sizes don't overflow" {
 
 test "the check refuses each kind of wrong placement" {
   request = Request { sizes: [2 * page, page], alignment: 2 * page }
-  space = Layout.of(map_of([Mapping { span: pages(5, 6) }]), pages(0, 9))
-  expect is_valid([pages(0, 2), pages(4, 5)], request, space)
-  expect not is_valid([pages(0, 2)], request, space)
-  expect not is_valid([pages(0, 1), pages(4, 5)], request, space)
-  expect not is_valid([pages(0, 2), pages(3, 4)], request, space)
-  expect not is_valid([pages(4, 6), pages(0, 1)], request, space)
-  expect not is_valid([pages(0, 2), pages(0, 1)], request, space)
+  free = Gaps.of(map_of([Mapping { span: pages(5, 6) }]), pages(0, 9)).spans
+  expect is_valid([pages(0, 2), pages(4, 5)], request, free)
+  expect not is_valid([pages(0, 2)], request, free)
+  expect not is_valid([pages(0, 1), pages(4, 5)], request, free)
+  expect not is_valid([pages(0, 2), pages(3, 4)], request, free)
+  expect not is_valid([pages(4, 6), pages(0, 1)], request, free)
+  expect not is_valid([pages(0, 2), pages(0, 1)], request, free)
 }

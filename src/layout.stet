@@ -137,7 +137,7 @@ pub fn default_range(map: MemoryMap) -> Span? {
 }
 
 pub fn Layout.gaps(self) -> List<Span> {
-  @regions.filter(region => region.use is :gap).map(region => region.span)
+  @regions.filter_map(region => if region.use is :gap { some(region.span) } else { none })
 }
 
 pub fn Layout.free_size(self) -> Int { @gaps().sum(gap => gap.size()) }

@@ -4,6 +4,7 @@ import io
 import system
 import ./blockers
 import ./fit { Request }
+import ./gaps { Gaps }
 import ./lasting { View }
 import ./layout { Layout }
 import ./maps { Mapping }
@@ -78,28 +79,28 @@ fn show_map(given: Options, snapshot: Snapshot, edit warned: Warned) -> u8 {
 fn show_fit(given: Options, snapshot: Snapshot, request: Request, edit warned: Warned) -> u8 {
   // The verdict is on this map, or what lasts of it, and these buffers, and both the report and the
   // exit code follow it.
-  claim before fit.decide(map, range, asked) {
-    lasting.is_view(map, snapshot, given.lasting_rule())
-      and (given.range is none or given.range == range)
+  claim before fit.decide(gaps, asked) {
+    lasting.is_view(gaps.map, snapshot, given.lasting_rule())
+      and (given.range is none or given.range == gaps.range)
       and asked == request
   }
 
   // A fit is only worded as a real one if it's for the whole map.
   claim before report.verdict(shown, _, _, is_lasting) {
-    last fit.decide(map, _, _) returned found
+    last fit.decide(open, _) returned found
       and found == shown
-      and (is_lasting or map == snapshot.map)
+      and (is_lasting or open.map == snapshot.map)
   }
 
   claim if succeeds {
-    last fit.decide(_, _, _) returned found
+    last fit.decide(_, _) returned found
       and (result == 0) == (found is :fits(_))
       and (result == 1) == (found is :no_room(_))
   }
 
   view = view_for(given, snapshot)
   range = given.range_for(snapshot.map, edit warned)
-  verdict = fit.decide(view.map(), range, request)
+  verdict = fit.decide(Gaps.of(view.map(), range), request)
   space = Layout.of(view.map(), range)
   totals = report.totals(space, snapshot.ages, view.passing_size(range))
   io.write_stdout(

@@ -1250,7 +1250,7 @@ test "with --lasting, history agrees with asking the model about each sample" (
     left = model.lasting_map(samples[..index + 1], duration, [])
     space = Layout.of(left, range)
     largest = sizes.describe(space.largest_gap()?.size() else 0)
-    (verdict, addresses) = if fit.decide(left, range, request) is :fits(places) {
+    (verdict, addresses) = if fit.decide(Gaps.of(left, range), request) is :fits(places) {
       ("would fit", " at {places[0]}, {places[1]}")
     } else {
       ("don't fit", "")
@@ -1262,7 +1262,7 @@ test "with --lasting, history agrees with asking the model about each sample" (
       rows.push("{index + 1} {time.format_ms(sample.at)} {totals} {last_news}{addresses}")
     }
 
-    if fit.decide(sample.map, range, request) is :fits(places) {
+    if fit.decide(Gaps.of(sample.map, range), request) is :fits(places) {
       paragraph = "The buffers last fitted in sample {index + 1}, at {time.format_ms(sample.at)}. "
         + "buffer 1 {places[0]} {4 + 4 * extra_pages} KiB buffer 2 {places[1]} 4 KiB"
     }

@@ -2,6 +2,7 @@
 import ./ages { Seen }
 import ./dates { Tick }
 import ./fit { Request, Verdict }
+import ./gaps { Gaps }
 import ./layout
 import ./sources { Snapshot }
 import ./spans { Span }
@@ -66,7 +67,10 @@ pub fn Sightings.add(edit self, snapshot: Snapshot, range: Span) {
   tick = snapshot.ages.latest else panic("only samples are added")
 
   // A search can take most of a second, and most samples are repeats.
-  if not snapshot.is_repeat { @verdict = fit.decide(snapshot.map, range, @request) }
+  if not snapshot.is_repeat {
+    @verdict = fit.decide(Gaps.of(snapshot.map, range), @request)
+  }
+
   match @verdict {
     :fits(places) => {
       @last_fit = Fit { tick, places }

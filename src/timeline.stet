@@ -2,8 +2,8 @@
 import io
 import time
 import ./fit { Request, Verdict }
+import ./gaps { Gaps }
 import ./lasting { Rule, View }
-import ./layout { Layout }
 import ./sightings { Sightings }
 import ./sizes
 import ./sources { Snapshot }
@@ -28,10 +28,10 @@ pub fn Timeline.new(take request: Request, take rule: Rule?) -> Timeline {
 pub fn Timeline.show(edit self, snapshot: Snapshot, range: Span) {
   // A verdict is on this sample, and is only worded as a real fit if it's for the whole map.
   claim before summary(shown, is_lasting) {
-    last fit.decide(map, _, _) returned found
+    last fit.decide(open, _) returned found
       and found == shown
-      and lasting.is_view(map, snapshot, old @rule)
-      and (is_lasting or map == snapshot.map)
+      and lasting.is_view(open.map, snapshot, old @rule)
+      and (is_lasting or open.map == snapshot.map)
   }
 
   if edit @sightings is some(sightings) { sightings.add(snapshot, range) }
@@ -49,13 +49,13 @@ pub fn Timeline.show(edit self, snapshot: Snapshot, range: Span) {
   view = View.of(snapshot, @rule)
   map = view.map()
   tick = snapshot.ages.latest else panic("a timeline only shows samples")
-  space = Layout.of(map, range)
+  gaps = Gaps.of(map, range)
   has_buffers = not @request.sizes.is_empty()
   is_lasting = @rule is not none
-  verdict = fit.decide(map, range, @request)
-  largest = sizes.describe(space.largest_gap()?.size() else 0)
+  verdict = fit.decide(gaps, @request)
+  largest = sizes.describe(gaps.largest_size())
   buffers = if has_buffers { summary(verdict, is_lasting) } else { "" }
-  figures = columns("{map.mappings.size}", sizes.describe(space.free_size()), largest, buffers)
+  figures = columns("{map.mappings.size}", sizes.describe(gaps.free_size()), largest, buffers)
 
   if @last_news is none {
     headings = columns("mappings", "free", "largest gap", if has_buffers { "buffers" } else { "" })
