@@ -1,7 +1,7 @@
 // The gaps of a range, without its mappings. That's all that buffers and the timeline need.
 import ./layout { Layout, is_free }
 import ./maps { Mapping, MemoryMap }
-import ./spans { Span }
+import ./spans { Span, is_among }
 
 pub type Gaps {
   pub readonly range: Span,
@@ -33,6 +33,35 @@ pub fn Gaps.of(map: MemoryMap, range: Span) -> Gaps {
   }
 
   Gaps { range, spans, map: proof_only(map) }
+}
+
+// Returns the gaps of the map that's left once these addresses, which are in order, are unmapped.
+pub fn Gaps.with_freed(self, freed: [Span], left: ProofOnly<MemoryMap>) -> Gaps {
+  proved require every address in 0..spans.address_limit {
+    is_free_at(address, left) == (is_free_at(address, @map) or is_among(address, freed))
+  }
+
+  claim result.map == left and result.range == @range
+
+  var joined = List<Span>(), rest = @spans[..]
+  for span in freed {
+    below = rest.partition_point(gap => gap.start < span.start)
+    add_all(edit joined, rest[..below])
+    spans.add(edit joined, max(span.start, @range.start), min(span.end, @range.end))
+    rest = rest[below..]
+  }
+
+  add_all(edit joined, rest)
+  Gaps { range: @range, spans: joined, map: left }
+}
+
+fn add_all(edit joined: List<Span>, gaps: [Span]) {
+  for gap in gaps { spans.add(edit joined, gap.start, gap.end) }
+}
+
+pub spec fn is_free_at(address: Int, map: MemoryMap) -> Bool {
+  0 <= address < spans.address_limit
+    and is_free(Span { start: address, end: address + 1 }, map.mappings)
 }
 
 pub fn Gaps.free_size(self) -> Int { @spans.sum(gap => gap.size()) }

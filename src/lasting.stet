@@ -2,6 +2,7 @@
 part proofs/lasting
 
 import ./ages
+import ./gaps { Gaps }
 import ./maps { Mapping, MemoryMap }
 import ./marks { Mark }
 import ./sources { Snapshot }
@@ -87,12 +88,33 @@ fn mapped_size(map: MemoryMap, range: Span) -> Int {
   })
 }
 
+// All that the timeline shows of a view. It's quick enough for every sample, as no map is made.
+pub data Outline { gaps: Gaps, mapping_count: Int }
+
+pub fn Outline.of(snapshot: Snapshot, rule: Rule?, range: Span) -> Outline {
+  claim is_view(result.gaps.map, snapshot, rule) and result.gaps.range == range
+
+  whole = Gaps.of(snapshot.map, range)
+  count = snapshot.map.mappings.size
+  given = rule else return Outline { gaps: whole, mapping_count: count }
+  passing = given.passing(snapshot)
+  Outline {
+    gaps: whole.with_freed(passing, proof_only(given.lasting_map(snapshot))),
+    mapping_count: count + passing.sum(hole => parts_around(hole, snapshot.map) - 1),
+  }
+}
+
+// Returns how many parts a mapping would be left in by this one hole.
+fn parts_around(hole: Span, map: MemoryMap) -> Int {
+  around = map.mappings[map.overlapping(hole).0].span
+  Int(around.start < hole.start) + Int(hole.end < around.end)
+}
+
 // Returns the sample's map without its passing addresses.
 pub fn Rule.lasting_map(self, snapshot: Snapshot) -> MemoryMap {
   claim is_lasting_map(result, snapshot, self)
 
-  young = snapshot.ages.younger_than(@duration)
-  fixed = fixed_spans(snapshot, @marks)
+  passing = @passing(snapshot)
   var lasting = MemoryMap()
   for index, mapping in snapshot.map.mappings {
     // The mappings so far have given just their lasting parts.
@@ -104,15 +126,7 @@ pub fn Rule.lasting_map(self, snapshot: Snapshot) -> MemoryMap {
 
     invariant every i in 0..index { is_kept(snapshot.map.mappings[i], lasting, snapshot, self) }
 
-    is_fixed = not overlapping(fixed, mapping.span).is_empty()
-    holes: [Span] = if is_fixed { [] } else { overlapping(young, mapping.span) }
-    prove every address in mapping.span.start..mapping.span.end {
-      is_among(address, holes) == is_passing(address, snapshot, self)
-    } by {
-      prove is_among(address, fixed) == is_fixed
-      prove is_among(address, holes) == (is_among(address, young) and not is_fixed)
-    }
-
+    holes = overlapping(passing, mapping.span)
     proof parts_between_holes_last(mapping, holes, snapshot, self)
     add_without(edit lasting, mapping, holes)
   }
@@ -120,23 +134,31 @@ pub fn Rule.lasting_map(self, snapshot: Snapshot) -> MemoryMap {
   lasting
 }
 
-// A file's neighboring mappings are all fixed if one is, as they are for the advice.
-fn fixed_spans(snapshot: Snapshot, given: [Mark]) -> List<Span> {
+// Returns each unbroken passing part of a mapping, in order. It only looks at the young mappings.
+fn Rule.passing(self, snapshot: Snapshot) -> List<Span> {
   claim spans.is_in_order(result)
   claim every address: Int {
-    is_among(address, result) == is_fixed_at(address, snapshot, given)
+    is_among(address, result) == is_passing(address, snapshot, self)
   }
 
-  // A mapping is fixed as a whole or not at all.
-  claim every mapping in snapshot.map.mappings {
-    every span in result {
-      if span.overlaps(mapping.span) { mapping.span.is_inside(span) }
+  map = snapshot.map
+  all_marks = @marks + marks.built_in(map, snapshot.code_address)
+  var passing = List<Span>(), judged: Span? = none, is_fixed = false
+  for young in snapshot.ages.younger_than(@duration) {
+    (first, end) = map.overlapping(young)
+    for index in first..end {
+      // A file's neighboring mappings are all fixed if one is, as they are for the advice.
+      span = map.mappings[index].span
+      if not (judged is some(done) and span.is_inside(done)) {
+        whole = map.whole_at(index)
+        (judged, is_fixed) = (whole.span, marks.is_fixed(whole, all_marks))
+      }
+
+      if not is_fixed { passing.push(span.shared_with(young)) }
     }
   }
 
-  all_marks = given + marks.built_in(snapshot.map, snapshot.code_address)
-  joined = snapshot.map.with_files_joined()
-  joined.mappings.filter(whole => marks.is_fixed(whole, all_marks)).map(whole => whole.span)
+  passing
 }
 
 // Adds the parts of a mapping that are between the holes.

@@ -36,8 +36,15 @@ test "agrees with looking back at each page, even if the clock goes back" (
     ],
   }
 
-  expect rule.lasting_map(snapshot_after(samples))
-    == model.lasting_map(samples, rule.duration, rule.marks)
+  snapshot = snapshot_after(samples)
+  left = model.lasting_map(samples, rule.duration, rule.marks)
+  expect rule.lasting_map(snapshot) == left
+
+  for range in [pages(0, 100), pages(fixed_page % 16, 17)] {
+    outline = Outline.of(snapshot, rule, range)
+    expect outline.gaps.spans == Gaps.of(left, range).spans
+    expect outline.mapping_count == left.mappings.size
+  }
 }
 
 test "a mapping that's partly passing leaves each unbroken lasting part" {
@@ -73,4 +80,15 @@ test "the program, the heap and what's in the stack's guard last, however new th
   ]
 
   expect left_of(fixed, []) == fixed
+}
+
+test "the outline keeps the stack's guard clear when the mapping below it is passing" {
+  stack = Mapping { span: pages(1000, 1010), name: "[stack]" }
+  snapshot = snapshot_after([
+    sample_at(0, map_of([stack])),
+    sample_at(1, map_of([Mapping { span: pages(700, each(743, 744)) }, stack])),
+  ])
+
+  expect Outline.of(snapshot, Rule { duration: 1m, marks: [] }, pages(0, 1010)).gaps.spans
+    == [pages(0, 744)]
 }

@@ -99,6 +99,20 @@ pub fn MemoryMap.with_files_joined(self) -> MemoryMap {
   MemoryMap { mappings: joined }
 }
 
+// Returns the mapping of `with_files_joined` that the one at this index is part of.
+pub fn MemoryMap.whole_at(self, index: Int) -> Mapping {
+  require 0 <= index < @mappings.size
+
+  var first = index, last = index
+  while first > 0 and @mappings[first - 1].continues_in(@mappings[first]) { first -= 1 }
+  while last + 1 < @mappings.size and @mappings[last].continues_in(@mappings[last + 1]) {
+    last += 1
+  }
+
+  span = Span { start: @mappings[first].span.start, end: @mappings[last].span.end }
+  Mapping { ..@mappings[first], span }
+}
+
 // Says that a mapping is one of these parts, or an unbroken run of them that are all of one file.
 pub spec fn is_made_of(whole: Mapping, parts: [Mapping]) -> Bool {
   (any first in parts {

@@ -2,8 +2,7 @@
 import io
 import time
 import ./fit { Request, Verdict }
-import ./gaps { Gaps }
-import ./lasting { Rule, View }
+import ./lasting { Outline, Rule }
 import ./sightings { Sightings }
 import ./sizes
 import ./sources { Snapshot }
@@ -46,16 +45,14 @@ pub fn Timeline.show(edit self, snapshot: Snapshot, range: Span) {
   if snapshot.is_repeat and young == @young { return }
   @young = young
 
-  view = View.of(snapshot, @rule)
-  map = view.map()
+  Outline { gaps, mapping_count } = Outline.of(snapshot, @rule, range)
   tick = snapshot.ages.latest else panic("a timeline only shows samples")
-  gaps = Gaps.of(map, range)
   has_buffers = not @request.sizes.is_empty()
   is_lasting = @rule is not none
   verdict = fit.decide(gaps, @request)
   largest = sizes.describe(gaps.largest_size())
   buffers = if has_buffers { summary(verdict, is_lasting) } else { "" }
-  figures = columns("{map.mappings.size}", sizes.describe(gaps.free_size()), largest, buffers)
+  figures = columns("{mapping_count}", sizes.describe(gaps.free_size()), largest, buffers)
 
   if @last_news is none {
     headings = columns("mappings", "free", "largest gap", if has_buffers { "buffers" } else { "" })
