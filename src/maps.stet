@@ -59,6 +59,32 @@ pub fn MemoryMap.push(edit self, take mapping: Mapping) -> Bool {
   true
 }
 
+// Adds a mapping, or returns false if it overlaps another.
+pub fn MemoryMap.insert(edit self, take mapping: Mapping) -> Bool {
+  claim result == every other in old @mappings { not other.span.overlaps((old mapping).span) }
+  claim every other: Mapping {
+    @mappings.has(other) == ((old @mappings).has(other) or (result and other == old mapping))
+  }
+
+  (first, end) = @overlapping(mapping.span)
+  if first < end { return false }
+  @mappings.insert(first, mapping)
+  true
+}
+
+// Removes the mapping that has just these addresses, or returns false if there's none.
+pub fn MemoryMap.remove(edit self, span: Span) -> Bool {
+  claim result == any mapping in old @mappings { mapping.span == span }
+  claim every other: Mapping {
+    @mappings.has(other) == ((old @mappings).has(other) and other.span != span)
+  }
+
+  (first, _) = @overlapping(span)
+  if @mappings.get(first)?.span != span { return false }
+  @mappings.remove(first)
+  true
+}
+
 // Returns the index of the first mapping that has any of these addresses, and the one past the
 // last.
 pub fn MemoryMap.overlapping(self, span: Span) -> (Int, Int) {

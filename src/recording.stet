@@ -71,6 +71,41 @@ pub fn Entry.apply(self, take before: MemoryMap) -> Sample? {
 
   claim if result is some(sample) { maps.has_gained(sample.map, old before, @added) }
 
+  if not (@removed.is_sorted_by(span => span.start) and @added.is_sorted_by(m => m.span.start)) {
+    return none
+  }
+
+  // A change in place shifts the mappings above it, which takes a tenth as long as a merge.
+  is_small = @removed.size + @added.size <= 10
+  map = try if is_small { @change_in_place(before) } else { @merge_into(before) }
+  if map.mappings.is_empty() { return none }
+  Sample { at: @at, map, code_address: @code_address }
+}
+
+spec fn Entry.gives(self, after: MemoryMap?, before: MemoryMap) -> Bool {
+  (if after is some(map) { maps.has_gained(map, before, @added) }) and every sample: Sample {
+    if describes(self, before, sample) { after == sample.map }
+  }
+}
+
+fn Entry.change_in_place(self, take before: MemoryMap) -> MemoryMap? {
+  claim @gives(result, old before)
+
+  var map = before
+  for span in @removed {
+    if not map.remove(span) { return none }
+  }
+
+  for mapping in @added {
+    if not map.insert(mapping) { return none }
+  }
+
+  map
+}
+
+fn Entry.merge_into(self, take before: MemoryMap) -> MemoryMap? {
+  claim @gives(result, old before)
+
   spec whole = before
   var map = MemoryMap(), to_remove = @removed[..], to_add = @added[..]
   for index, mapping in take before.into_mappings() {
@@ -101,8 +136,7 @@ pub fn Entry.apply(self, take before: MemoryMap) -> Sample? {
     if not map.push(added) { return none }
   }
 
-  if not to_remove.is_empty() or map.mappings.is_empty() { return none }
-  Sample { at: @at, map, code_address: @code_address }
+  if to_remove.is_empty() { map } else { none }
 }
 
 // The map that the entry for the sample at this index starts from.
