@@ -2,6 +2,8 @@
 //
 // It follows addresses and not mappings, because Linux merges and splits those. A small mapping
 // that was made next to an image, and merged with it, keeps its own date when the image has gone.
+part proofs/ages
+
 import ./dates { Dates, Tick }
 import ./maps { FileId, Mapping, MemoryMap }
 import ./spans { Span, is_among }
@@ -107,11 +109,42 @@ pub fn new_spans(before: MemoryMap, added: [Mapping]) -> List<Span> {
   }
 
   var new = List<Span>()
-  for mapping in added { add_new(edit new, before, mapping) }
+  for index, mapping in added {
+    invariant every address: Int {
+      if is_among(address, new) {
+        any done in added[..index] { may_date(address, before, done) }
+      }
+    }
+
+    invariant every done in added[..index] { is_dealt_with(done, before, new) }
+
+    add_new(edit new, before, mapping)
+  }
+
+  prove every after: MemoryMap {
+    if maps.has_gained(after, before, added) { are_new(new, before, after) }
+  } by {
+    prove every mapping in after.mappings {
+      every address in mapping.span.start..mapping.span.end {
+        is_kept(address, before, mapping)
+            == (holds(before, address, mapping.file) and not is_replaced(address, before, after))
+          and is_among(address, new) != is_kept(address, before, mapping)
+      }
+    }
+  }
+
   new
 }
 
 fn add_new(edit new: List<Span>, before: MemoryMap, mapping: Mapping) {
+  claim is_dealt_with(mapping, before, new)
+  claim every address: Int {
+    (if is_among(address, old new) { is_among(address, new) })
+      and if is_among(address, new) {
+        is_among(address, old new) or may_date(address, before, mapping)
+      }
+  }
+
   (first, end) = before.overlapping(mapping.span)
   earlier = before.mappings[first..end]
   var start = if earlier.first() is some(lowest) and lowest.span.start <= mapping.span.start {
@@ -120,7 +153,23 @@ fn add_new(edit new: List<Span>, before: MemoryMap, mapping: Mapping) {
     before.mappings.get(first - 1)?.span.end else 0
   }
 
-  for kept in earlier {
+  for index, kept in earlier {
+    invariant every address: Int {
+      (if is_among(address, old new) { is_among(address, new) })
+        and if is_among(address, new) {
+          is_among(address, old new) or may_date(address, before, mapping)
+        }
+    }
+
+    invariant every address in mapping.span.start..start {
+      is_among(address, new) or is_kept(address, before, mapping)
+    }
+
+    invariant every address in start..mapping.span.start { not is_mapped(address, before) }
+    invariant every i in 0..index {
+      if earlier[i].goes_on_as(mapping) { earlier[i].span.end <= start }
+    }
+
     if not kept.goes_on_as(mapping) { continue }
     spans.add(edit new, start, kept.span.start)
     start = kept.span.end
@@ -131,12 +180,14 @@ fn add_new(edit new: List<Span>, before: MemoryMap, mapping: Mapping) {
 
 // Counts a sample, and dates the addresses that are new in its map.
 pub fn Ages.observe(edit self, at: Moment, map: ProofOnly<MemoryMap>, new: [Span]) {
-  proved require are_new(new, latest_map(@seen), map)
+  proved require @latest is none or are_new(new, latest_map(@seen), map)
   claim @seen == old @seen + [Seen { at, map }]
 
   now = tick_after(@latest, at)
   if edit @dates is some(known) {
-    for span in new { known.set(span, now) }
+    spec earlier = known
+    known.set(new, now)
+    proof dates_carry_over(earlier, known, new, now, @seen, Seen { at, map })
   } else {
     @dates = Dates(now)
   }
@@ -176,8 +227,14 @@ pub fn Ages.of(self, span: Span, map: MemoryMap) -> Age? {
   }
 
   known = try @dates
-  (first, end) = map.overlapping(span)
-  ticks = map.mappings[first..end].flat_map(mapping => known.within(mapping.span.shared_with(span)))
+  ticks = map.parts_within(span).flat_map(part => known.within(part))
+  prove every address in span.start..span.end {
+    every tick: Tick {
+      if appeared_in(tick, address, @seen) {
+        tick.number == known.at(address).number and ticks.has(known.at(address))
+      }
+    }
+  }
 
   // Samples are compared by number, since the clock may have been set back between them.
   Age {

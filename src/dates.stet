@@ -70,12 +70,19 @@ pub fn Dates.new(tick: Tick) -> Dates {
   Dates { root: :whole(tick) }
 }
 
-pub fn Dates.set(edit self, span: Span, tick: Tick) {
+pub fn Dates.set(edit self, changed: [Span], tick: Tick) {
   claim every address in 0..address_limit {
-    @at(address) == if span.has(address) { tick } else { (old self).at(address) }
+    @at(address) == if is_among(address, changed) { tick } else { (old self).at(address) }
   }
 
-  @root.set(0, address_limit, span, tick)
+  for index, span in changed {
+    invariant is_summed_up(@root) and every address in 0..address_limit {
+      @at(address)
+        == if is_among(address, changed[..index]) { tick } else { (old self).at(address) }
+    }
+
+    @root.set(0, address_limit, span, tick)
+  }
 }
 
 fn Node.set(edit self, start: Int, end: Int, span: Span, tick: Tick) {
@@ -162,8 +169,8 @@ fn Node.add_young(
   duration: Duration,
 ) {
   proved require is_summed_up(self) and 0 <= start <= end
-  proved require spans.are_apart(young) and every span in young { span.end <= start }
-  claim spans.are_apart(young) and every span in young { span.end <= end }
+  proved require spans.are_apart(young) and every span in young { span.start <= start }
+  claim spans.are_apart(young) and every span in young { span.start <= end }
   claim every address: Int {
     is_among(address, young)
       == (is_among(address, old young)

@@ -9,7 +9,7 @@ test "agrees with a list that has each address's date" (steps: List<(u8, u8, Few
   var dates = Dates(tick_of(1, 6)), plain = List.filled(512, tick_of(1, 6))
   for index, (start, extra, second) in steps {
     end = Int(start) + 1 + extra
-    dates.set(Span { start: lowest + start, end: lowest + end }, tick_of(index + 2, second))
+    dates.set([Span { start: lowest + start, end: lowest + end }], tick_of(index + 2, second))
     plain[start..end].fill(tick_of(index + 2, second))
   }
 

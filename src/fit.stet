@@ -1,7 +1,7 @@
 // Decides whether a list of buffers would fit in a map's gaps, and if not, why not.
 import ./gaps { Gaps }
 import ./layout
-import ./maps { Mapping }
+import ./maps { Mapping, MemoryMap }
 import ./packing
 import ./sizes { ByteCount, page_size }
 import ./spans { Span }
@@ -43,40 +43,46 @@ pub spec fn is_safe(places: [Span], request: Request, mappings: [Mapping], range
   }
 }
 
-pub fn decide(gaps: Gaps, request: Request) -> Verdict {
-  spec map = gaps.map
-  spec range = gaps.range
-  claim if result is :fits(places) { is_safe(places, request, map.mappings, range) }
+spec fn is_right(verdict: Verdict, request: Request, mappings: [Mapping], range: Span) -> Bool {
+  (if verdict is :fits(places) { is_safe(places, request, mappings, range) })
+    // There's no way to place buffers that are said not to fit.
+    and (if verdict is :no_room(_) {
+      every places: List<Span> { not is_safe(places, request, mappings, range) }
+    })
+    // When the arrangement is blamed, each buffer has a place by itself.
+    and (if verdict is :no_room(:no_arrangement) {
+      every asked in request.sizes {
+        any place: Span {
+          is_open(place, request.alignment, mappings, range)
+            and place.size() >= in_whole_pages(asked)
+        }
+      }
+    })
+    // The size that's blamed is one of the buffers', and has no place even by itself.
+    and if verdict is :no_room(:no_gap_for(size)) {
+      (any asked in request.sizes { size == in_whole_pages(asked) }) and every place: Span {
+        if is_open(place, request.alignment, mappings, range) { place.size() < size }
+      }
+    }
+}
 
-  // There's no way to place buffers that are said not to fit.
-  claim if result is :no_room(_) {
-    every places: List<Span> { not is_safe(places, request, map.mappings, range) }
+pub fn decide(gaps: Gaps, request: Request) -> Verdict {
+  claim every map: MemoryMap {
+    if gaps.are_of(map) { is_right(result, request, map.mappings, gaps.range) }
   }
 
   // One buffer always gets a yes or a no.
   claim if request.sizes.size == 1 { result is not :undecided }
 
-  // When the arrangement is blamed, each buffer has a place by itself.
-  claim if result is :no_room(:no_arrangement) {
-    every asked in request.sizes {
-      any place: Span {
-        is_open(place, request.alignment, map.mappings, range)
-          and place.size() >= in_whole_pages(asked)
-      }
-    }
-  }
-
-  // The size that's blamed is one of the buffers', and has no place even by itself.
-  claim if result is :no_room(:no_gap_for(size)) {
-    (any asked in request.sizes { size == in_whole_pages(asked) }) and every place: Span {
-      if is_open(place, request.alignment, map.mappings, range) { place.size() < size }
-    }
-  }
-
   needs = request.sizes.map(size => size.round_up(page_size))  // Linux maps whole pages.
   smallest = needs.min() else return :fits([])
   roomy = gaps.spans.filter(gap => gap.size() >= smallest)  // Most gaps are too small to search.
-  proof every_way_is_a_packing(gaps, roomy, request, needs)
+  prove every map: MemoryMap {
+    if gaps.are_of(map) { are_ways_packings(map, gaps, roomy, request, needs) }
+  } by {
+    every_way_is_a_packing(map, gaps, roomy, request, needs)
+  }
+
   if needs.sum(size => i128(size)) > gaps.free_size() { return :no_room(:too_little_free) }
   if needs.max() is some(largest) and not roomy.any(gap => holds(gap, largest, request.alignment)) {
     return :no_room(:no_gap_for(largest))
@@ -87,12 +93,10 @@ pub fn decide(gaps: Gaps, request: Request) -> Verdict {
       // The gap that holds the largest buffer holds any of them.
       prove if needs.max() is some(largest)
           and roomy.first_where(gap => holds(gap, largest, request.alignment)) is some(gap) {
-        is_open(
-          Span { start: gap.start.round_up(request.alignment), end: gap.end },
-          request.alignment,
-          map.mappings,
-          range,
-        )
+        place = Span { start: gap.start.round_up(request.alignment), end: gap.end }
+        every map: MemoryMap {
+          if gaps.are_of(map) { is_open(place, request.alignment, map.mappings, gaps.range) }
+        }
       }
 
       :no_room(:no_arrangement)
@@ -141,17 +145,39 @@ spec fn is_placed(places: [Span], i: Int, request: Request, gaps: [Span]) -> Boo
     and every j in 0..i { not places[j].overlaps(places[i]) }
 }
 
-proof fn every_way_is_a_packing(gaps: Gaps, roomy: [Span], request: Request, needs: [Int]) {
-  require needs.size == request.sizes.size
+spec fn are_ways_packings(
+  map: MemoryMap,
+  gaps: Gaps,
+  roomy: [Span],
+  request: Request,
+  needs: [Int],
+) -> Bool {
+  every places: List<Span> {
+    if is_safe(places, request, map.mappings, gaps.range) {
+      packing.is_packing(places, roomy, needs, request.alignment)
+        and needs.sum() <= gaps.spans.sum(gap => gap.size())
+    }
+  }
+}
+
+proof fn every_way_is_a_packing(
+  map: MemoryMap,
+  gaps: Gaps,
+  roomy: [Span],
+  request: Request,
+  needs: [Int],
+) {
+  require gaps.are_of(map), needs.size == request.sizes.size
   require every i in 0..needs.size { needs[i] == in_whole_pages(request.sizes[i]) }
   require every gap in gaps.spans {
     if any need in needs { gap.size() >= need } { roomy.has(gap) }
   }
 
-  claim every places: List<Span> {
-    if is_safe(places, request, gaps.map.mappings, gaps.range) {
-      packing.is_packing(places, roomy, needs, request.alignment)
-        and needs.sum() <= gaps.spans.sum(gap => gap.size())
+  claim are_ways_packings(map, gaps, roomy, request, needs)
+
+  prove every places: List<Span> {
+    if is_safe(places, request, map.mappings, gaps.range) {
+      needs.sum() <= gaps.spans.sum(gap => gap.size())
     }
   } by {
     packing.packing_takes_gaps(places, gaps.spans, needs, request.alignment)

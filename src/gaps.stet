@@ -1,67 +1,58 @@
 // The gaps of a range, without its mappings. That's all that buffers and the timeline need.
-import ./layout { Layout, is_free }
-import ./maps { Mapping, MemoryMap }
+part proofs/gaps
+
+import ./layout { Layout, is_free, stack_guard_size }
+import ./maps { MemoryMap }
 import ./spans { Span, is_among }
 
-pub type Gaps {
-  pub readonly range: Span,
-  pub readonly spans: List<Span>,
-  pub readonly map: ProofOnly<MemoryMap>,  // This is the map whose gaps they are.
-}
-  claim are_gaps(@spans, @map.mappings, @range)
+pub data Gaps { range: Span, spans: List<Span> }
 
 // Says that the gaps are in the range and free, and leave out nothing that is.
-pub spec fn are_gaps(gaps: [Span], mappings: [Mapping], range: Span) -> Bool {
-  (every gap in gaps { gap.is_inside(range) and is_free(gap, mappings) }) and every span: Span {
-    if span.is_inside(range) and is_free(span, mappings) {
-      any gap in gaps { span.is_inside(gap) }
+pub spec fn Gaps.are_of(self, map: MemoryMap) -> Bool {
+  (every gap in @spans { gap.is_inside(@range) and is_free(gap, map.mappings) })
+    and every span: Span {
+      if span.is_inside(@range) and is_free(span, map.mappings) {
+        any gap in @spans { span.is_inside(gap) }
+      }
     }
-  }
 }
 
 pub fn Gaps.of(map: MemoryMap, range: Span) -> Gaps {
-  claim result.map == map and result.range == range
+  claim result.range == range and result.are_of(map)
 
   space = Layout.of(map, range)
-  spans = space.gaps()
+  gaps = space.gaps()
   prove every span: Span {
     if span.is_inside(range) and is_free(span, map.mappings) {
-      any gap in spans { span.is_inside(gap) }
+      any gap in gaps { span.is_inside(gap) }
     }
   } by {
     layout.free_span_is_in_a_gap(span, space, map)
   }
 
-  Gaps { range, spans, map: proof_only(map) }
+  Gaps { range, spans: gaps }
 }
 
-// Returns the gaps of the map that's left once these addresses, which are in order, are unmapped.
-pub fn Gaps.with_freed(self, freed: [Span], left: ProofOnly<MemoryMap>) -> Gaps {
-  proved require every address in 0..spans.address_limit {
-    is_free_at(address, left) == (is_free_at(address, @map) or is_among(address, freed))
+// Returns the gaps that there would be if these addresses were free too.
+pub fn Gaps.with_freed(self, freed: [Span]) -> Gaps {
+  claim result.range == @range and spans.are_apart(result.spans)
+  claim every address: Int {
+    is_among(address, result.spans)
+      == (is_among(address, @spans) or (is_among(address, freed) and @range.has(address)))
   }
 
-  claim result.map == left and result.range == @range
+  inside = freed.filter(span => span.overlaps(@range)).map(span => span.shared_with(@range))
+  all = (@spans + inside).sorted_by(span => span.start)
+  var joined = List<Span>()
+  for index, span in all {
+    invariant spans.are_apart(joined)
+    invariant every done in joined { index > 0 and done.start <= all[index - 1].start }
+    invariant every address: Int { is_among(address, joined) == is_among(address, all[..index]) }
 
-  var joined = List<Span>(), rest = @spans[..]
-  for span in freed {
-    below = rest.partition_point(gap => gap.start < span.start)
-    add_all(edit joined, rest[..below])
-    spans.add(edit joined, max(span.start, @range.start), min(span.end, @range.end))
-    rest = rest[below..]
+    spans.add(edit joined, span.start, span.end)
   }
 
-  add_all(edit joined, rest)
-  Gaps { range: @range, spans: joined, map: left }
-}
-
-fn add_all(edit joined: List<Span>, gaps: [Span]) {
-  for gap in gaps { spans.add(edit joined, gap.start, gap.end) }
-}
-
-pub spec fn is_free_at(address: Int, map: MemoryMap) -> Bool {
-  0 <= address < spans.address_limit
-    and is_free(Span { start: address, end: address + 1 }, map.mappings)
+  Gaps { range: @range, spans: joined }
 }
 
 pub fn Gaps.free_size(self) -> Int { @spans.sum(gap => gap.size()) }

@@ -64,6 +64,12 @@ pub spec fn is_view(map: MemoryMap, snapshot: Snapshot, rule: Rule?) -> Bool {
   if rule is some(given) { is_lasting_map(map, snapshot, given) } else { map == snapshot.map }
 }
 
+pub spec fn are_gaps_of_view(found: Gaps, snapshot: Snapshot, rule: Rule?) -> Bool {
+  every map: MemoryMap {
+    if is_view(map, snapshot, rule) { found.are_of(map) }
+  }
+}
+
 // The mappings that a command answers for: the lasting ones if there's a rule, and otherwise all.
 pub type View { whole: read MemoryMap, lasting: MemoryMap? }
 
@@ -92,14 +98,28 @@ fn mapped_size(map: MemoryMap, range: Span) -> Int {
 pub data Outline { gaps: Gaps, mapping_count: Int }
 
 pub fn Outline.of(snapshot: Snapshot, rule: Rule?, range: Span) -> Outline {
-  claim is_view(result.gaps.map, snapshot, rule) and result.gaps.range == range
+  claim are_gaps_of_view(result.gaps, snapshot, rule) and result.gaps.range == range
 
   whole = Gaps.of(snapshot.map, range)
   count = snapshot.map.mappings.size
   given = rule else return Outline { gaps: whole, mapping_count: count }
   passing = given.passing(snapshot)
+  widened = whole.with_freed(passing)
+  prove every map: MemoryMap {
+    if is_lasting_map(map, snapshot, given) { widened.are_of(map) }
+  } by {
+    gaps.gaps_have_the_free_addresses(whole, snapshot.map)
+    prove every address: Int {
+      is_among(address, widened.spans) == (range.has(address) and gaps.is_free_at(address, map))
+    } by {
+      only_passing_is_freed(address, map, snapshot, given)
+    }
+
+    gaps.free_addresses_make_the_gaps(widened, map)
+  }
+
   Outline {
-    gaps: whole.with_freed(passing, proof_only(given.lasting_map(snapshot))),
+    gaps: widened,
     mapping_count: count + passing.sum(hole => parts_around(hole, snapshot.map) - 1),
   }
 }
@@ -144,18 +164,32 @@ fn Rule.passing(self, snapshot: Snapshot) -> List<Span> {
   map = snapshot.map
   all_marks = @marks + marks.built_in(map, snapshot.code_address)
   var passing = List<Span>(), judged: Span? = none, is_fixed = false
-  for young in snapshot.ages.younger_than(@duration) {
-    (first, end) = map.overlapping(young)
-    for index in first..end {
-      // A file's neighboring mappings are all fixed if one is, as they are for the advice.
-      span = map.mappings[index].span
-      if not (judged is some(done) and span.is_inside(done)) {
-        whole = map.whole_at(index)
-        (judged, is_fixed) = (whole.span, marks.is_fixed(whole, all_marks))
-      }
+  parts = map.parts_in(snapshot.ages.younger_than(@duration))
+  prove every address: Int {
+    is_among(address, parts) == ages.is_young(address, @duration, snapshot.ages.seen)
+  }
 
-      if not is_fixed { passing.push(span.shared_with(young)) }
+  for index, part in parts {
+    invariant spans.is_in_order(passing)
+    invariant every span in passing { index > 0 and span.end <= parts[index - 1].end }
+    invariant every address: Int {
+      is_among(address, passing)
+        == (is_among(address, parts[..index]) and not is_fixed_at(address, snapshot, @marks))
     }
+
+    invariant if judged is some(done) {
+      every address in done.start..done.end { is_fixed_at(address, snapshot, @marks) == is_fixed }
+    }
+
+    // A file's neighboring mappings are all fixed if one is, as they are for the advice.
+    if not (judged is some(done) and part.is_inside(done)) {
+      whole = map.whole_at(map.overlapping(part).0)
+      (judged, is_fixed) = (whole.span, marks.is_fixed(whole, all_marks))
+      prove part.is_inside(whole.span)
+      prove is_fixed == is_marked(whole, snapshot, @marks)
+    }
+
+    if not is_fixed { passing.push(part) }
   }
 
   passing

@@ -7,7 +7,7 @@ import ./fit { Request }
 import ./gaps { Gaps }
 import ./lasting { View }
 import ./layout { Layout }
-import ./maps { Mapping }
+import ./maps { Mapping, MemoryMap }
 import ./marks { MarkArgument, Marks }
 import ./options { Options, Warned, Watch }
 import ./process { Process }
@@ -80,7 +80,9 @@ fn show_fit(given: Options, snapshot: Snapshot, request: Request, edit warned: W
   // The verdict is on this map, or what lasts of it, and these buffers, and both the report and the
   // exit code follow it.
   claim before fit.decide(gaps, asked) {
-    lasting.is_view(gaps.map, snapshot, given.lasting_rule())
+    (any map: MemoryMap {
+      lasting.is_view(map, snapshot, given.lasting_rule()) and gaps.are_of(map)
+    })
       and (given.range is none or given.range == gaps.range)
       and asked == request
   }
@@ -89,7 +91,7 @@ fn show_fit(given: Options, snapshot: Snapshot, request: Request, edit warned: W
   claim before report.verdict(shown, _, _, is_lasting) {
     last fit.decide(open, _) returned found
       and found == shown
-      and (is_lasting or open.map == snapshot.map)
+      and (is_lasting or open.are_of(snapshot.map))
   }
 
   claim if succeeds {

@@ -6,7 +6,6 @@ import server/scenarios {
   start_command, wait, write_file,
 }
 import ./fixtures { Few, Piece, generated_map, map_of, page, pages, stat_text }
-import ./maps { MemoryMap }
 import ./model
 import ./process { Sample }
 import ./recording { Entry }

@@ -1,7 +1,7 @@
 // A process's memory map, and the text that Linux gives for it in /proc/PID/maps.
 import json { Json }
 import system
-import ./spans { Span }
+import ./spans { Span, is_among }
 
 pub data Mapping {
   span: Span,
@@ -98,6 +98,54 @@ pub fn MemoryMap.overlapping(self, span: Span) -> (Int, Int) {
   (first, @mappings.partition_point(mapping => mapping.span.start < span.end))
 }
 
+// Returns what each mapping shares with each of these spans.
+pub fn MemoryMap.parts_in(self, wanted: [Span]) -> List<Span> {
+  proved require spans.is_in_order(wanted)
+  claim spans.is_in_order(result)
+  claim every part in result {
+    any mapping in @mappings { part.is_inside(mapping.span) }
+  }
+
+  claim every address: Int {
+    is_among(address, result)
+      == (is_among(address, wanted) and any mapping in @mappings { mapping.span.has(address) })
+  }
+
+  var parts = List<Span>()
+  for index, span in wanted {
+    invariant spans.is_in_order(parts)
+    invariant every part in parts {
+      index > 0
+        and part.end <= wanted[index - 1].end
+        and any mapping in @mappings { part.is_inside(mapping.span) }
+    }
+
+    invariant every address: Int {
+      is_among(address, parts)
+        == (is_among(address, wanted[..index])
+          and any mapping in @mappings { mapping.span.has(address) })
+    }
+
+    parts.append(@parts_within(span))
+  }
+
+  parts
+}
+
+pub fn MemoryMap.parts_within(self, span: Span) -> List<Span> {
+  claim spans.is_in_order(result)
+  claim every part in result {
+    part.is_inside(span) and any mapping in @mappings { part.is_inside(mapping.span) }
+  }
+
+  claim every mapping in @mappings {
+    if mapping.span.overlaps(span) { result.has(mapping.span.shared_with(span)) }
+  }
+
+  (first, end) = @overlapping(span)
+  @mappings[first..end].map(mapping => mapping.span.shared_with(span))
+}
+
 // Returns the map with each file's neighboring mappings as one. A library is mapped in four or five
 // parts, but it's loaded and unloaded whole.
 pub fn MemoryMap.with_files_joined(self) -> MemoryMap {
@@ -113,8 +161,27 @@ pub fn MemoryMap.with_files_joined(self) -> MemoryMap {
     not result.mappings[i - 1].continues_in(result.mappings[i])
   }
 
+  // Two neighbors are in the same whole just if one continues in the other.
+  claim every whole in result.mappings {
+    every i in 1..@mappings.size { is_joint_right(whole, @mappings[i - 1], @mappings[i]) }
+  }
+
   var joined = List<Mapping>()
-  for mapping in @mappings {
+  for index, mapping in @mappings {
+    invariant if index == 0 {
+      joined.size == 0
+    } else {
+      joined.last() is some(last)
+        and last.span.end == @mappings[index - 1].span.end
+        and last.span.start <= @mappings[index - 1].span.start
+        and last.file == @mappings[index - 1].file
+        and last.name == @mappings[index - 1].name
+    }
+
+    invariant every whole in joined {
+      every i in 1..index { is_joint_right(whole, @mappings[i - 1], @mappings[i]) }
+    }
+
     if edit joined.last() is some(last) and last.continues_in(mapping) {
       last.span = Span { start: last.span.start, end: mapping.span.end }
     } else {
@@ -128,15 +195,44 @@ pub fn MemoryMap.with_files_joined(self) -> MemoryMap {
 // Returns the mapping of `with_files_joined` that the one at this index is part of.
 pub fn MemoryMap.whole_at(self, index: Int) -> Mapping {
   require 0 <= index < @mappings.size
+  claim @mappings[index].span.is_inside(result.span)
+  claim any whole in @with_files_joined().mappings {
+    whole.span == result.span and whole.name == result.name
+  }
 
+  spec wholes = @with_files_joined().mappings
   var first = index, last = index
-  while first > 0 and @mappings[first - 1].continues_in(@mappings[first]) { first -= 1 }
+  while first > 0 and @mappings[first - 1].continues_in(@mappings[first]) {
+    invariant 0 <= first <= index and are_together(wholes, @mappings[first], @mappings[index])
+
+    first -= 1
+  }
+
   while last + 1 < @mappings.size and @mappings[last].continues_in(@mappings[last + 1]) {
+    invariant index <= last < @mappings.size
+      and are_together(wholes, @mappings[last], @mappings[index])
+
     last += 1
   }
 
   span = Span { start: @mappings[first].span.start, end: @mappings[last].span.end }
+  prove every whole in wholes {
+    if @mappings[index].span.is_inside(whole.span) {
+      whole.span == span and whole.name == @mappings[first].name
+    }
+  } by {
+    prove @mappings[first].span.is_inside(whole.span) and @mappings[last].span.is_inside(whole.span)
+    prove first == 0 or not whole.span.overlaps(@mappings[first - 1].span)
+    prove last + 1 == @mappings.size or not whole.span.overlaps(@mappings[last + 1].span)
+    prove whole.span.start == span.start
+    prove not whole.span.has(span.end)
+  }
+
   Mapping { ..@mappings[first], span }
+}
+
+spec fn are_together(wholes: [Mapping], a: Mapping, b: Mapping) -> Bool {
+  every whole in wholes { whole.span.overlaps(a.span) == whole.span.overlaps(b.span) }
 }
 
 // Says that a mapping is one of these parts, or an unbroken run of them that are all of one file.
@@ -149,6 +245,12 @@ pub spec fn is_made_of(whole: Mapping, parts: [Mapping]) -> Bool {
     and every address in whole.span.start..whole.span.end {
       any part in parts { part.span.has(address) and part.file == whole.file }
     }
+}
+
+spec fn is_joint_right(whole: Mapping, lower: Mapping, upper: Mapping) -> Bool {
+  has_lower = whole.span.overlaps(lower.span)
+  has_upper = whole.span.overlaps(upper.span)
+  if lower.continues_in(upper) { has_lower == has_upper } else { not (has_lower and has_upper) }
 }
 
 fn Mapping.continues_in(self, next: Mapping) -> Bool {

@@ -71,6 +71,12 @@ pub fn Entry.apply(self, take before: MemoryMap) -> Sample? {
 
   claim if result is some(sample) { maps.has_gained(sample.map, old before, @added) }
 
+  prove every sample: Sample {
+    if describes(self, before, sample) { is_clean_change(self, before, sample.map) }
+  } by {
+    described_change_is_clean(self, before, sample)
+  }
+
   if not (@removed.is_sorted_by(span => span.start) and @added.is_sorted_by(m => m.span.start)) {
     return none
   }
@@ -91,13 +97,29 @@ spec fn Entry.gives(self, after: MemoryMap?, before: MemoryMap) -> Bool {
 fn Entry.change_in_place(self, take before: MemoryMap) -> MemoryMap? {
   claim @gives(result, old before)
 
+  prove every sample: Sample {
+    if describes(self, before, sample) { is_clean_change(self, before, sample.map) }
+  } by {
+    described_change_is_clean(self, before, sample)
+  }
+
   var map = before
-  for span in @removed {
+  for index, span in @removed {
+    invariant is_part_way(map, old before, @removed[..index], [])
+
     if not map.remove(span) { return none }
   }
 
-  for mapping in @added {
+  for index, mapping in @added {
+    invariant is_part_way(map, old before, @removed, @added[..index])
+
     if not map.insert(mapping) { return none }
+  }
+
+  prove every sample: Sample {
+    if describes(self, old before, sample) { map == sample.map }
+  } by {
+    no_change_is_the_same(map.mappings, sample.map.mappings)
   }
 
   map
@@ -110,6 +132,7 @@ fn Entry.merge_into(self, take before: MemoryMap) -> MemoryMap? {
   var map = MemoryMap(), to_remove = @removed[..], to_add = @added[..]
   for index, mapping in take before.into_mappings() {
     invariant is_on_course(map, to_remove, to_add, index, self, whole)
+    invariant has_added(map, whole, @added, to_add)
 
     if to_remove.first() == mapping.span {
       to_remove = to_remove[1..]
@@ -118,6 +141,7 @@ fn Entry.merge_into(self, take before: MemoryMap) -> MemoryMap? {
 
     while to_add.first() is some(added) and added.span.start < mapping.span.start {
       invariant is_on_course(map, to_remove, to_add, index, self, whole)
+      invariant has_added(map, whole, @added, to_add)
 
       proof next_step(map, to_remove, to_add, index, self, whole)
       if not map.push(added) { return none }
@@ -129,6 +153,7 @@ fn Entry.merge_into(self, take before: MemoryMap) -> MemoryMap? {
   }
 
   for index, added in to_add {
+    invariant has_added(map, whole, @added, to_add[index..])
     invariant every sample: Sample {
       if describes(self, whole, sample) { sample.map.mappings == map.mappings + to_add[index..] }
     }

@@ -55,8 +55,8 @@ pub fn add(edit spans: List<Span>, start: Int, end: Int) {
     is_among(address, spans) == (is_among(address, old spans) or start <= address < end)
   }
 
-  claim if are_apart(old spans) and (every span in old spans { span.end <= start }) {
-    are_apart(spans) and every span in spans { span.end <= max(start, end) }
+  claim if are_apart(old spans) and (every span in old spans { span.start <= start }) {
+    are_apart(spans) and every span in spans { span.start <= start }
   }
 
   if start >= end { return }

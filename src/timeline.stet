@@ -29,8 +29,8 @@ pub fn Timeline.show(edit self, snapshot: Snapshot, range: Span) {
   claim before summary(shown, is_lasting) {
     last fit.decide(open, _) returned found
       and found == shown
-      and lasting.is_view(open.map, snapshot, old @rule)
-      and (is_lasting or open.map == snapshot.map)
+      and lasting.are_gaps_of_view(open, snapshot, old @rule)
+      and (is_lasting or open.are_of(snapshot.map))
   }
 
   if edit @sightings is some(sightings) { sightings.add(snapshot, range) }

@@ -43,3 +43,23 @@ pub proof fn nothing_passing_is_joined(map: MemoryMap, snapshot: Snapshot, rule:
     every address in whole.span.start..whole.span.end { not is_passing(address, snapshot, rule) }
   }
 }
+
+// Taking out the passing addresses frees just those, since it leaves the stack's guard as it was.
+proof fn only_passing_is_freed(address: Int, map: MemoryMap, snapshot: Snapshot, rule: Rule) {
+  require is_lasting_map(map, snapshot, rule)
+  claim gaps.is_free_at(address, map)
+    == (gaps.is_free_at(address, snapshot.map) or is_passing(address, snapshot, rule))
+
+  fixed_mappings_are_kept(map, snapshot, rule)
+  prove every mapping in snapshot.map.mappings {
+    if marks.is_near_stack(mapping.span, snapshot.map) { map.mappings.has(mapping) }
+  }
+
+  prove every stack in snapshot.map.mappings {
+    if stack.is_stack() { map.mappings.has(stack) }
+  }
+
+  prove is_mapped(address, map)
+    == (is_mapped(address, snapshot.map) and not is_passing(address, snapshot, rule))
+  prove if is_passing(address, snapshot, rule) { is_mapped(address, snapshot.map) }
+}

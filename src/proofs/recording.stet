@@ -113,6 +113,41 @@ proof fn next_step(
   }
 }
 
+// Says that a merge has added all but the rest, and nothing that it shouldn't have.
+spec fn has_added(map: MemoryMap, before: MemoryMap, added: [Mapping], rest: [Mapping]) -> Bool {
+  (every mapping in added { map.mappings.has(mapping) or rest.has(mapping) })
+    and (every mapping in rest { added.has(mapping) })
+    and every mapping in map.mappings { added.has(mapping) or before.mappings.has(mapping) }
+}
+
+spec fn is_part_way(map: MemoryMap, before: MemoryMap, removed: [Span], added: [Mapping]) -> Bool {
+  every mapping: Mapping {
+    map.mappings.has(mapping)
+      == (added.has(mapping) or (before.mappings.has(mapping) and not removed.has(mapping.span)))
+  }
+}
+
+// Says that each step of a change in place can be made, and that together they lead to `after`.
+spec fn is_clean_change(entry: Entry, before: MemoryMap, after: MemoryMap) -> Bool {
+  spans.is_in_order(entry.removed)
+    and is_sorted(entry.added)
+    and (every span in entry.removed {
+      any mapping in before.mappings { mapping.span == span }
+    })
+    and (every mapping in entry.added { not before.mappings.has(mapping) })
+    and is_part_way(after, before, entry.removed, entry.added)
+}
+
+proof fn described_change_is_clean(entry: Entry, before: MemoryMap, sample: Sample) {
+  require describes(entry, before, sample)
+  claim is_clean_change(entry, before, sample.map)
+
+  prove is_sorted(lacking(before.mappings, sample.map.mappings))
+  prove every mapping in before.mappings {
+    entry.removed.has(mapping.span) == not sample.map.mappings.has(mapping)
+  }
+}
+
 proof fn one_more_line(contents: [u8], samples: [Sample], line: [u8], sample: Sample) {
   require is_record_of(contents, samples), not line.has('\n')
   require is_line_for(line, map_before(samples.size, samples), sample)
