@@ -186,6 +186,11 @@ fn replay<E>(
     }
   }
 
+  // If the first sample has no stack, that's been said once.
+  claim if succeeds and result.ages.seen.size > 0 {
+    warn_of_lost_start.calls.size == if has_stack(result.ages.seen[0].map) { 0 } else { 1 }
+  }
+
   (entries, is_cut_short) = recording.decode(contents) catch e { fail unusable(source, "{e}") }
 
   // Only the first line has a whole map, but the later ones may make sense without it.
@@ -205,6 +210,13 @@ fn replay<E>(
   var snapshot = Snapshot {}
   for index, entry in entries[..count] {
     invariant unusable never called
+    invariant snapshot.ages.seen.size == index
+      and if index == 0 {
+        snapshot.map.mappings.size == 0
+      } else {
+        has_stack(snapshot.ages.seen[0].map) == entries[0].added.any(mapping => mapping.is_stack())
+      }
+
     invariant every samples: List<Sample> {
       if recording.is_record_of(contents, samples)
           and samples.size > 0
@@ -225,6 +237,10 @@ fn replay<E>(
   }
 
   snapshot
+}
+
+spec fn has_stack(map: MemoryMap) -> Bool {
+  any mapping in map.mappings { mapping.name == "[stack]" }
 }
 
 fn warn_of_lost_start(source: cli.File) {
