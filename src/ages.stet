@@ -265,3 +265,9 @@ pub fn Ages.younger_than(self, duration: Duration) -> List<Span> {
   now = @latest else return []
   (@dates else panic("a sample has dates")).young(now.at, duration)
 }
+
+// Returns a time before which nothing that's younger than this comes of age, if anything is.
+pub fn Ages.next_coming_of_age(self, duration: Duration) -> Moment? {
+  now = try @latest
+  (try @dates?.oldest_young(now.at, duration)).at + duration
+}

@@ -187,6 +187,21 @@ fn Node.add_young(
   }
 }
 
+// Returns the young date that will be the first to come of age.
+pub fn Dates.oldest_young(self, now: Moment, duration: Duration) -> Tick? {
+  @root.oldest_young(now, duration)
+}
+
+fn Node.oldest_young(self, now: Moment, duration: Duration) -> Tick? {
+  if @oldest().is_young(now, duration) { return @oldest() }
+  if not @newest().is_young(now, duration) { return none }
+  :halved(halves) = self else panic("it has more than one date")
+  match (halves.low.oldest_young(now, duration), halves.high.oldest_young(now, duration)) {
+    (some(low), some(high)) => older(low, high)
+    (low, high) => low else high
+  }
+}
+
 proof fn dates_are_between(node: Node, start: Int, end: Int) {
   require is_summed_up(node)
   claim every address: Int {

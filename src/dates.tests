@@ -14,6 +14,9 @@ test "agrees with a list that has each address's date" (steps: List<(u8, u8, Few
   }
 
   young = dates.young(Moment.from_seconds(now), 2s)
+  expect dates.oldest_young(Moment.from_seconds(now), 2s)?.at
+    == plain.filter(tick => tick.is_young(Moment.from_seconds(now), 2s)).map(tick => tick.at).min()
+
   for i, tick in plain {
     expect dates.within(Span { start: lowest + i, end: lowest + i + 1 }) == [tick]
     expect young.any(span => span.has(lowest + i))

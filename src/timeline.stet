@@ -12,7 +12,7 @@ pub type Timeline {
   request: Request,
   rule: Rule?,
   pub readonly sightings: Sightings?,  // This takes both a rule and buffers.
-  young: List<Span> = [],  // These addresses were too young to last, in the latest sample.
+  next_coming_of_age: Moment? = none,
   last_news: Text? = none,  // This has the figures that get a line when they change.
 }
 
@@ -35,18 +35,17 @@ pub fn Timeline.show(edit self, snapshot: Snapshot, range: Span) {
 
   if edit @sightings is some(sightings) { sightings.add(snapshot, range) }
 
-  // While the map stands still, the figures only change as addresses come of age.
-  young: List<Span> = if @rule is some(rule) {
-    snapshot.ages.younger_than(rule.duration)
-  } else {
-    []
+  // While the map stands still, the figures only change as addresses come of age, or are made young
+  // again by the clock going back.
+  tick = snapshot.ages.latest else panic("a timeline only shows samples")
+  has_aged = (@next_coming_of_age is some(due) and due <= tick.at)
+    or (tick.previous_at is some(before) and tick.at < before)
+  if snapshot.is_repeat and not has_aged { return }
+  if @rule is some(rule) {
+    @next_coming_of_age = snapshot.ages.next_coming_of_age(rule.duration)
   }
 
-  if snapshot.is_repeat and young == @young { return }
-  @young = young
-
   Outline { gaps, mapping_count } = Outline.of(snapshot, @rule, range)
-  tick = snapshot.ages.latest else panic("a timeline only shows samples")
   has_buffers = not @request.sizes.is_empty()
   is_lasting = @rule is not none
   verdict = fit.decide(gaps, @request)

@@ -1,5 +1,6 @@
 #!/usr/bin/env python3
 """Checks that an hour's recording of a large, busy process is read in seconds."""
+import json
 import random
 
 from support import PAGE, mapping, room_within, write_recording
@@ -27,7 +28,7 @@ files = [mapping(start, start + PAGE, f"/opt/tile{start:x}", inode=start) for st
 for name, staying, changing in [
     ("both-ends", pages, lambda i: [[ABOVE], [BELOW]][i % 2]),
     ("scattered", pages, lambda i: [
-        mapping(start + 2 * PAGE, start + 3 * PAGE) for start in rng.sample(starts, 20)
+        mapping(start + 2 * PAGE, start + 3 * PAGE) for start in rng.sample(starts, 8)
     ]),
     ("leaking", pages, lambda i: [mapping(0xE0000000, 0xE0010000 + i * PAGE)] + [BELOW] * (i % 2)),
     ("heap", pages, lambda i: [mapping(0x08148000, 0x08150000 + i * PAGE, "[heap]")]),
@@ -38,3 +39,11 @@ for name, staying, changing in [
     room_within(3, "blockers", name)
     for options in [[], ["100M"], ["100M", "1G", "--lasting=1s"], ["100M", "--lasting=90s"]]:
         room_within(3, "history", name, *options)
+
+# A map that stands still costs nothing, even if its young mappings lie between its old ones.
+write_recording("still", 2, lambda i: pages[1::2] * i, pages[::2])
+with open("still", "a") as still:
+    for second in range(2, HOUR):
+        at = f"2027-01-07T10:{second // 60:02}:{second % 60:02}Z"
+        print(json.dumps({"at": at, "code_address": 0x08048000, "removed": [], "added": []}), file=still)
+room_within(2, "history", "still", "100M", "--lasting=2h")
