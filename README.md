@@ -208,11 +208,13 @@ the megabyte below the stack, or just the part of it above the next mapping down
 - **Recordings.** A file that holds just the lines that a watch wrote gives back those samples as
   they were taken, and so the same dates, as long as no map was empty. That a watch writes a line
   for every sample, that the lines reach the disk, and what happens to a damaged file, are only
-  tested.
+  tested. No answer comes from a recording whose first sample has no [stack] without one warning.
+  That it comes before any output is only tested.
 - **Failed writes.** Once the first sample is saved, a failed write to the recording doesn't keep a
   sample from being counted. A message is printed, and nothing more is recorded. That the watch goes
   on to its report, and then exits with 2, is only tested. So is the report of a process that may no
-  longer be read.
+  longer be read. A watch checks its recording before each write, and after its last sample. That
+  the check finds every cut is only tested.
 
 Those rules rely on three jobs that are only tested:
 - Giving each command the right map from its SOURCE and `--sample`.
@@ -229,8 +231,18 @@ telling when a process has ended, and all that's printed, including which date g
 mapping. So is that Linux draws the guard as above. The scripts in test/ have the kernel confirm
 that and the other answers on a real 32-bit process, for which they need Python and gcc.
 
-With 65,000 mappings, a command takes about 0.2 s, and 0.4 s more for each thousand of `-n`.
-`history --lasting` takes about 2 s for an hour of samples.
+With 65,000 mappings, a command takes about 0.2 s, and 0.4 s more for each thousand of `-n`. A
+recording takes time in proportion to its length. These have a sample a second:
+
+| Recording | `blockers` | `history --lasting 90s` |
+|-|-|-|
+| A day of a slow leak, which grows up or down | 0.1 s | 0.2 s |
+| An hour of 65,000 mappings that seldom change | 0.1 s | 0.2 s |
+| The same, with an image that comes or goes in each sample | 0.3 s | 3 to 4 s |
+| The same, with 20 small mappings that move in each sample | 2.5 s | 10 s |
+
+A busy map of that size takes twice as long with a buffer that's small enough for most of its gaps,
+and five times as long while most of its mappings are passing.
 
 ## The code
 | In src/ | What it has |
@@ -243,4 +255,4 @@ With 65,000 mappings, a command takes about 0.2 s, and 0.4 s more for each thous
 | ages, dates, recording, sources | When addresses came into use, and saving and replaying samples |
 | lasting, sightings | Which addresses are only passing, and when buffers last really fitted |
 | options, main, report, timeline | The command line and the output |
-| proofs/ | The lemmas behind the claims of packing, blockers, ages, lasting and recording |
+| proofs/ | The lemmas behind the claims of gaps, packing, blockers, ages, lasting and recording |
