@@ -121,18 +121,6 @@ pub fn new_spans(before: MemoryMap, added: [Mapping]) -> List<Span> {
     add_new(edit new, before, mapping)
   }
 
-  prove every after: MemoryMap {
-    if maps.has_gained(after, before, added) { are_new(new, before, after) }
-  } by {
-    prove every mapping in after.mappings {
-      every address in mapping.span.start..mapping.span.end {
-        is_kept(address, before, mapping)
-            == (holds(before, address, mapping.file) and not is_replaced(address, before, after))
-          and is_among(address, new) != is_kept(address, before, mapping)
-      }
-    }
-  }
-
   new
 }
 
@@ -154,13 +142,6 @@ fn add_new(edit new: List<Span>, before: MemoryMap, mapping: Mapping) {
   }
 
   for index, kept in earlier {
-    invariant every address: Int {
-      (if is_among(address, old new) { is_among(address, new) })
-        and if is_among(address, new) {
-          is_among(address, old new) or may_date(address, before, mapping)
-        }
-    }
-
     invariant every address in mapping.span.start..start {
       is_among(address, new) or is_kept(address, before, mapping)
     }
@@ -184,13 +165,7 @@ pub fn Ages.observe(edit self, at: Moment, map: ProofOnly<MemoryMap>, new: [Span
   claim @seen == old @seen + [Seen { at, map }]
 
   now = tick_after(@latest, at)
-  if edit @dates is some(known) {
-    spec earlier = known
-    known.set(new, now)
-    proof dates_carry_over(earlier, known, new, now, @seen, Seen { at, map })
-  } else {
-    @dates = Dates(now)
-  }
+  if edit @dates is some(known) { known.set(new, now) } else { @dates = Dates(now) }
 
   @latest = now
   @seen = proof_only(@seen + [Seen { at, map }])

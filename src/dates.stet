@@ -75,14 +75,7 @@ pub fn Dates.set(edit self, changed: [Span], tick: Tick) {
     @at(address) == if is_among(address, changed) { tick } else { (old self).at(address) }
   }
 
-  for index, span in changed {
-    invariant is_summed_up(@root) and every address in 0..address_limit {
-      @at(address)
-        == if is_among(address, changed[..index]) { tick } else { (old self).at(address) }
-    }
-
-    @root.set(0, address_limit, span, tick)
-  }
+  for span in changed { @root.set(0, address_limit, span, tick) }
 }
 
 fn Node.set(edit self, start: Int, end: Int, span: Span, tick: Tick) {

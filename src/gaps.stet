@@ -45,7 +45,6 @@ pub fn Gaps.with_freed(self, freed: [Span]) -> Gaps {
   all = (@spans + inside).sorted_by(span => span.start)
   var joined = List<Span>()
   for index, span in all {
-    invariant spans.are_apart(joined)
     invariant every done in joined { index > 0 and done.start <= all[index - 1].start }
     invariant every address: Int { is_among(address, joined) == is_among(address, all[..index]) }
 

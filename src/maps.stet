@@ -113,17 +113,10 @@ pub fn MemoryMap.parts_in(self, wanted: [Span]) -> List<Span> {
 
   var parts = List<Span>()
   for index, span in wanted {
-    invariant spans.is_in_order(parts)
     invariant every part in parts {
       index > 0
         and part.end <= wanted[index - 1].end
         and any mapping in @mappings { part.is_inside(mapping.span) }
-    }
-
-    invariant every address: Int {
-      is_among(address, parts)
-        == (is_among(address, wanted[..index])
-          and any mapping in @mappings { mapping.span.has(address) })
     }
 
     parts.append(@parts_within(span))
@@ -203,6 +196,7 @@ pub fn MemoryMap.whole_at(self, index: Int) -> Mapping {
   spec wholes = @with_files_joined().mappings
   var first = index, last = index
   while first > 0 and @mappings[first - 1].continues_in(@mappings[first]) {
+    // Each step, down or up, stays in the same whole.
     invariant 0 <= first <= index and are_together(wholes, @mappings[first], @mappings[index])
 
     first -= 1

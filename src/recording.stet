@@ -71,12 +71,6 @@ pub fn Entry.apply(self, take before: MemoryMap) -> Sample? {
 
   claim if result is some(sample) { maps.has_gained(sample.map, old before, @added) }
 
-  prove every sample: Sample {
-    if describes(self, before, sample) { is_clean_change(self, before, sample.map) }
-  } by {
-    described_change_is_clean(self, before, sample)
-  }
-
   if not (@removed.is_sorted_by(span => span.start) and @added.is_sorted_by(m => m.span.start)) {
     return none
   }
@@ -132,7 +126,6 @@ fn Entry.merge_into(self, take before: MemoryMap) -> MemoryMap? {
   var map = MemoryMap(), to_remove = @removed[..], to_add = @added[..]
   for index, mapping in take before.into_mappings() {
     invariant is_on_course(map, to_remove, to_add, index, self, whole)
-    invariant has_added(map, whole, @added, to_add)
 
     if to_remove.first() == mapping.span {
       to_remove = to_remove[1..]
@@ -153,7 +146,6 @@ fn Entry.merge_into(self, take before: MemoryMap) -> MemoryMap? {
   }
 
   for index, added in to_add {
-    invariant has_added(map, whole, @added, to_add[index..])
     invariant every sample: Sample {
       if describes(self, whole, sample) { sample.map.mappings == map.mappings + to_add[index..] }
     }

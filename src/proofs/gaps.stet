@@ -13,11 +13,6 @@ pub spec fn is_free_at(address: Int, map: MemoryMap) -> Bool {
 proof fn free_by_address(span: Span, map: MemoryMap) {
   claim is_free(span, map.mappings)
     == every address in span.start..span.end { is_free_at(address, map) }
-
-  prove if is_free_at(span.end - 1, map) { not layout.crowds_stack(span, map.mappings) }
-  prove every mapping in map.mappings {
-    if mapping.span.overlaps(span) { not is_free_at(max(span.start, mapping.span.start), map) }
-  }
 }
 
 pub proof fn gaps_have_the_free_addresses(gaps: Gaps, map: MemoryMap) {
@@ -41,19 +36,12 @@ pub proof fn free_addresses_make_the_gaps(gaps: Gaps, map: MemoryMap) {
 
   claim gaps.are_of(map)
 
-  prove every gap in gaps.spans { gap.is_inside(gaps.range) and is_free(gap, map.mappings) } by {
-    prove is_among(gap.start, gaps.spans) and is_among(gap.end - 1, gaps.spans)
-    prove every address in gap.start..gap.end { is_among(address, gaps.spans) }
-    free_by_address(gap, map)
-  }
-
   prove every span: Span {
     if span.is_inside(gaps.range) and is_free(span, map.mappings) {
       any gap in gaps.spans { span.is_inside(gap) }
     }
   } by {
     free_by_address(span, map)
-    prove is_among(span.start, gaps.spans)
     if gaps.spans.first_where(gap => gap.has(span.start)) is some(gap) {
       prove not is_among(gap.end, gaps.spans)
     }

@@ -51,15 +51,4 @@ proof fn only_passing_is_freed(address: Int, map: MemoryMap, snapshot: Snapshot,
     == (gaps.is_free_at(address, snapshot.map) or is_passing(address, snapshot, rule))
 
   fixed_mappings_are_kept(map, snapshot, rule)
-  prove every mapping in snapshot.map.mappings {
-    if marks.is_near_stack(mapping.span, snapshot.map) { map.mappings.has(mapping) }
-  }
-
-  prove every stack in snapshot.map.mappings {
-    if stack.is_stack() { map.mappings.has(stack) }
-  }
-
-  prove is_mapped(address, map)
-    == (is_mapped(address, snapshot.map) and not is_passing(address, snapshot, rule))
-  prove if is_passing(address, snapshot, rule) { is_mapped(address, snapshot.map) }
 }

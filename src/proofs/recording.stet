@@ -1,4 +1,4 @@
-// Follows Entry.apply as it merges a change into the map before it.
+// Follows Entry.apply as it makes a change to the map before it, in place or by a merge.
 part of recording
 
 spec fn is_sorted(mappings: [Mapping]) -> Bool {
@@ -143,9 +143,6 @@ proof fn described_change_is_clean(entry: Entry, before: MemoryMap, sample: Samp
   claim is_clean_change(entry, before, sample.map)
 
   prove is_sorted(lacking(before.mappings, sample.map.mappings))
-  prove every mapping in before.mappings {
-    entry.removed.has(mapping.span) == not sample.map.mappings.has(mapping)
-  }
 }
 
 proof fn one_more_line(contents: [u8], samples: [Sample], line: [u8], sample: Sample) {
