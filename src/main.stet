@@ -250,7 +250,10 @@ fn run_watch(
 ) -> u8 {
   // A recording that's incomplete is never passed off as a success.
   claim if succeeds and (Recorder.add failed _ or Recorder.finish failed _) { result == 2 }
+
+  // The recording is looked at after the last sample.
   claim if succeeds { Session.finish called }
+  claim before Session.add(_, _) { Session.finish never called }
 
   var session = Session(how.out.map(file => file.path()))
   var lines = Timeline(request, given.lasting_rule())
@@ -310,6 +313,9 @@ fn run(given: Options) -> u8 {
           and (range.end <= usual.end or marked.of_end)
       }
   }
+
+  // Every verdict is for a range that those two claims cover.
+  claim before fit.decide(gaps, _) { last Layout.of(_, range) returned _ and range == gaps.range }
 
   // The warnings that have been given are never forgotten by starting afresh.
   claim Warned.new.calls.size == 1
