@@ -9,6 +9,7 @@ import sys
 
 PROGRAM = os.environ["PROGRAM"]
 PAGE, MIB = 1 << 12, 1 << 20
+HOUR = 3600
 
 MUNMAP, MMAP = 91, 192
 PRIVATE_ANONYMOUS, NO_RESERVE, FIXED_NO_REPLACE = 0x22, 0x4000, 0x100000
@@ -44,6 +45,16 @@ def room_within(seconds, *arguments):
 def mapping(start, end, name="", inode=None):
     file = {"file": {"device": "08:01", "inode": inode}} if inode else {}
     return {"span": f"{start:08x}-{end:08x}", "access": "rw-p", **file, "name": name}
+
+
+def many_pages():
+    """Returns about as many mappings as Linux allows a process."""
+    starts = range(0x20000000, 0x20000000 + 65_000 * 6 * PAGE, 6 * PAGE)
+    return [mapping(start, start + PAGE) for start in starts]
+
+
+# An image on each side of those pages.
+ABOVE, BELOW = mapping(0xE0000000, 0xE8000000), mapping(0x10000000, 0x18000000)
 
 
 def write_recording(name, count, changing, staying=()):
