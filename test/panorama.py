@@ -3,11 +3,10 @@
 import os
 import re
 import signal
-import subprocess
 import time
 from datetime import datetime
 
-from support import MIB, PAGE, PROGRAM, Converter, room, span
+from support import MIB, PAGE, Converter, finish_watch, room, span, start_watch
 
 PANORAMA = 1536 * MIB
 
@@ -17,9 +16,8 @@ def seconds(text):
 
 
 with Converter() as converter:
-    command = ["watch", str(converter.pid), "1.5G", "--every", "20ms", "-o", "session"]
-    watch = subprocess.Popen([PROGRAM, *command], stdout=subprocess.PIPE, text=True)
-    printed = [watch.stdout.readline(), watch.stdout.readline()]
+    watch = start_watch(converter.pid, "1.5G", "--every", "20ms", "-o", "session")
+    printed = [watch.headings, watch.stdout.readline()]
     start, end = span(printed[1].partition("  fit at ")[2])
     assert end - start == PANORAMA, printed
 
@@ -36,8 +34,8 @@ with Converter() as converter:
     assert "The buffers don't fit." in room("fit", converter.pid, "1.5G", code=1)
 
     watch.send_signal(signal.SIGINT)
-    lines = ("".join(printed) + watch.stdout.read()).splitlines()
-    assert watch.wait() == 0
+    report, _ = finish_watch(watch)
+    lines = ("".join(printed) + report).splitlines()
     assert room("history", "session", "1.5G") == lines
     assert os.stat("session").st_mode & 0o777 == 0o600
 
@@ -67,8 +65,6 @@ with Converter() as converter:
     assert converter.map(end - start) == start
 
     # A watch ends by itself when the process does, even before its parent has waited for it.
-    command = ["watch", str(converter.pid), "--every", "1ms"]
-    watch = subprocess.Popen([PROGRAM, *command], stdout=subprocess.PIPE, text=True)
-    watch.stdout.readline()
+    watch = start_watch(converter.pid, "--every", "1ms")
     converter.process.kill()
-    assert "Largest gap:" in watch.stdout.read() and watch.wait() == 0
+    finish_watch(watch)

@@ -22,6 +22,26 @@ def room(*arguments, code=0):
     return done.stdout.splitlines()
 
 
+def start_watch(pid, *options):
+    """Starts a watch in the background, and returns it once it has printed its headings."""
+    watch = subprocess.Popen(
+        [PROGRAM, "watch", str(pid), *options],
+        stdout=subprocess.PIPE,
+        stderr=subprocess.PIPE,
+        text=True,
+    )
+    watch.headings = watch.stdout.readline()
+    assert watch.headings, (watch.wait(), watch.stderr.read())
+    return watch
+
+
+def finish_watch(watch, code=0):
+    """Waits for a watch to end, and checks its exit code. Returns its unread output and errors."""
+    output, errors = watch.stdout.read(), watch.stderr.read()
+    assert watch.wait() == code and "Largest gap:" in output, (watch.returncode, output, errors)
+    return output, errors
+
+
 def span(text):
     start, end = text.split("-")
     return int(start, 16), int(end, 16)

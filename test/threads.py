@@ -4,7 +4,7 @@ import subprocess
 import sys
 import time
 
-from support import PROGRAM, room
+from support import finish_watch, room, start_watch
 
 # The first thread ends at a line of input, and the process when its input does.
 CHILD = """
@@ -26,9 +26,7 @@ def state(pid):
 
 
 with subprocess.Popen([sys.executable, "-c", CHILD], stdin=subprocess.PIPE, bufsize=0) as child:
-    command = ["watch", str(child.pid), "--every", "10ms"]
-    watch = subprocess.Popen([PROGRAM, *command], stdout=subprocess.PIPE, text=True)
-    watch.stdout.readline()
+    watch = start_watch(child.pid, "--every", "10ms")
 
     child.stdin.write(b"\n")
     while state(child.pid) != "Z":
@@ -39,4 +37,4 @@ with subprocess.Popen([sys.executable, "-c", CHILD], stdin=subprocess.PIPE, bufs
     assert any(line.endswith("[stack]") for line in room("map", child.pid))
 
     child.stdin.close()
-    assert "Largest gap:" in watch.stdout.read() and watch.wait() == 0
+    finish_watch(watch)
