@@ -1,7 +1,5 @@
 #!/usr/bin/env python3
 """Checks that an hour's recording of a large, busy process is read in seconds."""
-import json
-
 from support import ABOVE, BELOW, HOUR, many_pages, room_within, write_recording
 
 pages = many_pages()
@@ -20,9 +18,5 @@ for name, image, largest in [
     assert "The buffers last fitted in sample 3600, at 2027-01-07T10:59:59.000Z." in lines, lines
 
 # A map that stands still costs nothing, even if its young mappings lie between its old ones.
-write_recording("still", 2, lambda i: pages[1::2] * i, pages[::2])
-with open("still", "a") as still:
-    for second in range(2, HOUR):
-        at = f"2027-01-07T10:{second // 60:02}:{second % 60:02}Z"
-        print(json.dumps({"at": at, "code_address": 0x08048000, "removed": [], "added": []}), file=still)
+write_recording("still", HOUR, lambda i: [], staying=pages[::2], arriving=pages[1::2])
 room_within(2, "history", "still", "100M", "--lasting=2h")

@@ -22,6 +22,22 @@ def room(*arguments, code=0):
     return done.stdout.splitlines()
 
 
+def room_within(seconds, *arguments, code=0):
+    """Like `room`, with a limit on CPU time, which other scripts don't use up. Returns that too."""
+    before = sum(resource.getrusage(resource.RUSAGE_CHILDREN)[:2])
+    done = subprocess.run(
+        [PROGRAM, *map(str, arguments)],
+        capture_output=True,
+        text=True,
+        preexec_fn=lambda: resource.setrlimit(resource.RLIMIT_CPU, (seconds, seconds)),
+    )
+    used = sum(resource.getrusage(resource.RUSAGE_CHILDREN)[:2]) - before
+    command = " ".join(map(str, arguments[:5]))
+    print(f"{used:5.2f} s  {command}")
+    assert done.returncode == code and not done.stderr, (command, used, done.returncode, done.stderr)
+    return done.stdout.splitlines(), used
+
+
 def start_watch(pid, *options):
     """Starts a watch in the background, and returns it once it has printed its headings."""
     watch = subprocess.Popen(
@@ -47,21 +63,6 @@ def span(text):
     return int(start, 16), int(end, 16)
 
 
-def room_within(seconds, *arguments):
-    """Like `room`, with a limit on CPU time, which other scripts don't use up. Returns that too."""
-    before = sum(resource.getrusage(resource.RUSAGE_CHILDREN)[:2])
-    done = subprocess.run(
-        [PROGRAM, *map(str, arguments)],
-        capture_output=True,
-        text=True,
-        preexec_fn=lambda: resource.setrlimit(resource.RLIMIT_CPU, (seconds, seconds)),
-    )
-    used = sum(resource.getrusage(resource.RUSAGE_CHILDREN)[:2]) - before
-    print(f"{used:5.2f} s  {' '.join(map(str, arguments))}")
-    assert done.returncode == 0 and not done.stderr, (arguments, used, done.returncode, done.stderr)
-    return done.stdout.splitlines(), used
-
-
 def mapping(start, end, name="", inode=None):
     file = {"file": {"device": "08:01", "inode": inode}} if inode else {}
     return {"span": f"{start:08x}-{end:08x}", "access": "rw-p", **file, "name": name}
@@ -77,15 +78,19 @@ def many_pages():
 ABOVE, BELOW = mapping(0xE0000000, 0xE8000000), mapping(0x10000000, 0x18000000)
 
 
-def write_recording(name, count, changing, staying=()):
-    """Writes samples a second apart. Each has the program, the stack and `changing(index)`."""
+def write_recording(name, count, changing, staying=(), arriving=()):
+    """Writes samples a second apart. Each has the program, the stack and `changing(index)`.
+
+    The `staying` mappings are in every sample, and the `arriving` ones in all but the first.
+    """
     code = mapping(0x08048000, 0x08148000, "/opt/convert", inode=10)
     first = [code, *staying, mapping(0xFF7E2000, 0xFF803000, "[stack]")]
+    newcomers = {0: first, 1: list(arriving)}
     before = []
     with open(name, "w") as file:
         for index in range(count):
             now = sorted(changing(index), key=lambda each: each["span"])
-            added = [each for each in now if each not in before] + (first if index == 0 else [])
+            added = [each for each in now if each not in before] + newcomers.get(index, [])
             at = datetime.datetime(2027, 1, 7, 10) + datetime.timedelta(seconds=index)
             entry = {
                 "at": at.isoformat() + "Z",
