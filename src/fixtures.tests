@@ -1,6 +1,9 @@
 // Small maps and other inputs for the tests of other modules.
+import system { FakeDisk }
 import ./maps { FileId, Mapping, MemoryMap }
-import ./spans { Span }
+import ./process { Sample }
+import ./sources { Snapshot }
+import ./spans { Address, Span }
 
 pub const page = 4096
 
@@ -47,8 +50,36 @@ pub fn generated_map(pieces: [Piece]) -> MemoryMap {
   map
 }
 
+// Returns the time that's this many seconds after 2027-01-07T10:00:00Z.
+pub fn time_at(second: Int) -> Moment { Moment.from_seconds(1_799_316_000 + second) }
+
+// This is where the program's code is, unless a test says otherwise.
+const code_start = 0x08048000
+
+pub fn sample_at(second: Int, take map: MemoryMap, code_address: Address = code_start) -> Sample {
+  Sample { at: time_at(second), map, code_address }
+}
+
+pub fn snapshot_after(samples: [Sample]) -> Snapshot {
+  var snapshot = Snapshot()
+  for sample in samples { snapshot.advance(sample) }
+  snapshot
+}
+
 // Returns the text of /proc/PID/stat.
-pub fn stat_text(start_time: Int, code_address: Int = 0x08048000) -> Text {
+pub fn stat_text(start_time: Int, code_address: Int = code_start) -> Text {
   "42 (a) b (c) S 1 42 42 0 -1 4194304 57 0 0 0 0 0 0 0 20 0 1 0 {start_time} 180224 0 "
     + "18446744073709551615 {code_address} 134516743 4286581600 0 0 0 0 6 0 1 0 0 17 1 0 0 0 0 0\n"
+}
+
+// Two maps, as /proc/PID/maps would give them.
+pub const one = "10000-11000 rw-p 0 00:00 0\n"
+pub const other = "20000-21000 rw-p 0 00:00 0\n"
+
+// Returns a disk with process 42, whose map is `one`.
+pub fn machine() -> FakeDisk {
+  var disk = FakeDisk.new()
+  disk.files["/proc/42/stat"] = stat_text(start_time: 500).into_bytes()
+  disk.files["/proc/42/maps"] = copy one.bytes
+  disk
 }

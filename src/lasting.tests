@@ -1,20 +1,14 @@
-import ./fixtures { Few, Piece, generated_map, map_of, mapping_of, page, pages }
+import ./fixtures {
+  Few, Piece, generated_map, map_of, mapping_of, page, pages, sample_at, snapshot_after,
+}
 import ./model
-import ./process { Sample }
 
-fn sample_at(second: Int, take map: MemoryMap) -> Sample {
-  Sample { at: Moment.from_seconds(second), map, code_address: 3 * page }
-}
-
-fn snapshot_after(samples: [Sample]) -> Snapshot {
-  var snapshot = Snapshot()
-  for sample in samples { snapshot.advance(sample) }
-  snapshot
-}
+const code_address = 3 * page
 
 // Returns what lasts of a map, if all of it has only just appeared.
 fn left_of(mappings: [Mapping], marks: [Mark]) -> List<Mapping> {
-  snapshot = snapshot_after([sample_at(0, map_of([])), sample_at(1, map_of(mappings))])
+  snapshot =
+    snapshot_after([sample_at(0, map_of([])), sample_at(1, map_of(mappings), code_address)])
   Rule { duration: 1m, marks }.lasting_map(snapshot).mappings
 }
 
@@ -24,8 +18,9 @@ test "agrees with looking back at each page, even if the clock goes back" (
   fixed_page: u8,
   extra_fixed_pages: Few,
 ) {
-  samples = steps.first_items(6)
-    .map(((second, pieces)) => { sample_at(second, generated_map(pieces.first_items(8))) })
+  samples = steps.first_items(6).map(((second, pieces)) => {
+    sample_at(second, generated_map(pieces.first_items(8)), code_address)
+  })
 
   if samples.is_empty() { return }
   rule = Rule {

@@ -1,17 +1,7 @@
-import system { FakeDisk }
 import tasks
-import ./fixtures { Few, stat_text }
+import ./fixtures { Few, machine, one, other, stat_text }
 
-const one = "10000-11000 rw-p 0 00:00 0\n"
-const other = "20000-21000 rw-p 0 00:00 0\n"
 const status = stat_text(start_time: 500)
-
-fn machine() -> FakeDisk {
-  var disk = FakeDisk.new()
-  disk.files["/proc/42/stat"] = copy status.bytes
-  disk.files["/proc/42/maps"] = copy one.bytes
-  disk
-}
 
 with Fs, Disk, FileInfo, FileControl = machine()
 

@@ -1,8 +1,4 @@
-import ./fixtures { Few, Piece, generated_map, map_of, page, pages }
-
-fn sample_of(map: MemoryMap) -> Sample {
-  Sample { at: Moment.from_seconds(5), map, code_address: 0x08048000 }
-}
+import ./fixtures { Few, Piece, generated_map, map_of, page, pages, sample_at, time_at }
 
 fn line_for(entry: Entry) -> Text { json.encode(entry) + "\n" }
 
@@ -13,7 +9,7 @@ test "a sample reads back as it was taken" (
   last: List<Piece>,
 ) {
   before = generated_map(shared + old_end + last)
-  sample = sample_of(generated_map(shared + new_end + last))
+  sample = sample_at(5, generated_map(shared + new_end + last))
   entry = Entry.between(before, sample)
   expect decode(line_for(entry)) == ([entry], false)
   expect entry.apply(before) == if sample.map.mappings.is_empty() { none } else { some(sample) }
@@ -27,14 +23,14 @@ test "an entry has only what changed, under any name" {
     [u8(0xff)],
   ])).mappings[0]
   entry =
-    Entry.between(map_of([kept, Mapping { span: pages(3, 4) }]), sample_of(map_of([kept, odd])))
+    Entry.between(map_of([kept, Mapping { span: pages(3, 4) }]), sample_at(5, map_of([kept, odd])))
   expect entry.removed == [pages(3, 4)] and entry.added == [odd]
   expect decode(line_for(entry)).0 == [entry]
 }
 
 test "an entry that doesn't follow from the map before it is refused" {
   before = map_of([Mapping { span: pages(2, 4) }])
-  same = Entry.between(before, sample_of(before))
+  same = Entry.between(before, sample_at(5, before))
   expect Entry { ..same, removed: [pages(2, 3)] }.apply(before) is none
   expect Entry { ..same, added: [Mapping { span: each(pages(1, 3), pages(3, 5)) }] }.apply(before)
     is none
@@ -56,7 +52,7 @@ test "a change in place and a merge agree, even on an entry that's damaged" (
   if lost is some(start) { removed.push(pages(start, start + 1)) }
   removed.sort_by(span => span.start)
   entry = Entry {
-    at: Moment.from_seconds(5),
+    at: time_at(5),
     code_address: 0,
     removed,
     added: generated_map(added).mappings.filter(mapping => mapping.span.start >= gap * page),
@@ -67,7 +63,7 @@ test "a change in place and a merge agree, even on an entry that's damaged" (
 
 test "an entry that's out of order is refused" {
   two = map_of([Mapping { span: pages(1, 2) }, Mapping { span: pages(3, 4) }])
-  entry = Entry.between(two, sample_of(map_of([
+  entry = Entry.between(two, sample_at(5, map_of([
     Mapping { span: pages(5, 6) },
     Mapping { span: pages(7, 8) },
   ])))
@@ -76,7 +72,7 @@ test "an entry that's out of order is refused" {
 }
 
 test "a line that's cut short is left out if it's the last, and refused if it isn't" {
-  entry = Entry.between(map_of([]), sample_of(map_of([Mapping { span: pages(2, 4) }])))
+  entry = Entry.between(map_of([]), sample_at(5, map_of([Mapping { span: pages(2, 4) }])))
   line = line_for(entry)
   for size in 1..line.size - 1 {
     expect decode(line + line[..size]) == ([entry], true)

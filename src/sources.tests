@@ -1,13 +1,5 @@
-import system { FakeDisk, FakeEnv }
-
-const one = "10000-11000 rw-p 0 00:00 0\n"
-const other = "20000-21000 rw-p 0 00:00 0\n"
-
-fn machine() -> FakeDisk {
-  var disk = FakeDisk.new()
-  disk.files["/proc/42/maps"] = copy one.bytes
-  disk
-}
+import system { FakeEnv }
+import ./fixtures { machine, one, other }
 
 with Fs, Disk, FileInfo, FileControl = machine()
 
