@@ -1,14 +1,13 @@
 // These tests run the real main on a simulated machine.
-import json
 import time
 import server/scenarios {
   CommandResult, HostProcess, main_host, read_file, read_file_bytes, remove_file, run_command,
   start_command, wait, write_file,
 }
-import ./fixtures { Few, Piece, generated_map, map_of, page, pages, stat_text }
+import ./fixtures { Few, Piece, generated_map, map_of, page, pages, sample_at, stat_text }
 import ./model
 import ./process { Sample }
-import ./recording { Entry }
+import ./samples { anonymous, converter_at, of_file, recording_of, stack }
 import ./sizes
 import ./spans { Span }
 
@@ -715,20 +714,11 @@ test "map and blockers warn of a range that's a page too wide" with scenarios {
   })
 }
 
-const two_samples = `{"at":"2027-01-07T10:00:00Z","code_address":134512640,"removed":[],"added":[`
-  + `{"span":"08048000-08148000","access":"r-xp","file":{"device":"08:01","inode":10},"name":"/opt/convert"},`
-  + `{"span":"08148000-10000000","access":"rw-p","name":"[heap]"},`
-  + `{"span":"bffdf000-c0000000","access":"rw-p","name":"[stack]"}]}`
-  + "\n"
-  + `{"at":"2027-01-07T10:00:01Z","code_address":134512640,"removed":[],"added":[`
-  + `{"span":"40000000-40010000","access":"rw-p","name":""},`
-  + `{"span":"70000000-70010000","access":"rw-p","name":""},`
-  + `{"span":"a0000000-a0010000","access":"r-xp","file":{"device":"08:01","inode":11},"name":"/opt/lens.so"}]}`
-  + "\n"
-
 test "history warns of a wide range just once" with scenarios {
   with_tool(() => {
-    write_file("rec", two_samples)
+    tiles = [anonymous("40000000-40010000"), anonymous("70000000-70010000")]
+    plugin = of_file("a0000000-a0010000", 11, "/opt/lens.so")
+    write_file("rec", recording_of([converter_at(0), converter_at(1, tiles + [plugin])]))
     expect run_command("history rec --range a0000000-d0000000") == CommandResult {
       stdout: """
         sample  time                      mappings         free  largest gap
@@ -1038,24 +1028,17 @@ test "history with --lasting shows when the room was lost" with scenarios {
   })
 }
 
-// The tile was there from the start, and an image has been merged with it.
-const crowded_session =
-  `{"at":"2027-01-07T10:00:00Z","code_address":134512640,"removed":[],"added":[`
-    + `{"span":"08048000-08148000","access":"r-xp","file":{"device":"08:01","inode":10},"name":"/opt/convert"},`
-    + `{"span":"08148000-10000000","access":"rw-p","name":"[heap]"},`
-    + `{"span":"60000000-70000000","access":"rw-p","name":""},`
-    + `{"span":"bffdf000-c0000000","access":"rw-p","name":"[stack]"}]}`
-    + "\n"
-    + `{"at":"2027-01-07T10:00:30Z","code_address":134512640,"removed":["60000000-70000000"],"added":[`
-    + `{"span":"60000000-90000000","access":"rw-p","name":""}]}`
-    + "\n"
-    + `{"at":"2027-01-07T10:01:00Z","code_address":134512640,"removed":[],"added":[`
-    + `{"span":"a0000000-a0010000","access":"r-xp","file":{"device":"08:01","inode":11},"name":"/opt/lens.so"}]}`
-    + "\n"
-
 test "history with --lasting says if the buffers never fitted" with scenarios {
   with_tool(() => {
-    write_file("rec", crowded_session)
+    // The tile was there from the start, and an image has been merged with it.
+    merged = anonymous("60000000-90000000")
+    samples = [
+      converter_at(0, [anonymous("60000000-70000000")]),
+      converter_at(30, [merged]),
+      converter_at(60, [merged, of_file("a0000000-a0010000", 11, "/opt/lens.so")]),
+    ]
+
+    write_file("rec", recording_of(samples))
     expect run_command("history rec 1.5G --lasting 1h --range 10000000-80000000") == CommandResult {
       stdout: """
         sample  time                      mappings         free  largest gap  buffers
@@ -1151,7 +1134,7 @@ fn samples_of(first: Piece, steps: [Step]) -> List<Sample> {
   var samples = List<Sample>(), map = above_lowest([first])
   for step in [Step { second: 0, pieces: [] }] + steps.first_items(5) {
     if not step.pieces.is_empty() { map = above_lowest(step.pieces.first_items(5)) }
-    samples.push(Sample { at: Moment.from_seconds(step.second), map, code_address: 0x08048000 })
+    samples.push(sample_at(step.second, map))
   }
 
   samples
@@ -1162,16 +1145,6 @@ fn above_lowest(pieces: [Piece]) -> MemoryMap {
     span = Span { start: mapping.span.start + 0x10000, end: mapping.span.end + 0x10000 }
     Mapping { ..mapping, span }
   }))
-}
-
-fn recording_of(samples: [Sample]) -> Text {
-  var text = "", before = MemoryMap()
-  for sample in samples {
-    text.add(json.encode(Entry.between(before, sample)) + "\n")
-    before = sample.map
-  }
-
-  text
 }
 
 // Returns a map file, with a stack far above so that it's never empty.
@@ -1394,25 +1367,23 @@ test "a fixed mapping isn't suggested, even if --movable marks it" with scenario
 }
 
 // A tile and a plug-in come to stay, and then an image passes through.
-const plugin_session =
-  `{"at":"2027-01-07T10:00:00Z","code_address":134512640,"removed":[],"added":[`
-    + `{"span":"08048000-08148000","access":"r-xp","file":{"device":"08:01","inode":10},"name":"/opt/convert"},`
-    + `{"span":"08200000-10000000","access":"rw-p","name":"[heap]"},`
-    + `{"span":"bffdf000-c0000000","access":"rw-p","name":"[stack]"}]}`
-    + "\n"
-    + `{"at":"2027-01-07T10:00:30Z","code_address":134512640,"removed":[],"added":[`
-    + `{"span":"30000000-30010000","access":"rw-p","name":""},`
-    + `{"span":"70000000-70010000","access":"r-xp","file":{"device":"08:01","inode":11},"name":"/opt/plugins/lens.so"}]}`
-    + "\n"
-    + `{"at":"2027-01-07T10:01:30Z","code_address":134512640,"removed":[],"added":[]}`
-    + "\n"
-    + `{"at":"2027-01-07T10:02:00Z","code_address":134512640,"removed":[],"added":[`
-    + `{"span":"80000000-b0000000","access":"rw-p","name":""}]}`
-    + "\n"
+fn plugin_session() -> Text {
+  heap = "08200000-10000000"
+  staying = [
+    anonymous("30000000-30010000"),
+    of_file("70000000-70010000", 11, "/opt/plugins/lens.so"),
+  ]
+  recording_of([
+    converter_at(0, [], heap),
+    converter_at(30, staying, heap),
+    converter_at(90, staying, heap),
+    converter_at(120, staying + [anonymous("80000000-b0000000")], heap),
+  ])
+}
 
 test "history with --lasting advises on just the movable mappings" with scenarios {
   with_tool(() => {
-    write_file("rec", plugin_session)
+    write_file("rec", plugin_session())
     expect run_command("history rec 2G --lasting 1m --movable lens.so") == CommandResult {
       stdout: """
         sample  time                      mappings         free  largest gap  buffers
@@ -1510,7 +1481,7 @@ test "a --movable mark is warned of once, and only when advice is worked out" wi
 test "a --movable mark is looked for in all of the sample that's advised on" with scenarios {
   with_tool(() => {
     // The plug-in appears in sample 2, when it's still passing.
-    write_file("rec", plugin_session)
+    write_file("rec", plugin_session())
     command = "history rec --movable lens.so --lasting 1m --range 10000000-20000000"
     expect run_command("{command} --sample 2").stderr == ""
     expect run_command("{command} --sample 1").stderr
@@ -1590,29 +1561,15 @@ fn untimed_lines(file: Str) -> List<Text> {
   recorded.lines().map(line => "{line.cut(',').1 else panic("a line has several fields")}")
 }
 
-// Returns a line of a recording, for a sample this long after 10:00.
-fn line_at(elapsed: Duration, added: [Str] = [], removed: [Str] = []) -> Text {
-  at = time.format(Moment.from_seconds(1_799_316_000) + elapsed)
-  spans = removed.map(span => "\"{span}\"").join(",")
-  `{"at":"`
-    + at
-    + `","code_address":134512640,"removed":[`
-    + spans
-    + `],"added":[`
-    + added.join(",")
-    + "]}\n"
-}
-
-fn anonymous(span: Str) -> Text { `{"span":"` + span + `","access":"rw-p","name":""}` }
-
 fn lost_start_warning(file: Str) -> Text {
   "room: {file}: its first sample has no [stack], so its start may be lost, and the answer wrong\n"
 }
 
 test "a recording that has lost its start gets a warning, and then its answer" with scenarios {
   with_tool(() => {
-    image = line_at(0s, [anonymous("a0000000-a1000000")])
-    write_file("rec", image + line_at(1s))
+    image = anonymous("a0000000-a1000000")
+    first = sample_at(0, map_of([image]))
+    write_file("rec", recording_of([first, sample_at(1, first.map)]))
     expect run_command("fit rec 2G") == CommandResult {
       stdout: """
         Sample:       2, at 2027-01-07T10:00:01.000Z
@@ -1627,7 +1584,8 @@ test "a recording that has lost its start gets a warning, and then its answer" w
       stderr: lost_start_warning("rec"),
     }
 
-    write_file("rec", image + line_at(1s, [anonymous("80000000-80010000")]))
+    tile = anonymous("80000000-80010000")
+    write_file("rec", recording_of([first, sample_at(1, map_of([tile, image]))]))
     expect run_command("history rec 2G") == CommandResult {
       stdout: """
         sample  time                      mappings         free  largest gap  buffers
@@ -1653,7 +1611,6 @@ test "a recording that has lost its start gets a warning, and then its answer" w
 }
 
 fn with_stack(sample: Sample) -> Sample {
-  stack = Mapping { span: Span { start: 0xbffdf000, end: 0xc0000000 }, name: "[stack]" }
   Sample { ..sample, map: map_of(sample.map.mappings + [stack]) }
 }
 
@@ -1755,35 +1712,16 @@ test "however and whenever a recording is cut short, the watch says so once, and
   })
 }
 
-fn of_file(span: Str, inode: Int, name: Str, access: Str = "rw-s") -> Text {
-  `{"span":"`
-    + span
-    + `","access":"`
-    + access
-    + `","file":{"device":"08:01","inode":`
-    + "{inode}"
-    + `},"name":"`
-    + name
-    + `"}`
-}
-
-// Returns a recording's first line, with the converter's own mappings around these.
-fn first_line(others: [Str] = []) -> Text {
-  program = of_file("08048000-08148000", 10, "/opt/convert", access: "r-xp")
-  heap = `{"span":"08148000-10000000","access":"rw-p","name":"[heap]"}`
-  stack = `{"span":"bffdf000-c0000000","access":"rw-p","name":"[stack]"}`
-  line_at(0s, [program, heap] + others + [stack])
-}
-
-const tile_span = "60000000-60010000"
-
 // Each scratch file gets the addresses and the inode of the one before.
-fn scratch(letter: Str) -> Text { of_file(tile_span, 7, "/tmp/tile{letter} (deleted)") }
+fn scratch(letter: Str) -> Mapping {
+  of_file("60000000-60010000", 7, "/tmp/tile{letter} (deleted)", access: "rw-s")
+}
 
 test "a new scratch file doesn't get the date of the deleted one whose inode it has"
     with scenarios {
   with_tool(() => {
-    write_file("rec", first_line([scratch("A")]) + line_at(1h, [scratch("B")], [tile_span]))
+    samples = [converter_at(0, [scratch("A")]), converter_at(3600, [scratch("B")])]
+    write_file("rec", recording_of(samples))
     expect run_command("blockers rec") == CommandResult {
       stdout: """
         Sample:       2, at 2027-01-07T11:00:00.000Z
@@ -1817,19 +1755,12 @@ test "a new scratch file doesn't get the date of the deleted one whose inode it 
 
 test "scratch files that follow one another are passing, until one of them stays" with scenarios {
   with_tool(() => {
-    write_file(
-      "rec",
-      [
-        first_line(),
-        line_at(30s, [scratch("A")]),
-        line_at(60s, [scratch("B")], [tile_span]),
-        line_at(90s, [scratch("C")], [tile_span]),
-        line_at(120s, [scratch("D")], [tile_span]),
-        line_at(150s),
-        line_at(180s),
-      ].join(""),
-    )
+    var samples: List<Sample> = [converter_at(0)]
+    for index, letter in ["A", "B", "C", "D", "D", "D"] {
+      samples.push(converter_at(30 * (index + 1), [scratch(letter)]))
+    }
 
+    write_file("rec", recording_of(samples))
     expect run_command("history rec 2G --lasting 1m") == CommandResult {
       stdout: """
         sample  time                      mappings         free  largest gap  buffers
@@ -1859,19 +1790,17 @@ test "a file that's renamed and deleted keeps its date, but one that's made agai
     with scenarios {
   lens = "a0000000-a0010000"
   with_tool(() => {
-    made_again = of_file("60000000-60020000", 7, "/tmp/tileA")
+    made_again = of_file("60000000-60020000", 7, "/tmp/tileA", access: "rw-s")
     protected = of_file(lens, 11, "/opt/lens.old (deleted)", access: "r--p")
-    write_file(
-      "rec",
-      [
-        first_line([scratch("A")]),
-        line_at(30s, [of_file(lens, 11, "/opt/lens.so", access: "r-xp")]),
-        line_at(60s, [of_file(lens, 11, "/opt/lens.old", access: "r-xp")], [lens]),
-        line_at(90s, [of_file(lens, 11, "/opt/lens.old (deleted)", access: "r-xp")], [lens]),
-        line_at(120s, [made_again, protected], [tile_span, lens]),
-      ].join(""),
-    )
+    samples = [
+      converter_at(0, [scratch("A")]),
+      converter_at(30, [scratch("A"), of_file(lens, 11, "/opt/lens.so")]),
+      converter_at(60, [scratch("A"), of_file(lens, 11, "/opt/lens.old")]),
+      converter_at(90, [scratch("A"), of_file(lens, 11, "/opt/lens.old (deleted)")]),
+      converter_at(120, [made_again, protected]),
+    ]
 
+    write_file("rec", recording_of(samples))
     expect run_command("blockers rec") == CommandResult {
       stdout: """
         Sample:       5, at 2027-01-07T10:02:00.000Z
@@ -1894,12 +1823,8 @@ test "a file that's renamed and deleted keeps its date, but one that's made agai
 // Returns a recording in which the tile comes, grows four times, and then has these addresses.
 fn leak_recording(last: Str) -> Text {
   spans = List.filled_by(5, i => "60000000-{(0x60010000 + i * 0x4000).hex(8)}") + ["{last}"]
-  var text = first_line() + line_at(30s, [anonymous(spans[0])])
-  for i in 1..spans.size {
-    text.add(line_at(30s * (i + 1), [anonymous(spans[i])], [spans[i - 1]]))
-  }
-
-  text
+  later = List.filled_by(spans.size, i => converter_at(30 * (i + 1), [anonymous(spans[i])]))
+  recording_of([converter_at(0)] + later)
 }
 
 test "each part of a leak keeps its own date" with scenarios {

@@ -1,6 +1,47 @@
 import ./fixtures { Few, Piece, generated_map, map_of, page, pages, sample_at, time_at }
+import ./samples { anonymous, converter_at, of_file, recording_of }
 
 fn line_for(entry: Entry) -> Text { json.encode(entry) + "\n" }
+
+// Users keep their recordings, so this text is written by hand, and isn't to be changed.
+const pinned = `{"at":"2027-01-07T10:00:00.000Z","code_address":134512640,"removed":[],"added":[`
+  + `{"span":"08048000-08148000","access":"r-xp","file":{"device":"08:01","inode":10},"name":"/opt/convert"},`
+  + `{"span":"08148000-10000000","access":"rw-p","name":"[heap]"},`
+  + `{"span":"60000000-70000000","access":"rw-p","name":""},`
+  + `{"span":"bffdf000-c0000000","access":"rw-p","name":"[stack]"}]}`
+  + "\n"
+  + `{"at":"2027-01-07T10:00:30.000Z","code_address":134512640,"removed":["60000000-70000000"],"added":[`
+  + `{"span":"60000000-90000000","access":"rw-p","name":""},`
+  + `{"span":"a0000000-a0010000","access":"rw-s","file":{"device":"08:01","inode":7},"name":"/tmp/a (deleted)"}]}`
+  + "\n"
+  + `{"at":"2027-01-07T10:01:00.000Z","code_address":134512640,"removed":[],"added":[]}`
+  + "\n"
+
+test "samples are written as the pinned text has them, and it reads back as those samples" {
+  later = [
+    anonymous("60000000-90000000"),
+    of_file("a0000000-a0010000", 7, "/tmp/a (deleted)", "rw-s"),
+  ]
+  taken = [
+    converter_at(0, [anonymous("60000000-70000000")]),
+    converter_at(30, later),
+    converter_at(60, later),
+  ]
+  expect recording_of(taken) == pinned
+
+  // A time needs no fraction, and an anonymous mapping only needs its span.
+  text =
+    each(pinned, pinned.replace(".000Z", "Z"), pinned.replace(`,"access":"rw-p","name":""`, ""))
+  expect decode(text)
+    == (
+      [
+        Entry.between(map_of([]), taken[0]),
+        Entry.between(taken[0].map, taken[1]),
+        Entry.between(taken[1].map, taken[2]),
+      ],
+      false,
+    )
+}
 
 test "a sample reads back as it was taken" (
   shared: List<Piece>,
