@@ -1,44 +1,23 @@
 // These tests run the real main on a simulated machine.
 import time
 import server/scenarios {
-  CommandResult, HostProcess, main_host, read_file, read_file_bytes, remove_file, run_command,
-  start_command, wait, write_file,
+  CommandResult, main_host, read_file, read_file_bytes, remove_file, run_command, start_command,
+  wait, write_file,
 }
+import ./fit { Request }
 import ./fixtures { Few, Piece, generated_map, map_of, page, pages, sample_at, stat_text }
+import ./gaps { Gaps }
+import ./layout { Layout }
+import ./maps { Mapping }
 import ./model
 import ./process { Sample }
-import ./samples { anonymous, converter_at, of_file, recording_of, stack }
+import ./samples { Step, anonymous, converter_at, of_file, recording_of, samples_of, stack }
 import ./sizes
 import ./spans { Span }
-
-// A 32-bit converter with nearly 4 GiB free, which a tile and a plugin cut into three.
-const converter = """
-  08048000-08148000 r-xp 00000000 08:01 10   /opt/convert
-  08148000-08200000 rw-p 00100000 08:01 10   /opt/convert
-  08200000-10000000 rw-p 00000000 00:00 0    [heap]
-  60000000-60010000 rw-p 00000000 00:00 0
-  a0000000-a0008000 r-xp 00000000 08:01 11   /opt/lens.so
-  a0008000-a0010000 rw-p 00008000 08:01 11   /opt/lens.so
-  f7ffa000-f7ffd000 r-xp 00000000 00:00 0    [vdso]
-  ff7e2000-ff803000 rw-p 00000000 00:00 0    [stack]
-
-  """
-
-fn with_tool(scene: fn()) {
-  scenarios.run(
-    main,
-    autostart: false,
-    files: [
-      ("saved", converter),
-      ("/proc/42/maps", converter),
-      ("/proc/42/stat", stat_text(start_time: 500)),
-    ],
-    scene,
-  )
-}
-
-fn refusal(message: Str) -> CommandResult {
-  CommandResult { exit_code: 2, stderr: "room: {message}\n" }
+import ./commands/tool {
+  Ending, busy_session, converter, converter_totals, hidden_program_warning, high_warning,
+  lost_start_warning, pass_samples, refusal, start_watch, text_of, tile_line, to_seconds, undated,
+  usual_range, watch_report, with_tool,
 }
 
 test "map lists the mappings and the gaps" with scenarios {
@@ -132,14 +111,6 @@ test "a name can't send escapes to the terminal" with scenarios {
     expect run_command("map odd").stdout.contains("/tmp/\u{fffd}[2J")
   })
 }
-
-const converter_totals = """
-  Range:        3.99 GiB at 00010000-ff803000
-  Free:         3.86 GiB in 5 gaps
-  Largest gap:  1.37 GiB at a0010000-f7ffa000
-
-
-  """
 
 test "fit gives an address for each buffer" with scenarios {
   with_tool(() => {
@@ -263,53 +234,6 @@ test "a mark that matches nothing gets a warning" with scenarios {
     expect run.exit_code == 0 and run.stderr == "room: --fixed lense matches no mapping\n"
   })
 }
-
-const tile_line = "60000000-60010000 rw-p 00000000 00:00 0\n"
-
-// Starts a watch that samples each minute, and adds the tile between the second and third samples.
-fn start_watch(arguments: Str) -> HostProcess {
-  write_file("/proc/42/maps", converter.replace(tile_line, ""))
-  watcher = start_command("watch 42 --every 1m {arguments}")
-  wait(90s)
-  write_file("/proc/42/maps", converter)
-  wait(2m)
-  watcher
-}
-
-// Blanks out fractions of a second, which depend on how long the simulated machine takes.
-fn to_seconds(text: Str) -> Text {
-  var bytes = copy text.bytes
-  for at in 4..bytes.size {
-    if bytes[at] == 'Z' and bytes[at - 4] == '.' {
-      for digit in at - 3..at { bytes[digit] = '_' }
-    }
-  }
-
-  bytes.into_text() else panic("only digits were changed")
-}
-
-const watch_report = """
-  sample  time                      mappings         free  largest gap  buffers
-       1  2027-03-01T09:00:00.___Z         7     3.86 GiB     2.25 GiB  fit at 10000000-70000000
-       3  2027-03-01T09:02:00.___Z         8     3.86 GiB     1.37 GiB  don't fit
-
-  Sample:       4, at 2027-03-01T09:03:00.___Z
-
-  """
-  + converter_totals
-  + """
-    Removing 1 mapping would open 2.37 GiB at 60010000-f7ffa000.
-    Removing 2 mappings would open 3.62 GiB at 10000000-f7ffa000.
-
-    In the way of 3.62 GiB:
-
-    """
-  + "  60000000-60010000  64 KiB  (anonymous)   appeared between 2027-03-01T09:01:00.___Z and "
-  + "2027-03-01T09:02:00.___Z (sample 3)\n"
-  + "  a0000000-a0010000  64 KiB  /opt/lens.so  already there at 2027-03-01T09:00:00.___Z "
-  + "(sample 1)\n"
-
-type Ending = enough_samples | interrupted | process_ends | id_is_reused
 
 test "watch shows each change, and at its end says when the blockers appeared" with scenarios {
   ending = each(Ending.all)
@@ -493,20 +417,6 @@ test "a watch fails at once if its first sample can't be saved" with scenarios {
   })
 }
 
-// Each sample has the converter's map, with the tile at one of a few places.
-fn map_with_tile(place: Few) -> Text {
-  start = 0x20000000 + place * 0x10000000
-  converter.replace("60000000-60010000", "{Span { start, end: start + 0x10000 }}")
-}
-
-// Gives each of these maps to one sample of a watch that takes one a minute.
-fn pass_samples(tiles: [Few]) {
-  for tile in tiles {
-    write_file("/proc/42/maps", map_with_tile(tile))
-    wait(1m)
-  }
-}
-
 table DiskTrouble | reason: Str {
   no_space        | "the disk is full"
   size_limit      | "it's too large"
@@ -629,10 +539,6 @@ const three_gigabytes = """
 
 const low_warning =
   "room: --range starts below 00010000, and Linux may not give out those addresses\n"
-
-fn high_warning(end: Int) -> Text {
-  "room: --range ends above {end.hex(8)}, and Linux may not give out those addresses\n"
-}
 
 test "fit uses a range that's wider than the default, but warns of each end" with scenarios {
   with_tool(() => {
@@ -790,9 +696,6 @@ test "every command warns once of each end that's past the default range of a ma
   })
 }
 
-const hidden_program_warning =
-  "room: Linux hid which file is the program, so mark it with --fixed\n"
-
 test "a program whose code address is hidden isn't suggested without a warning" with scenarios {
   with_tool(() => {
     write_file("/proc/42/stat", stat_text(start_time: 500, code_address: 1))
@@ -818,9 +721,6 @@ test "no command suggests a running program's file without a warning" with scena
     }
   })
 }
-
-// Two images come and go, and leave a tile and a plugin. A third is merged with the tile.
-const busy_session: Str = embed "../examples/converter.session"
 
 test "map with --lasting lists only the lasting part of a mapping" with scenarios {
   with_tool(() => {
@@ -1125,46 +1025,6 @@ test "with --lasting, every command warns once if what should be fixed may not b
         == "room: --fixed lense matches no mapping\n" + hidden_program_warning
     }
   })
-}
-
-// A generated sample. The clock may go back, and with no pieces the map stands still.
-data Step { second: Few, pieces: List<Piece> }
-
-fn samples_of(first: Piece, steps: [Step]) -> List<Sample> {
-  var samples = List<Sample>(), map = above_lowest([first])
-  for step in [Step { second: 0, pieces: [] }] + steps.first_items(5) {
-    if not step.pieces.is_empty() { map = above_lowest(step.pieces.first_items(5)) }
-    samples.push(sample_at(step.second, map))
-  }
-
-  samples
-}
-
-fn above_lowest(pieces: [Piece]) -> MemoryMap {
-  map_of(generated_map(pieces).mappings.map(mapping => {
-    span = Span { start: mapping.span.start + 0x10000, end: mapping.span.end + 0x10000 }
-    Mapping { ..mapping, span }
-  }))
-}
-
-// Returns a map file, with a stack far above so that it's never empty.
-fn text_of(map: MemoryMap) -> Text {
-  lines = map.mappings.map(m => {
-    "{m.span} {m.access} 0 {m.file?.device else "00:00"} {m.file?.inode else 0} {m.name}\n"
-  })
-
-  lines.join("") + "bffdf000-c0000000 rw-p 0 00:00 0 [stack]\n"
-}
-
-fn usual_range(map: MemoryMap) -> Span {
-  Span { start: 0x10000, end: map.mappings[map.mappings.size - 1].span.end }
-}
-
-// Leaves out the lines and the dates that only a recording can give, or only a map file.
-fn undated(output: Str) -> List<Text> {
-  output.lines()
-    .filter(line => not ["Sample:", "Passing:", "One map"].any(start => line.starts_with(start)))
-    .map(line => "{line.cut_text("  appeared").0.cut_text("  already").0.trim_end()}")
 }
 
 test "with --lasting, map, fit and blockers answer as they would for the model's lasting map" (
@@ -1559,10 +1419,6 @@ test "a watch with --movable has the timeline and the recording of one without" 
 fn untimed_lines(file: Str) -> List<Text> {
   recorded = read_file(file) else panic("a watch made it")
   recorded.lines().map(line => "{line.cut(',').1 else panic("a line has several fields")}")
-}
-
-fn lost_start_warning(file: Str) -> Text {
-  "room: {file}: its first sample has no [stack], so its start may be lost, and the answer wrong\n"
 }
 
 test "a recording that has lost its start gets a warning, and then its answer" with scenarios {
