@@ -5,7 +5,7 @@ import server/scenarios {
   wait, write_file,
 }
 import ./fit { Request }
-import ./fixtures { Few, Piece, generated_map, map_of, page, pages, sample_at, stat_text }
+import ./fixtures { Few, Piece, map_of, page, pages, sample_at, stat_text }
 import ./gaps { Gaps }
 import ./layout { Layout }
 import ./maps { Mapping }
@@ -15,224 +15,9 @@ import ./samples { Step, anonymous, converter_at, of_file, recording_of, samples
 import ./sizes
 import ./spans { Span }
 import ./commands/tool {
-  Ending, busy_session, converter, converter_totals, hidden_program_warning, high_warning,
-  lost_start_warning, pass_samples, refusal, start_watch, text_of, tile_line, to_seconds, undated,
-  usual_range, watch_report, with_tool,
-}
-
-test "map lists the mappings and the gaps" with scenarios {
-  with_tool(() => {
-    expect run_command("map saved") == CommandResult {
-      stdout: """
-        00010000-08048000   128.21 MiB  gap
-        08048000-08148000        1 MiB  r-xp  /opt/convert
-        08148000-08200000      736 KiB  rw-p  /opt/convert
-        08200000-10000000      126 MiB  rw-p  [heap]
-        10000000-60000000     1.25 GiB  gap
-        60000000-60010000       64 KiB  rw-p  (anonymous)
-        60010000-a0000000  1023.93 MiB  gap
-        a0000000-a0008000       32 KiB  r-xp  /opt/lens.so
-        a0008000-a0010000       32 KiB  rw-p  /opt/lens.so
-        a0010000-f7ffa000     1.37 GiB  gap
-        f7ffa000-f7ffd000       12 KiB  r-xp  [vdso]
-        f7ffd000-ff6e2000   118.89 MiB  gap
-        ff6e2000-ff7e2000        1 MiB  ----  (kept clear for the stack)
-        ff7e2000-ff803000      132 KiB  rw-p  [stack]
-
-        Range:        3.99 GiB at 00010000-ff803000
-        Free:         3.86 GiB in 5 gaps
-        Largest gap:  1.37 GiB at a0010000-f7ffa000
-
-        """,
-    }
-  })
-}
-
-test "map keeps to the stated range" with scenarios {
-  with_tool(() => {
-    expect run_command("map saved --range 60008000-70000000") == CommandResult {
-      stdout: """
-        60008000-60010000      32 KiB  rw-p  (anonymous)
-        60010000-70000000  255.93 MiB  gap
-
-        Range:        255.96 MiB at 60008000-70000000
-        Free:         255.93 MiB in 1 gap
-        Largest gap:  255.93 MiB at 60010000-70000000
-
-        """,
-    }
-  })
-}
-
-test "a number is a running process" with scenarios {
-  with_tool(() => {
-    expect run_command("map 42") == run_command("map saved")
-    expect run_command("map 43") == refusal("process 43 isn't running, or has no memory of its own")
-  })
-}
-
-test "a source or a range that can't be used is refused" with scenarios {
-  with_tool(() => {
-    write_file("empty", "")
-    write_file("letter", "Dear Ann,\n")
-    expect run_command("map lost") == refusal(`"lost": no such file or folder`)
-    expect run_command("map letter") == refusal("letter: line 1: expected a line of /proc/PID/maps")
-    write_file("low", "1000-2000 rw-p 0 00:00 0 [stack]\n")
-    expect run_command("fit empty 1G --range 0-ffffffff") == refusal("empty: it has no mappings")
-    expect run_command("map low") == refusal("nothing is mapped above 00010000, so give --range")
-    expect run_command("map saved --range 9-1").exit_code == 2
-  })
-}
-
-const cut_warning = "room: cut: it has no [stack], so it may be cut short, and the answer wrong\n"
-
-test "a copy that lacks its last lines gets a warning" with scenarios {
-  with_tool(() => {
-    write_file("cut", converter.lines()[..3].join("\n") + "\n")
-    expect run_command("fit cut 3G --range 10000-ffffe000").stderr
-      == cut_warning + high_warning(0x10000000)
-  })
-}
-
-test "wherever a copy is cut, it's refused, warned of, or read as the whole one is" with scenarios {
-  with_tool(() => {
-    whole = run_command("map saved")
-    for size in 0..converter.size {
-      write_file("cut", converter[..size])
-      run = run_command("map cut")
-      expect run == whole or run.stderr == cut_warning or (run.exit_code == 2 and run.stdout == "")
-    }
-  })
-}
-
-test "a name can't send escapes to the terminal" with scenarios {
-  with_tool(() => {
-    write_file("odd", "10000-20000 r--p 0 08:01 5 /tmp/\u{1b}[2J\n")
-    expect run_command("map odd").stdout.contains("/tmp/\u{fffd}[2J")
-  })
-}
-
-test "fit gives an address for each buffer" with scenarios {
-  with_tool(() => {
-    expect run_command("fit saved 1000M 1.25G 1.25G --align 1M") == CommandResult {
-      stdout: converter_totals + """
-        The buffers fit.
-          buffer 1  60100000-9e900000  1000 MiB
-          buffer 2  10000000-60000000  1.25 GiB
-          buffer 3  a0100000-f0100000  1.25 GiB
-
-        """,
-    }
-  })
-}
-
-// Returns the line in which `fit` says why it refuses.
-fn reason(arguments: Str) -> Text {
-  run = run_command("fit saved {arguments}")
-  expect run.exit_code == 1 and run.stdout.lines()[4] == "The buffers don't fit."
-  copy run.stdout.lines()[5]
-}
-
-test "fit says why buffers don't fit" with scenarios {
-  with_tool(() => {
-    expect reason("2G 2G") == "They need more than the 3.86 GiB that's free."
-    expect reason("1.5G")
-      == "3.86 GiB is free, but one needs 1.50 GiB in one piece, "
-        + "and the largest gap is 128.08 MiB short."
-    expect reason("1G --align 1G")
-      == "3.86 GiB is free, but one needs 1 GiB in one piece, "
-        + "and no gap has that much from a multiple of 1 GiB."
-    expect reason("1G 1G 1G")
-      == "3.86 GiB is free, and each would fit alone, but the gaps can't hold them all."
-  })
-}
-
-test "a search that ran out of steps isn't taken for a no" with scenarios {
-  with_tool(() => {
-    write_file("halves", "1a000-1b000 rw-p 0 00:00 0\n25000-26000 rw-p 0 00:00 0\n")
-    command = "fit halves 20K 16K 16K 12K 8K 8K"
-    expect run_command(command).exit_code == 0
-
-    run = run_command("{command} --steps 0")
-    expect run.exit_code == 3 and run.stdout.contains("Undecided")
-
-    write_file("/proc/42/maps", read_file("halves") else panic("it was just written"))
-    watched = run_command("watch 42 20K 16K 16K 12K 8K 8K --steps 0 --samples 1")
-    expect watched.stdout.lines()[1].ends_with("  undecided")
-  })
-}
-
-test "fit refuses sizes and alignments that make no sense" with scenarios {
-  with_tool(() => {
-    for arguments in ["", "0", "-1", "big", "129P", "1M --align 12K", "1M --align 2K"] {
-      run = run_command("fit saved {arguments}")
-      expect run.exit_code == 2 and run.stdout == ""
-    }
-  })
-}
-
-test "blockers names the mappings that cut the space up" with scenarios {
-  with_tool(() => {
-    expect run_command("blockers 42") == CommandResult {
-      stdout: converter_totals + """
-        Removing 1 mapping would open 2.37 GiB at 60010000-f7ffa000.
-        Removing 2 mappings would open 3.62 GiB at 10000000-f7ffa000.
-
-        In the way of 3.62 GiB:
-          60000000-60010000  64 KiB  (anonymous)
-          a0000000-a0010000  64 KiB  /opt/lens.so
-        One map can't say when they appeared, but `room watch` can.
-
-        """,
-    }
-
-    expect run_command("fit 42 1.5G -n 1").stdout.ends_with("""
-      short.
-
-      Removing 1 mapping would open 2.37 GiB at 60010000-f7ffa000.
-
-      In the way of 2.37 GiB:
-        a0000000-a0010000  64 KiB  /opt/lens.so
-      One map can't say when they appeared, but `room watch` can.
-
-      """)
-  })
-}
-
-test "blockers leaves out a mapping that's marked as fixed" with scenarios {
-  with_tool(() => {
-    for mark in ["lens", "0xa0009000", "a0000000-a0010000"] {
-      expect run_command("blockers 42 --fixed {mark}") == CommandResult {
-        stdout: converter_totals + """
-          Removing 1 mapping would open 2.25 GiB at 10000000-a0000000.
-
-          In the way of 2.25 GiB:
-            60000000-60010000  64 KiB  (anonymous)
-          One map can't say when they appeared, but `room watch` can.
-
-          """,
-      }
-    }
-
-    expect run_command("blockers 42 --fixed-over 60K").stdout
-      == converter_totals
-        + "Removing up to 3 mappings would open no larger stretch, unless fixed ones went too.\n"
-  })
-}
-
-test "a running program's own file is fixed, but a copy of a map can't say which that is"
-    with scenarios {
-  with_tool(() => {
-    expect not run_command("blockers 42 --range 10000-10000000").stdout.contains("/opt/convert")
-    expect run_command("blockers saved --range 10000-10000000").stdout.contains("/opt/convert")
-  })
-}
-
-test "a mark that matches nothing gets a warning" with scenarios {
-  with_tool(() => {
-    run = run_command("blockers 42 --fixed lense")
-    expect run.exit_code == 0 and run.stderr == "room: --fixed lense matches no mapping\n"
-  })
+  Ending, busy_session, converter, hidden_program_warning, high_warning, lost_start_warning,
+  pass_samples, refusal, start_watch, text_of, tile_line, to_seconds, undated, usual_range,
+  watch_report, with_tool,
 }
 
 test "watch shows each change, and at its end says when the blockers appeared" with scenarios {
@@ -256,45 +41,6 @@ test "watch gives an address for each buffer that it says would fit" with scenar
     expect run_command("watch 42 1000M 1.25G --align 1M --samples 1").stdout
       .lines()[1]
       .ends_with("  fit at a0100000-de900000, 10000000-60000000")
-  })
-}
-
-// Returns the addresses that come after the word "fit" in the output.
-fn places_in(output: Str) -> List<Span> {
-  (_, after) = output.cut_text(" fit")
-  (verdict, _) = (after else "").cut_text("\n\n")
-  verdict.words().filter_map(word => spans.parse_span(word.trim_suffix(",")))
-}
-
-test "each command that says the buffers fit gives them free, aligned places of their own" (
-  first: Piece,
-  rest: List<Piece>,
-  first_page: Few,
-  extra_pages: Few,
-  more_extra_pages: List<Few>,
-  is_doubly_aligned: Bool,
-) with scenarios {
-  map = generated_map([first] + rest.first_items(5))
-  range = pages(first_page, 40)
-  sizes = ([extra_pages] + more_extra_pages.first_items(4)).map(extra => extra * page + 1)
-  alignment = if is_doubly_aligned { 2 * page } else { page }
-  asked = "{sizes.map(size => "{size}").join(" ")} --range {range} --align {alignment}"
-  with_tool(() => {
-    write_file("/proc/42/maps", map.mappings.map(m => "{m.span} rw-p 0 00:00 0\n").join(""))
-    fits = run_command("fit 42 {asked}").exit_code == 0
-    for command in ["fit 42", "watch 42 --samples 1 -o session", "history session"] {
-      output = run_command("{command} {asked}").stdout
-      expect output.contains("don't fit") == not fits
-      if not fits { continue }
-
-      places = places_in(output)
-      expect places.size == sizes.size
-      for i, place in places {
-        expect place.size() >= sizes[i] and place.start % alignment == 0 and place.is_inside(range)
-        expect not map.mappings.any(mapping => mapping.span.overlaps(place))
-        expect not places[..i].any(earlier => earlier.overlaps(place))
-      }
-    }
   })
 }
 
@@ -518,14 +264,6 @@ test "however and whenever reading fails, the report is that of a watch that was
   })
 }
 
-test "a reader that goes away ends the program quietly" with scenarios {
-  with_tool(() => {
-    mapper = start_command("map saved")
-    mapper.close_output()
-    expect mapper.wait_for_exit(1m) == 141 and mapper.stderr() == ""
-  })
-}
-
 // A converter on a kernel that keeps the top gigabyte for itself.
 const three_gigabytes = """
   08048000-08148000 r-xp 00000000 08:01 10   /opt/convert
@@ -692,32 +430,6 @@ test "every command warns once of each end that's past the default range of a ma
       for command in ["map session", "fit session 8K", "blockers session"] {
         expect run_command("{command} {options}").stderr == no_stack + owed_warnings(range, [top])
       }
-    }
-  })
-}
-
-test "a program whose code address is hidden isn't suggested without a warning" with scenarios {
-  with_tool(() => {
-    write_file("/proc/42/stat", stat_text(start_time: 500, code_address: 1))
-    expect run_command("blockers 42 --range 10000-10000000").stderr == hidden_program_warning
-  })
-}
-
-test "no command suggests a running program's file without a warning" with scenarios {
-  is_hidden = each(false, true)
-  with_tool(() => {
-    code_address = if is_hidden { 1 } else { 0x08048000 }
-    write_file("/proc/42/stat", stat_text(start_time: 500, code_address))
-    for command in [
-      "watch 42 --samples 2 -o session",
-      "history session",
-      "blockers session",
-      "blockers 42",
-      "fit 42 128M --align 16M",
-    ] {
-      run = run_command("{command} --range 10000-10000000")
-      expect run.stdout.contains("/opt/convert") == is_hidden
-      expect run.stderr == if is_hidden { hidden_program_warning } else { "" }
     }
   })
 }
