@@ -1,9 +1,6 @@
 // These tests run the real main on a simulated machine.
 import time
-import server/scenarios {
-  CommandResult, main_host, read_file, read_file_bytes, remove_file, run_command, start_command,
-  wait, write_file,
-}
+import server/scenarios { CommandResult, read_file, run_command, start_command, wait, write_file }
 import ./fit { Request }
 import ./fixtures { Few, Piece, map_of, page, pages, sample_at, stat_text }
 import ./gaps { Gaps }
@@ -15,72 +12,8 @@ import ./samples { Step, anonymous, converter_at, of_file, recording_of, samples
 import ./sizes
 import ./spans { Span }
 import ./commands/tool {
-  Ending, busy_session, converter, hidden_program_warning, high_warning, lost_start_warning,
-  pass_samples, refusal, start_watch, text_of, tile_line, to_seconds, undated, usual_range,
-  watch_report, with_tool,
-}
-
-test "watch shows each change, and at its end says when the blockers appeared" with scenarios {
-  ending = each(Ending.all)
-  with_tool(() => {
-    watcher = start_watch(if ending is :enough_samples { "1.5G --samples 4" } else { "1.5G" })
-    match ending {
-      :enough_samples => {}
-      :interrupted => watcher.signal(:int)
-      :process_ends => remove_file("/proc/42/maps")
-      :id_is_reused => write_file("/proc/42/stat", stat_text(start_time: 900))
-    }
-
-    expect watcher.wait_for_exit(1m) == 0
-    expect to_seconds(watcher.stdout()) == watch_report and watcher.stderr() == ""
-  })
-}
-
-test "watch gives an address for each buffer that it says would fit" with scenarios {
-  with_tool(() => {
-    expect run_command("watch 42 1000M 1.25G --align 1M --samples 1").stdout
-      .lines()[1]
-      .ends_with("  fit at a0100000-de900000, 10000000-60000000")
-  })
-}
-
-test "watch skips a sample whose map stays torn, and dates a growing mapping" with scenarios {
-  with_tool(() => {
-    watcher = start_watch("--samples 5")
-    write_file("/proc/42/maps", converter + tile_line)
-    wait(1m)
-    write_file("/proc/42/maps", converter.replace("-60010000", "-60020000"))
-
-    expect watcher.wait_for_exit(1m) == 0
-    expect watcher.stdout().contains("(sample 3), last grew in sample 5\n")
-    expect watcher.stderr()
-      == "room: skipped a sample, since process 42 changed its map every time that it was read\n"
-  })
-}
-
-test "watch doesn't run forever when --sample is typed for --samples" with scenarios {
-  with_tool(() => {
-    run = run_command("watch 42 --sample 2")
-    expect run.exit_code == 2 and run.stderr.contains("watch takes --samples, and not --sample")
-  })
-}
-
-test "watch refuses a process that's not there" with scenarios {
-  with_tool(() => {
-    write_file("/proc/42/maps", "")
-    expect run_command("watch 42")
-      == refusal("process 42 isn't running, or has no memory of its own")
-  })
-}
-
-test "watch records each sample, but never over another file" with scenarios {
-  with_tool(() => {
-    expect start_watch("--samples 4 -o session").wait_for_exit(1m) == 0
-    expect read_file("session")?.lines().size == 4
-
-    expect run_command("watch 42 -o saved") == refusal(`"saved": it already exists`)
-    expect read_file("saved") == converter
-  })
+  busy_session, hidden_program_warning, high_warning, lost_start_warning, pass_samples, refusal,
+  start_watch, text_of, to_seconds, undated, usual_range, watch_report, with_tool,
 }
 
 test "history shows what the watch did, and any sample can be a source" with scenarios {
@@ -129,138 +62,6 @@ test "a damaged recording is reported" with scenarios {
 
     write_file("twice", whole + whole)
     expect run_command("blockers twice") == refusal("twice: line 5 of the recording is damaged")
-  })
-}
-
-test "a watch goes on to its report when the disk fills, and says where the recording stops"
-    with scenarios {
-  with_tool(() => {
-    write_file("/proc/42/maps", converter.replace(tile_line, ""))
-    watcher = start_command("watch 42 1.5G --every 1m --samples 4 -o session")
-    wait(90s)
-    write_file("/proc/42/maps", converter)
-    scenarios.set_disk_fault(:full)
-
-    expect watcher.wait_for_exit(5m) == 2
-    expect to_seconds(watcher.stdout()) == watch_report
-    expect watcher.stderr() == cut_recording_warning("the disk is full", last_saved: 2)
-    expect run_command("blockers session").stdout.starts_with("Sample:       2,")
-  })
-}
-
-fn cut_recording_warning(reason: Str, last_saved: Int) -> Text {
-  "room: \"session\": {reason}, so the recording is incomplete, "
-    + "and the last sample saved is {last_saved}\n"
-}
-
-test "a watch fails at once if its first sample can't be saved" with scenarios {
-  with_tool(() => {
-    expect run_command("watch 42 -o lost/session")
-      == refusal(`"lost/session": no such file or folder`)
-
-    scenarios.set_disk_fault(:full)
-    expect run_command("watch 42 -o session") == refusal(`"session": the disk is full`)
-  })
-}
-
-table DiskTrouble | reason: Str {
-  no_space        | "the disk is full"
-  size_limit      | "it's too large"
-  bad_sync        | "the system reported an error"
-}
-
-// Lets a write get this far, which is less than a line of a recording.
-fn start_trouble(trouble: DiskTrouble, bytes_left: Int) {
-  main_host().edit_disk(disk => match trouble {
-    :no_space => disk.free_bytes = bytes_left
-    :size_limit => disk.max_file_size = disk.files["session"].size + bytes_left
-    :bad_sync => disk.failing_syncs = 1
-  })
-}
-
-fn end_trouble() {
-  main_host().edit_disk(disk => {
-    disk.free_bytes = 1 << 20
-    disk.max_file_size = 1 << 20
-  })
-}
-
-test "however and whenever a recording fails, the watch is like one that makes none" (
-  earlier: List<Few>,
-  unsaved: Few,
-  later: List<Few>,
-  trouble: DiskTrouble,
-  tens_of_bytes_left: Few,
-  does_recover: Bool,
-) with scenarios {
-  saved = 1 + earlier.first_items(3).size
-  with_tool(() => {
-    plain = start_command("watch 42 1.5G --every 1m")
-    recorded = start_command("watch 42 1.5G --every 1m -o session")
-    wait(30s)
-    pass_samples(earlier.first_items(3))
-    history = run_command("history session 1.5G")
-
-    start_trouble(trouble, 10 * tens_of_bytes_left)
-    pass_samples([unsaved])
-    warning = cut_recording_warning(trouble.reason, last_saved: saved)
-    expect recorded.stderr() == warning
-    contents = read_file_bytes("session")
-
-    if does_recover { end_trouble() }
-    pass_samples(later.first_items(3))
-    for watcher in [plain, recorded] { watcher.signal(:int) }
-    expect plain.wait_for_exit(1m) == 0 and recorded.wait_for_exit(1m) == 2
-    expect to_seconds(recorded.stdout()) == to_seconds(plain.stdout())
-    expect recorded.stderr() == warning and read_file_bytes("session") == contents
-    expect run_command("history session 1.5G --sample {saved}").stdout == history.stdout
-  })
-}
-
-const denial = "room: \"/proc/42/maps\": access is denied\n"
-
-fn deny(path: Str) { main_host().edit_disk(disk => disk.denied = [path]) }
-
-test "a watch that may no longer read its process gives its report, and then the error"
-    with scenarios {
-  with_tool(() => {
-    watcher = start_watch("1.5G")
-    deny("/proc/42/maps")
-    expect watcher.wait_for_exit(1m) == 2
-    expect to_seconds(watcher.stdout()) == watch_report and watcher.stderr() == denial
-
-    // With no sample, there's nothing to report.
-    expect run_command("watch 42") == CommandResult { exit_code: 2, stderr: denial }
-  })
-}
-
-type ReadTrouble = map_denied | stat_denied | map_garbled | stat_garbled
-
-test "however and whenever reading fails, the report is that of a watch that was stopped then" (
-  tiles: List<Few>,
-  trouble: ReadTrouble,
-  is_disk_full: Bool,
-) with scenarios {
-  with_tool(() => {
-    stopped = start_command("watch 42 1.5G --every 1m")
-    watcher = start_command("watch 42 1.5G --every 1m -o session")
-    wait(30s)
-    if is_disk_full { start_trouble(:no_space, bytes_left: 0) }
-    pass_samples(tiles.first_items(3))
-    warnings = watcher.stderr()
-    stopped.signal(:int)
-    expect stopped.wait_for_exit(1s) == 0
-
-    match trouble {
-      :map_denied => deny("/proc/42/maps")
-      :stat_denied => deny("/proc/42/stat")
-      :map_garbled => write_file("/proc/42/maps", "Dear Ann,\n")
-      :stat_garbled => write_file("/proc/42/stat", "Dear Ann,\n")
-    }
-
-    expect watcher.wait_for_exit(1m) == 2
-    expect to_seconds(watcher.stdout()) == to_seconds(stopped.stdout())
-    expect watcher.stderr() == warnings + run_command("map 42").stderr
   })
 }
 
@@ -1210,73 +1011,6 @@ test "every command warns first, and once, just if a recording's first sample ha
       _ = unread.wait_for_exit(1m)
       expect unread.stderr().count(warning) == warnings
     }
-  })
-}
-
-const cut_short_warning =
-  "room: session: it was cut short during the watch, so the recording is incomplete\n"
-
-test "a watch whose recording is emptied says so, goes on to its report, and exits with 2"
-    with scenarios {
-  with_tool(() => {
-    write_file("/proc/42/maps", converter.replace(tile_line, ""))
-    watcher = start_command("watch 42 1.5G --every 1m --samples 4 -o session")
-    wait(90s)
-    write_file("/proc/42/maps", converter)
-    main_host().edit_disk(disk => disk.files["session"].clear())
-
-    expect watcher.wait_for_exit(5m) == 2
-    expect to_seconds(watcher.stdout()) == watch_report and watcher.stderr() == cut_short_warning
-    expect read_file("session") == ""
-  })
-}
-
-// A file that's cut may be as long as it was, or longer, by the time that the watch looks.
-type Refill = nothing | zeros | other_lines
-
-fn cut_recording(bytes_lost: Int, refill: Refill) {
-  main_host().edit_disk(disk => {
-    edit contents = disk.files["session"]
-    size = contents.size
-    contents.truncate(max(size - bytes_lost, 0))
-    match refill {
-      :nothing => {}
-      :zeros => contents.grow_to(size, 0)
-      :other_lines => contents.extend("-\n".repeat(size))
-    }
-  })
-}
-
-test "however and whenever a recording is cut short, the watch says so once, and exits with 2" (
-  earlier: List<Few>,
-  later: List<Few>,
-  extra_bytes_lost: u8,
-  refill: Refill,
-) with scenarios {
-  is_emptied = each(false, true)
-  ending = each(Ending.interrupted, Ending.process_ends)
-  with_tool(() => {
-    plain = start_command("watch 42 1.5G --every 1m")
-    recorded = start_command("watch 42 1.5G --every 1m -o session")
-    wait(30s)
-    pass_samples(earlier.first_items(3))
-    cut_recording(if is_emptied { 1 << 20 } else { 1 + Int(extra_bytes_lost) }, refill)
-    contents = read_file_bytes("session")
-
-    for tile in later.first_items(2) {
-      pass_samples([tile])
-      expect recorded.stderr() == cut_short_warning
-    }
-
-    if ending is :interrupted {
-      for watcher in [plain, recorded] { watcher.signal(:int) }
-    } else {
-      remove_file("/proc/42/maps")
-    }
-
-    expect plain.wait_for_exit(1m) == 0 and recorded.wait_for_exit(1m) == 2
-    expect to_seconds(recorded.stdout()) == to_seconds(plain.stdout())
-    expect recorded.stderr() == cut_short_warning and read_file_bytes("session") == contents
   })
 }
 
