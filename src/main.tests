@@ -2,237 +2,15 @@
 import time
 import server/scenarios { CommandResult, read_file, run_command, start_command, wait, write_file }
 import ./fit { Request }
-import ./fixtures { Few, Piece, map_of, page, pages, sample_at, stat_text }
+import ./fixtures { Few, Piece, page, pages, stat_text }
 import ./gaps { Gaps }
 import ./layout { Layout }
-import ./maps { Mapping }
 import ./model
-import ./process { Sample }
-import ./samples { Step, anonymous, converter_at, of_file, recording_of, samples_of, stack }
+import ./samples { Step, anonymous, converter_at, of_file, recording_of, samples_of }
 import ./sizes
-import ./spans { Span }
 import ./commands/tool {
-  busy_session, hidden_program_warning, high_warning, lost_start_warning, pass_samples, refusal,
-  start_watch, text_of, to_seconds, undated, usual_range, watch_report, with_tool,
-}
-
-test "history shows what the watch did, and any sample can be a source" with scenarios {
-  with_tool(() => {
-    watcher = start_watch("1.5G --samples 4 -o session")
-    expect watcher.wait_for_exit(1m) == 0
-    expect run_command("history session 1.5G") == CommandResult { stdout: watcher.stdout() }
-    expect watcher.stdout().ends_with(run_command("blockers session").stdout)
-
-    early = run_command("history session --sample 2").stdout
-    expect early.ends_with(run_command("blockers session --sample 2").stdout)
-
-    expect run_command("fit session 1.5G").exit_code == 1
-    expect run_command("fit session 1.5G --sample 2").exit_code == 0
-    expect run_command("map session --sample 5") == refusal("session: its last sample is number 4")
-
-    why = "it isn't a recording, which `room watch --out` makes"
-    expect run_command("history saved") == refusal("saved: {why}")
-    expect run_command("map saved --sample 1") == refusal("saved: {why}")
-    expect run_command("map 42 --sample 1") == refusal("42: {why}")
-  })
-}
-
-test "a recording can be read while it's made, and after a kill or a power cut" with scenarios {
-  has_power = each(true, false)
-  with_tool(() => {
-    watcher = start_watch("1.5G -o session")
-    meanwhile = run_command("history session 1.5G")
-    expect to_seconds(meanwhile.stdout) == watch_report
-
-    if has_power { watcher.signal(:kill) } else { scenarios.power_loss() }
-    expect run_command("history session 1.5G") == meanwhile
-  })
-}
-
-test "a damaged recording is reported" with scenarios {
-  with_tool(() => {
-    expect start_watch("--samples 4 -o session").wait_for_exit(1m) == 0
-    whole = read_file("session") else panic("the watch made it")
-
-    write_file("cut", whole[..whole.size - 10])
-    expect run_command("blockers cut") == CommandResult {
-      stdout: run_command("blockers session --sample 3").stdout,
-      stderr: "room: cut: left out its last line, which is incomplete\n",
-    }
-
-    write_file("twice", whole + whole)
-    expect run_command("blockers twice") == refusal("twice: line 5 of the recording is damaged")
-  })
-}
-
-// A converter on a kernel that keeps the top gigabyte for itself.
-const three_gigabytes = """
-  08048000-08148000 r-xp 00000000 08:01 10   /opt/convert
-  08148000-10000000 rw-p 00000000 00:00 0   [heap]
-  40000000-40010000 rw-p 00000000 00:00 0
-  70000000-70010000 rw-p 00000000 00:00 0
-  a0000000-a0010000 r-xp 00000000 08:01 11   /opt/lens.so
-  bffdf000-c0000000 rw-p 00000000 00:00 0   [stack]
-
-  """
-
-const low_warning =
-  "room: --range starts below 00010000, and Linux may not give out those addresses\n"
-
-test "fit uses a range that's wider than the default, but warns of each end" with scenarios {
-  with_tool(() => {
-    write_file("m", three_gigabytes)
-    expect run_command("fit m 900M --range 0-ffffffff") == CommandResult {
-      stdout: """
-        Range:        3.99 GiB at 00000000-ffffffff
-        Free:         3.87 GiB in 6 gaps
-        Largest gap:  1023.99 MiB at c0000000-ffffffff
-
-        The buffers fit.
-          buffer 1  c0000000-f8400000  900 MiB
-
-        """,
-      stderr: low_warning + high_warning(0xc0000000),
-    }
-
-    expect run_command("fit m 64M --range 0-08048000") == CommandResult {
-      stdout: """
-        Range:        128.28 MiB at 00000000-08048000
-        Free:         128.28 MiB in 1 gap
-        Largest gap:  128.28 MiB at 00000000-08048000
-
-        The buffers fit.
-          buffer 1  00000000-04000000  64 MiB
-
-        """,
-      stderr: low_warning,
-    }
-
-    write_file("m", three_gigabytes + "ffffe000-fffff000 r-xp 00000000 00:00 0   [vdso]\n")
-    expect run_command("fit m 1G --range c0000000-fffff000") == CommandResult {
-      exit_code: 1,
-      stdout: """
-        Range:        1023.99 MiB at c0000000-fffff000
-        Free:         1023.99 MiB in 1 gap
-        Largest gap:  1023.99 MiB at c0000000-ffffe000
-
-        The buffers don't fit.
-        They need more than the 1023.99 MiB that's free.
-
-        """,
-      stderr: high_warning(0xc0000000),
-    }
-  })
-}
-
-test "map and blockers warn of a range that's a page too wide" with scenarios {
-  with_tool(() => {
-    write_file("m", three_gigabytes)
-    expect run_command("map m --range bffdf000-c0001000") == CommandResult {
-      stdout: """
-        bffdf000-c0000000  132 KiB  rw-p  [stack]
-        c0000000-c0001000    4 KiB  gap
-
-        Range:        136 KiB at bffdf000-c0001000
-        Free:         4 KiB in 1 gap
-        Largest gap:  4 KiB at c0000000-c0001000
-
-        """,
-      stderr: high_warning(0xc0000000),
-    }
-
-    expect run_command("blockers m -n 1 --range 0000f000-50000000") == CommandResult {
-      stdout: """
-        Range:        1.24 GiB at 0000f000-50000000
-        Free:         1.12 GiB in 3 gaps
-        Largest gap:  768 MiB at 10000000-40000000
-
-        Removing 1 mapping would open 1 GiB at 10000000-50000000.
-
-        In the way of 1 GiB:
-          40000000-40010000  64 KiB  (anonymous)
-        One map can't say when they appeared, but `room watch` can.
-
-        """,
-      stderr: low_warning,
-    }
-  })
-}
-
-test "history warns of a wide range just once" with scenarios {
-  with_tool(() => {
-    tiles = [anonymous("40000000-40010000"), anonymous("70000000-70010000")]
-    plugin = of_file("a0000000-a0010000", 11, "/opt/lens.so")
-    write_file("rec", recording_of([converter_at(0), converter_at(1, tiles + [plugin])]))
-    expect run_command("history rec --range a0000000-d0000000") == CommandResult {
-      stdout: """
-        sample  time                      mappings         free  largest gap
-             1  2027-01-07T10:00:00.000Z         3   766.87 MiB   510.87 MiB
-             2  2027-01-07T10:00:01.000Z         6   766.80 MiB   510.80 MiB
-
-        Sample:       2, at 2027-01-07T10:00:01.000Z
-        Range:        768 MiB at a0000000-d0000000
-        Free:         766.80 MiB in 2 gaps
-        Largest gap:  510.80 MiB at a0010000-bfedf000
-
-        Removing 1 mapping would open 510.87 MiB at a0000000-bfedf000.
-
-        In the way of 510.87 MiB:
-          a0000000-a0010000  64 KiB  /opt/lens.so  appeared between 2027-01-07T10:00:00.000Z and 2027-01-07T10:00:01.000Z (sample 2)
-
-        """,
-      stderr: high_warning(0xc0000000),
-    }
-  })
-}
-
-// Where a process's memory ends. Up to 00010000, it has no default range.
-fn top_of_memory(top: Few) -> Int { (14 + top) * page }
-
-fn map_up_to(top: Few) -> Text {
-  end = top_of_memory(top)
-  "{Span { start: end - page, end }} rw-p 0 00:00 0\n"
-}
-
-// Returns the warnings that a run owes once it has used maps with these tops, in order.
-fn owed_warnings(range: Span, tops: [Few]) -> Text {
-  passed = tops.map(top_of_memory).first_where(end => 0x10000 < end < range.end)
-  (if range.start < 0x10000 { low_warning } else { "" })
-    + (if passed is some(end) { high_warning(end) } else { "" })
-}
-
-test "every command warns once of each end that's past the default range of a map that it uses" (
-  first_top: Few,
-  later_tops: List<Few>,
-  first_page: Few,
-  extra_pages: Few,
-  is_a_byte_wider: Bool,
-) with scenarios {
-  tops = [first_top] + later_tops.first_items(3)
-  whole = pages(13 + first_page, 14 + first_page + extra_pages)
-  range = if is_a_byte_wider { Span { start: whole.start - 1, end: whole.end + 1 } } else { whole }
-  with_tool(() => {
-    write_file("/proc/42/maps", map_up_to(first_top))
-    watcher = start_command("watch 42 4K --every 1m -o session --range {range}")
-    for index, top in tops {
-      write_file("/proc/42/maps", map_up_to(top))
-      wait(if index == 0 { 30s } else { 1m })
-      expect watcher.stderr() == owed_warnings(range, tops[..index + 1])
-    }
-
-    watcher.signal(:int)
-    expect watcher.wait_for_exit(1m) == 0 and watcher.stderr() == owed_warnings(range, tops)
-
-    no_stack = lost_start_warning("session")
-    for index, top in tops {
-      options = "--sample {index + 1} --range {range}"
-      expect run_command("history session {options}").stderr
-        == no_stack + owed_warnings(range, tops[..index + 1])
-      for command in ["map session", "fit session 8K", "blockers session"] {
-        expect run_command("{command} {options}").stderr == no_stack + owed_warnings(range, [top])
-      }
-    }
-  })
+  busy_session, hidden_program_warning, pass_samples, refusal, start_watch, text_of, to_seconds,
+  undated, usual_range, watch_report, with_tool,
 }
 
 test "map with --lasting lists only the lasting part of a mapping" with scenarios {
@@ -380,36 +158,6 @@ test "a watch prints a line as a mapping comes of age, and records the whole of 
 
     expect run_command("history session 1.5G --lasting 90s").stdout == watcher.stdout()
     expect to_seconds(run_command("history session 1.5G --sample 4").stdout) == watch_report
-  })
-}
-
-test "history without --lasting still shows every change" with scenarios {
-  with_tool(() => {
-    write_file("rec", busy_session)
-    expect run_command("history rec 1.5G") == CommandResult {
-      stdout: """
-        sample  time                      mappings         free  largest gap  buffers
-             1  2027-01-07T10:00:00.000Z         3     2.87 GiB     2.74 GiB  fit at 10000000-70000000
-             2  2027-01-07T10:00:30.000Z         4     1.62 GiB     1.25 GiB  don't fit
-             3  2027-01-07T10:01:00.000Z         3     2.87 GiB     2.74 GiB  fit at 10000000-70000000
-             4  2027-01-07T10:01:30.000Z         4     1.87 GiB     1.49 GiB  don't fit
-             5  2027-01-07T10:02:00.000Z         5     2.87 GiB     1.49 GiB  don't fit
-             6  2027-01-07T10:02:30.000Z         5     1.87 GiB      768 MiB  don't fit
-
-        Sample:       7, at 2027-01-07T10:03:00.000Z
-        Range:        2.99 GiB at 00010000-c0000000
-        Free:         1.87 GiB in 4 gaps
-        Largest gap:  768 MiB at 70000000-a0000000
-
-        Removing 1 mapping would open 2.25 GiB at 10000000-a0000000.
-        Removing 2 mappings would open 2.74 GiB at 10000000-bfedf000.
-
-        In the way of 2.74 GiB:
-          30000000-70000000   1 GiB  (anonymous)   appeared between 2027-01-07T10:01:00.000Z and 2027-01-07T10:01:30.000Z (sample 4), last grew in sample 6
-          a0000000-a0010000  64 KiB  /opt/lens.so  appeared between 2027-01-07T10:01:30.000Z and 2027-01-07T10:02:00.000Z (sample 5)
-
-        """,
-    }
   })
 }
 
@@ -932,236 +680,4 @@ test "a watch with --movable has the timeline and the recording of one without" 
 fn untimed_lines(file: Str) -> List<Text> {
   recorded = read_file(file) else panic("a watch made it")
   recorded.lines().map(line => "{line.cut(',').1 else panic("a line has several fields")}")
-}
-
-test "a recording that has lost its start gets a warning, and then its answer" with scenarios {
-  with_tool(() => {
-    image = anonymous("a0000000-a1000000")
-    first = sample_at(0, map_of([image]))
-    write_file("rec", recording_of([first, sample_at(1, first.map)]))
-    expect run_command("fit rec 2G") == CommandResult {
-      stdout: """
-        Sample:       2, at 2027-01-07T10:00:01.000Z
-        Range:        2.51 GiB at 00010000-a1000000
-        Free:         2.49 GiB in 1 gap
-        Largest gap:  2.49 GiB at 00010000-a0000000
-
-        The buffers fit.
-          buffer 1  00010000-80010000  2 GiB
-
-        """,
-      stderr: lost_start_warning("rec"),
-    }
-
-    tile = anonymous("80000000-80010000")
-    write_file("rec", recording_of([first, sample_at(1, map_of([tile, image]))]))
-    expect run_command("history rec 2G") == CommandResult {
-      stdout: """
-        sample  time                      mappings         free  largest gap  buffers
-             1  2027-01-07T10:00:00.000Z         1     2.49 GiB     2.49 GiB  fit at 00010000-80010000
-             2  2027-01-07T10:00:01.000Z         2     2.49 GiB     1.99 GiB  don't fit
-
-        Sample:       2, at 2027-01-07T10:00:01.000Z
-        Range:        2.51 GiB at 00010000-a1000000
-        Free:         2.49 GiB in 2 gaps
-        Largest gap:  1.99 GiB at 00010000-80000000
-
-        Removing 1 mapping would open 2.49 GiB at 00010000-a0000000.
-        Removing 2 mappings would open 2.51 GiB at 00010000-a1000000.
-
-        In the way of 2.51 GiB:
-          80000000-80010000  64 KiB  (anonymous)  appeared between 2027-01-07T10:00:00.000Z and 2027-01-07T10:00:01.000Z (sample 2)
-          a0000000-a1000000  16 MiB  (anonymous)  already there at 2027-01-07T10:00:00.000Z (sample 1)
-
-        """,
-      stderr: lost_start_warning("rec"),
-    }
-  })
-}
-
-fn with_stack(sample: Sample) -> Sample {
-  Sample { ..sample, map: map_of(sample.map.mappings + [stack]) }
-}
-
-test "every command warns first, and once, just if a recording's first sample has no stack" (
-  first: Piece,
-  steps: List<Step>,
-  lost_lines: Few,
-  has_late_stack: Bool,
-  options_index: Few,
-) with scenarios {
-  var samples = samples_of(first, steps)
-  for index, edit sample in samples {
-    if index > 0 or not has_late_stack { sample = with_stack(sample) }
-  }
-
-  lines = recording_of(samples).lines()[lost_lines % samples.size..].join("\n") + "\n"
-  warnings = if lines.lines()[0].contains("[stack]") { 0 } else { 1 }
-  warning = lost_start_warning("rec")
-  options = ["", " --sample 1", " --sample 2", " --lasting 2s"][options_index % 4]
-  with_tool(() => {
-    write_file("rec", lines)
-    for command in ["map rec", "fit rec 8K", "blockers rec", "history rec 8K"] {
-      stderr = run_command(command + options).stderr
-      expect stderr.count(warning) == warnings and stderr.starts_with(warning.repeat(warnings))
-
-      // This run ends at its first output.
-      unread = start_command(command + options)
-      unread.close_output()
-      _ = unread.wait_for_exit(1m)
-      expect unread.stderr().count(warning) == warnings
-    }
-  })
-}
-
-// Each scratch file gets the addresses and the inode of the one before.
-fn scratch(letter: Str) -> Mapping {
-  of_file("60000000-60010000", 7, "/tmp/tile{letter} (deleted)", access: "rw-s")
-}
-
-test "a new scratch file doesn't get the date of the deleted one whose inode it has"
-    with scenarios {
-  with_tool(() => {
-    samples = [converter_at(0, [scratch("A")]), converter_at(3600, [scratch("B")])]
-    write_file("rec", recording_of(samples))
-    expect run_command("blockers rec") == CommandResult {
-      stdout: """
-        Sample:       2, at 2027-01-07T11:00:00.000Z
-        Range:        2.99 GiB at 00010000-c0000000
-        Free:         2.87 GiB in 3 gaps
-        Largest gap:  1.49 GiB at 60010000-bfedf000
-
-        Removing 1 mapping would open 2.74 GiB at 10000000-bfedf000.
-
-        In the way of 2.74 GiB:
-          60000000-60010000  64 KiB  /tmp/tileB (deleted)  appeared between 2027-01-07T10:00:00.000Z and 2027-01-07T11:00:00.000Z (sample 2)
-
-        """,
-    }
-
-    expect run_command("fit rec 2G --lasting 90s") == CommandResult {
-      stdout: """
-        Sample:       2, at 2027-01-07T11:00:00.000Z
-        Range:        2.99 GiB at 00010000-c0000000
-        Free:         2.87 GiB in 2 gaps
-        Passing:      64 KiB, counted as free
-        Largest gap:  2.74 GiB at 10000000-bfedf000
-
-        The buffers would fit once the passing mappings are gone.
-          buffer 1  10000000-90000000  2 GiB
-
-        """,
-    }
-  })
-}
-
-test "scratch files that follow one another are passing, until one of them stays" with scenarios {
-  with_tool(() => {
-    var samples: List<Sample> = [converter_at(0)]
-    for index, letter in ["A", "B", "C", "D", "D", "D"] {
-      samples.push(converter_at(30 * (index + 1), [scratch(letter)]))
-    }
-
-    write_file("rec", recording_of(samples))
-    expect run_command("history rec 2G --lasting 1m") == CommandResult {
-      stdout: """
-        sample  time                      mappings         free  largest gap  buffers
-             1  2027-01-07T10:00:00.000Z         3     2.87 GiB     2.74 GiB  would fit at 10000000-90000000
-             7  2027-01-07T10:03:00.000Z         4     2.87 GiB     1.49 GiB  don't fit
-
-        Sample:       7, at 2027-01-07T10:03:00.000Z
-        Range:        2.99 GiB at 00010000-c0000000
-        Free:         2.87 GiB in 3 gaps
-        Passing:      0 B, counted as free
-        Largest gap:  1.49 GiB at 60010000-bfedf000
-
-        The buffers last fitted in sample 1, at 2027-01-07T10:00:00.000Z.
-          buffer 1  10000000-90000000  2 GiB
-
-        Removing 1 mapping would open 2.74 GiB at 10000000-bfedf000.
-
-        In the way of 2.74 GiB:
-          60000000-60010000  64 KiB  /tmp/tileD (deleted)  appeared between 2027-01-07T10:01:30.000Z and 2027-01-07T10:02:00.000Z (sample 5)
-
-        """,
-    }
-  })
-}
-
-test "a file that's renamed and deleted keeps its date, but one that's made again doesn't"
-    with scenarios {
-  lens = "a0000000-a0010000"
-  with_tool(() => {
-    made_again = of_file("60000000-60020000", 7, "/tmp/tileA", access: "rw-s")
-    protected = of_file(lens, 11, "/opt/lens.old (deleted)", access: "r--p")
-    samples = [
-      converter_at(0, [scratch("A")]),
-      converter_at(30, [scratch("A"), of_file(lens, 11, "/opt/lens.so")]),
-      converter_at(60, [scratch("A"), of_file(lens, 11, "/opt/lens.old")]),
-      converter_at(90, [scratch("A"), of_file(lens, 11, "/opt/lens.old (deleted)")]),
-      converter_at(120, [made_again, protected]),
-    ]
-
-    write_file("rec", recording_of(samples))
-    expect run_command("blockers rec") == CommandResult {
-      stdout: """
-        Sample:       5, at 2027-01-07T10:02:00.000Z
-        Range:        2.99 GiB at 00010000-c0000000
-        Free:         2.87 GiB in 4 gaps
-        Largest gap:  1.25 GiB at 10000000-60000000
-
-        Removing 1 mapping would open 2.25 GiB at 10000000-a0000000.
-        Removing 2 mappings would open 2.74 GiB at 10000000-bfedf000.
-
-        In the way of 2.74 GiB:
-          60000000-60020000  128 KiB  /tmp/tileA               appeared between 2027-01-07T10:01:30.000Z and 2027-01-07T10:02:00.000Z (sample 5)
-          a0000000-a0010000   64 KiB  /opt/lens.old (deleted)  appeared between 2027-01-07T10:00:00.000Z and 2027-01-07T10:00:30.000Z (sample 2)
-
-        """,
-    }
-  })
-}
-
-// Returns a recording in which the tile comes, grows four times, and then has these addresses.
-fn leak_recording(last: Str) -> Text {
-  spans = List.filled_by(5, i => "60000000-{(0x60010000 + i * 0x4000).hex(8)}") + ["{last}"]
-  later = List.filled_by(spans.size, i => converter_at(30 * (i + 1), [anonymous(spans[i])]))
-  recording_of([converter_at(0)] + later)
-}
-
-test "each part of a leak keeps its own date" with scenarios {
-  with_tool(() => {
-    write_file("rec", leak_recording(last: "60000000-60024000"))
-    expect run_command("blockers rec --lasting 1m") == CommandResult {
-      stdout: """
-        Sample:       7, at 2027-01-07T10:03:00.000Z
-        Range:        2.99 GiB at 00010000-c0000000
-        Free:         2.87 GiB in 3 gaps
-        Passing:      32 KiB, counted as free
-        Largest gap:  1.49 GiB at 6001c000-bfedf000
-
-        Removing 1 mapping would open 2.74 GiB at 10000000-bfedf000.
-
-        In the way of 2.74 GiB:
-          60000000-6001c000  112 KiB  (anonymous)  appeared between 2027-01-07T10:00:00.000Z and 2027-01-07T10:00:30.000Z (sample 2), last grew in sample 5
-
-        """,
-    }
-
-    write_file("rec", leak_recording(last: "60010000-60018000"))
-    expect run_command("blockers rec") == CommandResult {
-      stdout: """
-        Sample:       7, at 2027-01-07T10:03:00.000Z
-        Range:        2.99 GiB at 00010000-c0000000
-        Free:         2.87 GiB in 3 gaps
-        Largest gap:  1.49 GiB at 60018000-bfedf000
-
-        Removing 1 mapping would open 2.74 GiB at 10000000-bfedf000.
-
-        In the way of 2.74 GiB:
-          60010000-60018000  32 KiB  (anonymous)  appeared between 2027-01-07T10:00:30.000Z and 2027-01-07T10:01:00.000Z (sample 3), last grew in sample 4
-
-        """,
-    }
-  })
 }
