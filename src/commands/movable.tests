@@ -1,11 +1,9 @@
-// These tests run the real main on a simulated machine.
+// --movable, in each command.
 import server/scenarios { CommandResult, read_file, run_command, start_command, wait, write_file }
-import ./fixtures { Few, Piece, page }
-import ./model
-import ./samples { Step, anonymous, converter_at, of_file, recording_of, samples_of }
-import ./commands/tool {
-  busy_session, pass_samples, text_of, to_seconds, undated, usual_range, with_tool,
-}
+import ../fixtures { Few, Piece, page }
+import ../model
+import ../samples { Step, anonymous, converter_at, of_file, recording_of, samples_of }
+import ./tool { busy_session, pass_samples, text_of, to_seconds, undated, usual_range, with_tool }
 
 // A converter with two plug-ins, a tile and a system library.
 const with_plugins = """
@@ -296,6 +294,12 @@ test "--movable changes only the advice, which is as if the model's unmarked map
   })
 }
 
+// Returns a recording's lines without their first field, which is the time.
+fn untimed_lines(file: Str) -> List<Text> {
+  recorded = read_file(file) else panic("a watch made it")
+  recorded.lines().map(line => "{line.cut(',').1 else panic("a line has several fields")}")
+}
+
 test "a watch with --movable has the timeline and the recording of one without" with scenarios {
   lasting = each("", " --lasting 90s")
   with_tool(() => {
@@ -311,10 +315,4 @@ test "a watch with --movable has the timeline and the recording of one without" 
       == advice_in(run_command("blockers 42 --fixed 0x40000000").stdout)
     expect untimed_lines("session") == untimed_lines("plain")
   })
-}
-
-// Returns a recording's lines without their first field, which is the time.
-fn untimed_lines(file: Str) -> List<Text> {
-  recorded = read_file(file) else panic("a watch made it")
-  recorded.lines().map(line => "{line.cut(',').1 else panic("a line has several fields")}")
 }
