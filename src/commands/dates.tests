@@ -156,3 +156,44 @@ test "each part of a leak keeps its own date" with scenarios {
     }
   })
 }
+
+test "what stays through a sample with many changes keeps its date" with scenarios {
+  with_tool(() => {
+    starts = List.filled_by(12, i => 0x20000000 + i * 0x0c000000)
+    tiles = starts.map(start => anonymous("{start.hex(8)}-{(start + 0x10000).hex(8)}"))
+    left = [
+      anonymous("50000000-50020000"),
+      of_file("70000000-70010000", 11, "/opt/lens.so"),
+      anonymous("98000000-98010000"),
+    ]
+
+    write_file("rec", recording_of([
+      converter_at(0),
+      converter_at(30, tiles),
+      converter_at(60, left),
+    ]))
+    expect run_command("history rec 512M") == CommandResult {
+      stdout: """
+        sample  time                      mappings         free  largest gap  buffers
+             1  2027-01-07T10:00:00.000Z         3     2.87 GiB     2.74 GiB  fit at 10000000-30000000
+             2  2027-01-07T10:00:30.000Z        15     2.87 GiB   446.80 MiB  don't fit
+             3  2027-01-07T10:01:00.000Z         6     2.87 GiB        1 GiB  fit at 10000000-30000000
+
+        Sample:       3, at 2027-01-07T10:01:00.000Z
+        Range:        2.99 GiB at 00010000-c0000000
+        Free:         2.87 GiB in 5 gaps
+        Largest gap:  1 GiB at 10000000-50000000
+
+        Removing 1 mapping would open 1.50 GiB at 10000000-70000000.
+        Removing 2 mappings would open 2.12 GiB at 10000000-98000000.
+        Removing 3 mappings would open 2.74 GiB at 10000000-bfedf000.
+
+        In the way of 2.74 GiB:
+          50000000-50020000  128 KiB  (anonymous)   appeared between 2027-01-07T10:00:00.000Z and 2027-01-07T10:00:30.000Z (sample 2), last grew in sample 3
+          70000000-70010000   64 KiB  /opt/lens.so  appeared between 2027-01-07T10:00:30.000Z and 2027-01-07T10:01:00.000Z (sample 3)
+          98000000-98010000   64 KiB  (anonymous)   appeared between 2027-01-07T10:00:00.000Z and 2027-01-07T10:00:30.000Z (sample 2)
+
+        """,
+    }
+  })
+}

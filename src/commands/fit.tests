@@ -2,7 +2,7 @@
 import server/scenarios { CommandResult, read_file, run_command, write_file }
 import ../fixtures { Few, Piece, generated_map, page, pages }
 import ../spans { Span }
-import ./tool { converter_totals, with_tool }
+import ./tool { converter_totals, no_stack_warning, with_tool }
 
 test "fit gives an address for each buffer" with scenarios {
   with_tool(() => {
@@ -51,6 +51,103 @@ test "a search that ran out of steps isn't taken for a no" with scenarios {
     write_file("/proc/42/maps", read_file("halves") else panic("it was just written"))
     watched = run_command("watch 42 20K 16K 16K 12K 8K 8K --steps 0 --samples 1")
     expect watched.stdout.lines()[1].ends_with("  undecided")
+  })
+}
+
+// Between the heap and the plugin, a tile leaves two gaps of about 768 MiB.
+const two_gaps = """
+  08048000-08148000 r-xp 00000000 08:01 10   /opt/convert
+  08148000-10000000 rw-p 00000000 00:00 0   [heap]
+  40000000-40010000 rw-p 00000000 00:00 0
+  70000000-70010000 r-xp 00000000 08:01 11   /opt/lens.so
+  bffdf000-c0000000 rw-p 00000000 00:00 0   [stack]
+
+  """
+
+test "aligned buffers get whichever gaps can hold them" with scenarios {
+  with_tool(() => {
+    write_file("m", two_gaps)
+    expect run_command("fit m 512M 768M --align 256M --range 10000000-70000000") == CommandResult {
+      stdout: """
+        Range:        1.50 GiB at 10000000-70000000
+        Free:         1.49 GiB in 2 gaps
+        Largest gap:  768 MiB at 10000000-40000000
+
+        The buffers fit.
+          buffer 1  50000000-70000000  512 MiB
+          buffer 2  10000000-40000000  768 MiB
+
+        """,
+    }
+  })
+}
+
+test "buffers that only fit one at a time get advice, with its warnings" with scenarios {
+  with_tool(() => {
+    write_file("m", two_gaps)
+    expect run_command("fit m 500M 500M 500M --range 10000000-70000000 --fixed lenz")
+      == CommandResult {
+        exit_code: 1,
+        stdout: """
+          Range:        1.50 GiB at 10000000-70000000
+          Free:         1.49 GiB in 2 gaps
+          Largest gap:  768 MiB at 10000000-40000000
+
+          The buffers don't fit.
+          1.49 GiB is free, and each would fit alone, but the gaps can't hold them all.
+
+          Removing 1 mapping would open 1.50 GiB at 10000000-70000000.
+
+          In the way of 1.50 GiB:
+            40000000-40010000  64 KiB  (anonymous)
+          One map can't say when they appeared, but `room watch` can.
+
+          """,
+        stderr: "room: --fixed lenz matches no mapping\n",
+      }
+  })
+}
+
+test "fit blames the alignment if a gap is large enough without it" with scenarios {
+  with_tool(() => {
+    write_file("m", two_gaps.lines()[..4].join("\n") + "\n")
+    expect run_command("fit m 600M --align 512M --range 10000000-70000000") == CommandResult {
+      exit_code: 1,
+      stdout: """
+        Range:        1.50 GiB at 10000000-70000000
+        Free:         1.49 GiB in 2 gaps
+        Largest gap:  768 MiB at 10000000-40000000
+
+        The buffers don't fit.
+        1.49 GiB is free, but one needs 600 MiB in one piece, and no gap has that much from a multiple of 512 MiB.
+
+        Removing 1 mapping would open 1.50 GiB at 10000000-70000000.
+
+        In the way of 1.50 GiB:
+          40000000-40010000  64 KiB  (anonymous)
+        One map can't say when they appeared, but `room watch` can.
+
+        """,
+      stderr: no_stack_warning("m"),
+    }
+  })
+}
+
+test "an undecided fit gets the totals, and no advice" with scenarios {
+  with_tool(() => {
+    write_file("m", two_gaps)
+    expect run_command("fit m 200M 160M 160M 120M 80M 80M --steps 0 --range 27000000-59010000")
+      == CommandResult {
+        exit_code: 3,
+        stdout: """
+          Range:        800.06 MiB at 27000000-59010000
+          Free:         800 MiB in 2 gaps
+          Largest gap:  400 MiB at 27000000-40000000
+
+          Undecided: the search ran out of steps. Try again with more --steps.
+
+          """,
+      }
   })
 }
 

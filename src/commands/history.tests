@@ -2,7 +2,7 @@
 import server/scenarios { CommandResult, read_file, run_command, start_command, write_file }
 import ../fixtures { Few, Piece, map_of, sample_at }
 import ../process { Sample }
-import ../samples { Step, anonymous, recording_of, samples_of, stack }
+import ../samples { Step, anonymous, converter_at, recording_of, samples_of, stack }
 import ./tool {
   busy_session, lost_start_warning, refusal, start_watch, to_seconds, watch_report, with_tool,
 }
@@ -83,6 +83,15 @@ test "a damaged recording is reported" with scenarios {
 
     write_file("twice", whole + whole)
     expect run_command("blockers twice") == refusal("twice: line 5 of the recording is damaged")
+  })
+}
+
+test "a line that removes what isn't there is damaged" with scenarios {
+  with_tool(() => {
+    with_tile = converter_at(30, [anonymous("60000000-60010000")])
+    lines = recording_of([converter_at(0), with_tile, converter_at(60), converter_at(90)])
+    write_file("rec", [0, 2, 3].map(index => lines.lines()[index] + "\n").join(""))
+    expect run_command("blockers rec") == refusal("rec: line 2 of the recording is damaged")
   })
 }
 

@@ -6,7 +6,7 @@ import ../fixtures { Few, Piece, page, pages, stat_text }
 import ../gaps { Gaps }
 import ../layout { Layout }
 import ../model
-import ../samples { Step, recording_of, samples_of }
+import ../samples { Step, anonymous, converter_at, recording_of, samples_of }
 import ../sizes
 import ./tool {
   busy_session, hidden_program_warning, refusal, start_watch, text_of, to_seconds, undated,
@@ -185,6 +185,40 @@ test "history with --lasting shows when the room was lost" with scenarios {
           6fff0000-70000000  64 KiB  (anonymous)  appeared between 2027-01-07T10:01:00.000Z and 2027-01-07T10:01:30.000Z (sample 4)
 
         """,
+    }
+  })
+}
+
+test "setting the clock back makes a lasting mapping passing again" with scenarios {
+  with_tool(() => {
+    tile = [anonymous("60000000-60010000")]
+    later = [30, 120, 60, 150, 180].map(second => converter_at(second, tile))
+    whole = recording_of([converter_at(0)] + later)
+    write_file("rec", whole[..whole.size - 42])
+    expect run_command("history rec 2G --lasting 1m") == CommandResult {
+      stdout: """
+        sample  time                      mappings         free  largest gap  buffers
+             1  2027-01-07T10:00:00.000Z         3     2.87 GiB     2.74 GiB  would fit at 10000000-90000000
+             3  2027-01-07T10:02:00.000Z         4     2.87 GiB     1.49 GiB  don't fit
+             4  2027-01-07T10:01:00.000Z         3     2.87 GiB     2.74 GiB  would fit at 10000000-90000000
+             5  2027-01-07T10:02:30.000Z         4     2.87 GiB     1.49 GiB  don't fit
+
+        Sample:       5, at 2027-01-07T10:02:30.000Z
+        Range:        2.99 GiB at 00010000-c0000000
+        Free:         2.87 GiB in 3 gaps
+        Passing:      0 B, counted as free
+        Largest gap:  1.49 GiB at 60010000-bfedf000
+
+        The buffers last fitted in sample 1, at 2027-01-07T10:00:00.000Z.
+          buffer 1  10000000-90000000  2 GiB
+
+        Removing 1 mapping would open 2.74 GiB at 10000000-bfedf000.
+
+        In the way of 2.74 GiB:
+          60000000-60010000  64 KiB  (anonymous)  appeared between 2027-01-07T10:00:00.000Z and 2027-01-07T10:00:30.000Z (sample 2)
+
+        """,
+      stderr: "room: rec: left out its last line, which is incomplete\n",
     }
   })
 }

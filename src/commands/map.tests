@@ -46,6 +46,35 @@ test "map keeps to the stated range" with scenarios {
   })
 }
 
+test "the stack's guard stops at a mapping that's in it" with scenarios {
+  with_tool(() => {
+    write_file(
+      "m",
+      """
+        08048000-08148000 r-xp 00000000 08:01 10   /opt/convert
+        08148000-10000000 rw-p 00000000 00:00 0   [heap]
+        bff00000-bff10000 rw-p 00000000 00:00 0
+        bffdf000-c0000000 rw-p 00000000 00:00 0   [stack]
+
+        """,
+    )
+
+    expect run_command("map m --range bfe00000-c0000000") == CommandResult {
+      stdout: """
+        bfe00000-bff00000    1 MiB  gap
+        bff00000-bff10000   64 KiB  rw-p  (anonymous)
+        bff10000-bffdf000  828 KiB  ----  (kept clear for the stack)
+        bffdf000-c0000000  132 KiB  rw-p  [stack]
+
+        Range:        2 MiB at bfe00000-c0000000
+        Free:         1 MiB in 1 gap
+        Largest gap:  1 MiB at bfe00000-bff00000
+
+        """,
+    }
+  })
+}
+
 test "a name can't send escapes to the terminal" with scenarios {
   with_tool(() => {
     write_file("odd", "10000-20000 r--p 0 08:01 5 /tmp/\u{1b}[2J\n")

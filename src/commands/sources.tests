@@ -1,6 +1,6 @@
 // Processes and map files as sources.
 import server/scenarios { run_command, write_file }
-import ./tool { converter, high_warning, refusal, with_tool }
+import ./tool { converter, high_warning, no_stack_warning, refusal, with_tool }
 
 test "a number is a running process" with scenarios {
   with_tool(() => {
@@ -22,13 +22,11 @@ test "a source or a range that can't be used is refused" with scenarios {
   })
 }
 
-const cut_warning = "room: cut: it has no [stack], so it may be cut short, and the answer wrong\n"
-
 test "a copy that lacks its last lines gets a warning" with scenarios {
   with_tool(() => {
     write_file("cut", converter.lines()[..3].join("\n") + "\n")
     expect run_command("fit cut 3G --range 10000-ffffe000").stderr
-      == cut_warning + high_warning(0x10000000)
+      == no_stack_warning("cut") + high_warning(0x10000000)
   })
 }
 
@@ -38,7 +36,9 @@ test "wherever a copy is cut, it's refused, warned of, or read as the whole one 
     for size in 0..converter.size {
       write_file("cut", converter[..size])
       run = run_command("map cut")
-      expect run == whole or run.stderr == cut_warning or (run.exit_code == 2 and run.stdout == "")
+      expect run == whole
+        or run.stderr == no_stack_warning("cut")
+        or (run.exit_code == 2 and run.stdout == "")
     }
   })
 }

@@ -50,6 +50,10 @@ pub fn high_warning(end: Int) -> Text {
   "room: --range ends above {end.hex(8)}, and Linux may not give out those addresses\n"
 }
 
+pub fn no_stack_warning(file: Str) -> Text {
+  "room: {file}: it has no [stack], so it may be cut short, and the answer wrong\n"
+}
+
 pub fn lost_start_warning(file: Str) -> Text {
   "room: {file}: its first sample has no [stack], so its start may be lost, and the answer wrong\n"
 }
