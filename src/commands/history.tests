@@ -95,6 +95,30 @@ test "a line that removes what isn't there is damaged" with scenarios {
   })
 }
 
+test "a line that leaves nothing mapped is damaged" with scenarios {
+  with_tool(() => {
+    nothing = sample_at(30, map_of([]))
+    write_file("rec", recording_of([converter_at(0), nothing]))
+    expect run_command("blockers rec") == refusal("rec: line 2 of the recording is damaged")
+
+    write_file("rec", recording_of([nothing]))
+    expect run_command("blockers rec").stderr
+      == lost_start_warning("rec") + "room: rec: line 1 of the recording is damaged\n"
+  })
+}
+
+test "history takes a number for a file's name" with scenarios {
+  with_tool(() => {
+    expect run_command("history 42") == refusal(`"42": no such file or folder`)
+
+    write_file("42", busy_session)
+    write_file("rec", busy_session)
+    for options in ["", " --lasting 1m"] {
+      expect run_command("history 42{options}") == run_command("history rec{options}")
+    }
+  })
+}
+
 test "a recording that has lost its start gets a warning, and then its answer" with scenarios {
   with_tool(() => {
     image = anonymous("a0000000-a1000000")

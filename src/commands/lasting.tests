@@ -9,8 +9,8 @@ import ../model
 import ../samples { Step, anonymous, converter_at, recording_of, samples_of }
 import ../sizes
 import ./tool {
-  busy_session, hidden_program_warning, refusal, start_watch, text_of, to_seconds, undated,
-  usual_range, watch_report, with_tool,
+  busy_session, hidden_program_warning, high_warning, refusal, start_watch, text_of, to_seconds,
+  undated, usual_range, watch_report, with_tool,
 }
 
 test "map with --lasting lists only the lasting part of a mapping" with scenarios {
@@ -237,6 +237,19 @@ test "with --lasting, every command warns once if what should be fixed may not b
       expect run_command("{command} --lasting 1m --fixed lense").stderr
         == "room: --fixed lense matches no mapping\n" + hidden_program_warning
     }
+  })
+}
+
+test "a --fixed mark is warned of before the range with --lasting, and otherwise after it"
+    with scenarios {
+  with_tool(() => {
+    write_file("rec", busy_session)
+    command = "blockers rec --fixed lense --movable lenz --range 10000-d0000000"
+    fixed = "room: --fixed lense matches no mapping\n"
+    movable = "room: --movable lenz matches no mapping\n"
+    expect run_command("{command} --lasting 1m").stderr
+      == fixed + high_warning(0xc0000000) + movable
+    expect run_command(command).stderr == high_warning(0xc0000000) + fixed + movable
   })
 }
 
