@@ -1,6 +1,7 @@
 // Finds the few mappings whose removal would open the largest stretch of addresses.
 part proofs/blockers
 
+import ./gaps { Gaps }
 import ./layout { Layout, Region, crowds_stack }
 import ./maps { Mapping, MemoryMap }
 import ./marks { Marks, is_fixed, is_near_stack }
@@ -66,8 +67,9 @@ pub fn advise(map: MemoryMap, range: Span, marks: Marks, max_removals: Int) -> A
   joined = map.with_files_joined()
   space = Layout.of(joined, range)
   costs = space.regions.map(region => cost_to_clear(region, joined, marks))
+  largest_gap = Gaps.in_layout(space).largest_size()
 
-  var openings = List<Opening>(), size_to_beat = space.largest_gap()?.size() else 0
+  var openings = List<Opening>(), size_to_beat = largest_gap
   most_removals = min(max_removals, costs.count(cost => cost is :one_removal))
   proof stack_is_fixed_when_joined(map, joined, marks)
   prove is_priced(costs, space, joined, marks)
@@ -79,8 +81,7 @@ pub fn advise(map: MemoryMap, range: Span, marks: Marks, max_removals: Int) -> A
     }
 
     invariant every i in 1..openings.size { openings[i - 1].removals < openings[i].removals }
-    invariant size_to_beat
-      == (openings.last()?.stretch.size() else space.largest_gap()?.size() else 0)
+    invariant size_to_beat == (openings.last()?.stretch.size() else largest_gap)
     invariant is_upper_bound(size_to_beat, removals - 1, joined, range, marks)
     invariant every stretch: Span {
       if can_open(stretch, joined, range, marks) and removals_for(stretch, joined) < removals {

@@ -1,7 +1,7 @@
-// The gaps of a range, without its mappings. That's all that buffers and the timeline need.
+// The gaps of a range, without its mappings. That's all that buffers and the totals need.
 part proofs/gaps
 
-import ./layout { Layout, is_free, stack_guard_size }
+import ./layout { Layout, Region, is_free, stack_guard_size }
 import ./maps { MemoryMap }
 import ./spans { Span, is_among }
 
@@ -20,17 +20,34 @@ pub spec fn Gaps.are_of(self, map: MemoryMap) -> Bool {
 pub fn Gaps.of(map: MemoryMap, range: Span) -> Gaps {
   claim result.range == range and result.are_of(map)
 
-  space = Layout.of(map, range)
-  gaps = space.gaps()
-  prove every span: Span {
-    if span.is_inside(range) and is_free(span, map.mappings) {
-      any gap in gaps { span.is_inside(gap) }
+  Gaps.in_layout(Layout.of(map, range))
+}
+
+pub fn Gaps.in_layout(space: Layout) -> Gaps {
+  claim result.range == space.range
+  claim every gap: Span {
+    result.spans.has(gap) == space.regions.has(Region { span: gap, use: :gap })
+  }
+
+  claim every map: MemoryMap {
+    if layout.is_layout_of(space, map) { result.are_of(map) }
+  }
+
+  gaps =
+    space.regions.filter_map(region => if region.use is :gap { some(region.span) } else { none })
+  prove every map: MemoryMap {
+    every span: Span {
+      if layout.is_layout_of(space, map)
+          and span.is_inside(space.range)
+          and is_free(span, map.mappings) {
+        any gap in gaps { span.is_inside(gap) }
+      }
     }
   } by {
     layout.free_span_is_in_a_gap(span, space, map)
   }
 
-  Gaps { range, spans: gaps }
+  Gaps { range: space.range, spans: gaps }
 }
 
 // Returns the gaps that there would be if these addresses were free too.
@@ -56,4 +73,11 @@ pub fn Gaps.with_freed(self, freed: [Span]) -> Gaps {
 
 pub fn Gaps.free_size(self) -> Int { @spans.sum(gap => gap.size()) }
 
-pub fn Gaps.largest_size(self) -> Int { @spans.max_by(gap => gap.size())?.size() else 0 }
+pub fn Gaps.largest(self) -> Span? {
+  claim if result is some(gap) { @spans.has(gap) }
+  claim every other in @spans { result is some(gap) and other.size() <= gap.size() }
+
+  @spans.max_by(gap => gap.size())
+}
+
+pub fn Gaps.largest_size(self) -> Int { @largest()?.size() else 0 }

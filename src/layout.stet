@@ -136,21 +136,6 @@ pub fn default_range(map: MemoryMap) -> Span? {
   Span { start: lowest_usable_address, end: highest.span.end }
 }
 
-pub fn Layout.gaps(self) -> List<Span> {
-  @regions.filter_map(region => if region.use is :gap { some(region.span) } else { none })
-}
-
-pub fn Layout.free_size(self) -> Int { @gaps().sum(gap => gap.size()) }
-
-pub fn Layout.largest_gap(self) -> Span? {
-  claim if result is some(gap) { @regions.has(Region { span: gap, use: :gap }) }
-  claim every region in @regions {
-    if region.use is :gap { result is some(gap) and region.span.size() <= gap.size() }
-  }
-
-  @gaps().max_by(gap => gap.size())
-}
-
 // Finds the region that has an address, as proof that there is one.
 pub spec fn index_at(regions: [Region], address: Int) -> Int {
   claim if regions.size > 0

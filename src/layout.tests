@@ -1,4 +1,5 @@
 import ./fixtures { Few, Piece, generated_map, map_of, page, pages }
+import ./gaps { Gaps }
 
 test "every page of the range is in one region, which says what's there" (
   pieces: List<Piece>,
@@ -19,11 +20,11 @@ test "every page of the range is in one region, which says what's there" (
 }
 
 test "an empty map is one gap, and a full one has none" {
-  expect Layout.of(map_of([]), pages(1, 9)).gaps() == [pages(1, 9)]
+  expect Gaps.of(map_of([]), pages(1, 9)).spans == [pages(1, 9)]
 
   full = Layout.of(map_of([Mapping { span: pages(0, 20) }]), pages(1, 9))
   expect full.regions == [Region { span: pages(1, 9), use: :mapping(0) }]
-  expect full.free_size() == 0 and full.largest_gap() is none
+  expect Gaps.in_layout(full).free_size() == 0 and Gaps.in_layout(full).largest() is none
 }
 
 test "the megabyte below the stack isn't a gap" {
@@ -35,11 +36,11 @@ test "the megabyte below the stack isn't a gap" {
   ]
 
   // That holds even if the stack itself is outside the range.
-  expect Layout.of(map_of([stack]), pages(0, 800)).gaps() == [pages(0, 744)]
+  expect Gaps.of(map_of([stack]), pages(0, 800)).spans == [pages(0, 744)]
 
   // The guard only reaches down to the next mapping.
   crowded = map_of([Mapping { span: pages(900, 901) }, stack])
-  expect Layout.of(crowded, pages(0, 1010)).gaps() == [pages(0, 900)]
+  expect Gaps.of(crowded, pages(0, 1010)).spans == [pages(0, 900)]
 }
 
 test "the default range ends with the highest mapping of the process's own" {

@@ -71,7 +71,7 @@ fn show_map(given: Options, snapshot: Snapshot, edit warned: Warned) -> u8 {
   view = view_for(given, snapshot)
   range = given.range_for(snapshot.map, edit warned)
   space = Layout.of(view.map(), range)
-  totals = report.totals(space, snapshot.ages, view.passing_size(range))
+  totals = report.totals(Gaps.in_layout(space), snapshot.ages, view.passing_size(range))
   io.write_stdout(report.regions(view.map(), space) + "\n" + totals)
   0
 }
@@ -102,12 +102,10 @@ fn show_fit(given: Options, snapshot: Snapshot, request: Request, edit warned: W
 
   view = view_for(given, snapshot)
   range = given.range_for(snapshot.map, edit warned)
-  verdict = fit.decide(Gaps.of(view.map(), range), request)
-  space = Layout.of(view.map(), range)
-  totals = report.totals(space, snapshot.ages, view.passing_size(range))
-  io.write_stdout(
-    totals + "\n" + report.verdict(verdict, request, space, given.lasting is not none)
-  )
+  free = Gaps.of(view.map(), range)
+  verdict = fit.decide(free, request)
+  totals = report.totals(free, snapshot.ages, view.passing_size(range))
+  io.write_stdout(totals + "\n" + report.verdict(verdict, request, free, given.lasting is not none))
   match verdict {
     :fits(_) => 0
     :no_room(:too_little_free) => 1
@@ -127,8 +125,9 @@ fn show_blockers(
 ) -> u8 {
   view = view_for(given, snapshot)
   range = given.range_for(snapshot.map, edit warned)
-  space = Layout.of(view.map(), range)
-  io.write_stdout(report.totals(space, snapshot.ages, view.passing_size(range)))
+  io.write_stdout(
+    report.totals(Gaps.of(view.map(), range), snapshot.ages, view.passing_size(range))
+  )
   if sightings is some(known) { io.write_stdout("\n" + report.last_fit(known)) }
   show_advice(given, snapshot, view, edit warned)
   0

@@ -4,6 +4,7 @@ import unicode
 import ./ages { Age, Ages }
 import ./blockers { Advice }
 import ./fit { Request, Shortage, Verdict }
+import ./gaps { Gaps }
 import ./layout { Layout }
 import ./maps { Mapping, MemoryMap }
 import ./sightings { Sightings }
@@ -31,32 +32,32 @@ fn label(mapping: Mapping) -> Text {
   if mapping.name == "" { "(anonymous)" } else { mapping.name }
 }
 
-pub fn totals(layout: Layout, ages: Ages, passing_size: Int?) -> Text {
+pub fn totals(gaps: Gaps, ages: Ages, passing_size: Int?) -> Text {
   var text = ""
   if ages.latest is some(tick) {
     text.add("Sample:       {tick.number}, at {time.format_ms(tick.at)}\n")
   }
 
-  text.add("Range:        {sizes.describe(layout.range.size())} at {layout.range}\n")
-  gaps = layout.gaps().size.with_noun("gap", "gaps")
-  text.add("Free:         {sizes.describe(layout.free_size())} in {gaps}\n")
+  text.add("Range:        {sizes.describe(gaps.range.size())} at {gaps.range}\n")
+  count = gaps.spans.size.with_noun("gap", "gaps")
+  text.add("Free:         {sizes.describe(gaps.free_size())} in {count}\n")
   if passing_size is some(size) {
     text.add("Passing:      {sizes.describe(size)}, counted as free\n")
   }
 
-  if layout.largest_gap() is some(gap) {
+  if gaps.largest() is some(gap) {
     text.add("Largest gap:  {sizes.describe(gap.size())} at {gap}\n")
   }
 
   text
 }
 
-pub fn verdict(found: Verdict, request: Request, layout: Layout, is_lasting: Bool) -> Text {
+pub fn verdict(found: Verdict, request: Request, gaps: Gaps, is_lasting: Bool) -> Text {
   match found {
     :fits(places) if is_lasting =>
       "The buffers would fit once the passing mappings are gone.\n" + placements(places)
     :fits(places) => "The buffers fit.\n" + placements(places)
-    :no_room(shortage) => "The buffers don't fit.\n{explanation(shortage, request, layout)}\n"
+    :no_room(shortage) => "The buffers don't fit.\n{explanation(shortage, request, gaps)}\n"
     :undecided => "Undecided: the search ran out of steps. Try again with more --steps.\n"
   }
 }
@@ -85,12 +86,12 @@ fn placements(places: [Span]) -> Text {
   unicode.format_table(rows, [:left, :left, :right])
 }
 
-fn explanation(shortage: Shortage, request: Request, layout: Layout) -> Text {
-  free = sizes.describe(layout.free_size())
+fn explanation(shortage: Shortage, request: Request, gaps: Gaps) -> Text {
+  free = sizes.describe(gaps.free_size())
   match shortage {
     :too_little_free => "They need more than the {free} that's free."
     :no_gap_for(size) => {
-      largest = (layout.largest_gap() else panic("something is free")).size()
+      largest = gaps.largest_size()
       cause = if size > largest {
         "the largest gap is {sizes.describe(size - largest)} short"
       } else {

@@ -4,7 +4,6 @@ import server/scenarios { CommandResult, run_command, write_file }
 import ../fit { Request }
 import ../fixtures { Few, Piece, page, pages, stat_text }
 import ../gaps { Gaps }
-import ../layout { Layout }
 import ../model
 import ../samples { Step, anonymous, converter_at, recording_of, samples_of }
 import ../sizes
@@ -306,8 +305,8 @@ test "with --lasting, history agrees with asking the model about each sample" (
   for index, sample in samples {
     range = usual_range(sample.map)
     left = model.lasting_map(samples[..index + 1], duration, [])
-    space = Layout.of(left, range)
-    largest = sizes.describe(space.largest_gap()?.size() else 0)
+    gap_sizes = Gaps.of(left, range).spans.map(gap => gap.size())
+    largest = sizes.describe(gap_sizes.max() else 0)
     (verdict, addresses) = if fit.decide(Gaps.of(left, range), request) is :fits(places) {
       ("would fit", " at {places[0]}, {places[1]}")
     } else {
@@ -316,7 +315,7 @@ test "with --lasting, history agrees with asking the model about each sample" (
 
     if "{largest} {verdict}" != last_news {
       last_news = "{largest} {verdict}"
-      totals = "{left.mappings.size} {sizes.describe(space.free_size())}"
+      totals = "{left.mappings.size} {sizes.describe(gap_sizes.sum())}"
       rows.push("{index + 1} {time.format_ms(sample.at)} {totals} {last_news}{addresses}")
     }
 
