@@ -10,6 +10,7 @@ import ./layout { Layout }
 import ./maps { Mapping, MemoryMap }
 import ./marks { MarkArgument, Marks }
 import ./options { Options, Warned, Watch }
+import ./policy { can_move, must_stay }
 import ./process { Process }
 import ./recording { Recorder }
 import ./report
@@ -133,43 +134,6 @@ fn show_blockers(
   0
 }
 
-spec fn is_marked_by(arguments: [MarkArgument], mapping: Mapping) -> Bool {
-  any argument in arguments {
-    match argument.mark {
-      :name(text) => mapping.name.contains(text)
-      :addresses(span) => span.overlaps(mapping.span)
-      :larger_than(size) => mapping.span.end - mapping.span.start > size
-    }
-  }
-}
-
-// Says which mappings are fixed, as README.md and NOTES.md have it.
-spec fn must_stay(mapping: Mapping, given: Options, snapshot: Snapshot) -> Bool {
-  is_marked_by(given.fixed, mapping)
-    or (given.fixed_over is some(limit) and mapping.span.end - mapping.span.start > limit.bytes)
-    or (mapping.name.starts_with("[") and not mapping.name.starts_with("[anon"))
-    or marks.is_programs(mapping.span, snapshot.map, snapshot.code_address)
-    or marks.is_near_stack(mapping.span, snapshot.map)
-}
-
-// Says that --movable marks a mapping, or wasn't given.
-spec fn can_move(mapping: Mapping, given: Options) -> Bool {
-  given.movable.size == 0 or is_marked_by(given.movable, mapping)
-}
-
-fn all_marks(given: Options, snapshot: Snapshot) -> Marks {
-  claim every mapping: Mapping {
-    marks.is_fixed(mapping, result.fixed) == must_stay(mapping, given, snapshot)
-  }
-
-  claim every mapping: Mapping { result.is_movable(mapping) == can_move(mapping, given) }
-
-  Marks {
-    fixed: given.marks() + marks.built_in(snapshot.map, snapshot.code_address),
-    movable: given.movable.map(movable => movable.mark),
-  }
-}
-
 fn show_advice(given: Options, snapshot: Snapshot, view: View, edit warned: Warned) {
   proved require lasting.is_view(view.map(), snapshot, given.lasting_rule())
 
@@ -235,7 +199,7 @@ fn show_advice(given: Options, snapshot: Snapshot, view: View, edit warned: Warn
   if given.lasting is none { warn_of_marks(given, snapshot) }  // Otherwise view_for has warned.
   for movable in Set.of(given.movable) { warn_if_unmatched("--movable", movable, snapshot) }
   range = given.range_for(snapshot.map, edit warned)
-  advice = blockers.advise(view.map(), range, all_marks(given, snapshot), given.removals)
+  advice = blockers.advise(view.map(), range, policy.all_marks(given, snapshot), given.removals)
   is_movable_only = not given.movable.is_empty()
   io.write_stdout("\n" + report.advice(advice, given.removals, is_movable_only, snapshot))
 }
