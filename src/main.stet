@@ -8,8 +8,8 @@ import ./gaps { Gaps }
 import ./lasting { View }
 import ./layout { Layout }
 import ./maps { Mapping, MemoryMap }
-import ./marks { MarkArgument, Marks }
-import ./options { Options, Warned, Watch }
+import ./marks
+import ./options { Options, Watch }
 import ./policy { can_move, must_stay }
 import ./process { Process }
 import ./recording { Recorder }
@@ -18,6 +18,7 @@ import ./sightings { Sightings }
 import ./sources { Snapshot }
 import ./steady
 import ./timeline { Timeline }
+import ./warnings { Warned }
 import ./watch { Session }
 
 // Whatever the command, a map is only parsed once two reads in a row have agreed on its text,
@@ -34,22 +35,7 @@ claim before show_advice(given, _) {
   any cli.read<Options>(_, _, _, _, _) returned read { identical(given, read) }
 }
 
-fn warn_if_unmatched(option: Str, argument: MarkArgument, snapshot: Snapshot) {
-  if not snapshot.map.mappings.any(mapping => argument.mark.covers(mapping)) {
-    io.print_error("room: {option} {argument} matches no mapping")
-  }
-}
-
-// A mistyped mark, or a hidden program, would silently leave a mapping that isn't fixed.
-fn warn_of_marks(given: Options, snapshot: Snapshot) {
-  for fixed in given.fixed { warn_if_unmatched("--fixed", fixed, snapshot) }
-
-  if snapshot.code_address == process.hidden_code_address {
-    io.print_error("room: Linux hid which file is the program, so mark it with --fixed")
-  }
-}
-
-fn view_for(given: Options, snapshot: Snapshot) -> View {
+fn view_for(given: Options, snapshot: Snapshot, edit warned: Warned) -> View {
   from snapshot
   claim lasting.is_view(result.map(), snapshot, given.lasting_rule())
 
@@ -59,7 +45,7 @@ fn view_for(given: Options, snapshot: Snapshot) -> View {
   }
 
   // With --lasting, the marks bear on every answer, and not just on the advice.
-  if given.lasting is not none { warn_of_marks(given, snapshot) }
+  if given.lasting is not none { warnings.check_fixed_marks(given, snapshot, edit warned) }
   view = View.of(snapshot, given.lasting_rule())
   proof if given.lasting_rule() is some(rule) {
     lasting.fixed_mappings_are_kept(view.map(), snapshot, rule)
@@ -69,8 +55,8 @@ fn view_for(given: Options, snapshot: Snapshot) -> View {
 }
 
 fn show_map(given: Options, snapshot: Snapshot, edit warned: Warned) -> u8 {
-  view = view_for(given, snapshot)
-  range = given.range_for(snapshot.map, edit warned)
+  view = view_for(given, snapshot, edit warned)
+  range = warnings.checked_range(given, snapshot.map, edit warned)
   space = Layout.of(view.map(), range)
   totals = report.totals(Gaps.in_layout(space), snapshot.ages, view.passing_size(range))
   io.write_stdout(report.regions(view.map(), space) + "\n" + totals)
@@ -101,8 +87,8 @@ fn show_fit(given: Options, snapshot: Snapshot, request: Request, edit warned: W
       and (result == 1) == (found is :no_room(_))
   }
 
-  view = view_for(given, snapshot)
-  range = given.range_for(snapshot.map, edit warned)
+  view = view_for(given, snapshot, edit warned)
+  range = warnings.checked_range(given, snapshot.map, edit warned)
   free = Gaps.of(view.map(), range)
   verdict = fit.decide(free, request)
   totals = report.totals(free, snapshot.ages, view.passing_size(range))
@@ -124,8 +110,8 @@ fn show_blockers(
   sightings: Sightings?,
   edit warned: Warned,
 ) -> u8 {
-  view = view_for(given, snapshot)
-  range = given.range_for(snapshot.map, edit warned)
+  view = view_for(given, snapshot, edit warned)
+  range = warnings.checked_range(given, snapshot.map, edit warned)
   io.write_stdout(
     report.totals(Gaps.of(view.map(), range), snapshot.ages, view.passing_size(range))
   )
@@ -196,9 +182,9 @@ fn show_advice(given: Options, snapshot: Snapshot, view: View, edit warned: Warn
     lasting.nothing_passing_is_joined(view.map(), snapshot, rule)
   }
 
-  if given.lasting is none { warn_of_marks(given, snapshot) }  // Otherwise view_for has warned.
-  for movable in Set.of(given.movable) { warn_if_unmatched("--movable", movable, snapshot) }
-  range = given.range_for(snapshot.map, edit warned)
+  warnings.check_fixed_marks(given, snapshot, edit warned)
+  warnings.check_movable_marks(given, snapshot)
+  range = warnings.checked_range(given, snapshot.map, edit warned)
   advice = blockers.advise(view.map(), range, policy.all_marks(given, snapshot), given.removals)
   is_movable_only = not given.movable.is_empty()
   io.write_stdout("\n" + report.advice(advice, given.removals, is_movable_only, snapshot))
@@ -222,7 +208,7 @@ fn run_watch(
   var lines = Timeline(request, given.lasting_rule())
   read_error = watch.each_sample(target, how.every, how.samples, sample => {
     session.add(sample)
-    lines.show(session.snapshot, given.range_for(session.snapshot.map, edit warned))
+    lines.show(session.snapshot, warnings.checked_range(given, session.snapshot.map, edit warned))
   })
 
   session.finish()
@@ -240,7 +226,7 @@ fn show_history(given: Options, file: cli.File, request: Request, edit warned: W
     file,
     given.sample,
     given.lasting is not none,
-    snapshot => lines.show(snapshot, given.range_for(snapshot.map, edit warned)),
+    snapshot => lines.show(snapshot, warnings.checked_range(given, snapshot.map, edit warned)),
   )
   io.write_stdout("\n")
   show_blockers(given, last, lines.sightings, edit warned)
@@ -264,7 +250,7 @@ fn run(given: Options) -> u8 {
 
   // No address outside a map's default range is looked at, let alone offered, without a warning.
   claim before Layout.of(map, range) {
-    last Options.range_for(_, source, marked) returned chosen
+    last warnings.checked_range(_, source, marked) returned chosen
       and chosen == range
       and (map == source
         or map == source.with_files_joined()

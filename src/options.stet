@@ -1,10 +1,7 @@
 // The command line.
 import cli
-import io
 import ./fit { Alignment, Request }
 import ./lasting { Rule }
-import ./layout
-import ./maps { MemoryMap }
 import ./marks { Mark, MarkArgument }
 import ./process { Pid }
 import ./sizes { SizeArgument, page_size }
@@ -89,56 +86,4 @@ pub fn Options.lasting_rule(self) -> Rule? {
   claim if result is some(rule) { rule.marks == @marks() }
 
   Rule { duration: try @lasting, marks: @marks() }
-}
-
-pub data NoRange {}
-
-pub NoRange is Shown {
-  fn text(self) -> Text { "nothing is mapped above 00010000, so give --range" }
-}
-
-// Which ends of --range the user has been warned of in this run.
-pub type Warned { pub readonly of_start: Bool = false, pub readonly of_end: Bool = false }
-
-pub fn Warned.new() -> Warned { Warned {} }
-
-spec fn starts_too_low(range: Span?) -> Bool { range is some(stated) and stated.start < 0x10000 }
-
-spec fn ends_too_high(range: Span?, map: MemoryMap) -> Bool {
-  range is some(stated) and layout.default_range(map) is some(usual) and stated.end > usual.end
-}
-
-// Returns the range to use with this map, after warning of each end that goes past its default one.
-pub fn Options.range_for(self, map: MemoryMap, edit warned: Warned) -> Span {
-  claim if succeeds { result == (@range else layout.default_range(map)) }
-
-  // A warning is given just when an end is first found to be too far out.
-  claim warned.of_start == (old warned.of_start or starts_too_low(@range))
-  claim warned.of_end == (old warned.of_end or ends_too_high(@range, map))
-  claim warn_of_start.calls.size == if warned.of_start == old warned.of_start { 0 } else { 1 }
-  claim warn_of_end.calls.size == if warned.of_end == old warned.of_end { 0 } else { 1 }
-
-  usual = layout.default_range(map)
-  stated = @range else { return usual else fail NoRange {} }
-  if stated.start < layout.lowest_usable_address and not warned.of_start {
-    warn_of_start()
-    warned.of_start = true
-  }
-
-  if usual is some(range) and stated.end > range.end and not warned.of_end {
-    warn_of_end(range.end)
-    warned.of_end = true
-  }
-
-  stated
-}
-
-const doubt = "Linux may not give out those addresses"
-
-fn warn_of_start() {
-  io.print_error("room: --range starts below {layout.lowest_usable_address.hex(8)}, and {doubt}")
-}
-
-fn warn_of_end(usual_end: Int) {
-  io.print_error("room: --range ends above {usual_end.hex(8)}, and {doubt}")
 }

@@ -1,10 +1,10 @@
 // Says which mappings a command treats as fixed or movable, going by its options and its sample.
-import ./maps
-import ./marks
-import ./options
-import ./sources
+import ./maps { Mapping }
+import ./marks { MarkArgument, Marks }
+import ./options { Options }
+import ./sources { Snapshot }
 
-spec fn is_marked_by(arguments: [marks.MarkArgument], mapping: maps.Mapping) -> Bool {
+spec fn is_marked_by(arguments: [MarkArgument], mapping: Mapping) -> Bool {
   any argument in arguments {
     match argument.mark {
       :name(text) => mapping.name.contains(text)
@@ -15,11 +15,7 @@ spec fn is_marked_by(arguments: [marks.MarkArgument], mapping: maps.Mapping) -> 
 }
 
 // Says which mappings are fixed, as README.md and NOTES.md have it.
-pub spec fn must_stay(
-  mapping: maps.Mapping,
-  given: options.Options,
-  snapshot: sources.Snapshot,
-) -> Bool {
+pub spec fn must_stay(mapping: Mapping, given: Options, snapshot: Snapshot) -> Bool {
   is_marked_by(given.fixed, mapping)
     or (given.fixed_over is some(limit) and mapping.span.end - mapping.span.start > limit.bytes)
     or (mapping.name.starts_with("[") and not mapping.name.starts_with("[anon"))
@@ -28,18 +24,18 @@ pub spec fn must_stay(
 }
 
 // Says that --movable marks a mapping, or wasn't given.
-pub spec fn can_move(mapping: maps.Mapping, given: options.Options) -> Bool {
+pub spec fn can_move(mapping: Mapping, given: Options) -> Bool {
   given.movable.size == 0 or is_marked_by(given.movable, mapping)
 }
 
-pub fn all_marks(given: options.Options, snapshot: sources.Snapshot) -> marks.Marks {
-  claim every mapping: maps.Mapping {
+pub fn all_marks(given: Options, snapshot: Snapshot) -> Marks {
+  claim every mapping: Mapping {
     marks.is_fixed(mapping, result.fixed) == must_stay(mapping, given, snapshot)
   }
 
-  claim every mapping: maps.Mapping { result.is_movable(mapping) == can_move(mapping, given) }
+  claim every mapping: Mapping { result.is_movable(mapping) == can_move(mapping, given) }
 
-  marks.Marks {
+  Marks {
     fixed: given.marks() + marks.built_in(snapshot.map, snapshot.code_address),
     movable: given.movable.map(movable => movable.mark),
   }
