@@ -4,7 +4,6 @@ import io
 import system
 import ./blockers
 import ./fit { Request }
-import ./gaps { Gaps }
 import ./lasting { View }
 import ./layout { Layout }
 import ./maps { Mapping, MemoryMap }
@@ -16,7 +15,9 @@ import ./recording { Recorder }
 import ./report
 import ./sightings { Sightings }
 import ./sources { Snapshot }
+import ./spans { Span }
 import ./steady
+import ./survey { Survey }
 import ./timeline { Timeline }
 import ./warnings { Warned }
 import ./watch { Session }
@@ -35,31 +36,9 @@ claim before show_advice(given, _) {
   any cli.read<Options>(_, _, _, _, _) returned read { identical(given, read) }
 }
 
-fn view_for(given: Options, snapshot: Snapshot, edit warned: Warned) -> View {
-  from snapshot
-  claim lasting.is_view(result.map(), snapshot, given.lasting_rule())
-
-  // However new it is, no part of a mapping that has to stay is counted as free.
-  claim every mapping in snapshot.map.mappings {
-    if must_stay(mapping, given, snapshot) { result.map().mappings.has(mapping) }
-  }
-
-  // With --lasting, the marks bear on every answer, and not just on the advice.
-  if given.lasting is not none { warnings.check_fixed_marks(given, snapshot, edit warned) }
-  view = View.of(snapshot, given.lasting_rule())
-  proof if given.lasting_rule() is some(rule) {
-    lasting.fixed_mappings_are_kept(view.map(), snapshot, rule)
-  }
-
-  view
-}
-
 fn show_map(given: Options, snapshot: Snapshot, edit warned: Warned) -> u8 {
-  view = view_for(given, snapshot, edit warned)
-  range = warnings.checked_range(given, snapshot.map, edit warned)
-  space = Layout.of(view.map(), range)
-  totals = report.totals(Gaps.in_layout(space), snapshot.ages, view.passing_size(range))
-  io.write_stdout(report.regions(view.map(), space) + "\n" + totals)
+  survey = Survey.of(given, snapshot, edit warned)
+  io.write_stdout(report.regions(survey.view.map(), survey.space) + "\n" + survey.totals)
   0
 }
 
@@ -87,17 +66,16 @@ fn show_fit(given: Options, snapshot: Snapshot, request: Request, edit warned: W
       and (result == 1) == (found is :no_room(_))
   }
 
-  view = view_for(given, snapshot, edit warned)
-  range = warnings.checked_range(given, snapshot.map, edit warned)
-  free = Gaps.of(view.map(), range)
-  verdict = fit.decide(free, request)
-  totals = report.totals(free, snapshot.ages, view.passing_size(range))
-  io.write_stdout(totals + "\n" + report.verdict(verdict, request, free, given.lasting is not none))
+  survey = Survey.of(given, snapshot, edit warned)
+  verdict = fit.decide(survey.gaps, request)
+  io.write_stdout(
+    survey.totals + "\n" + report.verdict(verdict, request, survey.gaps, given.lasting is not none)
+  )
   match verdict {
     :fits(_) => 0
     :no_room(:too_little_free) => 1
     :no_room(:no_gap_for(_) | :no_arrangement) => {
-      show_advice(given, snapshot, view, edit warned)
+      show_advice(given, snapshot, survey.view, survey.gaps.range, edit warned)
       1
     }
     :undecided => 3
@@ -110,24 +88,22 @@ fn show_blockers(
   sightings: Sightings?,
   edit warned: Warned,
 ) -> u8 {
-  view = view_for(given, snapshot, edit warned)
-  range = warnings.checked_range(given, snapshot.map, edit warned)
-  io.write_stdout(
-    report.totals(Gaps.of(view.map(), range), snapshot.ages, view.passing_size(range))
-  )
+  survey = Survey.of(given, snapshot, edit warned)
+  io.write_stdout(survey.totals)
   if sightings is some(known) { io.write_stdout("\n" + report.last_fit(known)) }
-  show_advice(given, snapshot, view, edit warned)
+  show_advice(given, snapshot, survey.view, survey.gaps.range, edit warned)
   0
 }
 
-fn show_advice(given: Options, snapshot: Snapshot, view: View, edit warned: Warned) {
+fn show_advice(given: Options, snapshot: Snapshot, view: View, range: Span, edit warned: Warned) {
   proved require lasting.is_view(view.map(), snapshot, given.lasting_rule())
+  proved require given.range is none or given.range == range
 
   // The advice is for this map, or what lasts of it, with just those mappings fixed or movable, and
   // it's shown as it was found.
-  claim before blockers.advise(map, range, chosen, max_removals) {
+  claim before blockers.advise(map, within, chosen, max_removals) {
     lasting.is_view(map, snapshot, given.lasting_rule())
-      and (given.range is none or given.range == range)
+      and (given.range is none or given.range == within)
       and max_removals == given.removals
       and every mapping: Mapping {
         marks.is_fixed(mapping, chosen.fixed) == must_stay(mapping, given, snapshot)
@@ -184,7 +160,6 @@ fn show_advice(given: Options, snapshot: Snapshot, view: View, edit warned: Warn
 
   warnings.check_fixed_marks(given, snapshot, edit warned)
   warnings.check_movable_marks(given, snapshot)
-  range = warnings.checked_range(given, snapshot.map, edit warned)
   advice = blockers.advise(view.map(), range, policy.all_marks(given, snapshot), given.removals)
   is_movable_only = not given.movable.is_empty()
   io.write_stdout("\n" + report.advice(advice, given.removals, is_movable_only, snapshot))
