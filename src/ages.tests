@@ -4,7 +4,7 @@ import ./fixtures {
 }
 import ./maps { Mapping }
 import ./model
-import ./sources { Snapshot }
+import ./snapshots { Snapshot }
 
 fn tick_of(number: Int) -> Tick {
   Tick {

@@ -2,7 +2,7 @@
 import system { FakeDisk }
 import ./maps { FileId, Mapping, MemoryMap }
 import ./process { Sample }
-import ./sources { Snapshot }
+import ./snapshots { Snapshot }
 import ./spans { Address, Span }
 
 pub const page = 4096

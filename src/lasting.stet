@@ -5,7 +5,7 @@ import ./ages
 import ./gaps { Gaps }
 import ./maps { Mapping, MemoryMap }
 import ./marks { Mark }
-import ./sources { Snapshot }
+import ./snapshots { Snapshot }
 import ./spans { Span, is_among }
 
 // An address is passing until it has been mapped for this long, unless its mapping is fixed.

@@ -14,7 +14,8 @@ import ./process { Process }
 import ./recording { Recorder }
 import ./report
 import ./sightings { Sightings }
-import ./sources { Snapshot }
+import ./snapshots { Snapshot }
+import ./sources
 import ./spans { Span }
 import ./steady
 import ./survey { Survey }

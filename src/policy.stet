@@ -2,7 +2,7 @@
 import ./maps { Mapping }
 import ./marks { MarkArgument, Marks }
 import ./options { Options }
-import ./sources { Snapshot }
+import ./snapshots { Snapshot }
 
 spec fn is_marked_by(arguments: [MarkArgument], mapping: Mapping) -> Bool {
   any argument in arguments {

@@ -9,7 +9,7 @@ import ./layout { Layout }
 import ./maps { Mapping, MemoryMap }
 import ./sightings { Sightings }
 import ./sizes
-import ./sources { Snapshot }
+import ./snapshots { Snapshot }
 import ./spans { Span }
 
 // Returns a line for each mapping and gap.

@@ -4,7 +4,7 @@ import ./dates { Tick }
 import ./fit { Request, Verdict }
 import ./gaps { Gaps }
 import ./layout
-import ./sources { Snapshot }
+import ./snapshots { Snapshot }
 import ./spans { Span }
 
 // A sample in which the buffers fitted, and their addresses in it.

@@ -5,7 +5,7 @@ import ./layout { Layout }
 import ./options { Options }
 import ./policy { must_stay }
 import ./report
-import ./sources { Snapshot }
+import ./snapshots { Snapshot }
 import ./warnings { Warned }
 
 // The mappings that a command answers for, how they lie in its range, and the totals to print.

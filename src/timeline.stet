@@ -5,7 +5,7 @@ import ./fit { Request, Verdict }
 import ./lasting { Outline, Rule }
 import ./sightings { Sightings }
 import ./sizes
-import ./sources { Snapshot }
+import ./snapshots { Snapshot }
 import ./spans { Span }
 
 pub type Timeline {

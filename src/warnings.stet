@@ -5,7 +5,7 @@ import ./maps { MemoryMap }
 import ./marks { MarkArgument }
 import ./options { Options }
 import ./process
-import ./sources { Snapshot }
+import ./snapshots { Snapshot }
 import ./spans { Span }
 
 // What the user has been warned of in this run, so that nothing is said twice.

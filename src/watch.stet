@@ -4,7 +4,7 @@ import sockets
 import ./ages { Seen }
 import ./process { Process, Sample }
 import ./recording { CutShort, Recorder }
-import ./sources { Snapshot }
+import ./snapshots { Snapshot }
 
 // What a watch has learned so far, and its recording, if it's making one.
 pub type Session {
@@ -13,7 +13,7 @@ pub type Session {
   pub readonly is_recording_incomplete: Bool = false,
 }
   // The recording and the dates are of the same samples.
-  claim if @recorder is some(open) { sources.has_seen(@snapshot, open.samples) }
+  claim if @recorder is some(open) { snapshots.has_seen(@snapshot, open.samples) }
   // Nothing is written after a failure, so a line that's cut short stays the last.
   claim if @is_recording_incomplete { @recorder is none }
 
