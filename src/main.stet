@@ -11,7 +11,7 @@ import ./marks
 import ./options { Options, Watch }
 import ./policy { can_move, must_stay }
 import ./process { Process }
-import ./recording { Recorder }
+import ./recorder { Recorder }
 import ./report
 import ./sightings { Sightings }
 import ./snapshots { Snapshot }

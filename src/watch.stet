@@ -3,7 +3,7 @@ import io
 import sockets
 import ./ages { Seen }
 import ./process { Process, Sample }
-import ./recording { CutShort, Recorder }
+import ./recorder { CutShort, Recorder }
 import ./snapshots { Snapshot }
 
 // What a watch has learned so far, and its recording, if it's making one.

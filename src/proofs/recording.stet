@@ -145,7 +145,7 @@ proof fn described_change_is_clean(entry: Entry, before: MemoryMap, sample: Samp
   prove is_sorted(lacking(before.mappings, sample.map.mappings))
 }
 
-proof fn one_more_line(contents: [u8], samples: [Sample], line: [u8], sample: Sample) {
+pub proof fn one_more_line(contents: [u8], samples: [Sample], line: [u8], sample: Sample) {
   require is_record_of(contents, samples), not line.has('\n')
   require is_line_for(line, map_before(samples.size, samples), sample)
   claim is_record_of(contents + line + ['\n'], samples + [sample])
