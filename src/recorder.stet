@@ -1,9 +1,10 @@
 // Writes a watch's recording, and notices if anything becomes of it meanwhile.
 import io
 import json
+import ./entries { Entry }
 import ./maps { MemoryMap }
 import ./process { Sample }
-import ./recording { Entry, is_record_of, map_before }
+import ./recording { is_record_of, map_before }
 
 pub type Recorder {
   path: Path,

@@ -1,9 +1,9 @@
 // Samples for tests, and recordings of them. recording.tests pins the format to a text of its own.
 import json
+import ./entries { Entry }
 import ./fixtures { Few, Piece, generated_map, map_of, sample_at }
 import ./maps { FileId, Mapping, MemoryMap }
 import ./process { Sample }
-import ./recording { Entry }
 import ./spans { Span }
 
 pub fn recording_of(samples: [Sample]) -> Text {

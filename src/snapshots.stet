@@ -1,8 +1,9 @@
 // What's known of a process at one moment: its map, and when the addresses in it came into use.
 import ./ages { Ages, Seen }
+import ./entries { Entry }
 import ./maps { MemoryMap }
 import ./process { Sample }
-import ./recording { Entry }
+import ./recording
 import ./spans { Address }
 
 // A map, and as much else as its source knows.
