@@ -62,7 +62,10 @@ pub fn sample_at(second: Int, take map: MemoryMap, code_address: Address = code_
 
 pub fn snapshot_after(samples: [Sample]) -> Snapshot {
   var snapshot = Snapshot()
-  for sample in samples { snapshot.advance(sample) }
+  for sample in samples {
+    snapshot = snapshot.after(:whole(sample)) else panic("a whole sample can follow any other")
+  }
+
   snapshot
 }
 

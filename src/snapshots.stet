@@ -26,37 +26,47 @@ pub fn Snapshot.undated(take map: MemoryMap, code_address: Address?) -> Snapshot
   Snapshot { map, code_address }
 }
 
-// Moves on to the next sample.
-pub fn Snapshot.advance(edit self, take sample: Sample) {
-  claim @map == (old sample).map and @code_address == (old sample).code_address
-  claim @ages.seen == old @ages.seen + [Seen { at: (old sample).at, map: (old sample).map }]
+// A watch has each sample whole, and a recording has just what changed. Turning either into the
+// other would cost a copy of the map.
+pub type Next = whole(Sample) | change(read Entry)
 
-  if @ages.latest is not none and sample.map == @map and sample.code_address == @code_address {
-    @repeat(sample.at)
-    return
+spec fn Next.leads_to(self, sample: Sample, before: MemoryMap) -> Bool {
+  match self {
+    :whole(taken) => taken == sample
+    :change(entry) => entries.describes(entry, before, sample) and sample.map.mappings.size > 0
+  }
+}
+
+// Moves on to the next sample. Returns none if it's given as a change that can't have followed.
+pub fn Snapshot.after(take self, take next: Next) -> Snapshot? {
+  claim every sample: Sample {
+    if (old next).leads_to(sample, (old self).map) {
+      result is some(moved)
+        and moved.map == sample.map
+        and moved.code_address == sample.code_address
+        and moved.ages.seen == (old self).ages.seen + [Seen { at: sample.at, map: sample.map }]
+    }
   }
 
-  @ages.observe(sample.at, proof_only(sample.map), ages.new_spans(@map, sample.map.mappings))
-  @code_address = sample.code_address
-  @map = take sample.map
-  @is_repeat = false
-}
-
-// Like `advance`, but it only dates what the entry adds, and copies nothing else. Returns none if
-// the entry can't have followed this sample.
-pub fn Snapshot.after(take self, entry: Entry) -> Snapshot? {
-  new = ages.new_spans(@map, entry.added)
   var known = take @ages
-  sample = try entry.apply(take @map)
-  known.observe(sample.at, proof_only(sample.map), new)
-  Snapshot { map: sample.map, code_address: sample.code_address, ages: known }
-}
+  (at, code_address, is_same_map) = match next {
+    :whole(sample) => (sample.at, sample.code_address, sample.map == @map)
+    :change(entry) => (entry.at, entry.code_address, entry.changes_nothing())
+  }
 
-pub fn Snapshot.repeat(edit self, at: Moment) {
-  require @ages.latest is not none
+  // Most samples are repeats, and have nothing new to date.
+  if known.latest is not none and is_same_map and code_address == @code_address {
+    known.tick(at)
+    return Snapshot { map: take @map, code_address, ages: known, is_repeat: true }
+  }
 
-  @ages.tick(at)
-  @is_repeat = true
+  (new, map) = match take next {
+    :whole(sample) => (ages.new_spans(@map, sample.map.mappings), sample.map)
+    :change(entry) => (ages.new_spans(@map, entry.added), (try entry.apply(take @map)).map)
+  }
+
+  known.observe(at, proof_only(map), new)
+  Snapshot { map, code_address, ages: known }
 }
 
 // Says that a snapshot is at the last of these samples, and has its dates from them all.

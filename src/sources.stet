@@ -166,14 +166,8 @@ fn replay<E>(
       }
     }
 
-    // Most samples are like this, and needn't cost a pass over the map.
-    if index > 0 and entry.changes_nothing() and entry.code_address == snapshot.code_address {
-      snapshot.repeat(entry.at)
-    } else {
-      snapshot =
-        snapshot.after(entry) else fail unusable(source, "{Damaged { line_number: index + 1 }}")
-    }
-
+    snapshot = snapshot.after(:change(entry))
+      else fail unusable(source, "{Damaged { line_number: index + 1 }}")
     on_sample(snapshot)
   }
 

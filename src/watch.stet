@@ -42,7 +42,7 @@ pub fn Session.add(edit self, take sample: Sample) {
     }
   }
 
-  @snapshot.advance(sample)
+  @snapshot = @snapshot.after(:whole(sample)) else panic("a whole sample can follow any other")
 }
 
 // Looks at the recording once more, after the last sample.
