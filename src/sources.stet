@@ -21,24 +21,38 @@ pub NoDates is Shown {
 
 fn pid_in(source: cli.File) -> Pid? { Pid.of(try source.text().parse_digits(10)) }
 
+type Source = process(Pid) | map_file(List<u8>) | recording(List<u8>)
+
+// Finds what kind of source this is, given the process that it names, if any. Only a recording has
+// dates.
+fn identify(source: cli.File, pid: Pid?, needs_dates: Bool) -> Source {
+  found: Source = if pid is some(id) {
+    :process(id)
+  } else {
+    contents = io.read(source.path())
+    if recording.is_recording(contents) { :recording(contents) } else { :map_file(contents) }
+  }
+
+  if needs_dates and found is not :recording(_) { fail NoDates {} }
+  found
+}
+
 // A number is a process's id, and anything else is a file's name. From a recording, this returns
 // the sample with the wanted number, or else the last.
 pub fn load(source: cli.File, wanted: Int?, needs_dates: Bool = false) -> Snapshot {
-  if pid_in(source) is some(pid) {
-    if needs_dates { fail NoDates {} }
-    if wanted is not none { fail not_a_recording(source) }
-    sample = Process.find(pid).sample()
-    return Snapshot.undated(sample.map, sample.code_address)
+  found = identify(source, pid_in(source), needs_dates)
+  if wanted is not none and found is not :recording(_) { fail not_a_recording(source) }
+  match found {
+    :process(pid) => {
+      sample = Process.find(pid).sample()
+      Snapshot.undated(sample.map, sample.code_address)
+    }
+    :map_file(contents) => Snapshot.undated(read_map(source, contents), code_address: none)
+    :recording(contents) => replay(source, contents, wanted, _ => {})
   }
+}
 
-  contents = io.read(source.path())
-  if recording.is_recording(contents) {
-    return replay(source, contents, wanted, _ => {})
-  }
-
-  if needs_dates { fail NoDates {} }
-  if wanted is not none { fail not_a_recording(source) }
-
+fn read_map(source: cli.File, contents: [u8]) -> MemoryMap {
   // The file may be /proc/PID/maps itself, under any name.
   map = (if can_be_read_again(source) {
     read_steady_map(source)
@@ -58,7 +72,7 @@ pub fn load(source: cli.File, wanted: Int?, needs_dates: Bool = false) -> Snapsh
     )
   }
 
-  Snapshot.undated(map, code_address: none)
+  map
 }
 
 // A pipe gives its contents only once.
@@ -101,13 +115,11 @@ pub fn load_history<E>(
   needs_dates: Bool,
   on_sample: fn(Snapshot) fails E,
 ) -> Snapshot {
-  if needs_dates and pid_in(source) is not none and not io.exists(source.path()) { fail NoDates {} }
-  contents = io.read(source.path())
-  if not recording.is_recording(contents) {
-    if needs_dates { fail NoDates {} }
-    fail not_a_recording(source)
-  }
-
+  // Here a number is a file's name. But with --lasting, one that names no file was likely meant as
+  // a process's id, so it gets the error that the other commands give for that.
+  is_meant_as_id = needs_dates and pid_in(source) is not none and not io.exists(source.path())
+  found = identify(source, if is_meant_as_id { pid_in(source) } else { none }, needs_dates)
+  :recording(contents) = found else fail not_a_recording(source)
   replay(source, contents, wanted, on_sample)
 }
 
