@@ -9,24 +9,24 @@ import ./snapshots { Snapshot }
 import ./spans { Span, is_among }
 
 // An address is passing until it has been mapped for this long, unless its mapping is fixed.
-pub data Rule { duration: Duration, marks: List<Mark> }
+pub data Rule { duration: Duration, fixed_marks: List<Mark> }
 
 // Says that an address is in a fixed mapping, going by the whole map.
-spec fn is_fixed_at(address: Int, snapshot: Snapshot, given: [Mark]) -> Bool {
+spec fn is_fixed_at(address: Int, snapshot: Snapshot, fixed_marks: [Mark]) -> Bool {
   any whole in snapshot.map.with_files_joined().mappings {
-    whole.span.has(address) and is_marked(whole, snapshot, given)
+    whole.span.has(address) and is_fixed_in(whole, snapshot, fixed_marks)
   }
 }
 
-pub spec fn is_marked(mapping: Mapping, snapshot: Snapshot, given: [Mark]) -> Bool {
-  marks.is_fixed(mapping, given)
+pub spec fn is_fixed_in(mapping: Mapping, snapshot: Snapshot, fixed_marks: [Mark]) -> Bool {
+  marks.is_fixed(mapping, fixed_marks)
     or marks.is_programs(mapping.span, snapshot.map, snapshot.code_address)
     or marks.is_near_stack(mapping.span, snapshot.map)
 }
 
 pub spec fn is_passing(address: Int, snapshot: Snapshot, rule: Rule) -> Bool {
   ages.is_young(address, rule.duration, snapshot.ages.seen)
-    and not is_fixed_at(address, snapshot, rule.marks)
+    and not is_fixed_at(address, snapshot, rule.fixed_marks)
 }
 
 // Says that a map has a mapping for each unbroken lasting part of the sample's, and no others.
@@ -162,7 +162,7 @@ fn Rule.passing(self, snapshot: Snapshot) -> List<Span> {
   }
 
   map = snapshot.map
-  all_marks = @marks + marks.built_in(map, snapshot.code_address)
+  all_fixed_marks = @fixed_marks + marks.built_in(map, snapshot.code_address)
   var passing = List<Span>(), judged: Span? = none, is_fixed = false
   parts = map.parts_in(snapshot.ages.younger_than(@duration))
   prove every address: Int {
@@ -174,19 +174,21 @@ fn Rule.passing(self, snapshot: Snapshot) -> List<Span> {
     invariant every span in passing { index > 0 and span.end <= parts[index - 1].end }
     invariant every address: Int {
       is_among(address, passing)
-        == (is_among(address, parts[..index]) and not is_fixed_at(address, snapshot, @marks))
+        == (is_among(address, parts[..index]) and not is_fixed_at(address, snapshot, @fixed_marks))
     }
 
     invariant if judged is some(done) {
-      every address in done.start..done.end { is_fixed_at(address, snapshot, @marks) == is_fixed }
+      every address in done.start..done.end {
+        is_fixed_at(address, snapshot, @fixed_marks) == is_fixed
+      }
     }
 
     // A file's neighboring mappings are all fixed if one is, as they are for the advice.
     if not (judged is some(done) and part.is_inside(done)) {
       whole = map.whole_at(map.overlapping(part).0)
-      (judged, is_fixed) = (whole.span, marks.is_fixed(whole, all_marks))
+      (judged, is_fixed) = (whole.span, marks.is_fixed(whole, all_fixed_marks))
       prove part.is_inside(whole.span)
-      prove is_fixed == is_marked(whole, snapshot, @marks)
+      prove is_fixed == is_fixed_in(whole, snapshot, @fixed_marks)
     }
 
     if not is_fixed { passing.push(part) }

@@ -6,10 +6,10 @@ import ./model
 const code_address = 3 * page
 
 // Returns what lasts of a map, if all of it has only just appeared.
-fn left_of(mappings: [Mapping], marks: [Mark]) -> List<Mapping> {
+fn left_of(mappings: [Mapping], fixed_marks: [Mark]) -> List<Mapping> {
   snapshot =
     snapshot_after([sample_at(0, map_of([])), sample_at(1, map_of(mappings), code_address)])
-  Rule { duration: 1m, marks }.lasting_map(snapshot).mappings
+  Rule { duration: 1m, fixed_marks }.lasting_map(snapshot).mappings
 }
 
 test "agrees with looking back at each page, even if the clock goes back" (
@@ -25,14 +25,14 @@ test "agrees with looking back at each page, even if the clock goes back" (
   if samples.is_empty() { return }
   rule = Rule {
     duration: Duration.from_seconds(1 + extra_seconds),
-    marks: [
+    fixed_marks: [
       :addresses(pages(fixed_page % 64, fixed_page % 64 + 1)),
       :larger_than((4 + extra_fixed_pages) * page),
     ],
   }
 
   snapshot = snapshot_after(samples)
-  left = model.lasting_map(samples, rule.duration, rule.marks)
+  left = model.lasting_map(samples, rule.duration, rule.fixed_marks)
   expect rule.lasting_map(snapshot) == left
 
   for range in [pages(0, 100), pages(fixed_page % 16, 17)] {
@@ -52,7 +52,7 @@ test "a mapping that's partly passing leaves each unbroken lasting part" {
   ])
 
   spans_after = [61s, 60s, 59s].map(duration => {
-    Rule { duration, marks: [] }.lasting_map(snapshot).mappings.map(mapping => mapping.span)
+    Rule { duration, fixed_marks: [] }.lasting_map(snapshot).mappings.map(mapping => mapping.span)
   })
 
   expect spans_after == [[pages(20, 21)], [pages(20, 22), pages(50, 51)], [pages(10, 90)]]
@@ -84,6 +84,6 @@ test "the outline keeps the stack's guard clear when the mapping below it is pas
     sample_at(1, map_of([Mapping { span: pages(700, each(743, 744)) }, stack])),
   ])
 
-  expect Outline.of(snapshot, Rule { duration: 1m, marks: [] }, pages(0, 1010)).gaps.spans
+  expect Outline.of(snapshot, Rule { duration: 1m, fixed_marks: [] }, pages(0, 1010)).gaps.spans
     == [pages(0, 744)]
 }

@@ -17,8 +17,8 @@ pub fn Mark.covers(self, mapping: Mapping) -> Bool {
   }
 }
 
-pub fn is_fixed(mapping: Mapping, marks: [Mark]) -> Bool {
-  mapping.has_kernels_label() or marks.any(mark => mark.covers(mapping))
+pub fn is_fixed(mapping: Mapping, fixed_marks: [Mark]) -> Bool {
+  mapping.has_kernels_label() or fixed_marks.any(mark => mark.covers(mapping))
 }
 
 // The marks that advice goes by. If none is for what's movable, every mapping counts as movable.

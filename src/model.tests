@@ -24,19 +24,19 @@ fn is_passing(samples: [Sample], address: Int, duration: Duration) -> Bool {
   first > 1 and samples[samples.size - 1].at - samples[first - 1].at < duration
 }
 
-fn is_fixed(mapping: Mapping, sample: Sample, given: [Mark]) -> Bool {
-  all_marks = given + marks.built_in(sample.map, sample.code_address)
+fn is_fixed(mapping: Mapping, sample: Sample, fixed_marks: [Mark]) -> Bool {
+  all_fixed_marks = fixed_marks + marks.built_in(sample.map, sample.code_address)
   sample.map.with_files_joined().mappings.any(whole => {
-    mapping.span.is_inside(whole.span) and marks.is_fixed(whole, all_marks)
+    mapping.span.is_inside(whole.span) and marks.is_fixed(whole, all_fixed_marks)
   })
 }
 
 // Returns the lasting mappings of the last sample.
-pub fn lasting_map(samples: [Sample], duration: Duration, given: [Mark]) -> MemoryMap {
+pub fn lasting_map(samples: [Sample], duration: Duration, fixed_marks: [Mark]) -> MemoryMap {
   sample = samples[samples.size - 1]
   var parts = List<Mapping>()
   for mapping in sample.map.mappings {
-    stays = is_fixed(mapping, sample, given)
+    stays = is_fixed(mapping, sample, fixed_marks)
     var is_in_part = false
     for address in mapping.span.start..mapping.span.end by page {
       lasts = stays or not is_passing(samples, address, duration)

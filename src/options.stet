@@ -68,7 +68,7 @@ pub fn Options.request(self, buffers: [SizeArgument]) -> Request {
   }
 }
 
-pub fn Options.marks(self) -> List<Mark> {
+pub fn Options.fixed_marks(self) -> List<Mark> {
   claim every given in @fixed { result.has(given.mark) }
   claim if @fixed_over is some(limit) { result.has(:larger_than(limit.bytes)) }
   claim every mark in result {
@@ -83,7 +83,7 @@ pub fn Options.marks(self) -> List<Mark> {
 
 pub fn Options.lasting_rule(self) -> Rule? {
   claim result?.duration == @lasting
-  claim if result is some(rule) { rule.marks == @marks() }
+  claim if result is some(rule) { rule.fixed_marks == @fixed_marks() }
 
-  Rule { duration: try @lasting, marks: @marks() }
+  Rule { duration: try @lasting, fixed_marks: @fixed_marks() }
 }

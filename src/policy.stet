@@ -36,7 +36,7 @@ pub fn all_marks(given: Options, snapshot: Snapshot) -> Marks {
   claim every mapping: Mapping { result.is_movable(mapping) == can_move(mapping, given) }
 
   Marks {
-    fixed: given.marks() + marks.built_in(snapshot.map, snapshot.code_address),
+    fixed: given.fixed_marks() + marks.built_in(snapshot.map, snapshot.code_address),
     movable: given.movable.map(movable => movable.mark),
   }
 }

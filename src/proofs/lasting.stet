@@ -22,11 +22,11 @@ proof fn parts_between_holes_last(mapping: Mapping, holes: [Span], snapshot: Sna
 pub proof fn fixed_mappings_are_kept(map: MemoryMap, snapshot: Snapshot, rule: Rule) {
   require is_lasting_map(map, snapshot, rule)
   claim every mapping in snapshot.map.mappings {
-    if is_marked(mapping, snapshot, rule.marks) { map.mappings.has(mapping) }
+    if is_fixed_in(mapping, snapshot, rule.fixed_marks) { map.mappings.has(mapping) }
   } by {
-    if is_marked(mapping, snapshot, rule.marks) {
+    if is_fixed_in(mapping, snapshot, rule.fixed_marks) {
       prove any whole in snapshot.map.with_files_joined().mappings {
-        mapping.span.is_inside(whole.span) and is_marked(whole, snapshot, rule.marks)
+        mapping.span.is_inside(whole.span) and is_fixed_in(whole, snapshot, rule.fixed_marks)
       }
     }
   }
