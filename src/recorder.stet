@@ -51,9 +51,9 @@ pub fn Recorder.finish(self) {
   if @file is some(file) { file.sync() }  // This fails if the file was removed or replaced.
 }
 
-pub data CutShort { name: Text }
+pub data Shortened { name: Text }
 
-pub CutShort is Shown {
+pub Shortened is Shown {
   fn text(self) -> Text { "{@name}: it was cut short during the watch" }
 }
 
@@ -61,7 +61,7 @@ pub CutShort is Shown {
 fn Recorder.check_is_whole(self) {
   file = @file else return
   if file.read_exact(@last_line_start, @last_line.size) != @last_line.bytes {
-    fail CutShort { name: file.name }
+    fail Shortened { name: file.name }
   }
 }
 

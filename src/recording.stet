@@ -38,7 +38,7 @@ pub spec fn describes_all(entries: [Entry], samples: [Sample]) -> Bool {
     and every i in 0..entries.size { describes(entries[i], map_before(i, samples), samples[i]) }
 }
 
-// Returns the entries, and whether a last line that was cut short has been left out.
+// Returns the entries, and whether an incomplete last line has been left out.
 pub fn decode(contents: [u8]) -> (List<Entry>, Bool) {
   claim every samples: List<Sample> {
     if is_record_of(contents, samples) and samples.size > 0 {

@@ -144,14 +144,16 @@ fn replay<E>(
     warn_of_lost_start.calls.size == if has_stack(result.ages.seen[0].map) { 0 } else { 1 }
   }
 
-  (entries, is_cut_short) = recording.decode(contents) catch e { fail unusable(source, "{e}") }
+  (entries, has_incomplete_line) = recording.decode(contents) catch e {
+    fail unusable(source, "{e}")
+  }
 
   // Only the first line has a whole map, but the later ones may make sense without it.
   if entries.first() is some(first) and not first.added.any(mapping => mapping.is_stack()) {
     warn_of_lost_start(source)
   }
 
-  if is_cut_short {
+  if has_incomplete_line {
     io.print_error("room: {source}: left out its last line, which is incomplete")
   }
 

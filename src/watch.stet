@@ -3,7 +3,7 @@ import io
 import sockets
 import ./ages { Seen }
 import ./process { Process, Sample }
-import ./recorder { CutShort, Recorder }
+import ./recorder { Shortened, Recorder }
 import ./snapshots { Snapshot }
 
 // What a watch has learned so far, and its recording, if it's making one.
@@ -14,7 +14,7 @@ pub type Session {
 }
   // The recording and the dates are of the same samples.
   claim if @recorder is some(open) { snapshots.has_seen(@snapshot, open.samples) }
-  // Nothing is written after a failure, so a line that's cut short stays the last.
+  // Nothing is written after a failure, so an incomplete line stays the last.
   claim if @is_recording_incomplete { @recorder is none }
 
 pub fn Session.new(take out: Path?) -> Session {
@@ -38,7 +38,7 @@ pub fn Session.add(edit self, take sample: Sample) {
   if edit @recorder is some(open) {
     open.add(@snapshot.map, sample) catch e {
       if @snapshot.ages.latest is none { fail e }
-      @stop_recording("{e}", is_cut_short: e is CutShort(_))
+      @stop_recording("{e}", was_shortened: e is Shortened(_))
     }
   }
 
@@ -52,13 +52,13 @@ pub fn Session.finish(edit self) {
   claim (io.print_error called) == (Recorder.finish failed _)
 
   if @recorder is some(open) {
-    open.finish() catch e { @stop_recording("{e}", is_cut_short: e is CutShort(_)) }
+    open.finish() catch e { @stop_recording("{e}", was_shortened: e is Shortened(_)) }
   }
 }
 
-fn Session.stop_recording(edit self, reason: Str, is_cut_short: Bool) {
+fn Session.stop_recording(edit self, reason: Str, was_shortened: Bool) {
   last = @snapshot.ages.latest else panic("a recording starts with a sample")
-  saved = if is_cut_short { "" } else { ", and the last sample saved is {last.number}" }
+  saved = if was_shortened { "" } else { ", and the last sample saved is {last.number}" }
   io.print_error("room: {reason}, so the recording is incomplete{saved}")
   @recorder = none
   @is_recording_incomplete = true

@@ -9,7 +9,7 @@ import ./tool {
   with_tool,
 }
 
-fn cut_recording_warning(reason: Str, last_saved: Int) -> Text {
+fn failed_write_warning(reason: Str, last_saved: Int) -> Text {
   "room: \"session\": {reason}, so the recording is incomplete, "
     + "and the last sample saved is {last_saved}\n"
 }
@@ -25,7 +25,7 @@ test "a watch goes on to its report when the disk fills, and says where the reco
 
     expect watcher.wait_for_exit(5m) == 2
     expect to_seconds(watcher.stdout()) == watch_report
-    expect watcher.stderr() == cut_recording_warning("the disk is full", last_saved: 2)
+    expect watcher.stderr() == failed_write_warning("the disk is full", last_saved: 2)
     expect run_command("blockers session").stdout.starts_with("Sample:       2,")
   })
 }
@@ -80,7 +80,7 @@ test "however and whenever a recording fails, the watch is like one that makes n
 
     start_trouble(trouble, 10 * tens_of_bytes_left)
     pass_samples([unsaved])
-    warning = cut_recording_warning(trouble.reason, last_saved: saved)
+    warning = failed_write_warning(trouble.reason, last_saved: saved)
     expect recorded.stderr() == warning
     contents = read_file_bytes("session")
 
@@ -94,7 +94,7 @@ test "however and whenever a recording fails, the watch is like one that makes n
   })
 }
 
-const cut_short_warning =
+const shortened_warning =
   "room: session: it was cut short during the watch, so the recording is incomplete\n"
 
 test "a watch whose recording is emptied says so, goes on to its report, and exits with 2"
@@ -107,7 +107,7 @@ test "a watch whose recording is emptied says so, goes on to its report, and exi
     main_host().edit_disk(disk => disk.files["session"].clear())
 
     expect watcher.wait_for_exit(5m) == 2
-    expect to_seconds(watcher.stdout()) == watch_report and watcher.stderr() == cut_short_warning
+    expect to_seconds(watcher.stdout()) == watch_report and watcher.stderr() == shortened_warning
     expect read_file("session") == ""
   })
 }
@@ -115,7 +115,7 @@ test "a watch whose recording is emptied says so, goes on to its report, and exi
 // A file that's cut may be as long as it was, or longer, by the time that the watch looks.
 type Refill = nothing | zeros | other_lines
 
-fn cut_recording(bytes_lost: Int, refill: Refill) {
+fn shorten_recording(bytes_lost: Int, refill: Refill) {
   main_host().edit_disk(disk => {
     edit contents = disk.files["session"]
     size = contents.size
@@ -141,12 +141,12 @@ test "however and whenever a recording is cut short, the watch says so once, and
     recorded = start_command("watch 42 1.5G --every 1m -o session")
     wait(30s)
     pass_samples(earlier.first_items(3))
-    cut_recording(if is_emptied { 1 << 20 } else { 1 + Int(extra_bytes_lost) }, refill)
+    shorten_recording(if is_emptied { 1 << 20 } else { 1 + Int(extra_bytes_lost) }, refill)
     contents = read_file_bytes("session")
 
     for tile in later.first_items(2) {
       pass_samples([tile])
-      expect recorded.stderr() == cut_short_warning
+      expect recorded.stderr() == shortened_warning
     }
 
     if ending is :interrupted {
@@ -157,7 +157,7 @@ test "however and whenever a recording is cut short, the watch says so once, and
 
     expect plain.wait_for_exit(1m) == 0 and recorded.wait_for_exit(1m) == 2
     expect to_seconds(recorded.stdout()) == to_seconds(plain.stdout())
-    expect recorded.stderr() == cut_short_warning and read_file_bytes("session") == contents
+    expect recorded.stderr() == shortened_warning and read_file_bytes("session") == contents
   })
 }
 
