@@ -4,23 +4,23 @@
 // that was made next to an image, and merged with it, keeps its own date when the image has gone.
 part proofs/ages
 
-import ./dates { Dates, Tick }
+import ./dates { Dates, Date }
 import ./maps { FileId, Mapping, MemoryMap }
 import ./spans { Span, is_among }
 
 // When the oldest and the newest parts of a mapping appeared.
-pub data Age { oldest: Tick, newest: Tick }
+pub data Arrival { oldest: Date, newest: Date }
 
 // A sample, as the claims remember it.
 pub data Seen { at: Moment, map: MemoryMap }
 
 pub type Ages {
   dates: Dates? = none,  // The dates of addresses that aren't mapped mean nothing.
-  pub readonly latest: Tick? = none,
+  pub readonly latest: Date? = none,
   pub readonly seen: ProofOnly<List<Seen>> = proof_only([]),  // This has every sample so far.
 }
   claim @seen.size == (@latest?.number else 0)
-  claim if @latest is some(tick) { is_tick_of(tick, @seen) }
+  claim if @latest is some(date) { is_date_of(date, @seen) }
   claim (@dates is none) == (@latest is none)
   // Every address that's in the latest sample is dated rightly.
   claim if @dates is some(known) { is_dated(known, @seen) }
@@ -35,11 +35,11 @@ spec fn is_dated(dates: Dates, seen: [Seen]) -> Bool {
 
 pub spec fn latest_map(seen: [Seen]) -> MemoryMap { seen.last()?.map else MemoryMap() }
 
-// Says that a tick has its sample's time, and the time of the one before, if there was one.
-spec fn is_tick_of(tick: Tick, seen: [Seen]) -> Bool {
-  1 <= tick.number <= seen.size
-    and tick.at == seen[tick.number - 1].at
-    and tick.previous_at == seen.get(tick.number - 2)?.at
+// Says that a date has its sample's time, and the time of the one before, if there was one.
+spec fn is_date_of(date: Date, seen: [Seen]) -> Bool {
+  1 <= date.number <= seen.size
+    and date.at == seen[date.number - 1].at
+    and date.previous_at == seen.get(date.number - 2)?.at
 }
 
 spec fn holds(map: MemoryMap, address: Int, file: FileId?) -> Bool {
@@ -57,38 +57,38 @@ spec fn is_replaced(address: Int, before: MemoryMap, after: MemoryMap) -> Bool {
 }
 
 // Says that every sample from this one on had that same file there, and the one before it didn't.
-spec fn has_held_since(tick: Tick, address: Int, file: FileId?, seen: [Seen]) -> Bool {
-  is_tick_of(tick, seen)
-    and (every i in tick.number - 1..seen.size { holds(seen[i].map, address, file) })
-    and (every i in tick.number..seen.size {
+spec fn has_held_since(date: Date, address: Int, file: FileId?, seen: [Seen]) -> Bool {
+  is_date_of(date, seen)
+    and (every i in date.number - 1..seen.size { holds(seen[i].map, address, file) })
+    and (every i in date.number..seen.size {
       not is_replaced(address, seen[i - 1].map, seen[i].map)
     })
-    and (tick.number == 1
-      or not holds(seen[tick.number - 2].map, address, file)
-      or is_replaced(address, seen[tick.number - 2].map, seen[tick.number - 1].map))
+    and (date.number == 1
+      or not holds(seen[date.number - 2].map, address, file)
+      or is_replaced(address, seen[date.number - 2].map, seen[date.number - 1].map))
 }
 
 // Says that whatever is now at this address appeared in that sample.
-spec fn appeared_in(tick: Tick, address: Int, seen: [Seen]) -> Bool {
+spec fn appeared_in(date: Date, address: Int, seen: [Seen]) -> Bool {
   any mapping in latest_map(seen).mappings {
-    mapping.span.has(address) and has_held_since(tick, address, mapping.file, seen)
+    mapping.span.has(address) and has_held_since(date, address, mapping.file, seen)
   }
 }
 
 pub fn Ages.new() -> Ages { Ages {} }
 
 // Counts a sample whose map is the same as the last one's.
-pub fn Ages.tick(edit self, at: Moment) {
+pub fn Ages.count_repeat(edit self, at: Moment) {
   require @latest is not none
   claim @seen == old @seen + [Seen { at, map: latest_map(old @seen) }]
 
   spec sample = Seen { at, map: latest_map(@seen) }
-  @latest = tick_after(@latest, at)
+  @latest = date_after(@latest, at)
   @seen = proof_only(@seen + [sample])
 }
 
-fn tick_after(latest: Tick?, at: Moment) -> Tick {
-  Tick { number: (latest?.number else 0) + 1, at, previous_at: latest?.at }
+fn date_after(latest: Date?, at: Moment) -> Date {
+  Date { number: (latest?.number else 0) + 1, at, previous_at: latest?.at }
 }
 
 // Says that these spans have each address that's new in `after`, and none that it has kept.
@@ -164,7 +164,7 @@ pub fn Ages.observe(edit self, at: Moment, map: ProofOnly<MemoryMap>, new: [Span
   proved require @latest is none or are_new(new, latest_map(@seen), map)
   claim @seen == old @seen + [Seen { at, map }]
 
-  now = tick_after(@latest, at)
+  now = date_after(@latest, at)
   if edit @dates is some(known) { known.set(new, now) } else { @dates = Dates(now) }
 
   @latest = now
@@ -173,21 +173,21 @@ pub fn Ages.observe(edit self, at: Moment, map: ProofOnly<MemoryMap>, new: [Span
 
 // Takes the latest sample's map. Returns none if that has nothing at these addresses, or there has
 // been no sample.
-pub fn Ages.of(self, span: Span, map: MemoryMap) -> Age? {
+pub fn Ages.arrival_of(self, span: Span, map: MemoryMap) -> Arrival? {
   proved require @latest is none or map == latest_map(@seen)
   claim (result is not none)
     == any mapping in latest_map(@seen).mappings { mapping.span.overlaps(span) }
 
   // A part appeared in the oldest sample that's named, a part in the newest, and the rest between.
-  claim if result is some(age) {
-    (any address in span.start..span.end { appeared_in(age.oldest, address, @seen) })
-      and any address in span.start..span.end { appeared_in(age.newest, address, @seen) }
+  claim if result is some(arrival) {
+    (any address in span.start..span.end { appeared_in(arrival.oldest, address, @seen) })
+      and any address in span.start..span.end { appeared_in(arrival.newest, address, @seen) }
   }
 
   claim every address in span.start..span.end {
-    every tick: Tick {
-      if appeared_in(tick, address, @seen) {
-        result is some(age) and age.oldest.number <= tick.number <= age.newest.number
+    every date: Date {
+      if appeared_in(date, address, @seen) {
+        result is some(arrival) and arrival.oldest.number <= date.number <= arrival.newest.number
       }
     }
   }
@@ -197,33 +197,33 @@ pub fn Ages.of(self, span: Span, map: MemoryMap) -> Age? {
     if every address in span.start..span.end {
       is_replaced(address, @seen[i - 1].map, @seen[i].map)
     } {
-      result is none or (result is some(age) and age.oldest.number > i)
+      result is none or (result is some(arrival) and arrival.oldest.number > i)
     }
   }
 
   known = try @dates
-  ticks = map.parts_within(span).flat_map(part => known.within(part))
+  found = map.parts_within(span).flat_map(part => known.within(part))
   prove every address in span.start..span.end {
-    every tick: Tick {
-      if appeared_in(tick, address, @seen) {
-        tick.number == known.at(address).number and ticks.has(known.at(address))
+    every date: Date {
+      if appeared_in(date, address, @seen) {
+        date.number == known.at(address).number and found.has(known.at(address))
       }
     }
   }
 
   // Samples are compared by number, since the clock may have been set back between them.
-  Age {
-    oldest: try ticks.min_by(tick => tick.number),
-    newest: try ticks.max_by(tick => tick.number),
+  Arrival {
+    oldest: try found.min_by(date => date.number),
+    newest: try found.max_by(date => date.number),
   }
 }
 
 // Says that what's at this address came after the first sample, and less than this long ago.
 pub spec fn is_young(address: Int, duration: Duration, seen: [Seen]) -> Bool {
-  any tick: Tick {
-    appeared_in(tick, address, seen)
-      and tick.number > 1
-      and seen[seen.size - 1].at - tick.at < duration
+  any date: Date {
+    appeared_in(date, address, seen)
+      and date.number > 1
+      and seen[seen.size - 1].at - date.at < duration
   }
 }
 

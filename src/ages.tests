@@ -6,8 +6,8 @@ import ./maps { Mapping }
 import ./model
 import ./snapshots { Snapshot }
 
-fn tick_of(number: Int) -> Tick {
-  Tick {
+fn date_of(number: Int) -> Date {
+  Date {
     number,
     at: time_at(number),
     previous_at: if number > 1 { time_at(number - 1) } else { none },
@@ -19,7 +19,9 @@ fn snapshot_of(samples: [MemoryMap]) -> Snapshot {
   snapshot_after(List.filled_by(samples.size, i => sample_at(i + 1, samples[i])))
 }
 
-fn age_in(snapshot: Snapshot, span: Span) -> Age? { snapshot.ages.of(span, snapshot.map) }
+fn arrival_in(snapshot: Snapshot, span: Span) -> Arrival? {
+  snapshot.ages.arrival_of(span, snapshot.map)
+}
 
 test "agrees with looking back at each page" (pieces: List<List<Piece>>) {
   samples = pieces.map(sample => generated_map(sample.first_items(8)))
@@ -32,8 +34,8 @@ test "agrees with looking back at each page" (pieces: List<List<Piece>>) {
     }
 
     numbers.sort()
-    expect age_in(snapshot, mapping.span)
-      == Age { oldest: tick_of(numbers[0]), newest: tick_of(numbers[numbers.size - 1]) }
+    expect arrival_in(snapshot, mapping.span)
+      == Arrival { oldest: date_of(numbers[0]), newest: date_of(numbers[numbers.size - 1]) }
   }
 }
 
@@ -46,8 +48,8 @@ test "a file keeps its date under any new name, unless its old one was a deleted
   })
 
   for count in 1..=samples.size {
-    expect age_in(snapshot_of(samples[..count]), pages(1, 2))?.oldest
-      == tick_of(model.first_sample_with(samples[..count], page))
+    expect arrival_in(snapshot_of(samples[..count]), pages(1, 2))?.oldest
+      == date_of(model.first_sample_with(samples[..count], page))
   }
 }
 
@@ -58,25 +60,27 @@ test "a small mapping keeps its own date after it has been merged with an image"
     map_of([Mapping { span: pages(9, 10) }]),
   ])
 
-  expect age_in(snapshot, pages(9, 10)) == Age { oldest: tick_of(2), newest: tick_of(2) }
-  expect age_in(snapshot, pages(10, 900)) is none
+  expect arrival_in(snapshot, pages(9, 10)) == Arrival { oldest: date_of(2), newest: date_of(2) }
+  expect arrival_in(snapshot, pages(10, 900)) is none
 }
 
 test "a file keeps its date when it's deleted or its access changes, but not if it's mapped again" {
   plugin = mapping_of(pages(1, 2), :plugin)
   changed = Mapping { ..plugin, access: "r--p", name: "/opt/lens.so (deleted)" }
-  expect age_in(snapshot_of([map_of([plugin]), map_of([changed])]), plugin.span)?.oldest
-    == tick_of(1)
-  expect age_in(snapshot_of([map_of([plugin]), map_of([]), map_of([plugin])]), plugin.span)?.oldest
-    == tick_of(3)
+  expect arrival_in(snapshot_of([map_of([plugin]), map_of([changed])]), plugin.span)?.oldest
+    == date_of(1)
+  expect arrival_in(
+    snapshot_of([map_of([plugin]), map_of([]), map_of([plugin])]),
+    plugin.span,
+  )?.oldest == date_of(3)
 }
 
 test "a sample with no change narrows a date, and the clock may go back" {
   small = map_of([Mapping { span: pages(1, 2) }])
   grown = map_of([Mapping { span: pages(1, 3) }])
   snapshot = snapshot_after([sample_at(1, small), sample_at(9, small), sample_at(0, grown)])
-  expect age_in(snapshot, pages(1, 3)) == Age {
-    oldest: tick_of(1),
-    newest: Tick { number: 3, at: time_at(0), previous_at: time_at(9) },
+  expect arrival_in(snapshot, pages(1, 3)) == Arrival {
+    oldest: date_of(1),
+    newest: Date { number: 3, at: time_at(0), previous_at: time_at(9) },
   }
 }

@@ -4,33 +4,33 @@
 // cost the same however many there are.
 import ./spans { Span, address_limit, is_among }
 
-// When a sample was taken. Whatever is new in it appeared after the one before it.
-pub data Tick { number: Int, at: Moment, previous_at: Moment? }
+// A sample, as the date of whatever is new in it. That appeared between `previous_at` and `at`.
+pub data Date { number: Int, at: Moment, previous_at: Moment? }
 
 // Nobody knows how old anything in the first sample is, so that's never young.
-pub fn Tick.is_young(self, now: Moment, duration: Duration) -> Bool {
+pub fn Date.is_young(self, now: Moment, duration: Duration) -> Bool {
   @number > 1 and now - @at < duration
 }
 
 // This goes by the times, since the clock may have been set back.
-fn Tick.is_older_than(self, other: Tick) -> Bool {
+fn Date.is_older_than(self, other: Date) -> Bool {
   other.number > 1 and (@number <= 1 or @at < other.at)
 }
 
-type Node = whole(Tick) | halved(Halves)
+type Node = whole(Date) | halved(Halves)
 
-data Halves { low: Node, high: Node, oldest: Tick, newest: Tick }
+data Halves { low: Node, high: Node, oldest: Date, newest: Date }
 
 pub type Dates { root: Node }
   claim is_summed_up(@root)
 
-pub spec fn Dates.at(self, address: Int) -> Tick { date_in(@root, 0, address_limit, address) }
+pub spec fn Dates.at(self, address: Int) -> Date { date_in(@root, 0, address_limit, address) }
 
 // Returns an address's date, in a node for the addresses from `start` to `end`.
-spec fn date_in(node: Node, start: Int, end: Int, address: Int) -> Tick {
+spec fn date_in(node: Node, start: Int, end: Int, address: Int) -> Date {
   middle = (start + end) / 2
   match node {
-    :whole(tick) => tick
+    :whole(date) => date
     :halved(halves) => if address < middle {
       date_in(halves.low, start, middle, address)
     } else {
@@ -50,92 +50,97 @@ spec fn is_summed_up(node: Node) -> Bool {
     and not halves.newest.is_older_than(halves.high.newest())
 }
 
-fn Node.oldest(self) -> Tick {
+fn Node.oldest(self) -> Date {
   match self {
-    :whole(tick) => tick
+    :whole(date) => date
     :halved(halves) => halves.oldest
   }
 }
 
-fn Node.newest(self) -> Tick {
+fn Node.newest(self) -> Date {
   match self {
-    :whole(tick) => tick
+    :whole(date) => date
     :halved(halves) => halves.newest
   }
 }
 
-pub fn Dates.new(tick: Tick) -> Dates {
-  claim every address: Int { result.at(address) == tick }
+pub fn Dates.new(date: Date) -> Dates {
+  claim every address: Int { result.at(address) == date }
 
-  Dates { root: :whole(tick) }
+  Dates { root: :whole(date) }
 }
 
-pub fn Dates.set(edit self, changed: [Span], tick: Tick) {
+pub fn Dates.set(edit self, changed: [Span], date: Date) {
   claim every address in 0..address_limit {
-    @at(address) == if is_among(address, changed) { tick } else { (old self).at(address) }
+    @at(address) == if is_among(address, changed) { date } else { (old self).at(address) }
   }
 
-  for span in changed { @root.set(0, address_limit, span, tick) }
+  for span in changed { @root.set(0, address_limit, span, date) }
 }
 
-fn Node.set(edit self, start: Int, end: Int, span: Span, tick: Tick) {
+fn Node.set(edit self, start: Int, end: Int, span: Span, date: Date) {
   claim if is_summed_up(old self) { is_summed_up(self) }
   claim every address in start..end {
     date_in(self, start, end, address)
-      == if span.has(address) { tick } else { date_in(old self, start, end, address) }
+      == if span.has(address) { date } else { date_in(old self, start, end, address) }
   }
 
   if span.end <= start or end <= span.start { return }
   if span.start <= start and end <= span.end {
-    self = :whole(tick)
+    self = :whole(date)
     return
   }
 
-  if self is :whole(date) {
-    self = :halved(Halves { low: :whole(date), high: :whole(date), oldest: date, newest: date })
+  if self is :whole(earlier) {
+    self = :halved(Halves {
+      low: :whole(earlier),
+      high: :whole(earlier),
+      oldest: earlier,
+      newest: earlier,
+    })
   }
 
   :halved(halves) = edit self else panic("it has just been halved")
   middle = (start + end) / 2
-  halves.low.set(start, middle, span, tick)
-  halves.high.set(middle, end, span, tick)
+  halves.low.set(start, middle, span, date)
+  halves.high.set(middle, end, span, date)
   halves.oldest = older(halves.low.oldest(), halves.high.oldest())
   halves.newest = newer(halves.low.newest(), halves.high.newest())
 }
 
-fn older(a: Tick, b: Tick) -> Tick {
+fn older(a: Date, b: Date) -> Date {
   if a.is_older_than(b) { a } else { b }
 }
 
-fn newer(a: Tick, b: Tick) -> Tick {
+fn newer(a: Date, b: Date) -> Date {
   if a.is_older_than(b) { b } else { a }
 }
 
 // Returns each date that any of these addresses has.
-pub fn Dates.within(self, span: Span) -> List<Tick> {
+pub fn Dates.within(self, span: Span) -> List<Date> {
   claim every address in span.start..span.end { result.has(@at(address)) }
-  claim every tick in result {
-    any address in span.start..span.end { @at(address) == tick }
+  claim every date in result {
+    any address in span.start..span.end { @at(address) == date }
   }
 
   @root.within(0, address_limit, span)
 }
 
-fn Node.within(self, start: Int, end: Int, span: Span) -> List<Tick> {
+fn Node.within(self, start: Int, end: Int, span: Span) -> List<Date> {
   claim every address in max(start, span.start)..min(end, span.end) {
     result.has(date_in(self, start, end, address))
   }
 
-  claim every tick in result {
+  claim every date in result {
     any address in max(start, span.start)..min(end, span.end) {
-      date_in(self, start, end, address) == tick
+      date_in(self, start, end, address) == date
     }
   }
 
   if max(start, span.start) >= min(end, span.end) { return [] }
   middle = (start + end) / 2
   match self {
-    :whole(tick) => [tick]
+    :whole(date) => [date]
     :halved(halves) =>
       halves.low.within(start, middle, span) + halves.high.within(middle, end, span)
   }
@@ -181,11 +186,11 @@ fn Node.add_young(
 }
 
 // Returns the young date that will be the first to come of age.
-pub fn Dates.oldest_young(self, now: Moment, duration: Duration) -> Tick? {
+pub fn Dates.oldest_young(self, now: Moment, duration: Duration) -> Date? {
   @root.oldest_young(now, duration)
 }
 
-fn Node.oldest_young(self, now: Moment, duration: Duration) -> Tick? {
+fn Node.oldest_young(self, now: Moment, duration: Duration) -> Date? {
   if @oldest().is_young(now, duration) { return @oldest() }
   if not @newest().is_young(now, duration) { return none }
   :halved(halves) = self else panic("it has more than one date")

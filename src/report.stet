@@ -1,7 +1,7 @@
 // Words the results for the user.
 import time
 import unicode
-import ./ages { Age, Ages }
+import ./ages { Arrival, Ages }
 import ./blockers { Advice }
 import ./fit { Request, Shortage, Verdict }
 import ./gaps { Gaps }
@@ -34,8 +34,8 @@ fn label(mapping: Mapping) -> Text {
 
 pub fn totals(gaps: Gaps, ages: Ages, passing_size: Int?) -> Text {
   var text = ""
-  if ages.latest is some(tick) {
-    text.add("Sample:       {tick.number}, at {time.format_ms(tick.at)}\n")
+  if ages.latest is some(date) {
+    text.add("Sample:       {date.number}, at {time.format_ms(date.at)}\n")
   }
 
   text.add("Range:        {sizes.describe(gaps.range.size())} at {gaps.range}\n")
@@ -64,7 +64,7 @@ pub fn verdict(found: Verdict, request: Request, gaps: Gaps, is_lasting: Bool) -
 
 pub fn last_fit(sightings: Sightings) -> Text {
   var text = if sightings.last_fit is some(found) {
-    "The buffers last fitted in sample {found.tick.number}, at {time.format_ms(found.tick.at)}.\n"
+    "The buffers last fitted in sample {found.date.number}, at {time.format_ms(found.date.at)}.\n"
       + placements(found.places)
   } else {
     "The buffers were never seen to fit.\n"
@@ -125,7 +125,10 @@ pub fn advice(found: Advice, max_removals: Int, is_movable_only: Bool, snapshot:
   text.add("\nIn the way of {sizes.describe(best.stretch.size())}:\n")
   rows = found.blockers.map(mapping => {
     var row: List<Text> = ["  {mapping.span}", sizes.describe(mapping.span.size()), label(mapping)]
-    if snapshot.ages.of(mapping.span, snapshot.map) is some(age) { row.push(arrival(age)) }
+    if snapshot.ages.arrival_of(mapping.span, snapshot.map) is some(arrival) {
+      row.push(describe_arrival(arrival))
+    }
+
     row
   })
 
@@ -137,8 +140,8 @@ pub fn advice(found: Advice, max_removals: Int, is_movable_only: Bool, snapshot:
   text
 }
 
-fn arrival(age: Age) -> Text {
-  Age { oldest, newest } = age
+fn describe_arrival(arrival: Arrival) -> Text {
+  Arrival { oldest, newest } = arrival
   first = if oldest.previous_at is some(before) {
     "appeared between {time.format_ms(before)} and {time.format_ms(oldest.at)} (sample {oldest.number})"
   } else {

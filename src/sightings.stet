@@ -1,6 +1,6 @@
 // Remembers when buffers last really fitted, with every mapping in place.
 import ./ages { Seen }
-import ./dates { Tick }
+import ./dates { Date }
 import ./fit { Request, Verdict }
 import ./gaps { Gaps }
 import ./layout
@@ -8,7 +8,7 @@ import ./snapshots { Snapshot }
 import ./spans { Span }
 
 // A sample in which the buffers fitted, and their addresses in it.
-pub data Fit { tick: Tick, places: List<Span> }
+pub data Fit { date: Date, places: List<Span> }
 
 pub type Sightings {
   request: Request,
@@ -19,12 +19,12 @@ pub type Sightings {
 
 // Says that the sightings are true of these samples, each in the stated range or its default one.
 spec fn Sightings.is_true_of(self, seen: [Seen], stated: Span?) -> Bool {
-  fitted = @last_fit?.tick.number else 0
+  fitted = @last_fit?.date.number else 0
 
   // The addresses really were free in the sample that's named.
   (if @last_fit is some(found) {
     1 <= fitted <= seen.size
-      and found.tick.at == seen[fitted - 1].at
+      and found.date.at == seen[fitted - 1].at
       and has_room(found.places, @request, seen[fitted - 1], stated)
   })
     // No later sample had room, except perhaps up to the one that's named as undecided.
@@ -64,7 +64,7 @@ pub fn Sightings.add(edit self, snapshot: Snapshot, range: Span) {
     }
   }
 
-  tick = snapshot.ages.latest else panic("only samples are added")
+  date = snapshot.ages.latest else panic("only samples are added")
 
   // A search can take most of a second, and most samples are repeats.
   if not snapshot.is_repeat {
@@ -73,10 +73,10 @@ pub fn Sightings.add(edit self, snapshot: Snapshot, range: Span) {
 
   match @verdict {
     :fits(places) => {
-      @last_fit = Fit { tick, places }
+      @last_fit = Fit { date: date, places }
       @last_undecided = none
     }
-    :undecided => @last_undecided = tick.number
+    :undecided => @last_undecided = date.number
     :no_room(_) => {}
   }
 }

@@ -56,7 +56,7 @@ pub fn Snapshot.after(take self, take next: Next) -> Snapshot? {
 
   // Most samples are repeats, and have nothing new to date.
   if known.latest is not none and is_same_map and code_address == @code_address {
-    known.tick(at)
+    known.count_repeat(at)
     return Snapshot { map: take @map, code_address, ages: known, is_repeat: true }
   }
 

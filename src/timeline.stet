@@ -37,9 +37,9 @@ pub fn Timeline.show(edit self, snapshot: Snapshot, range: Span) {
 
   // While the map stands still, the figures only change as addresses come of age, or are made young
   // again by the clock going back.
-  tick = snapshot.ages.latest else panic("a timeline only shows samples")
-  has_aged = (@next_coming_of_age is some(due) and due <= tick.at)
-    or (tick.previous_at is some(before) and tick.at < before)
+  date = snapshot.ages.latest else panic("a timeline only shows samples")
+  has_aged = (@next_coming_of_age is some(due) and due <= date.at)
+    or (date.previous_at is some(before) and date.at < before)
   if snapshot.is_repeat and not has_aged { return }
   if @rule is some(rule) {
     @next_coming_of_age = snapshot.ages.next_coming_of_age(rule.duration)
@@ -60,7 +60,7 @@ pub fn Timeline.show(edit self, snapshot: Snapshot, range: Span) {
 
   news = if is_lasting { "{largest} {buffers}" } else { figures }
   if news != @last_news {
-    io.write_stdout(line("{tick.number}", time.format_ms(tick.at), figures + addresses(verdict)))
+    io.write_stdout(line("{date.number}", time.format_ms(date.at), figures + addresses(verdict)))
     @last_news = news
   }
 }
