@@ -5,7 +5,7 @@
 part proofs/ages
 
 import ./dates { Dates, Date }
-import ./maps { FileId, Mapping, MemoryMap }
+import ./maps { FileId, Mapping, MemoryMap, is_mapped }
 import ./spans { Span, is_among }
 
 // When the oldest and the newest parts of a mapping appeared.
@@ -133,7 +133,7 @@ fn add_new(edit new: List<Span>, before: MemoryMap, mapping: Mapping) {
       }
   }
 
-  (first, end) = before.overlapping(mapping.span)
+  (first, end) = before.indexes_overlapping(mapping.span)
   earlier = before.mappings[first..end]
   var start = if earlier.first() is some(lowest) and lowest.span.start <= mapping.span.start {
     mapping.span.start
@@ -202,7 +202,7 @@ pub fn Ages.arrival_of(self, span: Span, map: MemoryMap) -> Arrival? {
   }
 
   known = try @dates
-  found = map.parts_within(span).flat_map(part => known.within(part))
+  found = map.mapped_parts_of(span).flat_map(part => known.within(part))
   prove every address in span.start..span.end {
     every date: Date {
       if appeared_in(date, address, @seen) {

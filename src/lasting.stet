@@ -3,7 +3,7 @@ part proofs/lasting
 
 import ./ages
 import ./gaps { Gaps }
-import ./maps { Mapping, MemoryMap }
+import ./maps { Mapping, MemoryMap, is_mapped }
 import ./marks { Mark }
 import ./snapshots { Snapshot }
 import ./spans { Span, is_among }
@@ -53,10 +53,6 @@ spec fn is_kept(mapping: Mapping, lasting: MemoryMap, snapshot: Snapshot, rule: 
   every address in mapping.span.start..mapping.span.end {
     is_passing(address, snapshot, rule) or is_mapped(address, lasting)
   }
-}
-
-spec fn is_mapped(address: Int, map: MemoryMap) -> Bool {
-  any mapping in map.mappings { mapping.span.has(address) }
 }
 
 // Says that a map is the one to answer for.
@@ -126,7 +122,7 @@ pub fn Outline.of(snapshot: Snapshot, rule: Rule?, range: Span) -> Outline {
 
 // Returns how many parts a mapping would be left in by this one hole.
 fn parts_around(hole: Span, map: MemoryMap) -> Int {
-  around = map.mappings[map.overlapping(hole).0].span
+  around = map.mappings[map.indexes_overlapping(hole).0].span
   Int(around.start < hole.start) + Int(hole.end < around.end)
 }
 
@@ -146,7 +142,7 @@ pub fn Rule.lasting_map(self, snapshot: Snapshot) -> MemoryMap {
 
     invariant every i in 0..index { is_kept(snapshot.map.mappings[i], lasting, snapshot, self) }
 
-    holes = overlapping(passing, mapping.span)
+    holes = spans_overlapping(passing, mapping.span)
     proof parts_between_holes_last(mapping, holes, snapshot, self)
     add_without(edit lasting, mapping, holes)
   }
@@ -164,7 +160,7 @@ fn Rule.passing(self, snapshot: Snapshot) -> List<Span> {
   map = snapshot.map
   all_fixed_marks = @fixed_marks + marks.built_in(map, snapshot.code_address)
   var passing = List<Span>(), judged: Span? = none, is_fixed = false
-  parts = map.parts_in(snapshot.ages.younger_than(@duration))
+  parts = map.mapped_parts_of_each(snapshot.ages.younger_than(@duration))
   prove every address: Int {
     is_among(address, parts) == ages.is_young(address, @duration, snapshot.ages.seen)
   }
@@ -185,7 +181,7 @@ fn Rule.passing(self, snapshot: Snapshot) -> List<Span> {
 
     // A file's neighboring mappings are all fixed if one is, as they are for the advice.
     if not (judged is some(done) and part.is_inside(done)) {
-      whole = map.whole_at(map.overlapping(part).0)
+      whole = map.whole_at(map.indexes_overlapping(part).0)
       (judged, is_fixed) = (whole.span, marks.is_fixed(whole, all_fixed_marks))
       prove part.is_inside(whole.span)
       prove is_fixed == is_fixed_in(whole, snapshot, @fixed_marks)
@@ -234,7 +230,8 @@ fn add_part(edit map: MemoryMap, mapping: Mapping, start: Int, end: Int) {
   }
 }
 
-fn overlapping(sorted: [Span], span: Span) -> [Span] {
+// Returns those of the sorted spans that have any of these addresses.
+fn spans_overlapping(sorted: [Span], span: Span) -> [Span] {
   proved require spans.is_in_order(sorted)
   claim spans.is_in_order(result)
   claim every other in result { sorted.has(other) and other.overlaps(span) }

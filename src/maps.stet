@@ -43,6 +43,10 @@ pub fn MemoryMap.new() -> MemoryMap { MemoryMap {} }
 
 pub fn MemoryMap.into_mappings(take self) -> List<Mapping> { take @mappings }
 
+pub spec fn is_mapped(address: Int, map: MemoryMap) -> Bool {
+  any mapping in map.mappings { mapping.span.has(address) }
+}
+
 // Says that `after` has these mappings, and otherwise only ones that `before` has.
 pub spec fn has_gained(after: MemoryMap, before: MemoryMap, added: [Mapping]) -> Bool {
   (every mapping in added { after.mappings.has(mapping) })
@@ -66,7 +70,7 @@ pub fn MemoryMap.insert(edit self, take mapping: Mapping) -> Bool {
     @mappings.has(other) == ((old @mappings).has(other) or (result and other == old mapping))
   }
 
-  (first, end) = @overlapping(mapping.span)
+  (first, end) = @indexes_overlapping(mapping.span)
   if first < end { return false }
   @mappings.insert(first, mapping)
   true
@@ -79,7 +83,7 @@ pub fn MemoryMap.remove(edit self, span: Span) -> Bool {
     @mappings.has(other) == ((old @mappings).has(other) and other.span != span)
   }
 
-  (first, _) = @overlapping(span)
+  (first, _) = @indexes_overlapping(span)
   if @mappings.get(first)?.span != span { return false }
   @mappings.remove(first)
   true
@@ -87,7 +91,7 @@ pub fn MemoryMap.remove(edit self, span: Span) -> Bool {
 
 // Returns the index of the first mapping that has any of these addresses, and the one past the
 // last.
-pub fn MemoryMap.overlapping(self, span: Span) -> (Int, Int) {
+pub fn MemoryMap.indexes_overlapping(self, span: Span) -> (Int, Int) {
   claim 0 <= result.0 <= result.1 <= @mappings.size
   claim every i, mapping in @mappings {
     (i < result.0) == (mapping.span.end <= span.start)
@@ -98,8 +102,23 @@ pub fn MemoryMap.overlapping(self, span: Span) -> (Int, Int) {
   (first, @mappings.partition_point(mapping => mapping.span.start < span.end))
 }
 
-// Returns what each mapping shares with each of these spans.
-pub fn MemoryMap.parts_in(self, wanted: [Span]) -> List<Span> {
+// Returns what each mapping shares with this span.
+pub fn MemoryMap.mapped_parts_of(self, span: Span) -> List<Span> {
+  claim spans.is_in_order(result)
+  claim every part in result {
+    part.is_inside(span) and any mapping in @mappings { part.is_inside(mapping.span) }
+  }
+
+  claim every mapping in @mappings {
+    if mapping.span.overlaps(span) { result.has(mapping.span.shared_with(span)) }
+  }
+
+  (first, end) = @indexes_overlapping(span)
+  @mappings[first..end].map(mapping => mapping.span.shared_with(span))
+}
+
+// Like `mapped_parts_of`, for each of these spans in turn.
+pub fn MemoryMap.mapped_parts_of_each(self, wanted: [Span]) -> List<Span> {
   proved require spans.is_in_order(wanted)
   claim spans.is_in_order(result)
   claim every part in result {
@@ -119,24 +138,10 @@ pub fn MemoryMap.parts_in(self, wanted: [Span]) -> List<Span> {
         and any mapping in @mappings { part.is_inside(mapping.span) }
     }
 
-    parts.append(@parts_within(span))
+    parts.append(@mapped_parts_of(span))
   }
 
   parts
-}
-
-pub fn MemoryMap.parts_within(self, span: Span) -> List<Span> {
-  claim spans.is_in_order(result)
-  claim every part in result {
-    part.is_inside(span) and any mapping in @mappings { part.is_inside(mapping.span) }
-  }
-
-  claim every mapping in @mappings {
-    if mapping.span.overlaps(span) { result.has(mapping.span.shared_with(span)) }
-  }
-
-  (first, end) = @overlapping(span)
-  @mappings[first..end].map(mapping => mapping.span.shared_with(span))
 }
 
 // Returns the map with each file's neighboring mappings as one. A library is mapped in four or five

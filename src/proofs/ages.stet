@@ -1,10 +1,6 @@
 // The terms in which `new_spans` is shown to find just a sample's new addresses.
 part of ages
 
-spec fn is_mapped(address: Int, map: MemoryMap) -> Bool {
-  any mapping in map.mappings { mapping.span.has(address) }
-}
-
 spec fn is_kept(address: Int, before: MemoryMap, mapping: Mapping) -> Bool {
   any earlier in before.mappings { earlier.span.has(address) and earlier.goes_on_as(mapping) }
 }
