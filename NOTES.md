@@ -36,8 +36,6 @@
 - `map` shows the stack's guard apart from the gaps.
 
 ### Marks and advice
-- A mark is an address if it starts with 0x or has at least eight hexadecimal digits. A mark that
-  matches no mapping gets a warning.
 - A mapping that the program has labeled, as [anon:NAME], doesn't count as labeled by the kernel.
 - If one of a file's neighboring mappings is fixed, all are fixed, and so all are lasting.
   `--fixed-over` goes by their size together.
@@ -47,8 +45,8 @@
 - If a part of a blocker came later than the rest, the last such sample is named too. Times are in
   UTC.
 - A `--movable` mark that matches nothing is only warned of when advice is worked out, even with
-  `--lasting`, and just once if it's repeated. One that matches only what's fixed, passing or outside
-  the range gets no warning.
+  `--lasting`, and just once if it's repeated. One that matches only what's fixed, passing or
+  outside the range gets no warning.
 
 ### Watches and recordings
 - New addresses for the buffers don't get a line in the timeline by themselves.
